@@ -1,0 +1,159 @@
+// A tree that grows a year at a time. Its trunk is a stack of short levels, and an amount of wood
+// is measured as the square of the radius that it would give to one level.
+import ./fortune
+import ./limb { Bud, Limb }
+import ./shares
+
+pub const level_height = 100
+pub const level_count = 96
+pub const wood_per_leaf = 90
+
+// The leading shoot can't be pruned, so every tree keeps these leaves.
+pub const leader_leaves = 30
+
+const greatest_height = level_count * level_height
+
+// What one year left behind: the leaves that made its wood, and the trunk's shape afterward.
+pub data Ring { leaves: Size, height: Size, radii: List<Size> }
+
+// `trunk` has the wood in each level. It runs from the ground up, as `buds` and `limbs` do.
+pub type Tree {
+  pub readonly seed: u32,
+  buds: List<Bud>,
+  pub readonly height: Size = 0,
+  trunk: List<Size>,
+  pub readonly limbs: List<Limb> = [],
+  pub readonly rings: List<Ring> = [],
+}
+  claim @trunk.size == level_count
+  // The tree holds all the wood that its leaves have ever made, and no other.
+  claim @trunk.sum() + @limbs.sum(wood_of) == @rings.sum(ring => ring.leaves) * wood_per_leaf
+
+fn wood_of(branch: Limb) -> Int { branch.wood }
+
+fn leaves_on(limbs: [Limb]) -> Int { leader_leaves + limbs.sum(branch => branch.leaves) }
+
+pub fn Tree.new(seed: u32) -> Tree {
+  Tree { seed, buds: fortune.buds(seed, greatest_height), trunk: List.filled(level_count, 0) }
+}
+
+pub fn Tree.age(self) -> Size { @rings.size }
+pub fn Tree.leaves(self) -> Int { leaves_on(@limbs) }
+pub fn Tree.wood(self) -> Int { @trunk.sum() + @limbs.sum(wood_of) }
+pub fn Tree.radii(self) -> List<Size> { radii_of(@trunk) }
+
+fn radii_of(trunk: [Size]) -> List<Size> { trunk.map(wood => wood.isqrt()) }
+
+// The trunk's radius at the place where a limb comes out of it.
+fn bark_around(branch: Limb, trunk: [Size]) -> Size {
+  trunk[min(branch.height_at(branch.buried()) / level_height, level_count - 1)].isqrt()
+}
+
+pub fn Tree.grow(edit self) {
+  // A year's wood is set by the leaves that the tree has, and all of it is laid down.
+  claim @wood() == old @wood() + @leaves() * wood_per_leaf
+
+  // No part of the trunk ever gets thinner.
+  claim every level in 0..level_count { @trunk[level] >= (old @trunk)[level] }
+
+  // Every limb is buried as far as the new bark, tightly if it's alive and loosely if it isn't.
+  claim @limbs.size >= old @limbs.size
+  claim every at, before in old @limbs {
+    limb.is_wrapped(before, @limbs[at], bark_around(before, @trunk))
+  }
+
+  // A limb that has died, or been sawn off, never feeds the tree again.
+  claim every at, before in old @limbs { before.life is :living or @limbs[at].life is not :living }
+
+  @height += shoot_length(@height, @leaves())
+  open_buds(edit @limbs, @buds, @height)
+  leaf_out(edit @limbs, fortune.weather(@seed, @rings.size + 1))
+  leaves = leaves_on(@limbs)
+  portions = shares.split(leaves * wood_per_leaf, appetites(@limbs, @height))
+  thicken(edit @trunk, portions[..level_count])
+  wrap(edit @limbs, portions[level_count..], @trunk)
+  @rings.push(Ring { leaves, height: @height, radii: radii_of(@trunk) })
+}
+
+// Saws off a limb, and returns false if it was a stub already.
+pub fn Tree.prune(edit self, which: Size) -> Bool {
+  require which < @limbs.size
+
+  // Pruning costs that limb's leaves, and takes nothing from the trunk or the other limbs.
+  claim @leaves() == old @leaves() - (old @limbs)[which].leaves
+  claim @limbs[which].life is :stub(_)
+  claim @trunk == old @trunk and @limbs.size == old @limbs.size
+  claim every at, before in old @limbs { at == which or @limbs[at] == before }
+
+  @limbs[which].prune(@rings.size)
+}
+
+// A tree climbs more slowly as it nears its full height, and when it has too few leaves for its
+// size.
+fn shoot_length(height: Size, leaves: Int) -> Size {
+  needed = leader_leaves + height * height / 30_000
+  health = (100 * leaves / needed).clamp(20, 100)
+  (greatest_height - height) * health / 1800
+}
+
+// A bud opens once the leading shoot is well past it.
+fn open_buds(edit limbs: List<Limb>, buds: [Bud], height: Size) {
+  claim limbs.size >= old limbs.size and limbs.sum(wood_of) == old limbs.sum(wood_of)
+  claim every at, before in old limbs { limbs[at] == before }
+
+  while buds.get(limbs.size) is some(bud) and bud.height + 250 <= height { limbs.push(Limb(bud)) }
+}
+
+// Each limb is shaded by the leaves above it. Low limbs can stand less of that, since little light
+// reaches them from the side.
+fn leaf_out(edit limbs: List<Limb>, weather: Size) {
+  claim limbs.size == old limbs.size and limbs.sum(wood_of) == old limbs.sum(wood_of)
+  claim every at, before in old limbs {
+    limbs[at].collars == before.collars
+      and limbs[at].bud == before.bud
+      and (before.life is :living or limbs[at].life is not :living)
+  }
+
+  var above = 0
+  for at in reverse 0..limbs.size {
+    shade = 100 * above / (1300 + limbs[at].bud.height)
+    limbs[at].leaf_out(max(100 - shade, 0), weather)
+    above += limbs[at].leaves
+  }
+}
+
+// How strongly each level of the trunk, and then each limb, draws on the year's wood. Each part
+// takes wood in proportion to the leaves that it carries, and the foot of the trunk takes extra.
+fn appetites(limbs: [Limb], height: Size) -> List<Size> {
+  claim result.size == level_count + limbs.size
+
+  of_trunk: List<Size> = List.filled_by(level_count, level => {
+    floor = level * level_height
+    carried = leader_leaves + limbs.sum(it => if it.bud.height >= floor { it.leaves } else { 0 })
+    if floor < height { carried + carried * max(6 - level, 0).pow(2) / 60 } else { 0 }
+  })
+
+  of_trunk + limbs.map(branch => branch.leaves)
+}
+
+fn thicken(edit trunk: List<Size>, portions: [Size]) {
+  require portions.size == trunk.size
+  claim trunk.size == old trunk.size and trunk.sum() == old trunk.sum() + portions.sum()
+  claim every level, before in old trunk { trunk[level] >= before }
+
+  for level, portion in portions { trunk[level] += portion }
+}
+
+fn wrap(edit limbs: List<Limb>, portions: [Size], trunk: [Size]) {
+  require portions.size == limbs.size and trunk.size == level_count
+  claim limbs.size == old limbs.size and leaves_on(limbs) == leaves_on(old limbs)
+  claim limbs.sum(wood_of) == old limbs.sum(wood_of) + portions.sum()
+  claim every at, before in old limbs {
+    limb.is_wrapped(before, limbs[at], bark_around(before, trunk)) and limbs[at].life == before.life
+  }
+
+  for at, portion in portions {
+    bark = bark_around(limbs[at], trunk)
+    limbs[at].wrap(portion, bark)
+  }
+}

@@ -1,0 +1,45 @@
+fn grown(seed: u32, years: Int) -> Tree {
+  var tree = Tree(seed)
+  for _ in 0..years { tree.grow() }
+  tree
+}
+
+test "a seedling's thirty leaves make 2,700 of wood, all of it below the tip" {
+  tree = grown(1, 1)
+  expect tree.wood() == 2700 and tree.height == 533
+  expect tree.radii().count(radius => radius > 0) == 6
+}
+
+test "pruning a living limb makes the next ring thinner" {
+  var pruned = grown(1, 10)
+  expect pruned.prune(4)
+  pruned.grow()
+  expect pruned.trunk[0] < grown(1, 11).trunk[0]
+}
+
+test "pruning a dead limb costs no wood" {
+  var pruned = grown(1, 22)
+  expect pruned.limbs[0].life is :dead(_)
+  expect pruned.prune(0)
+  pruned.grow()
+  expect pruned.trunk == grown(1, 23).trunk
+}
+
+test "a wild tree tapers, and shades out its low limbs but not its high ones" {
+  tree = grown(each(0, 1, 2, 77, 4_294_967_295), 40)
+  radii = tree.radii()
+  for level in 1..level_count { expect radii[level] <= radii[level - 1] + 1 }
+  expect tree.limbs[..5].all(branch => branch.life is not :living)
+  expect tree.limbs[tree.limbs.size - 8..].all(branch => branch.life is :living)
+}
+
+test "a tree that's stripped every year is stunted, but lives" {
+  var tree = Tree(1)
+  for _ in 0..40 {
+    tree.grow()
+    for which in 0..tree.limbs.size { _ = tree.prune(which) }
+  }
+
+  expect tree.leaves() == 30
+  expect tree.height < 5000 and tree.radii()[10] < 100
+}

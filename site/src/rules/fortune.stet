@@ -12,10 +12,10 @@ pub fn buds(seed: u32, height: Size) -> List<Bud> {
       height: at,
       side: if is_left { Side.left } else { Side.right },
       rise: 60 + at / 70 + rng.below(55),
-      vigor: 75 + rng.below(50),
+      vigor: min(8 + at / 36, 165) * (80 + rng.below(40)) / 100,
     })
 
-    at += 170 + rng.below(230)
+    at += 160 + rng.below(200)
     is_left = is_left != rng.chance(0.92)
   }
 

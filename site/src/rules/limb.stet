@@ -6,7 +6,7 @@ pub const least_light = 25
 
 const years_until_snapping = 11
 const snapped_stub_length = 90
-const most_leaves = 520
+const years_to_fill_out = 9
 
 pub table Side | sign: Int {
   left         | -1
@@ -51,6 +51,12 @@ pub fn Limb.height_at(self, reach: Size) -> Int { @bud.height + reach * @bud.ris
 
 pub fn Limb.is_healed(self) -> Bool { @life is :stub(end) and @buried() >= end }
 
+// A limb fills out quickly at first, and then levels off.
+fn usual_leaves(age: Size) -> Size {
+  years = min(age, years_to_fill_out)
+  4 * years * (2 * years_to_fill_out - years)
+}
+
 // Begins a year. `light` and `weather` are percentages.
 pub fn Limb.leaf_out(edit self, light: Size, weather: Size) {
   claim (@life is :living) == (old @life is :living and light >= least_light)
@@ -61,7 +67,7 @@ pub fn Limb.leaf_out(edit self, light: Size, weather: Size) {
   match @life {
     :living if light >= least_light => {
       @age += 1
-      in_full_light = min(@age * (@age + 9), most_leaves) * @bud.vigor / 100
+      in_full_light = usual_leaves(@age) * @bud.vigor / 100
       @leaves = in_full_light * light * weather / 10_000
     }
     :living => (@life, @leaves) = (:dead(0), 0)

@@ -33,7 +33,7 @@ test "a shaded limb dies, hangs on for eleven years, and snaps to a long stub" {
 }
 
 test "shade and poor weather both cost leaves" {
-  (light, weather, leaves) = each((100, 100, 22), (50, 100, 11), (100, 50, 11), (25, 100, 5))
+  (light, weather, leaves) = each((100, 100, 128), (50, 100, 64), (100, 50, 64), (25, 100, 32))
   var limb = young_limb()
   limb.leaf_out(light, weather)
   expect limb.leaves == leaves

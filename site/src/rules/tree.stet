@@ -6,7 +6,7 @@ import ./shares
 
 pub const level_height = 100
 pub const level_count = 96
-pub const wood_per_leaf = 90
+pub const wood_per_leaf = 110
 
 // The leading shoot can't be pruned, so every tree keeps these leaves.
 pub const leader_leaves = 30
@@ -67,7 +67,7 @@ pub fn Tree.grow(edit self) {
 
   @height += shoot_length(@height, @leaves())
   open_buds(edit @limbs, @buds, @height)
-  leaf_out(edit @limbs, fortune.weather(@seed, @rings.size + 1))
+  leaf_out(edit @limbs, @height, fortune.weather(@seed, @rings.size + 1))
   leaves = leaves_on(@limbs)
   portions = shares.split(leaves * wood_per_leaf, appetites(@limbs, @height))
   thicken(edit @trunk, portions[..level_count])
@@ -91,8 +91,8 @@ pub fn Tree.prune(edit self, which: Size) -> Bool {
 // A tree climbs more slowly as it nears its full height, and when it has too few leaves for its
 // size.
 fn shoot_length(height: Size, leaves: Int) -> Size {
-  needed = leader_leaves + height * height / 30_000
-  health = (100 * leaves / needed).clamp(20, 100)
+  needed = leader_leaves + height * height / 36_000
+  health = (100 * leaves / needed).clamp(45, 100)
   (greatest_height - height) * health / 1800
 }
 
@@ -104,9 +104,13 @@ fn open_buds(edit limbs: List<Limb>, buds: [Bud], height: Size) {
   while buds.get(limbs.size) is some(bud) and bud.height + 250 <= height { limbs.push(Limb(bud)) }
 }
 
-// Each limb is shaded by the leaves above it. Low limbs can stand less of that, since little light
-// reaches them from the side.
-fn leaf_out(edit limbs: List<Limb>, weather: Size) {
+// The percentage of full light that reaches a limb. It dims as the tree climbs away, and under the
+// leaves above it, which matter most to a low limb.
+fn light_on(bud: Bud, height: Size, leaves_above: Int) -> Size {
+  max(100 - (height - bud.height) / 55 - 25 * leaves_above / (300 + bud.height * 2 / 3), 0)
+}
+
+fn leaf_out(edit limbs: List<Limb>, height: Size, weather: Size) {
   claim limbs.size == old limbs.size and limbs.sum(wood_of) == old limbs.sum(wood_of)
   claim every at, before in old limbs {
     limbs[at].collars == before.collars
@@ -116,8 +120,8 @@ fn leaf_out(edit limbs: List<Limb>, weather: Size) {
 
   var above = 0
   for at in reverse 0..limbs.size {
-    shade = 100 * above / (1300 + limbs[at].bud.height)
-    limbs[at].leaf_out(max(100 - shade, 0), weather)
+    light = light_on(limbs[at].bud, height, above)
+    limbs[at].leaf_out(light, weather)
     above += limbs[at].leaves
   }
 }

@@ -4,25 +4,33 @@ fn grown(seed: u32, years: Int) -> Tree {
   tree
 }
 
-test "a seedling's thirty leaves make 2,700 of wood, all of it below the tip" {
+test "a seedling's thirty leaves make 3,300 of wood, all of it below the tip" {
   tree = grown(1, 1)
-  expect tree.wood() == 2700 and tree.height == 533
+  expect tree.wood() == 3300 and tree.height == 533
   expect tree.radii().count(radius => radius > 0) == 6
 }
 
-test "pruning a living limb makes the next ring thinner" {
+test "pruning a limb can let in enough light to save one below it" {
   var pruned = grown(1, 10)
-  expect pruned.prune(4)
+  expect pruned.prune(7)
+  pruned.grow()
+  expect pruned.limbs[2].life == :living
+  expect grown(1, 11).limbs[2].life == :dead(0)
+}
+
+test "pruning a well-lit limb makes the next ring thinner" {
+  var pruned = grown(1, 10)
+  expect pruned.prune(9)
   pruned.grow()
   expect pruned.trunk[0] < grown(1, 11).trunk[0]
 }
 
 test "pruning a dead limb costs no wood" {
-  var pruned = grown(1, 22)
+  var pruned = grown(1, 14)
   expect pruned.limbs[0].life is :dead(_)
   expect pruned.prune(0)
   pruned.grow()
-  expect pruned.trunk == grown(1, 23).trunk
+  expect pruned.trunk == grown(1, 15).trunk
 }
 
 test "a wild tree tapers, and shades out its low limbs but not its high ones" {
@@ -41,5 +49,5 @@ test "a tree that's stripped every year is stunted, but lives" {
   }
 
   expect tree.leaves() == 30
-  expect tree.height < 5000 and tree.radii()[10] < 100
+  expect tree.height < 6500 and tree.radii()[10] < 100
 }

@@ -2,7 +2,10 @@
 import browser
 import gpu
 import graphics
+import shading
+import ./session
 import ./stage
+import ./viewpoint
 
 var screen: HTMLCanvasElement? = none
 var has_gpu: Bool? = none
@@ -21,13 +24,23 @@ task find_gpu {
 }
 
 task play {
-  run while @has_gpu == true and @screen is some(canvas)
-
+  var last_frame = await Window.next_frame()
   loop {
     now = await Window.next_frame()
-    graphics.resize_to_display(canvas)
-    stage.draw(canvas, F32(now / 1000.0))
+
+    // A hidden tab gets no frames, so the gap is limited.
+    seconds = F32(min(now - last_frame, 250.0) / 1000.0)
+    last_frame = now
+    session.pass_time(seconds)
+    viewpoint.follow_tree(seconds)
+    if @has_gpu == true and @screen is some(canvas) { draw(canvas, F32(now / 1000.0)) }
   }
+}
+
+fn draw(canvas: HTMLCanvasElement, time: F32) {
+  graphics.resize_to_display(canvas)
+  viewpoint.resize(shading.vec2(F32(canvas.client_width), F32(canvas.client_height)))
+  stage.draw(canvas, time)
 }
 
 view Page() {

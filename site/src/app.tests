@@ -1,18 +1,50 @@
-import test_tabs { css, open_blank_tab, open_tab, wait }
+import test_tabs { BrowserTab, TestColor, css, open_blank_tab, open_tab, wait }
 
 with test_tabs
+
+// In this window the pith is at x = 400, and the ground is at y = 480.
+fn open_with_gpu() -> BrowserTab {
+  tab = open_blank_tab()
+  tab.add_gpu()
+  tab.resize(800, 600)
+  tab.set_frame_rate(4)
+  tab.visit("/")
+  skip_ahead(tab, 750ms)
+  tab
+}
+
+// Drawing is slow without a real GPU, so this draws only the last frame.
+fn skip_ahead(tab: BrowserTab, time: Duration) {
+  tab.set_gpu_drawing(false)
+  wait(time - 250ms)
+  tab.set_gpu_drawing(true)
+  wait(250ms)
+}
+
+fn color(tab: BrowserTab, x: Int, y: Int) -> TestColor {
+  tab.color_at(css("canvas"), F64(x), F64(y))
+}
+
+fn is_sky(it: TestColor) -> Bool { it.b > it.g > it.r }
+fn is_green(it: TestColor) -> Bool { it.g > it.r and Int(it.g) > Int(it.b) + 25 }
+fn is_wood(it: TestColor) -> Bool { it.r > 170 and it.r > it.g and Int(it.r) > Int(it.b) + 55 }
 
 test "a browser with no GPU is told so" {
   expect open_tab("/").is_visible("This page needs WebGPU.")
 }
 
 test "there's blue sky above green grass" {
-  tab = open_blank_tab()
-  tab.add_gpu()
-  tab.resize(400, 300)
-  tab.visit("/")
-  wait(50ms)
-  (sky, grass) = (tab.color_at(css("canvas"), 237.0, 5.0), tab.color_at(css("canvas"), 10.0, 290.0))
-  expect sky.b > sky.g > sky.r
-  expect grass.g > grass.r > grass.b
+  set_time_limit(4m)
+  tab = open_with_gpu()
+  expect is_sky(color(tab, 780, 200))
+  expect is_green(color(tab, 10, 500))
+}
+
+test "the trunk is shown in section, and thickens on both sides" {
+  set_time_limit(4m)
+  tab = open_with_gpu()
+  expect is_wood(color(tab, 385, 455)) and is_wood(color(tab, 415, 455))
+  expect is_green(color(tab, 355, 455)) and is_green(color(tab, 445, 455))
+  skip_ahead(tab, 200s)
+  expect is_wood(color(tab, 355, 455)) and is_wood(color(tab, 445, 455))
 }

@@ -2,6 +2,10 @@
 import shading { Rgb, smoothstep, srgb }
 
 pub const midsummer: F32 = 0.45
+pub const end_of_growth: F32 = 0.74
+
+// How much of the year's wood has still to appear.
+pub fn growth_to_come(phase: F32) -> F32 { smoothstep(end_of_growth, 0, phase) }
 
 // Each of these runs from 0 to 1.
 pub data Season { blossom: F32, unfurled: F32, turned: F32, fallen: F32, frost: F32 }

@@ -3,8 +3,8 @@ import shading { Rgb, Vec2, floor, fract, mix, noise, smoothstep, srgb, vec2 }
 import ./paint { chance }
 
 const sapwood = srgb(0xf6dfae)
-const heartwood = srgb(0xe2b07c)
-const latewood_tint = srgb(0xb88664)
+const heartwood = srgb(0xe6b076)
+const latewood_tint = srgb(0xa87450)
 const dark_bark = srgb(0x2e1c1a)
 const light_bark = srgb(0x70483a)
 

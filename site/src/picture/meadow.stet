@@ -7,6 +7,7 @@ import shading {
 import ./paint { Scene, chance, mottle }
 
 const zenith = srgb(0x4f9cc0)
+const pale_blue = srgb(0xa4d2dc)
 const horizon = srgb(0xf8e8c8)
 const winter_sky = srgb(0xb4c2d2)
 const sunlight = srgb(0xfff4dc)
@@ -47,7 +48,8 @@ pub fn draw_grass(edit pass: RenderPass, scene: Scene) {
 fn sky(at: Vec2, scene: Scene) -> Rgb {
   blue = zenith.mix(winter_sky, scene.season.frost * 0.35)
   glow = exp(-(at - vec2(-0.55, 0.42)).length() * 3.2)
-  clear = horizon.mix(blue, 1 - exp(-max(at.y - 0.12, 0) * 4)).mix(sunlight, glow * 0.8)
+  low = horizon.mix(pale_blue, smoothstep(0.14, 0.42, at.y))
+  clear = low.mix(blue, smoothstep(0.25, 0.9, at.y)).mix(sunlight, glow * 0.8)
   drift = vec2(at.x * 2.4 - scene.time * 0.03, at.y * 8)
   cloud = smoothstep(0.54, 0.74, mottle(drift + noise(drift * 3) * 0.25))
   clear.mix(sunlight, cloud * 0.6 * smoothstep(0.2, 0.4, at.y))

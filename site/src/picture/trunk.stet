@@ -3,6 +3,7 @@ import gpu
 import graphics { RenderPass }
 import shading { Quad, Rgba, Vec2, abs, exp, noise, smoothstep, srgb, vec2 }
 import ./grain
+import ./knots { Knots }
 import ./paint { Scene }
 import ./rings { Rings, widening }
 
@@ -10,13 +11,13 @@ const pith = srgb(0x7a4424)
 const cambium = srgb(0xb4c060)
 const below_ground: F32 = 0.16
 
-pub fn draw(edit pass: RenderPass, scene: Scene, grown: Rings, size: Vec2) {
+pub fn draw(edit pass: RenderPass, scene: Scene, grown: Rings, buried: Knots, size: Vec2) {
   outline = Quad.rectangle(vec2(0, size.y / 2), size + vec2(1.2, 2 * below_ground), 0)
   pass.draw_quads(
     gpu.Buffer.of([outline]),
     :alpha,
     quad => quad,
-    (pixel, _) => color_at(pixel.position_2d(), grown, scene),
+    (pixel, _) => color_at(pixel.position_2d(), grown, buried, scene),
   )
 }
 
@@ -27,11 +28,11 @@ fn straightened(at: Vec2) -> F32 {
   (abs(at.x) + wander * min(abs(at.x) * 4, 1)) / (1 + 0.14 * exp(-at.y * 9))
 }
 
-fn color_at(at: Vec2, grown: Rings, scene: Scene) -> Rgba? {
+fn color_at(at: Vec2, grown: Rings, buried: Knots, scene: Scene) -> Rgba? {
   surface = grown.radius(at.y) * widening
   bark_thickness = 0.012 + max(surface, 0) * 0.04
   if abs(at.x) > surface * 1.7 + 0.25 { return none }
-  reach = straightened(at)
+  reach = max(straightened(at) - buried.swelling(at), abs(at.x) * 0.3)
   roughness = (noise(vec2(at.x, at.y * 22)) - 0.5) * bark_thickness * 0.4
   coverage = scene.coverage(surface + bark_thickness + roughness - reach)
   if coverage == 0 { return none }

@@ -27,6 +27,7 @@ fn color(tab: BrowserTab, x: Int, y: Int) -> TestColor {
 
 fn is_sky(it: TestColor) -> Bool { it.b > it.g > it.r }
 fn is_green(it: TestColor) -> Bool { it.g > it.r and Int(it.g) > Int(it.b) + 25 }
+fn is_pink(it: TestColor) -> Bool { it.r > 225 and it.b > it.g }
 fn is_wood(it: TestColor) -> Bool { it.r > 170 and it.r > it.g and Int(it.r) > Int(it.b) + 55 }
 
 test "a browser with no GPU is told so" {
@@ -47,4 +48,19 @@ test "the trunk is shown in section, and thickens on both sides" {
   expect is_green(color(tab, 355, 455)) and is_green(color(tab, 445, 455))
   skip_ahead(tab, 200s)
   expect is_wood(color(tab, 355, 455)) and is_wood(color(tab, 445, 455))
+}
+
+// How many of twelve places in the right of the young crown have such a color.
+fn count_in_crown(tab: BrowserTab, matches: fn(TestColor) -> Bool) -> Int {
+  List.filled_by(12, k => color(tab, 450 + k % 4 * 12, 190 + k / 4 * 12)).count(it => matches(it))
+}
+
+test "the leaves are green in summer and orange in autumn, and give way to blossom" {
+  set_time_limit(4m)
+  tab = open_with_gpu()
+  expect count_in_crown(tab, is_green) >= 7 and count_in_crown(tab, is_pink) == 0
+  skip_ahead(tab, 2250ms)
+  expect count_in_crown(tab, it => Int(it.r) > Int(it.g) + 40 and it.b < 90) >= 7
+  skip_ahead(tab, 2s)
+  expect count_in_crown(tab, is_pink) >= 3
 }

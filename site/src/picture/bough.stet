@@ -19,6 +19,7 @@ pub data Bough {
   end: F32,
   bend: F32 = 0,
   vitality: F32 = 1,
+  light: F32 = 1,
   leaves: F32,
 }
 
@@ -46,6 +47,7 @@ pub fn Bough.of(branch: Limb, number: Size, to_come: F32, time: F32) -> Bough {
     end,
     bend: 0.6 * exp(-years_lived / 2.5) - 0.1 + breeze,
     vitality,
+    light: F32(branch.light) / 100,
     leaves: F32(branch.leaves),
   }
 }
@@ -69,7 +71,8 @@ fn vitality_of(branch: Limb, to_come: F32) -> F32 {
 
 // The shoot at the top of the trunk.
 pub fn Bough.leader(height: F32, leaves: F32) -> Bough {
-  Bough { number: 99, side: 1, foot: height - 0.25, slope: 20, radius: 0.004, end: 0.022, leaves }
+  end = 0.012 + height * 0.004
+  Bough { number: 99, side: 1, foot: height - 0.25, slope: 20, radius: 0.004, end, leaves }
 }
 
 pub fn Bough.is_stub(self) -> Bool { @vitality == 0 }

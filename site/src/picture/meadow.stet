@@ -15,6 +15,7 @@ const haze = srgb(0xb4ccc8)
 const pasture = srgb(0x9cb456)
 const turf = srgb(0x2c4c2a)
 const hay = srgb(0xc8a04c)
+const buttercup = srgb(0xf8d048)
 const snow = srgb(0xdce4e8)
 const pine_green = srgb(0x2c5840)
 const russet = srgb(0xc0682c)
@@ -126,7 +127,8 @@ fn blade_quad(number: F32, scene: Scene) -> Quad {
 fn blade_color(number: F32, uv: Vec2, scene: Scene) -> Rgba {
   green = in_season(turf.mix(pasture, uv.y * 0.6 + chance(number, 3) * 0.45), scene)
   blade = smoothstep(-0.1, 0.1, (1 - uv.y) * 0.36 - abs(uv.x - 0.5)) * smoothstep(0, 0.25, uv.y)
-  bloom = shading.step(0.92, chance(number, 4)) * (1 - scene.season.frost)
-  flower = bloom * smoothstep(0.5, 0.38, vec2(uv.x - 0.5, (uv.y - 0.82) * 2.8).length())
-  green.mix(sunlight, flower).with_alpha(max(blade, flower))
+  bloom = shading.step(0.94, chance(number, 4)) * (1 - scene.season.frost)
+  flower = bloom * smoothstep(0.4, 0.3, vec2(uv.x - 0.5, (uv.y - 0.85) * 5).length())
+  petals = if chance(number, 5) < 0.5 { sunlight } else { buttercup }
+  green.mix(petals, flower).with_alpha(max(blade, flower))
 }

@@ -9,6 +9,7 @@ import ./rings { Rings, widening }
 
 const pith = srgb(0x7a4424)
 const cambium = srgb(0xb4c060)
+const grass_shadow = srgb(0x3c5228)
 const below_ground: F32 = 0.16
 
 pub fn draw(edit pass: RenderPass, scene: Scene, grown: Rings, buried: Knots, size: Vec2) {
@@ -25,7 +26,7 @@ pub fn draw(edit pass: RenderPass, scene: Scene, grown: Rings, buried: Knots, si
 // splays out toward the roots.
 fn straightened(at: Vec2) -> F32 {
   wander = (noise(at * vec2(2.2, 1.5) + 9) - 0.5) * 0.045 + (noise(at * vec2(9, 6)) - 0.5) * 0.009
-  (abs(at.x) + wander * min(abs(at.x) * 4, 1)) / (1 + 0.14 * exp(-at.y * 9))
+  (abs(at.x) + wander * min(abs(at.x) * 4, 1)) / (1 + 0.14 * exp(-max(at.y, 0) * 9))
 }
 
 fn color_at(at: Vec2, grown: Rings, buried: Knots, scene: Scene) -> Rgba? {
@@ -45,6 +46,7 @@ fn color_at(at: Vec2, grown: Rings, buried: Knots, scene: Scene) -> Rgba? {
     .mix(pith, scene.coverage(0.003 + noise(vec2(0, at.y * 14)) * 0.004 - abs(at.x)) * 0.7)
     .mix(cambium, scene.coverage(reach - surface + 0.005) * 0.7)
     .mix(bark, scene.coverage(reach - surface))
+    .mix(grass_shadow, smoothstep(0.07, -0.07, at.y))
     .with_alpha(
       coverage * scene.coverage(at.y + below_ground * (0.9 - noise(vec2(at.x * 60, 0)) * 0.4))
     )

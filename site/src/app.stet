@@ -3,6 +3,7 @@ import browser
 import gpu
 import graphics
 import shading
+import ./pointer
 import ./session
 import ./stage
 import ./viewpoint
@@ -45,7 +46,15 @@ fn draw(canvas: HTMLCanvasElement, time: F32) {
 
 view Page() {
   <main>
-    <canvas role="img" aria-label="A meadow" on.mount={@screen = element}></canvas>
+    <canvas
+      role="img"
+      aria-label="A cherry tree in a meadow, cut open to show its rings and knots"
+      class.pointing={pointer.hovered is not none}
+      on.mount={@screen = element}
+      on.pointermove={pointer.move(event)}
+      on.pointerleave={pointer.leave()}
+      on.pointerup={pointer.tap(event)}
+    ></canvas>
     if @has_gpu == false { <p>"This page needs WebGPU."</p> }
   </main>
 }

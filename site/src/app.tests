@@ -28,6 +28,7 @@ fn color(tab: BrowserTab, x: Int, y: Int) -> TestColor {
 fn is_sky(it: TestColor) -> Bool { it.b > it.g > it.r }
 fn is_green(it: TestColor) -> Bool { it.g > it.r and Int(it.g) > Int(it.b) + 25 }
 fn is_pink(it: TestColor) -> Bool { it.r > 225 and it.b > it.g }
+fn is_bark(it: TestColor) -> Bool { it.r < 125 and Int(it.r) > Int(it.g) + 8 }
 fn is_wood(it: TestColor) -> Bool { it.r > 170 and it.r > it.g and Int(it.r) > Int(it.b) + 55 }
 
 test "a browser with no GPU is told so" {
@@ -63,4 +64,24 @@ test "the leaves are green in summer and orange in autumn, and give way to bloss
   expect count_in_crown(tab, it => Int(it.r) > Int(it.g) + 40 and it.b < 90) >= 7
   skip_ahead(tab, 2s)
   expect count_in_crown(tab, is_pink) >= 3
+}
+
+fn click_at(tab: BrowserTab, x: Int, y: Int) {
+  tab.point_at(css("canvas"), F64(x), F64(y))
+  tab.pointer_down()
+  tab.pointer_up()
+}
+
+fn has_bark(tab: BrowserTab, x: Int, near_y: Int) -> Bool {
+  [-6, -3, 0, 3, 6].any(offset => is_bark(color(tab, x, near_y + offset)))
+}
+
+test "a click saws off that limb, which falls to the grass" {
+  set_time_limit(4m)
+  tab = open_with_gpu()
+  expect has_bark(tab, 495, 343) and not has_bark(tab, 495, 455)
+  click_at(tab, 500, 350)
+  skip_ahead(tab, 750ms)
+  expect not has_bark(tab, 495, 343) and has_bark(tab, 495, 455)
+  expect is_wood(color(tab, 355, 325))
 }

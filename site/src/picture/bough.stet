@@ -21,6 +21,8 @@ pub data Bough {
   vitality: F32 = 1,
   light: F32 = 1,
   leaves: F32,
+  falling_for: F32 = 0,
+  opacity: F32 = 1,
 }
 
 fn reach(millimeters: Int) -> F32 { meters(millimeters) * widening }
@@ -89,7 +91,21 @@ pub fn Bough.center_at(self, out: F32) -> Vec2 {
 }
 
 // `along` runs from 0 at the bark to 1 at the tip.
-pub fn Bough.point(self, along: F32) -> Vec2 { @center_at(mix(@bark, @end, along)) }
+pub fn Bough.point(self, along: F32) -> Vec2 { @carried(@center_at(mix(@bark, @end, along))) }
+
+// Where a part of the limb has got to since it came off. It tips outward, and lands flat.
+fn Bough.carried(self, at: Vec2) -> Vec2 {
+  butt = vec2(@bark * @side, @foot + @bark * @slope)
+  progress = shading.saturate(@falling_for / sqrt(max(butt.y, 0.1) / 2.5))
+  tilt = direction(-@side * (@slope + @bend * (@end - @bark)).atan() * progress)
+  butt + (at - butt).rotate(tilt) + vec2(@side * 0.35, (0.1 - butt.y) * progress) * progress
+}
+
+// Moves a limb that has come off. It lies in the grass for a moment, and then fades away.
+pub fn Bough.fall(edit self, seconds: F32) {
+  @falling_for += seconds
+  @opacity = shading.smoothstep(3.5, 2.2, @falling_for)
+}
 
 // Where a twig starts and ends. They alternate above and below, and get shorter toward the tip.
 pub fn Bough.twig(self, which: F32) -> (Vec2, Vec2) {
@@ -103,4 +119,23 @@ pub fn Bough.twig(self, which: F32) -> (Vec2, Vec2) {
   // A dead limb drops its twigs one by one.
   kept = shading.smoothstep(0, 0.1, @vitality + 0.2 - chance(item, 3))
   (start, start + ahead.rotate(direction(turn)) * (length * kept))
+}
+
+// How far a place is from the limb. Twigs count as a little further off than they are, so that they
+// never hide another limb that they cross.
+pub fn Bough.distance_to(self, at: Vec2) -> F32 {
+  var nearest = distance_to_line(at, @center_at(0), @point(0))
+  for k in 0..twig_count {
+    (from, to) = (@point(F32(k) / twig_count), @point(F32(k + 1) / twig_count))
+    (fork, tip) = @twig(F32(k))
+    nearest =
+      min(nearest, min(distance_to_line(at, from, to), distance_to_line(at, fork, tip) + 0.06))
+  }
+
+  nearest
+}
+
+fn distance_to_line(at: Vec2, from: Vec2, to: Vec2) -> F32 {
+  along = shading.saturate((at - from).dot(to - from) / max((to - from).length_squared(), 0.000001))
+  (at - from.mix(to, along)).length()
 }

@@ -10,7 +10,11 @@ const sticks_per_limb = 12
 const bark_thickness: F32 = 0.012
 const weathered = srgb(0x9a948a)
 
-data Stick { from: Vec2, to: Vec2, from_radius: F32, to_radius: F32, vitality: F32 }
+data Stick { from: Vec2, to: Vec2, from_radius: F32, to_radius: F32, vitality: F32, opacity: F32 }
+
+fn Stick.on(it: Bough, from: Vec2, to: Vec2, from_radius: F32, to_radius: F32) -> Stick {
+  Stick { from, to, from_radius, to_radius, vitality: it.vitality, opacity: it.opacity }
+}
 
 pub fn draw(edit pass: RenderPass, scene: Scene, boughs: [Bough]) {
   pass.draw_quads(
@@ -25,25 +29,17 @@ pub fn draw(edit pass: RenderPass, scene: Scene, boughs: [Bough]) {
 fn sticks_of(it: Bough) -> List<Stick> {
   var sticks = List<Stick>()
   if it.is_stub() { return sticks }
-  vitality = it.vitality
   for which in 0..bough.twig_count {
     (from, to) = it.twig(F32(which))
-    from_radius = 0.003 + (to - from).length() * 0.014
-    (elbow, waist) =
-      ((from + to) / 2 - (to - from).perpendicular() * (it.side * 0.11), from_radius * 0.6)
-    sticks.push(Stick { from, to: elbow, from_radius, to_radius: waist, vitality })
-    sticks.push(Stick { from: elbow, to, from_radius: waist, to_radius: 0.0015, vitality })
+    radius = 0.003 + (to - from).length() * 0.014
+    elbow = (from + to) / 2 - (to - from).perpendicular() * (it.side * 0.11)
+    sticks.push(Stick.on(it, from, elbow, radius, radius * 0.6))
+    sticks.push(Stick.on(it, elbow, to, radius * 0.6, 0.0015))
   }
 
   for k in reverse 0..sticks_per_limb {
     (near, far) = (F32(k) / sticks_per_limb, F32(k + 1) / sticks_per_limb)
-    sticks.push(Stick {
-      from: it.point(near),
-      to: it.point(far),
-      from_radius: girth(it, near),
-      to_radius: girth(it, far),
-      vitality,
-    })
+    sticks.push(Stick.on(it, it.point(near), it.point(far), girth(it, near), girth(it, far)))
   }
 
   sticks.filter(stick => (stick.to - stick.from).length() > 0.001)
@@ -61,5 +57,5 @@ fn Stick.color_at(self, at: Vec2, scene: Scene) -> Rgba {
   living = grain.bark(shading.vec2(at.y, at.x), light)
   dead = weathered * (0.2 + light * 0.5 + living.r * 2)
   dead.mix(living, shading.smoothstep(0.75, 1, @vitality))
-    .with_alpha(scene.coverage(radius - offset.length()))
+    .with_alpha(scene.coverage(radius - offset.length()) * @opacity)
 }

@@ -13,7 +13,7 @@ const stamens = srgb(0xd0607c)
 pub type Layer = behind | in_front
 
 // `on` is its limb's place in the list that's drawn, and `seed` makes it differ from other leaves.
-data Leaf { on: u32, twig: F32, seed: F32, depth: F32, light: F32 }
+data Leaf { on: u32, twig: F32, seed: F32, depth: F32, light: F32, opacity: F32 }
 
 pub fn draw(edit pass: RenderPass, scene: Scene, boughs: [Bough], layer: Layer) {
   (limbs, leaves) = (gpu.Buffer.of(boughs), gpu.Buffer.of(leaves_of(boughs, layer)))
@@ -38,7 +38,14 @@ fn leaves_of(boughs: [Bough], layer: Layer) -> List<Leaf> {
     light = shading.mix(it.light * 0.6 + 0.12, it.light * 0.3, depth)
     for k in Int(layer)..it.leaves.to_int_clamped(0, 10_000) by 2 {
       twig = F32(k / 2 % bough.twig_count)
-      leaves.push(Leaf { on: u32(on), twig, seed: it.number * 1000 + F32(k), depth, light })
+      leaves.push(Leaf {
+        on: u32(on),
+        twig,
+        seed: it.number * 1000 + F32(k),
+        depth,
+        light,
+        opacity: it.opacity,
+      })
     }
   }
 
@@ -76,7 +83,7 @@ fn Leaf.color_at(self, uv: Vec2, scene: Scene) -> Rgba {
   fold = smoothstep(-0.1, 0.1, across) * 0.1
   shade = saturate(@light * (0.3 + chance(@seed, 8)) + fold + shading.modulo(@twig, 3) * 0.05 - 0.1)
   (scene.season.leaf_color(shade) * (0.65 + @light * 0.7)).with_alpha(
-    smoothstep(0, 0.16, half_width - abs(across))
+    smoothstep(0, 0.16, half_width - abs(across)) * @opacity
   )
 }
 
@@ -91,7 +98,7 @@ fn Leaf.flower_color_at(self, uv: Vec2) -> Rgba {
   edge = 0.62 + abs(cos(at.y.atan2(at.x + 0.0001) * 2.5)) * 0.36
   petal = petal_pink.mix(petal_white, saturate(@light * 1.2 + chance(@seed, 11) * 0.5 - 0.2))
   stamens.mix(petal, smoothstep(0.05, 0.35, at.length()))
-    .with_alpha(smoothstep(0, 0.15, edge - at.length()))
+    .with_alpha(smoothstep(0, 0.15, edge - at.length()) * @opacity)
 }
 
 test "the two layers together have every leaf, once" {

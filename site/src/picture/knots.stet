@@ -56,7 +56,7 @@ pub fn Knots.swelling(self, at: Vec2) -> F32 {
     radius = @radius_of(it, reach)
     gap = vec2(max(reach - it.end, 0) * 0.42, off_center).length() - radius
     nearness = exp(-(gap + shading.sqrt(gap * gap + 0.0003)) / (radius * 2.2 + 0.04))
-    grip = mix(1.35, 0.8, smoothstep(0, 0.16, reach - it.tight_to))
+    grip = mix(1.3, 0.8, smoothstep(-0.1, 0.06, reach - it.tight_to))
     total += radius * grip * nearness * smoothstep(0.6, 0.3, off_center)
   }
 

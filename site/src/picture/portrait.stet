@@ -37,6 +37,11 @@ pub fn Portrait.new(grown: Tree, history: History, to_come: F32, time: F32) -> P
   }
 }
 
+// Thins out a limb, to show what the crown would look like without it.
+pub fn Portrait.threaten(edit self, which: Size) { @crown[which].opacity = 0.45 }
+
+pub fn Portrait.add_falling(edit self, falling: [Bough]) { @crown.extend(falling) }
+
 pub fn Portrait.draw_crown(self, edit pass: RenderPass, scene: Scene) {
   foliage.draw(edit pass, scene, @crown, :behind)
   branches.draw(edit pass, scene, @crown)

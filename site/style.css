@@ -1,5 +1,60 @@
-html, body { margin: 0; height: 100%; overflow: hidden; font: 16px/1.5 system-ui, sans-serif; color: white; background: black; }
-canvas { position: fixed; inset: 0; width: 100%; height: 100%; touch-action: none; }
-p { position: fixed; margin: 1rem; }
+@import "stet/look";
 
+@palette { color: #9a4a22; gray: warm }
+
+:root {
+  --font-heading: "Iowan Old Style", "Palatino Linotype", Palatino, Georgia, serif;
+  --paper: #fbf4e4;
+  --ink: #33241a;
+  --faded-ink: #6d5843;
+}
+
+html, body { height: 100%; overflow: hidden; background: #a4d2dc; }
+canvas { position: fixed; inset: 0; width: 100%; height: 100%; touch-action: none; }
 canvas.pointing { cursor: pointer; }
+
+.paper {
+  position: fixed;
+  --secondary: #eee1c6;
+  --accent: #e6d5b4;
+  color: var(--ink);
+  background: color-mix(in srgb, var(--paper) 93%, transparent);
+  border-radius: 10px;
+  box-shadow: 0 2px 14px #1c140a30;
+}
+
+.apology { inset: 45% auto auto 50%; translate: -50%; padding: 1rem 1.5rem; }
+
+.notes { top: 20px; left: 20px; width: 250px; padding: 16px 18px; display: grid; gap: 10px; }
+.notes > * { margin: 0; }
+.notes h1 { font: italic 17px/1.2 var(--font-heading); letter-spacing: 0; color: #8c411c; }
+.notes h2 { font: 600 34px/1 var(--font-heading); }
+.notes h2 small { font-size: 16px; font-weight: 400; letter-spacing: 0; color: var(--faded-ink); }
+.advice { font: italic 15px/1.35 var(--font-heading); }
+
+.figures { display: grid; grid-template-columns: 1fr 1fr; gap: 8px; padding: 10px 0; border-block: 1px solid #33241a22; }
+.figures dt { font-size: 12px; color: var(--faded-ink); }
+.figures dd { margin: 0; font: 600 20px/1.2 var(--font-heading); font-variant-numeric: tabular-nums lining-nums; }
+
+.controls {
+  inset: auto 20px 16px;
+  max-width: 900px;
+  margin-inline: auto;
+  padding: 10px 12px;
+  display: flex;
+  align-items: center;
+  gap: 8px;
+}
+
+.controls [aria-pressed="true"] { color: var(--paper); background: var(--ink); }
+
+/* In a narrow window, the notes run along the top. viewpoint.stet leaves room for them. */
+@media (width < 800px) {
+  .notes { inset: 8px 8px auto; width: auto; padding: 10px 12px; gap: 6px; grid-template-columns: 1fr auto; align-items: baseline; }
+  .notes > :not(h1, h2) { grid-column: 1 / -1; }
+  .notes h2 { font-size: 22px; }
+  .advice { font-size: 14px; }
+  .figures { grid-template-columns: repeat(4, 1fr); padding: 5px 0; }
+  .figures dd { font-size: 17px; }
+  .controls { inset: auto 8px 8px; padding: 8px; gap: 4px; flex-wrap: wrap; justify-content: space-between; }
+}

@@ -3,6 +3,8 @@ import browser
 import gpu
 import graphics
 import shading
+import ./page/controls { Controls }
+import ./page/notebook { Notebook }
 import ./pointer
 import ./session
 import ./stage
@@ -32,7 +34,7 @@ task play {
     // A hidden tab gets no frames, so the gap is limited.
     seconds = F32(min(now - last_frame, 250.0) / 1000.0)
     last_frame = now
-    session.pass_time(seconds)
+    if not controls.shows_help { session.pass_time(seconds) }
     viewpoint.follow_tree(seconds)
     if @has_gpu == true and @screen is some(canvas) { draw(canvas, F32(now / 1000.0)) }
   }
@@ -45,7 +47,7 @@ fn draw(canvas: HTMLCanvasElement, time: F32) {
 }
 
 view Page() {
-  <main>
+  <main class="light" on.keydown={controls.press(event)}>
     <canvas
       role="img"
       aria-label="A cherry tree in a meadow, cut open to show its rings and knots"
@@ -55,6 +57,11 @@ view Page() {
       on.pointerleave={pointer.leave()}
       on.pointerup={pointer.tap(event)}
     ></canvas>
-    if @has_gpu == false { <p>"This page needs WebGPU."</p> }
+    <section class="notes paper">
+      <h1>"The Plank and Its Knots"</h1>
+      <Notebook/>
+    </section>
+    <Controls/>
+    if @has_gpu == false { <p class="apology paper">"This page needs WebGPU."</p> }
   </main>
 }

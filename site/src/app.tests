@@ -1,4 +1,5 @@
 import test_tabs { BrowserTab, TestColor, css, open_blank_tab, open_tab, wait }
+import ./rules/tree { Tree }
 
 with test_tabs
 
@@ -84,4 +85,50 @@ test "a click saws off that limb, which falls to the grass" {
   skip_ahead(tab, 750ms)
   expect not has_bark(tab, 495, 343) and has_bark(tab, 495, 455)
   expect is_wood(color(tab, 355, 325))
+}
+
+fn open_page() -> BrowserTab {
+  tab = open_blank_tab()
+  tab.set_frame_rate(4)
+  tab.visit("/")
+  tab
+}
+
+fn heading(tab: BrowserTab) -> Text { tab.texts(css(".notes h2")).join("") }
+fn figures(tab: BrowserTab) -> List<Text> { tab.texts(css(".figures dd")) }
+
+test "a year takes six seconds, or one in a hurry, and waits for a pause or the help" {
+  tab = open_page()
+  expect heading(tab) == "Year 6 of 40"
+  wait(12s)
+  expect heading(tab) == "Year 8 of 40"
+  tab.click("Pause")
+  wait(12s)
+  tab.click("Go on")
+  tab.press("?")
+  wait(12s)
+  tab.click("Close")
+  expect heading(tab) == "Year 8 of 40"
+  tab.click("Hurry")
+  wait(4500ms)
+  expect heading(tab) == "Year 12 of 40"
+}
+
+test "the notes count the leaves that pruning costs, and warn of a thin crown" {
+  tab = open_page()
+  expect figures(tab) == ["425", "10 cm", "£0", "£0"]
+  expect tab.has_text(css(".advice"), "Tap a limb")
+  tab.click("Prune lowest")
+  expect figures(tab)[0] == "{425 - Tree.wild(1, 6).limbs[0].leaves}"
+  for _ in 0..9 { tab.press("x") }
+  expect figures(tab)[0] == "30" and tab.is_disabled("Prune lowest")
+  expect tab.has_text(css(".advice"), "The crown is thin")
+}
+
+test "the notes point out dead limbs until they're pruned" {
+  tab = open_page()
+  wait(18s)
+  expect tab.has_text(css(".advice"), "around 1 dead limb.")
+  tab.click("Prune lowest")
+  expect tab.has_text(css(".advice"), "fading in the shade")
 }

@@ -1,15 +1,24 @@
 // The tree that's being tended, and its calendar.
+import shading
 import ./picture/bough { Bough }
 import ./picture/portrait
 import ./picture/season
+import ./rules/sawmill
 import ./rules/tree { Tree }
 
 pub const first_year = 6
 pub const last_year = 40
 
 const seconds_a_year: F32 = 6
+const hurried_seconds_a_year: F32 = 1
 
-pub var standing: Tree = sapling(1)
+pub var standing: Tree = Tree.wild(1, first_year)
+pub live year = @standing.age()
+pub live boards = sawmill.saw(@standing)
+
+// The same tree in the same weather, as it would be if it had been left alone.
+pub live wild = Tree.wild(@standing.seed, @year)
+pub live wild_worth = sawmill.value(sawmill.saw(@wild))
 
 // The rules grow a whole year at once, as it begins. This is how much of it the picture has shown.
 pub var phase: F32 = 0.3
@@ -19,17 +28,26 @@ pub live to_come = season.growth_to_come(@phase)
 // Limbs that have been sawn off, or have snapped, and are still in sight.
 pub var falling: List<Bough> = []
 
-fn sapling(seed: u32) -> Tree {
-  var young = Tree(seed)
-  for _ in 0..first_year { young.grow() }
-  young
-}
+pub var is_paused = false
+pub var is_hurrying = false
+
+// This follows `is_hurrying` from 0 to 1. Hurried seasons would flicker, so it holds them at
+// summer.
+var haste: F32 = 0
+pub live time_of_year = season.Season.at(@phase).calmed(@haste)
+
+pub fn toggle_pause() { @is_paused = not @is_paused }
+
+pub fn toggle_hurry() { (@is_hurrying, @is_paused) = (not @is_hurrying, false) }
 
 pub fn pass_time(seconds: F32) {
   for edit it in @falling { it.fall(seconds) }
   @falling.retain(it => it.opacity > 0)
-  @phase += seconds / seconds_a_year
-  if @standing.age() == last_year { @phase = min(@phase, season.end_of_growth) }
+  @haste = shading.saturate(@haste + (if @is_hurrying { seconds } else { -seconds }) * 2)
+  if @is_paused { return }
+
+  @phase += seconds / shading.mix(seconds_a_year, hurried_seconds_a_year, @haste)
+  if @year == last_year { @phase = min(@phase, season.end_of_growth) }
   if @phase >= 1 {
     @phase -= 1
     begin_year()

@@ -6,7 +6,6 @@ import ./picture/meadow
 import ./picture/paint { Scene }
 import ./picture/portrait { History, Portrait }
 import ./picture/sawdust
-import ./picture/season { Season }
 import ./pointer
 import ./session
 import ./viewpoint
@@ -17,7 +16,7 @@ pub fn draw(canvas: HTMLCanvasElement, time: F32) {
   frame = graphics.Frame.new(canvas)
   camera = viewpoint.current()
   pixel = camera.pixel * camera.window.y / F32(frame.height)
-  scene = Scene { camera, season: Season.at(session.phase), time, pixel }
+  scene = Scene { camera, season: session.time_of_year, time, pixel }
   var subject = Portrait(session.standing, @history, session.to_come, time)
   if pointer.hovered is some(which) { subject.threaten(which) }
   subject.add_falling(session.falling)

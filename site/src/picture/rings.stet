@@ -61,8 +61,7 @@ pub fn Rings.growth_at(self, radius: F32, height: F32) -> Growth {
 }
 
 test "wood is dated to the year in which the trunk grew past it" {
-  var grown = Tree(1)
-  for _ in 0..40 { grown.grow() }
+  grown = Tree.wild(1, 40)
   year = each(8, 20, 39)
   between = meters(grown.rings[year - 1].radii[10] + grown.rings[year].radii[10]) / 2
   expect floor(Rings(outlines(grown), 40).growth_at(between, 1).year) == F32(year)

@@ -9,6 +9,7 @@ pub fn growth_to_come(phase: F32) -> F32 { smoothstep(end_of_growth, 0, phase) }
 
 // Each of these runs from 0 to 1.
 pub data Season { blossom: F32, unfurled: F32, turned: F32, fallen: F32, frost: F32 }
+pub Season is vector
 
 pub fn Season.at(phase: F32) -> Season {
   Season {
@@ -19,6 +20,9 @@ pub fn Season.at(phase: F32) -> Season {
     frost: smoothstep(0.84, 1, phase) + smoothstep(0.14, 0, phase),
   }
 }
+
+// The same season, with `amount` of its difference from midsummer taken out.
+pub fn Season.calmed(self, amount: F32) -> Season { self + (Season.at(midsummer) - self) * amount }
 
 const deep_green = srgb(0x2c6238)
 const fresh_green = srgb(0xa4c648)

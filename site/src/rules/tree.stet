@@ -37,6 +37,13 @@ pub fn Tree.new(seed: u32) -> Tree {
   Tree { seed, buds: fortune.buds(seed, greatest_height), trunk: List.filled(level_count, 0) }
 }
 
+// A tree that nobody has pruned.
+pub fn Tree.wild(seed: u32, years: Int) -> Tree {
+  var grown = Tree(seed)
+  for _ in 0..years { grown.grow() }
+  grown
+}
+
 pub fn Tree.age(self) -> Size { @rings.size }
 pub fn Tree.leaves(self) -> Int { leaves_on(@limbs) }
 pub fn Tree.wood(self) -> Int { @trunk.sum() + @limbs.sum(wood_of) }

@@ -1,40 +1,34 @@
-fn grown(seed: u32, years: Int) -> Tree {
-  var tree = Tree(seed)
-  for _ in 0..years { tree.grow() }
-  tree
-}
-
 test "a seedling's thirty leaves make 3,300 of wood, all of it below the tip" {
-  tree = grown(1, 1)
+  tree = Tree.wild(1, 1)
   expect tree.wood() == 3300 and tree.height == 533
   expect tree.radii().count(radius => radius > 0) == 6
 }
 
 test "pruning a limb can let in enough light to save one below it" {
-  var pruned = grown(1, 10)
+  var pruned = Tree.wild(1, 10)
   expect pruned.prune(7)
   pruned.grow()
   expect pruned.limbs[2].life == :living
-  expect grown(1, 11).limbs[2].life == :dead(0)
+  expect Tree.wild(1, 11).limbs[2].life == :dead(0)
 }
 
 test "pruning a well-lit limb makes the next ring thinner" {
-  var pruned = grown(1, 10)
+  var pruned = Tree.wild(1, 10)
   expect pruned.prune(9)
   pruned.grow()
-  expect pruned.trunk[0] < grown(1, 11).trunk[0]
+  expect pruned.trunk[0] < Tree.wild(1, 11).trunk[0]
 }
 
 test "pruning a dead limb costs no wood" {
-  var pruned = grown(1, 14)
+  var pruned = Tree.wild(1, 14)
   expect pruned.limbs[0].life is :dead(_)
   expect pruned.prune(0)
   pruned.grow()
-  expect pruned.trunk == grown(1, 15).trunk
+  expect pruned.trunk == Tree.wild(1, 15).trunk
 }
 
 test "a wild tree tapers, and shades out its low limbs but not its high ones" {
-  tree = grown(each(0, 1, 2, 77, 4_294_967_295), 40)
+  tree = Tree.wild(each(0, 1, 2, 77, 4_294_967_295), 40)
   radii = tree.radii()
   for level in 1..level_count { expect radii[level] <= radii[level - 1] + 1 }
   expect tree.limbs[..5].all(branch => branch.life is not :living)

@@ -1,0 +1,76 @@
+// The bar along the bottom of the page, and the keys that do the same things.
+import icons { Icon }
+import widgets/dialog
+import widgets/shortcuts
+import widgets/tooltips
+import ../session
+
+type Command = pause | hurry | prune | help
+
+var listener = shortcuts.Listener()
+pub var shows_help = false
+
+live commands = [
+  shortcuts.Command { id: Command.pause, label: "Pause or go on", keys: "p" },
+  shortcuts.Command { id: Command.hurry, label: "Hurry the years", keys: "f" },
+  shortcuts.Command { id: Command.prune, label: "Prune the lowest limb", keys: "x" },
+  shortcuts.Command { id: Command.help, label: "How to play", keys: "?" },
+]
+
+live lowest_limb = session.standing.limbs.find_where(branch => branch.life is not :stub(_))
+
+fn run(command: Command) {
+  match command {
+    :pause => session.toggle_pause()
+    :hurry => session.toggle_hurry()
+    :prune => if @lowest_limb is some(which) { session.prune(which) }
+    :help => @shows_help = true
+  }
+}
+
+pub fn press(event: KeyEvent) {
+  if @listener.press(event, @commands) is some(command) { run(command) }
+}
+
+pub view Controls() {
+  <footer class="controls paper">
+    <IconButton
+      label={if session.is_paused { "Go on" } else { "Pause" }}
+      icon={if session.is_paused { icons.play } else { icons.pause }}
+      on.click={run(:pause)}
+    />
+    <IconButton
+      label="Hurry"
+      icon={icons.fast_forward}
+      aria-pressed={session.is_hurrying}
+      on.click={run(:hurry)}
+    />
+    <button disabled={@lowest_limb is none} on.click={run(:prune)}>
+      <Icon name={icons.scissors}/>"Prune lowest"
+    </button>
+    <IconButton label="How to play" icon={icons.info} on.click={run(:help)}/>
+  </footer>
+  if @shows_help { <Help/> }
+  <tooltips.Tooltips/>
+}
+
+view IconButton(label: Str, icon: icons.Drawing, ...button) {
+  <button class="ghost icon" aria-label={label} data-tip={label} ...><Icon name={icon}/></button>
+}
+
+view Help() {
+  <dialog.Dialog aria-label="How to play" on.close={@shows_help = false}>
+    <h2>"How to play"</h2>
+    <p>
+      "Each year, this cherry's leaves wrap it in a new sleeve of wood. The more leaves it opens in spring, the thicker the sleeve."
+    </p>
+    <p>
+      "Wood that grows around a living limb makes a tight knot. Around a dead limb or a stub, it makes a loose one. Once it has closed over a stub, it's clear."
+    </p>
+    <p>
+      "Clear boards pay best. Prune too soon and the trunk stays thin. Prune too late and the knots are already in it."
+    </p>
+    <shortcuts.Sheet commands={@commands}/>
+    <button class="primary" on.click={@shows_help = false}>"Close"</button>
+  </dialog.Dialog>
+}

@@ -48,12 +48,24 @@ canvas.pointing { cursor: pointer; }
 
 .controls [aria-pressed="true"] { color: var(--paper); background: var(--ink); }
 
+.timeline { position: relative; flex: 1; height: 40px; margin-inline: 6px; }
+.timeline > * { position: absolute; inset: 0; width: 100%; height: 100%; margin: 0; }
+.timeline .unpruned { fill: #33241a1c; }
+.timeline .grown { fill: #cf9455; }
+.timeline .cut { fill: #a5301c; }
+.timeline input { appearance: none; background: none; cursor: ew-resize; }
+.timeline input::-webkit-slider-runnable-track { height: 100%; background: none; }
+.timeline input::-webkit-slider-thumb { appearance: none; box-sizing: border-box; width: calc(100% / 35); height: 100%; margin: 0; border: 2px solid var(--ink); border-radius: 3px; background: none; box-shadow: none; }
+.timeline input::-moz-range-track { background: none; }
+.timeline input::-moz-range-thumb { box-sizing: border-box; width: calc(100% / 35); height: 100%; border: 2px solid var(--ink); border-radius: 3px; background: none; }
+
 /* In a narrow window, the notes run along the top. viewpoint.stet leaves room for them. */
 @media (width < 800px) {
   .notes { inset: 8px 8px auto; width: auto; padding: 10px 12px; gap: 6px; grid-template-columns: 1fr auto; align-items: baseline; }
   .notes > :not(h1, h2) { grid-column: 1 / -1; }
   .notes h2 { font-size: 22px; }
   .advice { font-size: 14px; }
+  .timeline { flex-basis: 100%; order: -1; height: 34px; margin: 0 0 2px; }
   .figures { grid-template-columns: repeat(4, 1fr); padding: 5px 0; }
   .figures dd { font-size: 17px; }
   .controls { inset: auto 8px 8px; padding: 8px; gap: 4px; flex-wrap: wrap; justify-content: space-between; }

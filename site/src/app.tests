@@ -22,13 +22,19 @@ fn skip_ahead(tab: BrowserTab, time: Duration) {
   wait(250ms)
 }
 
+fn go_to_year(tab: BrowserTab, year: Int) {
+  tab.set_gpu_drawing(false)
+  tab.type("Year", "{year}")
+  skip_ahead(tab, 2s)
+}
+
 fn color(tab: BrowserTab, x: Int, y: Int) -> TestColor {
   tab.color_at(css("canvas"), F64(x), F64(y))
 }
 
 fn is_sky(it: TestColor) -> Bool { it.b > it.g > it.r }
 fn is_green(it: TestColor) -> Bool { it.g > it.r and Int(it.g) > Int(it.b) + 25 }
-fn is_pink(it: TestColor) -> Bool { it.r > 225 and it.b > it.g }
+fn is_blossom(it: TestColor) -> Bool { it.r > 240 and it.b > 180 }
 fn is_bark(it: TestColor) -> Bool { it.r < 125 and Int(it.r) > Int(it.g) + 8 }
 fn is_wood(it: TestColor) -> Bool { it.r > 170 and it.r > it.g and Int(it.r) > Int(it.b) + 55 }
 
@@ -48,7 +54,7 @@ test "the trunk is shown in section, and thickens on both sides" {
   tab = open_with_gpu()
   expect is_wood(color(tab, 385, 455)) and is_wood(color(tab, 415, 455))
   expect is_green(color(tab, 355, 455)) and is_green(color(tab, 445, 455))
-  skip_ahead(tab, 200s)
+  go_to_year(tab, 40)
   expect is_wood(color(tab, 355, 455)) and is_wood(color(tab, 445, 455))
 }
 
@@ -60,11 +66,11 @@ fn count_in_crown(tab: BrowserTab, matches: fn(TestColor) -> Bool) -> Int {
 test "the leaves are green in summer and orange in autumn, and give way to blossom" {
   set_time_limit(4m)
   tab = open_with_gpu()
-  expect count_in_crown(tab, is_green) >= 7 and count_in_crown(tab, is_pink) == 0
+  expect count_in_crown(tab, is_green) >= 7 and count_in_crown(tab, is_blossom) == 0
   skip_ahead(tab, 2250ms)
   expect count_in_crown(tab, it => Int(it.r) > Int(it.g) + 40 and it.b < 90) >= 7
   skip_ahead(tab, 2s)
-  expect count_in_crown(tab, is_pink) >= 3
+  expect count_in_crown(tab, is_blossom) >= 3
 }
 
 fn click_at(tab: BrowserTab, x: Int, y: Int) {
@@ -131,4 +137,21 @@ test "the notes point out dead limbs until they're pruned" {
   expect tab.has_text(css(".advice"), "around 1 dead limb.")
   tab.click("Prune lowest")
   expect tab.has_text(css(".advice"), "fading in the shade")
+}
+
+test "sliding back undoes a cut, which is kept for sliding forward until the tree grows again" {
+  tab = open_page()
+  tab.type("Year", "9")
+  tab.click("Prune lowest")
+  tab.type("Year", "7")
+  expect tab.count(css(".timeline .grown")) == 2
+  tab.type("Year", "10")
+  expect heading(tab) == "Year 10 of 40" and not tab.has_text(css(".advice"), "dead limb")
+  expect tab.attribute(css(".timeline .cut"), "x") == "31"
+
+  tab.type("Year", "8")
+  tab.click("Go on")
+  wait(12s)
+  expect heading(tab) == "Year 10 of 40" and tab.has_text(css(".advice"), "dead limb")
+  expect tab.count(css(".timeline .cut")) == 0
 }

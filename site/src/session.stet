@@ -14,6 +14,12 @@ const hurried_seconds_a_year: F32 = 1
 
 pub var standing: Tree = Tree.wild(1, first_year)
 pub live year = @standing.age()
+
+// While the slider is being moved, this remembers the cuts of later years. They're forgotten once
+// the tree grows or is pruned again.
+var before_turning: Tree? = none
+pub live plan = @before_turning else @standing
+
 pub live boards = sawmill.saw(@standing)
 
 // The same tree in the same weather, as it would be if it had been left alone.
@@ -60,6 +66,7 @@ fn begin_year() {
 
   before = portrait.boughs_of(@standing, 0, 0)
   @standing.grow()
+  @before_turning = none
   for which, it in before {
     has_snapped = not it.is_stub() and @standing.limbs[which].life is :stub(_)
     if has_snapped { @falling.push(it) }
@@ -68,5 +75,14 @@ fn begin_year() {
 
 pub fn prune(which: Size) {
   before = Bough.of(@standing.limbs[which], which, @to_come, 0)
-  if @standing.prune(which) { @falling.push(before) }
+  if not @standing.prune(which) { return }
+  @falling.push(before)
+  @before_turning = none
+}
+
+// Goes to the summer of another year, and waits there.
+pub fn turn_to(wanted: Int) {
+  whole_life = copy @plan
+  @standing = whole_life.at_age(wanted.clamp(first_year, last_year))
+  (@before_turning, @phase, @is_paused, @falling) = (whole_life, season.midsummer, true, [])
 }

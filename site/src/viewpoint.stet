@@ -1,7 +1,7 @@
 // Where the camera is. It backs away as the tree grows.
 import shading { Vec2, exp, vec2 }
 import ./picture/camera { Camera }
-import ./picture/rings { meters }
+import ./picture/portrait
 import ./session
 
 // The page's controls cover this many pixels at the bottom of the window.
@@ -16,11 +16,13 @@ var window_size: Vec2 = vec2(1280, 800)
 // The height in meters that the picture has room for.
 pub var room: F32 = room_needed()
 
-fn room_needed() -> F32 { meters(session.standing.height) * 1.1 + 0.4 }
+fn room_needed() -> F32 {
+  portrait.height_of(session.standing, session.to_come) * 1.13 + 0.45
+}
 
 pub fn resize(size: Vec2) { @window_size = size.max(vec2(200, 320)) }
 
-pub fn follow_tree(seconds: F32) { @room += (room_needed() - @room) * (1 - exp(-seconds * 0.8)) }
+pub fn follow_tree(seconds: F32) { @room += (room_needed() - @room) * (1 - exp(-seconds * 5)) }
 
 pub fn current() -> Camera {
   covered = controls_height + (if @window_size.x < narrow_width { notes_height } else { 0 })

@@ -4,6 +4,7 @@ import widgets/dialog
 import widgets/shortcuts
 import widgets/tooltips
 import ../session
+import ./timeline { Timeline }
 
 type Command = pause | hurry | prune | help
 
@@ -45,6 +46,7 @@ pub view Controls() {
       aria-pressed={session.is_hurrying}
       on.click={run(:hurry)}
     />
+    <Timeline/>
     <button disabled={@lowest_limb is none} on.click={run(:prune)}>
       <Icon name={icons.scissors}/>"Prune lowest"
     </button>

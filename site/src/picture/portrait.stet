@@ -23,12 +23,16 @@ pub fn boughs_of(grown: Tree, to_come: F32, time: F32) -> List<Bough> {
   List.filled_by(grown.limbs.size, k => Bough.of(grown.limbs[k], k, to_come, time))
 }
 
+pub fn height_of(grown: Tree, to_come: F32) -> F32 {
+  height_before = grown.rings.get(grown.age() - 2)?.height else 0
+  mix(meters(grown.height), meters(height_before), to_come)
+}
+
 pub type Portrait { pub readonly rings: Rings, knots: Knots, crown: List<Bough>, size: Vec2 }
 
 pub fn Portrait.new(grown: Tree, history: History, to_come: F32, time: F32) -> Portrait {
   boughs = boughs_of(grown, to_come, time)
-  height_before = grown.rings.get(grown.age() - 2)?.height else 0
-  height = mix(meters(grown.height), meters(height_before), to_come)
+  height = height_of(grown, to_come)
   Portrait {
     rings: Rings(history.outlines, F32(grown.age()) - to_come),
     knots: Knots { boughs: gpu.Buffer.of(boughs), profiles: gpu.Buffer.of(history.profiles) },

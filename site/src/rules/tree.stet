@@ -95,6 +95,20 @@ pub fn Tree.prune(edit self, which: Size) -> Bool {
   @limbs[which].prune(@rings.size)
 }
 
+// The same tree at another age, with whichever of its cuts were made before that year.
+pub fn Tree.at_age(self, years: Int) -> Tree {
+  var replayed = Tree(@seed)
+  for year in 0..years {
+    for which, branch in @limbs {
+      if branch.pruned_in == year { _ = replayed.prune(which) }
+    }
+
+    replayed.grow()
+  }
+
+  replayed
+}
+
 // A tree climbs more slowly as it nears its full height, and when it has too few leaves for its
 // size.
 fn shoot_length(height: Size, leaves: Int) -> Size {

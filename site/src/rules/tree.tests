@@ -45,3 +45,14 @@ test "a tree that's stripped every year is stunted, but lives" {
   expect tree.leaves() == 30
   expect tree.height < 6500 and tree.radii()[10] < 100
 }
+
+test "a replay gives the tree exactly as each year found it" (seed: u32, cuts: [u8; 16]) {
+  var tended = Tree(seed), each_year = List<Tree>()
+  for cut in cuts {
+    tended.grow()
+    each_year.push(tended)
+    if cut % 16 < tended.limbs.size { _ = tended.prune(cut % 16) }
+  }
+
+  for years in [3, 9, 16] { expect tended.at_age(years) == each_year[years - 1] }
+}

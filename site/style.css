@@ -36,6 +36,9 @@ canvas.pointing { cursor: pointer; }
 .figures dt { font-size: 12px; color: var(--faded-ink); }
 .figures dd { margin: 0; font: 600 20px/1.2 var(--font-heading); font-variant-numeric: tabular-nums lining-nums; }
 
+.caption { translate: -50%; width: min(250px, 25vw); padding: 7px 10px; text-align: center; font: 14px/1.3 var(--font-heading); pointer-events: none; }
+.caption strong { display: block; }
+
 .controls {
   inset: auto 20px 16px;
   max-width: 900px;
@@ -65,6 +68,7 @@ canvas.pointing { cursor: pointer; }
   .notes > :not(h1, h2) { grid-column: 1 / -1; }
   .notes h2 { font-size: 22px; }
   .advice { font-size: 14px; }
+  .caption { width: 122px; padding: 4px; font-size: 11px; line-height: 1.15; margin-top: -10px; }
   .timeline { flex-basis: 100%; order: -1; height: 34px; margin: 0 0 2px; }
   .figures { grid-template-columns: repeat(4, 1fr); padding: 5px 0; }
   .figures dd { font-size: 17px; }

@@ -3,7 +3,9 @@ import browser
 import gpu
 import graphics
 import shading
+import ./layout
 import ./page/controls { Controls }
+import ./page/magnifier
 import ./page/notebook { Notebook }
 import ./pointer
 import ./session
@@ -36,13 +38,14 @@ task play {
     last_frame = now
     if not controls.shows_help { session.pass_time(seconds) }
     viewpoint.follow_tree(seconds)
+    magnifier.follow_subject(seconds)
     if @has_gpu == true and @screen is some(canvas) { draw(canvas, F32(now / 1000.0)) }
   }
 }
 
 fn draw(canvas: HTMLCanvasElement, time: F32) {
   graphics.resize_to_display(canvas)
-  viewpoint.resize(shading.vec2(F32(canvas.client_width), F32(canvas.client_height)))
+  layout.resize(shading.vec2(F32(canvas.client_width), F32(canvas.client_height)))
   stage.draw(canvas, time)
 }
 
@@ -61,6 +64,7 @@ view Page() {
       <h1>"The Plank and Its Knots"</h1>
       <Notebook/>
     </section>
+    <magnifier.Caption/>
     <Controls/>
     if @has_gpu == false { <p class="apology paper">"This page needs WebGPU."</p> }
   </main>

@@ -36,6 +36,7 @@ fn is_sky(it: TestColor) -> Bool { it.b > it.g > it.r }
 fn is_green(it: TestColor) -> Bool { it.g > it.r and Int(it.g) > Int(it.b) + 25 }
 fn is_blossom(it: TestColor) -> Bool { it.r > 240 and it.b > 180 }
 fn is_bark(it: TestColor) -> Bool { it.r < 125 and Int(it.r) > Int(it.g) + 8 }
+fn is_tight_knot(it: TestColor) -> Bool { 125 < it.r < 200 and it.g < 115 and it.b < 75 }
 fn is_wood(it: TestColor) -> Bool { it.r > 170 and it.r > it.g and Int(it.r) > Int(it.b) + 55 }
 
 test "a browser with no GPU is told so" {
@@ -154,4 +155,33 @@ test "sliding back undoes a cut, which is kept for sliding forward until the tre
   wait(12s)
   expect heading(tab) == "Year 10 of 40" and tab.has_text(css(".advice"), "dead limb")
   expect tab.count(css(".timeline .cut")) == 0
+}
+
+fn caption(tab: BrowserTab) -> Text { tab.texts(css(".caption")).join("") }
+
+test "the lens's caption follows a limb through its life" {
+  tab = open_page()
+  expect caption(tab) == "Living, with 8% of the leaves. Its knot is tight."
+  tab.type("Year", "22")
+  expect caption(tab) == "Snapped off. The stub's knot is growing loose."
+  tab.type("Year", "11")
+  expect caption(tab) == "Dead in the shade. Its knot is growing loose."
+  tab.click("Prune lowest")
+  expect caption(tab) == "Sawn in year 11. The stub's knot is growing loose."
+  tab.type("Year", "15")
+  expect caption(tab) == "Sawn in year 11. Clear wood has closed over it."
+}
+
+test "the lens shows a tight knot, then a loose one, then clear wood and bark" {
+  set_time_limit(4m)
+  tab = open_with_gpu()
+  tab.set_gpu_drawing(false)
+  tab.type("Year", "11")
+  tab.click("Prune lowest")
+  go_to_year(tab, 18)
+  expect is_tight_knot(color(tab, 622, 339))
+  expect is_bark(color(tab, 658, 326))
+  expect is_wood(color(tab, 700, 315))
+  expect is_bark(color(tab, 721, 315))
+  expect is_green(color(tab, 745, 315))
 }

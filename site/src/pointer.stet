@@ -1,5 +1,6 @@
 // What the mouse or a finger is doing on the picture.
 import shading { Vec2, vec2 }
+import ./layout
 import ./picture/portrait
 import ./session
 import ./viewpoint
@@ -16,6 +17,7 @@ pub live hovered: Size? = if @hovering_at is some(at) { limb_at(at) } else { non
 fn place_of(event: PointerEvent) -> Vec2 { vec2(F32(event.x), F32(event.y)) }
 
 fn limb_at(on_screen: Vec2) -> Size? {
+  if (on_screen - layout.lens_glass.center).length() < layout.lens_glass.radius { return none }
   camera = viewpoint.current()
   at = camera.to_world(on_screen)
   distances = portrait.boughs_of(session.standing, session.to_come, 0).map(it => it.distance_to(at))

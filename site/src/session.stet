@@ -34,6 +34,7 @@ pub live to_come = season.growth_to_come(@phase)
 // Limbs that have been sawn off, or have snapped, and are still in sight.
 pub var falling: List<Bough> = []
 
+pub var last_touched: Size = 0
 pub var is_paused = false
 pub var is_hurrying = false
 
@@ -74,6 +75,7 @@ fn begin_year() {
 }
 
 pub fn prune(which: Size) {
+  @last_touched = which
   before = Bough.of(@standing.limbs[which], which, @to_come, 0)
   if not @standing.prune(which) { return }
   @falling.push(before)

@@ -1,7 +1,10 @@
 // Draws one frame, from back to front.
 import browser
-import graphics
+import graphics { Frame, RenderPass, Texture }
 import shading
+import ./layout
+import ./page/magnifier
+import ./picture/lens
 import ./picture/meadow
 import ./picture/paint { Scene }
 import ./picture/portrait { History, Portrait }
@@ -13,20 +16,34 @@ import ./viewpoint
 live history = History.of(session.standing)
 
 pub fn draw(canvas: HTMLCanvasElement, time: F32) {
-  frame = graphics.Frame.new(canvas)
+  var frame = Frame.new(canvas)
   camera = viewpoint.current()
   pixel = camera.pixel * camera.window.y / F32(frame.height)
   scene = Scene { camera, season: session.time_of_year, time, pixel }
   var subject = Portrait(session.standing, @history, session.to_come, time)
   if pointer.hovered is some(which) { subject.threaten(which) }
   subject.add_falling(session.falling)
-  scale = viewpoint.room * 0.95 + 1.6
+
+  magnified = magnify(edit frame, scene, subject)
   frame.render_to_screen(shading.black, (edit pass) => {
-    pass.camera = camera.for_gpu()
-    meadow.draw_distance(edit pass, scene, scale)
-    subject.draw_crown(edit pass, scene)
-    subject.draw_section(edit pass, scene)
-    sawdust.draw(edit pass, session.falling)
-    meadow.draw_grass(edit pass, scene)
+    draw_outdoors(edit pass, scene, subject)
+    lens.draw(edit pass, scene, magnifier.seen, layout.lens_glass, magnified)
   })
+}
+
+fn magnify(edit frame: Frame, scene: Scene, subject: Portrait) -> Texture {
+  size = (layout.lens_glass.radius * 2.2 * scene.camera.pixel / scene.pixel).to_int_clamped(1, 2048)
+  camera = lens.close_up(magnifier.seen, F32(size))
+  frame.render_to_texture(size, size, shading.transparent, (edit pass) => {
+    draw_outdoors(edit pass, Scene { ..scene, camera, pixel: camera.pixel }, subject)
+  })
+}
+
+fn draw_outdoors(edit pass: RenderPass, scene: Scene, subject: Portrait) {
+  pass.camera = scene.camera.for_gpu()
+  meadow.draw_distance(edit pass, scene, viewpoint.room * 0.95 + 1.6)
+  subject.draw_crown(edit pass, scene)
+  subject.draw_section(edit pass, scene)
+  sawdust.draw(edit pass, session.falling)
+  meadow.draw_grass(edit pass, scene)
 }

@@ -14,7 +14,7 @@ const sample_spacing = 8
 // How far past the bark a limb is shown cut open.
 const opened_length: F32 = 0.75
 
-const live_wood = srgb(0xb27a56)
+const live_wood = srgb(0xac8066)
 const dead_wood = srgb(0x705442)
 const trapped_bark = srgb(0x1c1210)
 
@@ -56,7 +56,7 @@ pub fn Knots.swelling(self, at: Vec2) -> F32 {
     radius = @radius_of(it, reach)
     gap = vec2(max(reach - it.end, 0) * 0.42, off_center).length() - radius
     nearness = exp(-(gap + shading.sqrt(gap * gap + 0.0003)) / (radius * 2.2 + 0.04))
-    grip = mix(1.3, 0.8, smoothstep(-0.1, 0.06, reach - it.tight_to))
+    grip = mix(1.35, 1.1, smoothstep(-0.1, 0.06, reach - it.tight_to))
     total += radius * grip * nearness * smoothstep(0.6, 0.3, off_center)
   }
 
@@ -87,7 +87,8 @@ fn Knots.color_at(self, at: Vec2, it: Bough, scene: Scene) -> Rgba? {
   }
 
   radius = max(@radius_of(it, reach) * opened, 0.0001)
-  depth = min(radius - abs(across), it.end - reach)
+  roughness = noise(at * 26) * radius * 0.16
+  depth = min(radius - abs(across), it.end - reach - across * across / radius * 0.2) - roughness
   if reach < 0 or depth < -scene.pixel or opened == 0 { return none }
 
   // The limb's own sleeves of wood run along it, and spread apart as it thickens.

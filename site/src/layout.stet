@@ -1,0 +1,29 @@
+// How the window is shared out, in the page's pixels. These sizes go with those in style.css.
+import shading { Vec2, vec2 }
+import ./picture/lens { Circle }
+
+// In a window that's narrower than this, the notes run along the top instead of down the side.
+const narrow_width: F32 = 800
+const notes_width: F32 = 280
+const notes_height: F32 = 160
+pub const controls_height: F32 = 120
+
+pub var window_size: Vec2 = vec2(1280, 800)
+
+// The part of the window that the notes and the controls leave free.
+pub live free_corner: Vec2 = if @window_size.x < narrow_width {
+  vec2(0, notes_height)
+} else {
+  vec2(notes_width, 0)
+}
+
+pub live free_size = (@window_size - @free_corner - vec2(0, controls_height)).max(vec2(100, 100))
+
+pub live lens_glass = place_lens(@window_size)
+
+fn place_lens(window: Vec2) -> Circle {
+  radius = max(min(window.x * 0.11, window.y * 0.19), 52)
+  Circle { center: vec2(window.x - radius * 1.25, window.y - radius - 190), radius }
+}
+
+pub fn resize(size: Vec2) { @window_size = size.max(vec2(1, 1)) }

@@ -36,6 +36,16 @@ canvas.pointing { cursor: pointer; }
 .figures dt { font-size: 12px; color: var(--faded-ink); }
 .figures dd { margin: 0; font: 600 20px/1.2 var(--font-heading); font-variant-numeric: tabular-nums lining-nums; }
 
+.grade-clear { --grade: #f6cf4a; }
+.grade-sound { --grade: #8cc474; }
+.grade-rustic { --grade: #7cb4dc; }
+.grade-crate { --grade: #b8b0a8; }
+
+.grades { display: grid; gap: 8px; padding: 10px 0; list-style: none; border-block: 1px solid #33241a22; }
+.grades li { display: flex; justify-content: space-between; margin: 0; padding-left: 9px; border-left: 7px solid var(--grade); font: 17px/1.15 var(--font-heading); }
+.grades small { display: block; font: 12px/1.2 var(--font-sans); color: var(--faded-ink); }
+.grades .absent { opacity: 0.55; }
+
 .caption { translate: -50%; width: min(250px, 25vw); padding: 7px 10px; text-align: center; font: 14px/1.3 var(--font-heading); pointer-events: none; }
 .caption strong { display: block; }
 
@@ -56,7 +66,7 @@ canvas.pointing { cursor: pointer; }
 .timeline .unpruned { fill: #33241a1c; }
 .timeline .grown { fill: #cf9455; }
 .timeline .cut { fill: #a5301c; }
-.timeline input { appearance: none; background: none; cursor: ew-resize; }
+.timeline input { appearance: none; background: none; border-radius: 0; cursor: ew-resize; }
 .timeline input::-webkit-slider-runnable-track { height: 100%; background: none; }
 .timeline input::-webkit-slider-thumb { appearance: none; box-sizing: border-box; width: calc(100% / 35); height: 100%; margin: 0; border: 2px solid var(--ink); border-radius: 3px; background: none; box-shadow: none; }
 .timeline input::-moz-range-track { background: none; }
@@ -68,6 +78,9 @@ canvas.pointing { cursor: pointer; }
   .notes > :not(h1, h2) { grid-column: 1 / -1; }
   .notes h2 { font-size: 22px; }
   .advice { font-size: 14px; }
+  .grades { grid-template-columns: 1fr 1fr; gap: 4px 16px; padding: 5px 0; }
+  .grades li { font-size: 15px; }
+  .grades small { display: none; }
   .caption { width: 122px; padding: 4px; font-size: 11px; line-height: 1.15; margin-top: -10px; }
   .timeline { flex-basis: 100%; order: -1; height: 34px; margin: 0 0 2px; }
   .figures { grid-template-columns: repeat(4, 1fr); padding: 5px 0; }

@@ -5,6 +5,7 @@ import graphics
 import shading
 import ./layout
 import ./page/controls { Controls }
+import ./page/ledger { Ledger }
 import ./page/magnifier
 import ./page/notebook { Notebook }
 import ./pointer
@@ -62,9 +63,9 @@ view Page() {
     ></canvas>
     <section class="notes paper">
       <h1>"The Plank and Its Knots"</h1>
-      <Notebook/>
+      if session.is_felled { <Ledger/> } else { <Notebook/> }
     </section>
-    <magnifier.Caption/>
+    if not session.is_felled { <magnifier.Caption/> }
     <Controls/>
     if @has_gpu == false { <p class="apology paper">"This page needs WebGPU."</p> }
   </main>

@@ -185,3 +185,46 @@ test "the lens shows a tight knot, then a loose one, then clear wood and bark" {
   expect is_bark(color(tab, 721, 315))
   expect is_green(color(tab, 745, 315))
 }
+
+// Prunes the lowest limb in each year from 8 to 24, and harvests at 40.
+fn tend_and_harvest(tab: BrowserTab) {
+  for year in 8..=24 {
+    tab.type("Year", "{year}")
+    tab.press("x")
+  }
+
+  tab.type("Year", "40")
+  tab.click("Harvest")
+}
+
+test "a tree that's left alone is harvested at forty, and the ledger adds up" {
+  tab = open_page()
+  tab.click("Hurry")
+  wait(40s)
+  expect heading(tab) == "£950 in 40 years"
+  expect tab.texts(css(".grades li")) == [
+    "0 Clear no knots £0",
+    "15 Sound tight knots only £712",
+    "11 Rustic one loose knot £172",
+    "10 Crate several loose knots £66",
+  ]
+  expect tab.has_text(css(".advice"), "just what it makes unpruned")
+}
+
+test "the ledger credits good timing, and the slider stands the tree up again" {
+  tab = open_page()
+  tend_and_harvest(tab)
+  tab.press("x")
+  expect heading(tab) == "£1,756 in 40 years"
+  expect tab.texts(css(".advice"))
+    == ["Unpruned, it would have made £950. Your timing earned £806."]
+  tab.type("Year", "30")
+  expect heading(tab) == "Year 30 of 40" and tab.count(css(".timeline .cut")) == 17
+}
+
+test "the ledger says when a trunk is too thin" {
+  tab = open_page()
+  tab.press("h")
+  wait(12s)
+  expect heading(tab) == "£0 in 6 years" and tab.has_text(css(".advice"), "too thin")
+}

@@ -17,6 +17,7 @@ pub live hovered: Size? = if @hovering_at is some(at) { limb_at(at) } else { non
 fn place_of(event: PointerEvent) -> Vec2 { vec2(F32(event.x), F32(event.y)) }
 
 fn limb_at(on_screen: Vec2) -> Size? {
+  if session.is_felled { return none }
   if (on_screen - layout.lens_glass.center).length() < layout.lens_glass.radius { return none }
   camera = viewpoint.current()
   at = camera.to_world(on_screen)

@@ -20,7 +20,13 @@ pub live year = @standing.age()
 var before_turning: Tree? = none
 pub live plan = @before_turning else @standing
 
-pub live boards = sawmill.saw(@standing)
+pub live boards =
+  sawmill.saw(@standing).sorted_by(it => (Int(it.grade()), -it.slot.length(), -it.price()))
+
+pub live worth = sawmill.value(@boards)
+
+pub var seconds_since_felling: F32? = none
+pub live is_felled = @seconds_since_felling is not none
 
 // The same tree in the same weather, as it would be if it had been left alone.
 pub live wild = Tree.wild(@standing.seed, @year)
@@ -51,11 +57,21 @@ pub fn pass_time(seconds: F32) {
   for edit it in @falling { it.fall(seconds) }
   @falling.retain(it => it.opacity > 0)
   @haste = shading.saturate(@haste + (if @is_hurrying { seconds } else { -seconds }) * 2)
-  if @is_paused { return }
+  if @seconds_since_felling is some(so_far) {
+    @seconds_since_felling = so_far + seconds
 
+    // The boards include all of this year's wood, so the picture catches up.
+    if @to_come > 0 { @phase = min(@phase + seconds, season.end_of_growth) }
+  } else if not @is_paused {
+    pass_seasons(seconds)
+  }
+}
+
+fn pass_seasons(seconds: F32) {
   @phase += seconds / shading.mix(seconds_a_year, hurried_seconds_a_year, @haste)
-  if @year == last_year { @phase = min(@phase, season.end_of_growth) }
-  if @phase >= 1 {
+  if @year == last_year {
+    if @phase >= season.end_of_growth { fell() }
+  } else if @phase >= 1 {
     @phase -= 1
     begin_year()
   }
@@ -75,6 +91,7 @@ fn begin_year() {
 }
 
 pub fn prune(which: Size) {
+  if @is_felled { return }
   @last_touched = which
   before = Bough.of(@standing.limbs[which], which, @to_come, 0)
   if not @standing.prune(which) { return }
@@ -87,4 +104,11 @@ pub fn turn_to(wanted: Int) {
   whole_life = copy @plan
   @standing = whole_life.at_age(wanted.clamp(first_year, last_year))
   (@before_turning, @phase, @is_paused, @falling) = (whole_life, season.midsummer, true, [])
+  @seconds_since_felling = none
+}
+
+pub fn fell() {
+  if @is_felled { return }
+  @falling.extend(portrait.boughs_of(@standing, @to_come, 0).filter(it => not it.is_stub()))
+  (@seconds_since_felling, @is_hurrying) = (0, false)
 }

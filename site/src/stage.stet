@@ -4,11 +4,14 @@ import graphics { Frame, RenderPass, Texture }
 import shading
 import ./layout
 import ./page/magnifier
+import ./picture/cutting_plan
 import ./picture/lens
 import ./picture/meadow
 import ./picture/paint { Scene }
 import ./picture/portrait { History, Portrait }
+import ./picture/rings
 import ./picture/sawdust
+import ./picture/workshop
 import ./pointer
 import ./session
 import ./viewpoint
@@ -20,13 +23,22 @@ pub fn draw(canvas: HTMLCanvasElement, time: F32) {
   camera = viewpoint.current()
   pixel = camera.pixel * camera.window.y / F32(frame.height)
   scene = Scene { camera, season: session.time_of_year, time, pixel }
-  var subject = Portrait(session.standing, @history, session.to_come, time)
+  var subject = Portrait(session.standing, @history, session.to_come, time, session.is_felled)
   if pointer.hovered is some(which) { subject.threaten(which) }
   subject.add_falling(session.falling)
 
+  if session.seconds_since_felling is some(seconds) {
+    frame.render_to_screen(shading.black, (edit pass) => {
+      draw_tree(edit pass, scene, subject)
+      draw_harvest(edit pass, scene, seconds)
+    })
+
+    return
+  }
+
   magnified = magnify(edit frame, scene, subject)
   frame.render_to_screen(shading.black, (edit pass) => {
-    draw_outdoors(edit pass, scene, subject)
+    draw_tree(edit pass, scene, subject)
     lens.draw(edit pass, scene, magnifier.seen, layout.lens_glass, magnified)
   })
 }
@@ -35,15 +47,24 @@ fn magnify(edit frame: Frame, scene: Scene, subject: Portrait) -> Texture {
   size = (layout.lens_glass.radius * 2.2 * scene.camera.pixel / scene.pixel).to_int_clamped(1, 2048)
   camera = lens.close_up(magnifier.seen, F32(size))
   frame.render_to_texture(size, size, shading.transparent, (edit pass) => {
-    draw_outdoors(edit pass, Scene { ..scene, camera, pixel: camera.pixel }, subject)
+    draw_tree(edit pass, Scene { ..scene, camera, pixel: camera.pixel }, subject)
   })
 }
 
-fn draw_outdoors(edit pass: RenderPass, scene: Scene, subject: Portrait) {
+fn draw_tree(edit pass: RenderPass, scene: Scene, subject: Portrait) {
   pass.camera = scene.camera.for_gpu()
-  meadow.draw_distance(edit pass, scene, viewpoint.room * 0.95 + 1.6)
+  if viewpoint.indoors < 1 {
+    meadow.draw_distance(edit pass, scene, viewpoint.room * 0.95 + 1.6)
+  }
+
+  if viewpoint.indoors > 0 { workshop.draw(edit pass, scene, viewpoint.indoors) }
   subject.draw_crown(edit pass, scene)
   subject.draw_section(edit pass, scene)
   sawdust.draw(edit pass, session.falling)
-  meadow.draw_grass(edit pass, scene)
+  if viewpoint.indoors < 1 { meadow.draw_grass(edit pass, scene, 1 - viewpoint.indoors) }
+}
+
+fn draw_harvest(edit pass: RenderPass, scene: Scene, seconds: F32) {
+  saw_height = rings.meters(session.standing.height) * (5 - seconds) / 3
+  cutting_plan.draw(edit pass, scene, session.boards, saw_height)
 }

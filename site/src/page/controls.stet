@@ -6,7 +6,7 @@ import widgets/tooltips
 import ../session
 import ./timeline { Timeline }
 
-type Command = pause | hurry | prune | help
+type Command = pause | hurry | prune | harvest | help
 
 var listener = shortcuts.Listener()
 pub var shows_help = false
@@ -15,6 +15,7 @@ live commands = [
   shortcuts.Command { id: Command.pause, label: "Pause or go on", keys: "p" },
   shortcuts.Command { id: Command.hurry, label: "Hurry the years", keys: "f" },
   shortcuts.Command { id: Command.prune, label: "Prune the lowest limb", keys: "x" },
+  shortcuts.Command { id: Command.harvest, label: "Harvest", keys: "h" },
   shortcuts.Command { id: Command.help, label: "How to play", keys: "?" },
 ]
 
@@ -25,6 +26,7 @@ fn run(command: Command) {
     :pause => session.toggle_pause()
     :hurry => session.toggle_hurry()
     :prune => if @lowest_limb is some(which) { session.prune(which) }
+    :harvest => session.fell()
     :help => @shows_help = true
   }
 }
@@ -35,25 +37,32 @@ pub fn press(event: KeyEvent) {
 
 pub view Controls() {
   <footer class="controls paper">
-    <IconButton
-      label={if session.is_paused { "Go on" } else { "Pause" }}
-      icon={if session.is_paused { icons.play } else { icons.pause }}
-      on.click={run(:pause)}
-    />
-    <IconButton
-      label="Hurry"
-      icon={icons.fast_forward}
-      aria-pressed={session.is_hurrying}
-      on.click={run(:hurry)}
-    />
+    if not session.is_felled { <ClockButtons/> }
     <Timeline/>
-    <button disabled={@lowest_limb is none} on.click={run(:prune)}>
-      <Icon name={icons.scissors}/>"Prune lowest"
-    </button>
+    if not session.is_felled {
+      <button disabled={@lowest_limb is none} on.click={run(:prune)}>
+        <Icon name={icons.scissors}/>"Prune lowest"
+      </button>
+      <button class="primary" on.click={run(:harvest)}><Icon name={icons.axe}/>"Harvest"</button>
+    }
     <IconButton label="How to play" icon={icons.info} on.click={run(:help)}/>
   </footer>
   if @shows_help { <Help/> }
   <tooltips.Tooltips/>
+}
+
+view ClockButtons() {
+  <IconButton
+    label={if session.is_paused { "Go on" } else { "Pause" }}
+    icon={if session.is_paused { icons.play } else { icons.pause }}
+    on.click={run(:pause)}
+  />
+  <IconButton
+    label="Hurry"
+    icon={icons.fast_forward}
+    aria-pressed={session.is_hurrying}
+    on.click={run(:hurry)}
+  />
 }
 
 view IconButton(label: Str, icon: icons.Drawing, ...button) {

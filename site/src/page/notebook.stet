@@ -1,5 +1,4 @@
 // The grower's notes on the standing tree.
-import ../rules/sawmill
 import ../rules/tree { Tree }
 import ../session
 
@@ -25,13 +24,11 @@ fn advice(tended: Tree, wild: Tree) -> Text {
 }
 
 pub view Notebook() {
-  live worth = sawmill.value(session.boards)
-
   <h2>"Year {session.year}" <small>" of {session.last_year}"</small></h2>
   <dl class="figures">
     <div><dt>"Leaves"</dt><dd>{session.standing.leaves().with_commas()}</dd></div>
     <div><dt>"Trunk"</dt><dd>"{session.standing.radii()[measured_level] / 5} cm"</dd></div>
-    <div><dt>"Worth"</dt><dd>"£{@worth.with_commas()}"</dd></div>
+    <div><dt>"Worth"</dt><dd>"£{session.worth.with_commas()}"</dd></div>
     <div><dt>"If unpruned"</dt><dd>"£{session.wild_worth.with_commas()}"</dd></div>
   </dl>
   <p class="advice" role="status">{advice(session.standing, session.wild)}</p>

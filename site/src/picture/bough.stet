@@ -79,6 +79,11 @@ pub fn Bough.leader(height: F32, leaves: F32) -> Bough {
 
 pub fn Bough.is_stub(self) -> Bool { @vitality == 0 }
 
+// What's left of the limb on a felled trunk.
+pub fn Bough.trimmed(self) -> Bough {
+  Bough { ..self, end: min(@end, @bark + @radius * 1.5 + 0.05), vitality: 0, leaves: 0 }
+}
+
 // How far the limb stands out from the trunk.
 pub fn Bough.length(self) -> F32 { (@end - @bark) * sqrt(1 + @slope * @slope) }
 

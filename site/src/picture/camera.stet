@@ -3,6 +3,7 @@ import shading { Camera2d, Vec2, vec2 }
 
 // `pixel` is how much of the world one pixel of the page covers, and `window` is in those pixels.
 pub data Camera { center: Vec2, pixel: F32, window: Vec2 }
+pub Camera is vector
 
 pub fn Camera.to_world(self, on_screen: Vec2) -> Vec2 {
   @center + (on_screen - @window / 2) * vec2(@pixel, -@pixel)

@@ -37,12 +37,12 @@ pub fn draw_distance(edit pass: RenderPass, scene: Scene, scale: F32) {
   )
 }
 
-pub fn draw_grass(edit pass: RenderPass, scene: Scene) {
+pub fn draw_grass(edit pass: RenderPass, scene: Scene, opacity: F32) {
   pass.draw_quads(
     gpu.Buffer.of(blades),
     :alpha,
     number => blade_quad(number, scene),
-    (pixel, number) => blade_color(number, pixel.uv, scene),
+    (pixel, number) => blade_color(number, pixel.uv, scene) * shading.white.with_alpha(opacity),
   )
 }
 

@@ -23,3 +23,13 @@ pub fn mottle(at: Vec2) -> F32 {
 
 // The numbers below `count`, for drawing things that are wholly settled by their place in line.
 pub fn numbers(count: Size) -> List<F32> { List.filled_by(count, k => F32(k)) }
+
+pub data Rect { center: Vec2, size: Vec2 }
+
+pub fn Rect.bottom(self) -> F32 { @center.y - @size.y / 2 }
+
+// How far a place is inside the nearest edge, which is negative outside.
+pub fn Rect.depth_at(self, at: Vec2) -> F32 {
+  inside = @size / 2 - (at - @center).abs()
+  min(inside.x, inside.y)
+}

@@ -30,13 +30,19 @@ pub fn height_of(grown: Tree, to_come: F32) -> F32 {
 
 pub type Portrait { pub readonly rings: Rings, knots: Knots, crown: List<Bough>, size: Vec2 }
 
-pub fn Portrait.new(grown: Tree, history: History, to_come: F32, time: F32) -> Portrait {
-  boughs = boughs_of(grown, to_come, time)
+pub fn Portrait.new(
+  grown: Tree,
+  history: History,
+  to_come: F32,
+  time: F32,
+  is_felled: Bool,
+) -> Portrait {
+  boughs = boughs_of(grown, to_come, time).map(it => if is_felled { it.trimmed() } else { it })
   height = height_of(grown, to_come)
   Portrait {
     rings: Rings(history.outlines, F32(grown.age()) - to_come),
     knots: Knots { boughs: gpu.Buffer.of(boughs), profiles: gpu.Buffer.of(history.profiles) },
-    crown: boughs + [Bough.leader(height, tree.leader_leaves)],
+    crown: if is_felled { boughs } else { boughs + [Bough.leader(height, tree.leader_leaves)] },
     size: vec2(meters(grown.radii()[0]) * 2 * rings.widening, height),
   }
 }

@@ -9,7 +9,7 @@ import ./rings { Rings, widening }
 
 const pith = srgb(0x7a4424)
 const cambium = srgb(0xb4c060)
-const grass_shadow = srgb(0x3c5228)
+const ground_shadow = srgb(0x38341c)
 const below_ground: F32 = 0.16
 
 pub fn draw(edit pass: RenderPass, scene: Scene, grown: Rings, buried: Knots, size: Vec2) {
@@ -46,7 +46,7 @@ fn color_at(at: Vec2, grown: Rings, buried: Knots, scene: Scene) -> Rgba? {
     .mix(pith, scene.coverage(0.003 + noise(vec2(0, at.y * 14)) * 0.004 - abs(at.x)) * 0.7)
     .mix(cambium, scene.coverage(reach - surface + 0.005) * 0.7)
     .mix(bark, scene.coverage(reach - surface))
-    .mix(grass_shadow, smoothstep(0.07, -0.07, at.y))
+    .mix(ground_shadow, smoothstep(0.07, -0.07, at.y))
     .with_alpha(
       coverage * scene.coverage(at.y + below_ground * (0.9 - noise(vec2(at.x * 60, 0)) * 0.4))
     )

@@ -46,6 +46,8 @@ canvas.pointing { cursor: pointer; }
 .grades small { display: block; font: 12px/1.2 var(--font-sans); color: var(--faded-ink); }
 .grades .absent { opacity: 0.55; }
 
+.tag { position: fixed; translate: -50% 3px; padding: 1px 3px; border-radius: 2px; font: 600 11px/1.2 var(--font-heading); color: var(--ink); background: var(--grade); pointer-events: none; }
+
 .caption { translate: -50%; width: min(250px, 25vw); padding: 7px 10px; text-align: center; font: 14px/1.3 var(--font-heading); pointer-events: none; }
 .caption strong { display: block; }
 

@@ -8,6 +8,7 @@ import ./page/controls { Controls }
 import ./page/ledger { Ledger }
 import ./page/magnifier
 import ./page/notebook { Notebook }
+import ./page/showroom
 import ./pointer
 import ./session
 import ./stage
@@ -61,11 +62,11 @@ view Page() {
       on.pointerleave={pointer.leave()}
       on.pointerup={pointer.tap(event)}
     ></canvas>
+    if session.is_felled { <showroom.PriceTags/> } else { <magnifier.Caption/> }
     <section class="notes paper">
       <h1>"The Plank and Its Knots"</h1>
       if session.is_felled { <Ledger/> } else { <Notebook/> }
     </section>
-    if not session.is_felled { <magnifier.Caption/> }
     <Controls/>
     if @has_gpu == false { <p class="apology paper">"This page needs WebGPU."</p> }
   </main>

@@ -228,3 +228,13 @@ test "the ledger says when a trunk is too thin" {
   wait(12s)
   expect heading(tab) == "£0 in 6 years" and tab.has_text(css(".advice"), "too thin")
 }
+
+test "the boards hang best first, and their tags add up to the ledger's total" {
+  tab = open_page()
+  tend_and_harvest(tab)
+  expect tab.count(css(".tag")) == 0
+  wait(15s)
+  prices = tab.texts(css(".tag")).filter_map(tag => tag.strip_prefix("£")?.to_int())
+  expect prices.size == 34 and prices.sum() == 1756 and prices[..12].sum() == 990
+  expect tab.count(css(".tag.grade-clear")) == 12
+}

@@ -4,12 +4,12 @@ import graphics { Frame, RenderPass, Texture }
 import shading
 import ./layout
 import ./page/magnifier
+import ./page/showroom
 import ./picture/cutting_plan
 import ./picture/lens
 import ./picture/meadow
 import ./picture/paint { Scene }
 import ./picture/portrait { History, Portrait }
-import ./picture/rings
 import ./picture/sawdust
 import ./picture/workshop
 import ./pointer
@@ -27,10 +27,10 @@ pub fn draw(canvas: HTMLCanvasElement, time: F32) {
   if pointer.hovered is some(which) { subject.threaten(which) }
   subject.add_falling(session.falling)
 
-  if session.seconds_since_felling is some(seconds) {
+  if session.is_felled {
     frame.render_to_screen(shading.black, (edit pass) => {
       draw_tree(edit pass, scene, subject)
-      draw_harvest(edit pass, scene, seconds)
+      draw_harvest(edit pass, scene, subject)
     })
 
     return
@@ -64,7 +64,8 @@ fn draw_tree(edit pass: RenderPass, scene: Scene, subject: Portrait) {
   if viewpoint.indoors < 1 { meadow.draw_grass(edit pass, scene, 1 - viewpoint.indoors) }
 }
 
-fn draw_harvest(edit pass: RenderPass, scene: Scene, seconds: F32) {
-  saw_height = rings.meters(session.standing.height) * (5 - seconds) / 3
-  cutting_plan.draw(edit pass, scene, session.boards, saw_height)
+fn draw_harvest(edit pass: RenderPass, scene: Scene, subject: Portrait) {
+  cutting_plan.draw(edit pass, scene, session.boards, showroom.saw_height)
+  workshop.draw_shelves(edit pass, showroom.shelving.shelves, viewpoint.indoors)
+  showroom.planks().draw(edit pass, scene, subject.rings)
 }

@@ -2,6 +2,7 @@
 import shading { exp, vec2 }
 import ./layout
 import ./picture/camera { Camera }
+import ./picture/paint { Rect }
 import ./picture/portrait
 import ./picture/rings { meters, widening }
 import ./session
@@ -40,4 +41,10 @@ live in_sawmill = {
   pixel = max(height / layout.free_size.y, @trunk_room * 6 / layout.free_size.x)
   origin = vec2(layout.free_corner.x + @trunk_room / pixel, layout.controls_height)
   Camera { center: (layout.window_size / 2 - origin) * pixel, pixel, window: layout.window_size }
+}
+
+// The part of the sawmill's wall that's in view beside the trunk.
+pub live free_wall = {
+  size = layout.free_size * @in_sawmill.pixel - vec2(@trunk_room * 2 + 0.3, 0)
+  Rect { center: vec2(@trunk_room, -0.25) + size / 2, size }
 }

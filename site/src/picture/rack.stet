@@ -2,7 +2,8 @@
 import shading { Vec2, vec2 }
 import ./paint { Rect }
 
-const gap: F32 = 0.07
+const gap: F32 = 0.06
+const largest_scale: F32 = 2.5
 
 // The room under each row for its shelf and its price tags.
 const shelf_room: F32 = 0.42
@@ -10,15 +11,22 @@ const shelf_room: F32 = 0.42
 // `places` has a rectangle for each board, in order.
 pub data Rack { places: List<Rect>, shelves: List<Rect> }
 
+// Tries longer and longer shelves, and keeps the length that lets the boards be largest. It only
+// tries the shortest for each number of rows, so that the rows are even.
 pub fn arrange(sizes: [Vec2], wall: Rect) -> Rack {
-  var scale: F32 = 3
-  loop {
-    rows = rows_of(sizes, wall.size.x / scale)
-    fits = height_of(rows) * scale <= wall.size.y
-      and rows.all(row => width_of(row) * scale <= wall.size.x)
-    if fits { return hang(rows, wall.center, scale) }
-    scale *= 0.98
+  var best = List<List<Vec2>>(), best_scale: F32 = 0
+  var length: F32 = 0, fewest_rows = sizes.size + 1
+  while fewest_rows > 1 {
+    length += 0.2
+    rows = rows_of(sizes, length)
+    if rows.size >= fewest_rows { continue }
+    fewest_rows = rows.size
+    widest = rows.map(row => width_of(row)).max() else length
+    scale = min(min(wall.size.x / widest, wall.size.y / height_of(rows)), largest_scale)
+    if scale >= best_scale { (best, best_scale) = (rows, scale) }
   }
+
+  hang(best, wall.center, best_scale)
 }
 
 fn rows_of(sizes: [Vec2], width: F32) -> List<List<Vec2>> {

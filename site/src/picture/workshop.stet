@@ -1,7 +1,8 @@
 // The inside of the sawmill: a painted wall under a lamp, and a floor that's strewn with sawdust.
+import gpu
 import graphics { RenderPass }
 import shading { Rgb, Vec2, abs, exp, floor, fract, noise, smoothstep, srgb, vec2 }
-import ./paint { Scene, mottle }
+import ./paint { Rect, Scene, mottle }
 
 const wall_paint = srgb(0x243a3a)
 const floorboards = srgb(0x382a20)
@@ -14,6 +15,15 @@ pub fn draw(edit pass: RenderPass, scene: Scene, opacity: F32) {
     light = 0.4 + exp(-(pixel.uv - vec2(0.6, 0.3)).length_squared() * 3.5) * 1.2
     (ground(at).mix(wall(at), scene.coverage(at.y)) * lamplight * light).with_alpha(opacity)
   })
+}
+
+pub fn draw_shelves(edit pass: RenderPass, shelves: [Rect], opacity: F32) {
+  pass.draw_quads(
+    gpu.Buffer.of(shelves),
+    :alpha,
+    shelf => shading.Quad.rectangle(shelf.center, shelf.size, 0),
+    (pixel, _) => (floorboards * (0.5 + pixel.uv.y * 1.6)).with_alpha(opacity),
+  )
 }
 
 fn wall(at: Vec2) -> Rgb {

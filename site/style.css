@@ -18,7 +18,7 @@ canvas.pointing { cursor: pointer; }
   --secondary: #eee1c6;
   --accent: #e6d5b4;
   color: var(--ink);
-  background: color-mix(in srgb, var(--paper) 93%, transparent);
+  background: color-mix(in srgb, var(--paper) 96%, transparent);
   border-radius: 10px;
   box-shadow: 0 2px 14px #1c140a30;
 }
@@ -63,6 +63,9 @@ canvas.pointing { cursor: pointer; }
 
 .controls [aria-pressed="true"] { color: var(--paper); background: var(--ink); }
 
+.zoom { position: fixed; bottom: 78px; left: 12px; width: 120px; height: 48px; pointer-events: none; }
+.zoom button { pointer-events: auto; }
+
 .timeline { position: relative; flex: 1; height: 40px; margin-inline: 6px; }
 .timeline > * { position: absolute; inset: 0; width: 100%; height: 100%; margin: 0; }
 .timeline .unpruned { fill: #33241a1c; }
@@ -80,6 +83,7 @@ canvas.pointing { cursor: pointer; }
   .notes > :not(h1, h2) { grid-column: 1 / -1; }
   .notes h2 { font-size: 22px; }
   .advice { font-size: 14px; }
+  .zoom { display: none; }
   .grades { grid-template-columns: 1fr 1fr; gap: 4px 16px; padding: 5px 0; }
   .grades li { font-size: 15px; }
   .grades small { display: none; }
@@ -88,4 +92,11 @@ canvas.pointing { cursor: pointer; }
   .figures { grid-template-columns: repeat(4, 1fr); padding: 5px 0; }
   .figures dd { font-size: 17px; }
   .controls { inset: auto 8px 8px; padding: 8px; gap: 4px; flex-wrap: wrap; justify-content: space-between; }
+}
+
+@media (width >= 800px) and (height < 500px) {
+  .notes { top: 8px; padding: 10px 14px; gap: 5px; }
+  .notes h2 { font-size: 22px; }
+  .advice { font-size: 14px; }
+  .grades small, .zoom { display: none; }
 }

@@ -13,6 +13,7 @@ import ./pointer
 import ./session
 import ./stage
 import ./viewpoint
+import ./zoom
 
 var screen: HTMLCanvasElement? = none
 var has_gpu: Bool? = none
@@ -30,6 +31,12 @@ task find_gpu {
   }
 }
 
+task step_back {
+  restart on session.is_felled
+
+  zoom.reset()
+}
+
 task play {
   var last_frame = await Window.next_frame()
   loop {
@@ -40,6 +47,7 @@ task play {
     last_frame = now
     if not controls.shows_help { session.pass_time(seconds) }
     viewpoint.follow_tree(seconds)
+    zoom.glide(seconds)
     magnifier.follow_subject(seconds)
     if @has_gpu == true and @screen is some(canvas) { draw(canvas, F32(now / 1000.0)) }
   }
@@ -56,11 +64,14 @@ view Page() {
     <canvas
       role="img"
       aria-label="A cherry tree in a meadow, cut open to show its rings and knots"
-      class.pointing={pointer.hovered is not none}
+      class.pointing={pointer.hovered_limb is not none or pointer.hovered_board is not none}
       on.mount={@screen = element}
       on.pointermove={pointer.move(event)}
       on.pointerleave={pointer.leave()}
-      on.pointerup={pointer.tap(event)}
+      on.pointerdown={pointer.press(event)}
+      on.pointerup={pointer.lift(event)}
+      on.pointercancel={pointer.cancel(event)}
+      on.wheel={pointer.turn_wheel(event)}
     ></canvas>
     if session.is_felled { <showroom.PriceTags/> } else { <magnifier.Caption/> }
     <section class="notes paper">

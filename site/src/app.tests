@@ -238,3 +238,51 @@ test "the boards hang best first, and their tags add up to the ledger's total" {
   expect prices.size == 34 and prices.sum() == 1756 and prices[..12].sum() == 990
   expect tab.count(css(".tag.grade-clear")) == 12
 }
+
+fn is_wall(it: TestColor) -> Bool { it.g > it.r and it.g < 80 }
+fn is_oiled(it: TestColor) -> Bool { it.r > 140 and Int(it.r) > Int(it.b) * 2 }
+
+test "the sawmill marks the trunk, then hangs the boards and oils them, and a click shows one's knots" {
+  set_time_limit(4m)
+  tab = open_with_gpu()
+  tab.set_gpu_drawing(false)
+  tend_and_harvest(tab)
+  skip_ahead(tab, 4750ms)
+  expect is_wall(color(tab, 470, 140)) and is_wall(color(tab, 300, 60))
+  expect is_green(color(tab, 361, 476))
+  clear_mark = color(tab, 322, 476)
+  expect clear_mark.g > 190 and clear_mark.b < 100
+
+  skip_ahead(tab, 1750ms)
+  expect is_wood(color(tab, 474, 140)) and not is_oiled(color(tab, 474, 140))
+  skip_ahead(tab, 9s)
+  expect is_oiled(color(tab, 474, 140)) and is_oiled(color(tab, 745, 445))
+  expect is_tight_knot(color(tab, 579, 219))
+
+  click_at(tab, 645, 400)
+  skip_ahead(tab, 2s)
+  expect is_bark(color(tab, 519, 56)) and is_oiled(color(tab, 570, 56))
+}
+
+test "the zoom buttons and the wheel close in, a drag doesn't prune, and a harvest backs out" {
+  tab = open_page()
+  expect tab.is_disabled("Zoom out")
+  tab.click("Zoom in")
+  tab.click("Show all")
+  expect tab.is_disabled("Zoom out")
+  tab.scroll_by(css("canvas"), 0.0, -30.0)
+  expect not tab.is_disabled("Zoom out")
+  tab.click("Show all")
+
+  tab.point_at(css("canvas"), 600.0, 300.0)
+  tab.pointer_down()
+  tab.point_at(css("canvas"), 720.0, 510.0)
+  tab.pointer_up()
+  expect figures(tab)[0] == "425"
+  click_at(tab, 720, 510)
+  expect figures(tab)[0] == "{425 - Tree.wild(1, 6).limbs[0].leaves}"
+
+  tab.click("Zoom in")
+  tab.click("Harvest")
+  expect tab.is_disabled("Zoom out")
+}

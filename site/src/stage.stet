@@ -24,7 +24,7 @@ pub fn draw(canvas: HTMLCanvasElement, time: F32) {
   pixel = camera.pixel * camera.window.y / F32(frame.height)
   scene = Scene { camera, season: session.time_of_year, time, pixel }
   var subject = Portrait(session.standing, @history, session.to_come, time, session.is_felled)
-  if pointer.hovered is some(which) { subject.threaten(which) }
+  if pointer.hovered_limb is some(which) { subject.threaten(which) }
   subject.add_falling(session.falling)
 
   if session.is_felled {
@@ -68,4 +68,8 @@ fn draw_harvest(edit pass: RenderPass, scene: Scene, subject: Portrait) {
   cutting_plan.draw(edit pass, scene, session.boards, showroom.saw_height)
   workshop.draw_shelves(edit pass, showroom.shelving.shelves, viewpoint.indoors)
   showroom.planks().draw(edit pass, scene, subject.rings)
+  if pointer.hovered_board is some(which) {
+    slot = cutting_plan.place_in_section(session.boards[which].slot)
+    cutting_plan.highlight(edit pass, scene, [slot, showroom.shelving.places[which]])
+  }
 }

@@ -6,6 +6,7 @@ import ./picture/paint { Rect }
 import ./picture/portrait
 import ./picture/rings { meters, widening }
 import ./session
+import ./zoom
 
 // The height in meters that the picture has room for.
 pub var room: F32 = room_needed()
@@ -24,7 +25,9 @@ pub fn follow_tree(seconds: F32) {
   @journey = shading.saturate(@journey + seconds * (if has_crown_fallen { 0.7 } else { -2 }))
 }
 
-pub fn current() -> Camera { in_meadow() * (1 - @indoors) + @in_sawmill * @indoors }
+pub fn current() -> Camera { zoom.apply(unzoomed()) }
+
+pub fn unzoomed() -> Camera { in_meadow() * (1 - @indoors) + @in_sawmill * @indoors }
 
 fn in_meadow() -> Camera {
   pixel = @room / min(layout.free_size.y, layout.window_size.x * 1.25)

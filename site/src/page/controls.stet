@@ -1,9 +1,11 @@
 // The bar along the bottom of the page, and the keys that do the same things.
 import icons { Icon }
+import extra/zoomable/buttons
 import widgets/dialog
 import widgets/shortcuts
 import widgets/tooltips
 import ../session
+import ../zoom
 import ./timeline { Timeline }
 
 type Command = pause | hurry | prune | harvest | help
@@ -47,6 +49,13 @@ pub view Controls() {
     }
     <IconButton label="How to play" icon={icons.info} on.click={run(:help)}/>
   </footer>
+  <div class="zoom">
+    <buttons.Buttons
+      can_zoom_in={zoom.can_zoom_in}
+      can_zoom_out={zoom.can_zoom_out}
+      on.zoom={zoom.scale_by(value)}
+    />
+  </div>
   if @shows_help { <Help/> }
   <tooltips.Tooltips/>
 }

@@ -1,4 +1,4 @@
-// Which knot the lens is looking at, where the lens is on the page, and its caption.
+// Which knot the lens is looking at, and its caption.
 import shading { exp, mix, vec2 }
 import ../layout
 import ../picture/bough { Bough }
@@ -9,7 +9,7 @@ import ../rules/limb { Limb }
 import ../rules/tree
 import ../session
 
-live which = pointer.hovered else min(session.last_touched, session.standing.limbs.size - 1)
+live which = pointer.hovered_limb else min(session.last_touched, session.standing.limbs.size - 1)
 live subject = session.standing.limbs[@which]
 
 // The part of the world that's under the lens.

@@ -24,6 +24,10 @@ pub live saw_height =
 
 fn seconds_out(which: Int) -> F32 { @seconds - sawing_ends - 0.4 - F32(which) * between_boards }
 
+// How many boards have reached the wall.
+pub live hanging_count =
+  ((seconds_out(0) - plank.flight_time) / between_boards + 1).to_int_clamped(0, session.boards.size)
+
 pub fn planks() -> Planks {
   var out = Planks()
   for which, sawn in session.boards {
@@ -36,9 +40,9 @@ pub fn planks() -> Planks {
 pub view PriceTags() {
   camera = viewpoint.current()
 
-  for which, sawn in session.boards key which {
+  for which, sawn in session.boards[..@hanging_count] key which {
     place = @shelving.places[which]
-    if seconds_out(which) < 1.2 or place.size.x < narrowest_tag * camera.pixel { continue }
+    if place.size.x < narrowest_tag * camera.pixel { continue }
     at = camera.to_screen(vec2(place.center.x, place.bottom()))
     <span class="tag grade-{sawn.grade().name}" style.left="{at.x}px" style.top="{at.y}px">
       "£{sawn.price()}"

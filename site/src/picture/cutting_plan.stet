@@ -50,3 +50,14 @@ fn Mark.color_at(self, at: Vec2, saw_height: F32, scene: Scene) -> Rgba {
   color = cut.mix(@color.with_alpha(painted), scene.coverage(depth - scene.pixel * 0.5))
   color.rgb().with_alpha(color.a * smoothstep(0, 0.03, at.y - saw_height))
 }
+
+pub fn highlight(edit pass: RenderPass, scene: Scene, places: [Rect]) {
+  pass.draw_quads(
+    gpu.Buffer.of(places),
+    :alpha,
+    place => Quad.rectangle(place.center, place.size + scene.camera.pixel * 5, 0),
+    (pixel, place) => shading.white.with_alpha(
+      scene.coverage(-place.depth_at(pixel.position_2d()))
+    ),
+  )
+}

@@ -6,8 +6,8 @@ import ./paint { chance }
 import ./rings { meters }
 
 const live_wood = srgb(0xdcc0ac)
-const dead_wood = srgb(0x9ca0a8)
-const trapped_bark = srgb(0x382c24)
+const dead_wood = srgb(0xb0b8c8)
+const trapped_bark = srgb(0x443024)
 const stain = srgb(0xe0c4b0)
 
 // x is measured from the middle of the board, and y from the ground.
@@ -45,5 +45,5 @@ pub fn FaceKnot.over(self, wood: Rgb, at: Vec2, pixel: F32) -> Rgb {
     .mix(wood * stain, smoothstep(1.9, 0.8, distance))
     .mix(inside, smoothstep(1.05 + blur, 0.95, distance))
   if not @is_loose { return color }
-  color.mix(trapped_bark, saturate((0.13 - abs(distance - 0.98)) / blur + 0.6))
+  color.mix(trapped_bark, saturate((0.1 - abs(distance - 0.98)) / blur + 0.6))
 }

@@ -10,8 +10,11 @@ import ./grain
 import ./paint { Rect, Scene }
 import ./rings { Rings, meters, widening }
 
+// In seconds.
+pub const flight_time: F32 = 1.2
+
 const fresh_sawn = srgb(0xecdcc0)
-const oil = srgb(0xf0e4d8)
+const oil = srgb(0xf2e0cc)
 
 // As `flown` goes from 0 to 1, the board goes from its `slot` in the section to its `place` on the
 // wall. `oiled` is how far down it the rag has got. Its knots are `first_knot..end_knot` of a list
@@ -38,7 +41,7 @@ pub fn Planks.add(edit self, sawn: Board, place: Rect, seconds: F32) {
     slot: cutting_plan.place_in_section(sawn.slot),
     place,
     width: meters(sawn.width),
-    flown: smoothstep(0, 1.2, seconds),
+    flown: smoothstep(0, flight_time, seconds),
     oiled: smoothstep(1.6, 3, seconds),
     first_knot,
     end_knot: u32(@knots.size),
@@ -112,7 +115,8 @@ fn Plank.finish(self, wood: Rgb, uv: Vec2, scene: Scene) -> Rgb {
   gleam = exp(
     -(uv.y - 0.55 + uv.x * 0.07 - sin(scene.time * 0.5 + @place.center.x * 0.4) * 0.3).powi(2) * 22
   )
-  wet = wood.map(channel => max(channel, 0).pow(1.5)) * oil * (0.8 + gleam * 0.45) + gleam * 0.012
+  wet = wood.map(channel => max(channel, 0).pow(1.5)) * oil * (0.86 + gleam * 0.36)
+    + wood * (gleam * 0.05)
   wood
     .mix(fresh_sawn, 0.35)
     .mix(wet + exp(-abs(behind_rag) * 22) * 0.2, smoothstep(0, 0.02, behind_rag))

@@ -2,7 +2,7 @@
 import shading { Vec2, vec2 }
 import ./paint { Rect }
 
-const gap: F32 = 0.06
+pub const gap: F32 = 0.06
 const largest_scale: F32 = 2.5
 
 // The room under each row for its shelf and its price tags.

@@ -31,6 +31,7 @@ canvas.pointing { cursor: pointer; }
 .notes h2 { font: 600 34px/1 var(--font-heading); }
 .notes h2 small { font-size: 16px; font-weight: 400; letter-spacing: 0; color: var(--faded-ink); }
 .advice { font: italic 15px/1.35 var(--font-heading); }
+.rival { font: 600 13px/1.3 var(--font-heading); color: #8c411c; }
 
 .figures { display: grid; grid-template-columns: 1fr 1fr; gap: 8px; padding: 10px 0; border-block: 1px solid #33241a22; }
 .figures dt { font-size: 12px; color: var(--faded-ink); }

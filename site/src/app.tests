@@ -286,3 +286,18 @@ test "the zoom buttons and the wheel close in, a drag doesn't prune, and a harve
   tab.click("Harvest")
   expect tab.is_disabled("Zoom out")
 }
+
+test "after a harvest there's a price to beat, and the same sapling or a new one to plant" {
+  tab = open_page()
+  tend_and_harvest(tab)
+  expect tab.texts(css(".rival")) == ["The old forester gets £2,125 for it."]
+  tab.click("Try again")
+  expect figures(tab) == ["425", "10 cm", "£0", "£0"] and tab.count(css(".timeline .cut")) == 0
+  wait(6s)
+  expect heading(tab) == "Year 7 of 40"
+
+  tab.click("Harvest")
+  wait(2s)
+  tab.click("New tree")
+  expect heading(tab) == "Year 6 of 40" and figures(tab)[0] != "425"
+}

@@ -9,6 +9,7 @@ import ./rules/tree { Tree }
 pub const first_year = 6
 pub const last_year = 40
 
+const first_phase: F32 = 0.3
 const seconds_a_year: F32 = 6
 const hurried_seconds_a_year: F32 = 1
 
@@ -33,7 +34,7 @@ pub live wild = Tree.wild(@standing.seed, @year)
 pub live wild_worth = sawmill.value(sawmill.saw(@wild))
 
 // The rules grow a whole year at once, as it begins. This is how much of it the picture has shown.
-pub var phase: F32 = 0.3
+pub var phase = first_phase
 
 pub live to_come = season.growth_to_come(@phase)
 
@@ -111,4 +112,9 @@ pub fn fell() {
   if @is_felled { return }
   @falling.extend(portrait.boughs_of(@standing, @to_come, 0).filter(it => not it.is_stub()))
   (@seconds_since_felling, @is_hurrying) = (0, false)
+}
+
+pub fn plant(seed: u32) {
+  (@standing, @before_turning, @seconds_since_felling) = (Tree.wild(seed, first_year), none, none)
+  (@phase, @falling, @last_touched, @is_paused) = (first_phase, [], 0, false)
 }

@@ -41,7 +41,14 @@ pub view Controls() {
   <footer class="controls paper">
     if not session.is_felled { <ClockButtons/> }
     <Timeline/>
-    if not session.is_felled {
+    if session.is_felled {
+      <button on.click={session.plant(session.standing.seed)}>
+        <Icon name={icons.rotate_ccw}/>"Try again"
+      </button>
+      <button class="primary" on.click={session.plant(u32(Random.below(1_000_000_000)))}>
+        <Icon name={icons.sprout}/>"New tree"
+      </button>
+    } else {
       <button disabled={@lowest_limb is none} on.click={run(:prune)}>
         <Icon name={icons.scissors}/>"Prune lowest"
       </button>

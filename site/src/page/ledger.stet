@@ -1,6 +1,8 @@
 // What the harvest earned.
 import ../rules/board { Grade }
+import ../rules/forester
 import ../rules/sawmill
+import ../rules/tree { Tree }
 import ../session
 
 fn verdict(earned: Int, if_unpruned: Int) -> Text {
@@ -20,7 +22,22 @@ fn verdict(earned: Int, if_unpruned: Int) -> Text {
 expect verdict(1500, 400) == "Unpruned, it would have made £400. Your timing earned £1,100."
 expect verdict(0, 400) == "Unpruned, it would have made £400. Your pruning cost £400."
 
+fn challenge(earned: Int, to_beat: Int) -> Text {
+  price = "£{to_beat.with_commas()}"
+  if earned > to_beat {
+    "You beat the old forester's {price}!"
+  } else {
+    "The old forester gets {price} for it."
+  }
+}
+
+expect challenge(101, 100) == "You beat the old forester's £100!"
+expect challenge(100, 100) == "The old forester gets £100 for it."
+
 pub view Ledger() {
+  live to_beat =
+    forester.earnings(Tree.wild(session.standing.seed, session.first_year), session.year)
+
   <h2>"£{session.worth.with_commas()}" <small>" in {session.year} years"</small></h2>
   <ul class="grades">
     for grade in Grade.all {
@@ -32,4 +49,5 @@ pub view Ledger() {
     }
   </ul>
   <p class="advice" role="status">{verdict(session.worth, session.wild_worth)}</p>
+  if @to_beat > 0 { <p class="rival">{challenge(session.worth, @to_beat)}</p> }
 }

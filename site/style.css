@@ -23,6 +23,9 @@ canvas.pointing { cursor: pointer; }
   box-shadow: 0 2px 14px #1c140a30;
 }
 
+dialog { color: var(--ink); background: var(--paper); }
+dialog p { color: inherit; font: 16px/1.4 var(--font-heading); }
+
 .apology { inset: 45% auto auto 50%; translate: -50%; padding: 1rem 1.5rem; }
 
 .notes { top: 20px; left: 20px; width: 250px; padding: 16px 18px; display: grid; gap: 10px; }

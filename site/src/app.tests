@@ -301,3 +301,17 @@ test "after a harvest there's a price to beat, and the same sapling or a new one
   tab.click("New tree")
   expect heading(tab) == "Year 6 of 40" and figures(tab)[0] != "425"
 }
+
+test "on a phone, the caption and the price tags keep clear of the notes and the controls" {
+  set_time_limit(4m)
+  tab = open_with_gpu()
+  tab.set_gpu_drawing(false)
+  tab.resize(390, 800)
+  wait(500ms)
+  (notes, label) = (tab.bounding_box(css(".notes")), tab.bounding_box(css(".caption")))
+  expect notes.y + notes.height < label.y < 400.0 and label.x + label.width <= 390.0
+  tend_and_harvest(tab)
+  wait(15s)
+  cheapest = tab.bounding_box(css(".tag", text: "£6"))
+  expect cheapest.y + cheapest.height < tab.bounding_box(css(".controls")).y
+}

@@ -5,7 +5,7 @@ import ./picture/lens { Circle }
 // In a window that's narrower than this, the notes run along the top instead of down the side.
 const narrow_width: F32 = 800
 const notes_width: F32 = 280
-const notes_height: F32 = 160
+const notes_height: F32 = 190
 pub const controls_height: F32 = 120
 
 pub var window_size: Vec2 = vec2(1280, 800)
@@ -23,7 +23,10 @@ pub live lens_glass = place_lens(@window_size)
 
 fn place_lens(window: Vec2) -> Circle {
   radius = max(min(window.x * 0.11, window.y * 0.19), 52)
-  Circle { center: vec2(window.x - radius * 1.25, window.y - radius - 190), radius }
+
+  // On a phone the lens has to cover something, so it keeps clear of the limbs that get pruned.
+  y = if window.x < window.y { notes_height + radius - 20 } else { window.y - radius - 190 }
+  Circle { center: vec2(window.x - radius * 1.25, y), radius }
 }
 
 pub fn resize(size: Vec2) { @window_size = size.max(vec2(1, 1)) }

@@ -97,6 +97,9 @@ view Help() {
     <p>
       "Clear boards pay best. Prune too soon and the trunk stays thin. Prune too late and the knots are already in it."
     </p>
+    <p>
+      "Slide the years back to try another timing. Scroll or pinch to look closer, and at the sawmill, tap a board."
+    </p>
     <shortcuts.Sheet commands={@commands}/>
     <button class="primary" on.click={@shows_help = false}>"Close"</button>
   </dialog.Dialog>

@@ -297,7 +297,8 @@ test "after a harvest there's a price to beat, and the same sapling or a new one
   expect heading(tab) == "Year 7 of 40"
 
   tab.click("Harvest")
-  wait(2s)
+  expect tab.is_disabled("New tree")
+  wait(3s)
   tab.click("New tree")
   expect heading(tab) == "Year 6 of 40" and figures(tab)[0] != "425"
 }

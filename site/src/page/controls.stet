@@ -5,6 +5,7 @@ import widgets/dialog
 import widgets/shortcuts
 import widgets/tooltips
 import ../session
+import ../viewpoint
 import ../zoom
 import ./timeline { Timeline }
 
@@ -45,7 +46,12 @@ pub view Controls() {
       <button on.click={session.plant(session.standing.seed)}>
         <Icon name={icons.rotate_ccw}/>"Try again"
       </button>
-      <button class="primary" on.click={session.plant(u32(Random.below(1_000_000_000)))}>
+      // This takes the place of Harvest, so it waits in case that was clicked twice.
+      <button
+        class="primary"
+        disabled={viewpoint.indoors < 1}
+        on.click={session.plant(u32(Random.below(1_000_000_000)))}
+      >
         <Icon name={icons.sprout}/>"New tree"
       </button>
     } else {

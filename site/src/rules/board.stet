@@ -57,9 +57,31 @@ pub spec fn is_solid(board: Board, radii: [Size]) -> Bool {
     }
 }
 
+// Whether the line along the middle of a limb is inside the slot at this reach.
+spec fn passes_through(branch: Limb, reach: Int, slot: Slot) -> Bool {
+  x = if branch.bud.side == :right { reach } else { -reach }
+  height = branch.bud.height + reach * branch.bud.rise / 100
+  slot.left < x < slot.left + thickness
+    and slot.bottom * level_height <= height < slot.top * level_height
+}
+
+// Whether the board has a knot if a limb runs through it, and a loose one if that wood is loose.
+pub spec fn hides_no_knot(board: Board, limbs: [Limb]) -> Bool {
+  every branch in limbs {
+    every collar in branch.collars {
+      every reach in collar.from..collar.to {
+        if passes_through(branch, reach, board.slot) {
+          any knot in board.knots { collar.grip == :tight or knot.grip == :loose }
+        }
+      }
+    }
+  }
+}
+
 // The widest board that a trunk yields from this slot, unless that's too narrow to sell.
 pub fn cut(slot: Slot, radii: [Size], limbs: [Limb]) -> Board? {
   claim if result is some(board) { board.slot == slot and is_solid(board, radii) }
+  claim if result is some(board) { hides_no_knot(board, limbs) }
 
   if not (slot.bottom < slot.top <= radii.size) { return none }
   radius = try radii[slot.bottom..slot.top].min()
@@ -72,13 +94,28 @@ pub fn cut(slot: Slot, radii: [Size], limbs: [Limb]) -> Board? {
 
 // The knot that a limb makes in a slot. It's loose if any part of it is.
 fn knot_in(slot: Slot, branch: Limb) -> Knot? {
+  claim every collar in branch.collars {
+    every reach in collar.from..collar.to {
+      if passes_through(branch, reach, slot) {
+        result is some(knot) and (collar.grip == :tight or knot.grip == :loose)
+      }
+    }
+  }
+
   near = if branch.bud.side == :right { slot.left } else { -slot.right() }
   crossed = branch.collars.filter(collar => collar.from < near + thickness and collar.to > near)
-  outermost = try crossed.last()
-  middle = (max(near, 0) + min(outermost.to, near + thickness)) / 2
-  (height, radius) = (branch.height_at(middle), outermost.radius)
-  if height + radius <= slot.bottom * level_height { return none }
-  if height - radius >= slot.top * level_height { return none }
+  entry = max(near, 0)
+  exit = min(try crossed.map(collar => collar.to).max(), near + thickness)
+  (middle, radius) = (branch.height_at((entry + exit) / 2), try crossed.last()?.radius)
+
+  // The limb climbs on its way through, so it may only clip a corner.
+  (bottom, top) = (slot.bottom * level_height, slot.top * level_height)
+  if max(middle + radius, branch.height_at(exit)) < bottom { return none }
+  if min(middle - radius, branch.height_at(entry)) >= top { return none }
   is_loose = crossed.any(collar => collar.grip == :loose)
-  Knot { height, radius, grip: if is_loose { :loose } else { :tight } }
+  Knot {
+    height: max(bottom, min(middle, top)),
+    radius,
+    grip: if is_loose { :loose } else { :tight },
+  }
 }

@@ -57,3 +57,10 @@ test "a board is graded and priced by its knots" {
   expect boards.map(board => board.grade()) == [:clear, :sound, :rustic, :crate]
   expect boards.map(board => board.price()) == [144, 60, 24, 10]
 }
+
+test "a steep, thin limb that only clips a board's corner still makes a knot in it" {
+  var steep = Limb(limb.Bud { height: 1160, side: :right, rise: 200 })
+  steep.wrap(100, 300)
+  sawn = cut(Slot { left: 0, bottom: 0, top: 12 }, round_trunk, [steep]) else panic("no board")
+  expect sawn.knots == [Knot { height: 1200, radius: 10, grip: :tight }]
+}

@@ -4,9 +4,10 @@ import ./rules/tree { Tree }
 with test_tabs
 
 // In this window the pith is at x = 400, and the ground is at y = 480.
-fn open_with_gpu() -> BrowserTab {
+fn open_with_gpu(is_motion_reduced: Bool = false) -> BrowserTab {
   tab = open_blank_tab()
   tab.add_gpu()
+  tab.set_reduced_motion(is_motion_reduced)
   tab.resize(800, 600)
   tab.set_frame_rate(4)
   tab.visit("/")
@@ -315,4 +316,11 @@ test "on a phone, the caption and the price tags keep clear of the notes and the
   wait(15s)
   cheapest = tab.bounding_box(css(".tag", text: "£6"))
   expect cheapest.y + cheapest.height < tab.bounding_box(css(".controls")).y
+}
+
+test "it stays summer for someone who prefers less motion" {
+  set_time_limit(4m)
+  tab = open_with_gpu(is_motion_reduced: true)
+  skip_ahead(tab, 2250ms)
+  expect count_in_crown(tab, is_green) >= 7
 }

@@ -48,7 +48,8 @@ pub var is_hurrying = false
 // This follows `is_hurrying` from 0 to 1. Hurried seasons would flicker, so it holds them at
 // summer.
 var haste: F32 = 0
-pub live time_of_year = season.Season.at(@phase).calmed(@haste)
+var prefers_calm: Bool = Window.matches_media("(prefers-reduced-motion: reduce)")
+pub live time_of_year = season.Season.at(@phase).calmed(if @prefers_calm { 1 } else { @haste })
 
 pub fn toggle_pause() { @is_paused = not @is_paused }
 

@@ -66,7 +66,7 @@ fn draw_tree(edit pass: RenderPass, scene: Scene, subject: Portrait) {
 
 fn draw_harvest(edit pass: RenderPass, scene: Scene, subject: Portrait) {
   cutting_plan.draw(edit pass, scene, session.boards, showroom.saw_height)
-  workshop.draw_shelves(edit pass, showroom.shelving.shelves, viewpoint.indoors)
+  workshop.draw_shelves(edit pass, showroom.shelving.shelves, viewpoint.indoors.powi(12))
   showroom.planks().draw(edit pass, scene, subject.rings)
   if pointer.hovered_board is some(which) {
     slot = cutting_plan.place_in_section(session.boards[which].slot)

@@ -86,7 +86,7 @@ fn Plank.source_of(self, at: Vec2) -> (Vec2, F32) {
   (outline, (edge, face)) = (@outline(), @sides())
   x = at.x - outline.center.x + outline.size.x / 2 - edge
   height = @slot.center.y + (at.y - outline.center.y) / outline.size.y * @slot.size.y
-  on_face = vec2((max(x, 0) / max(face, 0.001) - 0.5) * @width, height)
+  on_face = vec2((max(x / max(face, 0.001), -0.1) - 0.5) * @width, height)
   through = @slot.center.x + shading.clamp(x / max(edge, 0.001), -1, 0) * edge
   wander = (noise(on_face * vec2(5, 1.3) + 30 + @slot.center.x * 3) - 0.5) * 0.016
     + (noise(on_face * vec2(42, 5)) - 0.5) * 0.0022
@@ -95,7 +95,7 @@ fn Plank.source_of(self, at: Vec2) -> (Vec2, F32) {
 
 fn Plank.color_at(self, pixel: Fragment, knots: [FaceKnot], grown: Rings, scene: Scene) -> Rgba {
   (on_face, offset) = @source_of(pixel.position_2d())
-  var radius = vec2(on_face.x + (noise(vec2(on_face.y * 0.9, 5)) - 0.5) * 0.07, offset).length()
+  var radius = vec2(on_face.x + (noise(vec2(on_face.y * 0.9, 5)) - 0.5) * 0.04, offset).length()
   for k in @first_knot..@end_knot { radius -= knots[k].swelling(on_face) }
 
   growth = grown.growth_at(abs(radius), on_face.y)

@@ -9,8 +9,8 @@ import ./rings { Rings, widening }
 
 const pith = srgb(0x7a4424)
 const cambium = srgb(0xb4c060)
-const ground_shadow = srgb(0x38341c)
-const below_ground: F32 = 0.16
+const ground_shadow = srgb(0x464420)
+const below_ground: F32 = 0.12
 
 pub fn draw(edit pass: RenderPass, scene: Scene, grown: Rings, buried: Knots, size: Vec2) {
   outline = Quad.rectangle(vec2(0, size.y / 2), size + vec2(1.2, 2 * below_ground), 0)
@@ -46,8 +46,6 @@ fn color_at(at: Vec2, grown: Rings, buried: Knots, scene: Scene) -> Rgba? {
     .mix(pith, scene.coverage(0.003 + noise(vec2(0, at.y * 14)) * 0.004 - abs(at.x)) * 0.7)
     .mix(cambium, scene.coverage(reach - surface + 0.005) * 0.7)
     .mix(bark, scene.coverage(reach - surface))
-    .mix(ground_shadow, smoothstep(0.07, -0.07, at.y))
-    .with_alpha(
-      coverage * scene.coverage(at.y + below_ground * (0.9 - noise(vec2(at.x * 60, 0)) * 0.4))
-    )
+    .mix(ground_shadow, smoothstep(0.07, -0.05, at.y))
+    .with_alpha(coverage * smoothstep(-below_ground, -0.02, at.y))
 }

@@ -27,19 +27,13 @@ pub fn draw(canvas: HTMLCanvasElement, time: F32) {
   if pointer.hovered_limb is some(which) { subject.threaten(which) }
   subject.add_falling(session.falling)
 
-  if session.is_felled {
-    frame.render_to_screen(shading.black, (edit pass) => {
-      draw_tree(edit pass, scene, subject)
-      draw_harvest(edit pass, scene, subject)
-    })
-
-    return
-  }
-
-  magnified = magnify(edit frame, scene, subject)
+  magnified: Texture? = if session.is_felled { none } else { magnify(edit frame, scene, subject) }
   frame.render_to_screen(shading.black, (edit pass) => {
     draw_tree(edit pass, scene, subject)
-    lens.draw(edit pass, scene, magnifier.seen, layout.lens_glass, magnified)
+    if session.is_felled { draw_harvest(edit pass, scene, subject) }
+    if magnified is some(texture) {
+      lens.draw(edit pass, scene, magnifier.seen, layout.lens_glass, texture)
+    }
   })
 }
 

@@ -1,7 +1,7 @@
 // The limbs' wood, as the section shows it, and the way that it bends the trunk's grain.
 import gpu
 import graphics { RenderPass }
-import shading { Quad, Rgba, Vec2, abs, exp, floor, mix, noise, smoothstep, srgb, vec2 }
+import shading { Quad, Rgb, Rgba, Vec2, abs, exp, floor, mix, noise, smoothstep, srgb, vec2 }
 import ../rules/limb { Limb }
 import ./bough { Bough }
 import ./grain
@@ -76,33 +76,34 @@ pub fn Knots.draw(self, edit pass: RenderPass, scene: Scene) {
   )
 }
 
+// How much of a limb's width is cut open at this reach. The cut tapers away outside the trunk.
+fn opening(it: Bough, reach: F32) -> F32 {
+  if it.is_stub() { return 1 }
+  length = shading.clamp((it.end - it.bark) / 2, 0.01, opened_length)
+  1 - shading.saturate((reach - it.bark) / length).powi(2)
+}
+
 fn Knots.color_at(self, at: Vec2, it: Bough, scene: Scene) -> Rgba? {
   reach = at.x * it.side
   across = at.y - it.center_at(reach).y
-  tip = min(it.end * 0.5 + it.bark * 0.5, it.bark + opened_length)
-  opened = if it.is_stub() {
-    1
-  } else {
-    1 - shading.saturate((reach - it.bark) / max(tip - it.bark, 0.01)).powi(2)
-  }
-
-  radius = max(@radius_of(it, reach) * opened, 0.0001)
+  radius = @radius_of(it, reach) * opening(it, reach)
+  if reach < 0 or radius < 0.0001 { return none }
   roughness = noise(at * 26) * radius * 0.16
   depth = min(radius - abs(across), it.end - reach - across * across / radius * 0.2) - roughness
-  if reach < 0 or depth < -scene.pixel or opened == 0 { return none }
+  if depth < -scene.pixel { return none }
+  limb_wood(it, vec2(reach, across), radius, depth, scene).with_alpha(scene.coverage(depth))
+}
 
-  // The limb's own sleeves of wood run along it, and spread apart as it thickens.
-  sleeves =
-    abs(across) * 55 + abs(across) / radius * 1.6 + noise(vec2(reach * 7, across * 20)) * 0.5
-  figure = grain.wood(sleeves, 99, scene.pixel * 80)
-    * grain.fibers(vec2(across, reach), scene.pixel) * 1.45
-  tight = (live_wood * figure * mix(0.72, 1.1, smoothstep(0, 0.02, depth))).mix(
-    grain.wood(sleeves, 0, scene.pixel * 80),
-    smoothstep(-0.2, 0.3, reach - it.bark) * 0.6 * it.vitality,
-  )
-  loose =
-    (dead_wood * figure.g * 1.6).mix(trapped_bark, scene.coverage(0.008 + radius * 0.08 - depth))
-  deadness =
-    smoothstep(-0.012, 0.012, reach - it.tight_to + (noise(vec2(0, across * 120)) - 0.5) * 0.025)
-  tight.mix(loose, deadness).with_alpha(scene.coverage(depth))
+// x runs along the limb and y across it. Its own sleeves of wood spread apart as it thickens.
+fn limb_wood(it: Bough, at: Vec2, radius: F32, depth: F32, scene: Scene) -> Rgb {
+  sleeves = abs(at.y) * (55 + 1.6 / radius) + noise(at * vec2(7, 20)) * 0.5
+  blur = scene.pixel * 80
+  figure = grain.wood(sleeves, 99, blur) * grain.fibers(vec2(at.y, at.x), scene.pixel) * 1.45
+  heart = live_wood * figure * mix(0.72, 1.1, smoothstep(0, 0.02, depth))
+  sappiness = smoothstep(-0.2, 0.3, at.x - it.bark) * 0.6 * it.vitality
+  tight = heart.mix(grain.wood(sleeves, 0, blur), sappiness)
+  rind = scene.coverage(0.008 + radius * 0.08 - depth)
+  loose = (dead_wood * figure.g * 1.6).mix(trapped_bark, rind)
+  ragged = (noise(vec2(0, at.y * 120)) - 0.5) * 0.025
+  tight.mix(loose, smoothstep(-0.012, 0.012, at.x - it.tight_to + ragged))
 }

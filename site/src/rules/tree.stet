@@ -69,6 +69,10 @@ pub fn Tree.grow(edit self) {
     limb.is_wrapped(before, @limbs[at], bark_around(before, @trunk))
   }
 
+  claim every at in old @limbs.size..@limbs.size {
+    every collar in @limbs[at].collars { (collar.grip == :tight) == (@limbs[at].life is :living) }
+  }
+
   // A limb that has died, or been sawn off, never feeds the tree again.
   claim every at, before in old @limbs { before.life is :living or @limbs[at].life is not :living }
 
@@ -88,7 +92,7 @@ pub fn Tree.prune(edit self, which: Size) -> Bool {
 
   // Pruning costs that limb's leaves, and takes nothing from the trunk or the other limbs.
   claim @leaves() == old @leaves() - (old @limbs)[which].leaves
-  claim @limbs[which].life is :stub(_)
+  claim @limbs[which].life is :stub(_) and @limbs[which].collars == (old @limbs)[which].collars
   claim @trunk == old @trunk and @limbs.size == old @limbs.size
   claim every at, before in old @limbs { at == which or @limbs[at] == before }
 
@@ -121,6 +125,7 @@ fn shoot_length(height: Size, leaves: Int) -> Size {
 fn open_buds(edit limbs: List<Limb>, buds: [Bud], height: Size) {
   claim limbs.size >= old limbs.size and limbs.sum(wood_of) == old limbs.sum(wood_of)
   claim every at, before in old limbs { limbs[at] == before }
+  claim every at in old limbs.size..limbs.size { limbs[at].collars.is_empty() }
 
   while buds.get(limbs.size) is some(bud) and bud.height + 250 <= height { limbs.push(Limb(bud)) }
 }

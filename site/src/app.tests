@@ -324,3 +324,19 @@ test "it stays summer for someone who prefers less motion" {
   skip_ahead(tab, 2250ms)
   expect count_in_crown(tab, is_green) >= 7
 }
+
+test "the same tree is drawn again after the GPU has been lost" {
+  set_time_limit(4m)
+  tab = open_with_gpu()
+  tab.set_gpu_drawing(false)
+  tab.type("Year", "40")
+  tab.lose_gpu()
+  skip_ahead(tab, 10s)
+  expect is_wood(color(tab, 355, 455)) and is_wood(color(tab, 445, 455))
+}
+
+test "random play never breaks the page" {
+  set_time_limit(4m)
+  tab = open_page()
+  tab.run_random_steps(150)
+}

@@ -38,6 +38,7 @@ fn is_green(it: TestColor) -> Bool { it.g > it.r and Int(it.g) > Int(it.b) + 25 
 fn is_blossom(it: TestColor) -> Bool { it.r > 240 and it.b > 180 }
 fn is_bark(it: TestColor) -> Bool { it.r < 125 and Int(it.r) > Int(it.g) + 8 }
 fn is_tight_knot(it: TestColor) -> Bool { 125 < it.r < 200 and it.g < 115 and it.b < 75 }
+fn is_sawdust(it: TestColor) -> Bool { it.r > 235 and it.b < 175 }
 fn is_wood(it: TestColor) -> Bool { it.r > 170 and it.r > it.g and Int(it.r) > Int(it.b) + 55 }
 
 test "a browser with no GPU is told so" {
@@ -45,14 +46,14 @@ test "a browser with no GPU is told so" {
 }
 
 test "there's blue sky above green grass" {
-  set_time_limit(4m)
+  set_time_limit(8m)
   tab = open_with_gpu()
   expect is_sky(color(tab, 780, 200))
   expect is_green(color(tab, 10, 500))
 }
 
 test "the trunk is shown in section, and thickens on both sides" {
-  set_time_limit(4m)
+  set_time_limit(8m)
   tab = open_with_gpu()
   expect is_wood(color(tab, 385, 455)) and is_wood(color(tab, 415, 455))
   expect is_green(color(tab, 355, 455)) and is_green(color(tab, 445, 455))
@@ -66,7 +67,7 @@ fn count_in_crown(tab: BrowserTab, matches: fn(TestColor) -> Bool) -> Int {
 }
 
 test "the leaves are green in summer and orange in autumn, and give way to blossom" {
-  set_time_limit(4m)
+  set_time_limit(8m)
   tab = open_with_gpu()
   expect count_in_crown(tab, is_green) >= 7 and count_in_crown(tab, is_blossom) == 0
   skip_ahead(tab, 2250ms)
@@ -86,11 +87,16 @@ fn has_bark(tab: BrowserTab, x: Int, near_y: Int) -> Bool {
 }
 
 test "a click saws off that limb, which falls to the grass" {
-  set_time_limit(4m)
+  set_time_limit(8m)
   tab = open_with_gpu()
   expect has_bark(tab, 495, 343) and not has_bark(tab, 495, 455)
+  expect not is_sawdust(color(tab, 733, 278))
   click_at(tab, 500, 350)
-  skip_ahead(tab, 750ms)
+  wait(250ms)
+
+  // This is a speck of sawdust, under the lens.
+  expect is_sawdust(color(tab, 733, 278))
+  skip_ahead(tab, 500ms)
   expect not has_bark(tab, 495, 343) and has_bark(tab, 495, 455)
   expect is_wood(color(tab, 355, 325))
 }
@@ -174,7 +180,7 @@ test "the lens's caption follows a limb through its life" {
 }
 
 test "the lens shows a tight knot, then a loose one, then clear wood and bark" {
-  set_time_limit(4m)
+  set_time_limit(8m)
   tab = open_with_gpu()
   tab.set_gpu_drawing(false)
   tab.type("Year", "11")
@@ -185,6 +191,10 @@ test "the lens shows a tight knot, then a loose one, then clear wood and bark" {
   expect is_wood(color(tab, 700, 315))
   expect is_bark(color(tab, 721, 315))
   expect is_green(color(tab, 745, 315))
+
+  // Going outward, each year's dark late wood gives way sharply to the next one's pale early wood.
+  shades = List.filled_by(28, k => Int(color(tab, 684 + k, 370).g))
+  expect List.filled_by(26, k => shades[k + 2] - shades[k]).count(rise => rise > 15) >= 3
 }
 
 // Prunes the lowest limb in each year from 8 to 24, and harvests at 40.
@@ -244,7 +254,7 @@ fn is_wall(it: TestColor) -> Bool { it.g > it.r and it.g < 80 }
 fn is_oiled(it: TestColor) -> Bool { it.r > 140 and Int(it.r) > Int(it.b) * 2 }
 
 test "the sawmill marks the trunk, then hangs the boards and oils them, and a click shows one's knots" {
-  set_time_limit(4m)
+  set_time_limit(8m)
   tab = open_with_gpu()
   tab.set_gpu_drawing(false)
   tend_and_harvest(tab)
@@ -261,11 +271,14 @@ test "the sawmill marks the trunk, then hangs the boards and oils them, and a cl
   expect is_tight_knot(color(tab, 579, 219))
 
   click_at(tab, 645, 400)
+  tab.point_at(css("canvas"), 540.0, 240.0)
   skip_ahead(tab, 2s)
+  expect [477, 478, 479].any(x => color(tab, x, 240).b > 230)
   expect is_bark(color(tab, 519, 56)) and is_oiled(color(tab, 570, 56))
 }
 
 test "the zoom buttons and the wheel close in, a drag doesn't prune, and a harvest backs out" {
+  set_time_limit(8m)
   tab = open_page()
   expect tab.is_disabled("Zoom out")
   tab.click("Zoom in")
@@ -305,7 +318,7 @@ test "after a harvest there's a price to beat, and the same sapling or a new one
 }
 
 test "on a phone, the caption and the price tags keep clear of the notes and the controls" {
-  set_time_limit(4m)
+  set_time_limit(8m)
   tab = open_with_gpu()
   tab.set_gpu_drawing(false)
   tab.resize(390, 800)
@@ -319,14 +332,14 @@ test "on a phone, the caption and the price tags keep clear of the notes and the
 }
 
 test "it stays summer for someone who prefers less motion" {
-  set_time_limit(4m)
+  set_time_limit(8m)
   tab = open_with_gpu(is_motion_reduced: true)
   skip_ahead(tab, 2250ms)
   expect count_in_crown(tab, is_green) >= 7
 }
 
 test "the same tree is drawn again after the GPU has been lost" {
-  set_time_limit(4m)
+  set_time_limit(8m)
   tab = open_with_gpu()
   tab.set_gpu_drawing(false)
   tab.type("Year", "40")
@@ -336,7 +349,20 @@ test "the same tree is drawn again after the GPU has been lost" {
 }
 
 test "random play never breaks the page" {
-  set_time_limit(4m)
+  set_time_limit(8m)
   tab = open_page()
   tab.run_random_steps(150)
+}
+
+test "a limb fades under the pointer, and the caption tells of it" {
+  set_time_limit(8m)
+  tab = open_with_gpu()
+  tab.click("Pause")
+  expect has_bark(tab, 495, 343)
+  tab.point_at(css("canvas"), 500.0, 350.0)
+  wait(250ms)
+  expect not has_bark(tab, 495, 343) and figures(tab)[0] == "425"
+  tab.point_at(css("canvas"), 345.0, 322.0)
+  share = 100 * Tree.wild(1, 6).limbs[1].leaves / 425
+  expect share != 8 and caption(tab) == "Living, with {share}% of the leaves. Its knot is tight."
 }

@@ -1,49 +1,14 @@
-import test_tabs { BrowserTab, TestColor, css, open_blank_tab, open_tab, wait }
+import test_tabs { css, open_tab, wait }
 import ./rules/tree { Tree }
+import ./visitor {
+  caption, click_at, color, count_in_crown, figures, go_to_year, has_bark, heading, is_bark,
+  is_blossom, is_green, is_oiled, is_sawdust, is_sky, is_tight_knot, is_wall, is_wood, open_page,
+  open_with_gpu, skip_ahead, tend_and_harvest,
+}
 
 with test_tabs
 
-// In this window the pith is at x = 400, and the ground is at y = 480.
-fn open_with_gpu(is_motion_reduced: Bool = false) -> BrowserTab {
-  tab = open_blank_tab()
-  tab.add_gpu()
-  tab.set_reduced_motion(is_motion_reduced)
-  tab.resize(800, 600)
-  tab.set_frame_rate(4)
-  tab.visit("/")
-  skip_ahead(tab, 750ms)
-  tab
-}
-
-// Drawing is slow without a real GPU, so this draws only the last frame.
-fn skip_ahead(tab: BrowserTab, time: Duration) {
-  tab.set_gpu_drawing(false)
-  wait(time - 250ms)
-  tab.set_gpu_drawing(true)
-  wait(250ms)
-}
-
-fn go_to_year(tab: BrowserTab, year: Int) {
-  tab.set_gpu_drawing(false)
-  tab.type("Year", "{year}")
-  skip_ahead(tab, 2s)
-}
-
-fn color(tab: BrowserTab, x: Int, y: Int) -> TestColor {
-  tab.color_at(css("canvas"), F64(x), F64(y))
-}
-
-fn is_sky(it: TestColor) -> Bool { it.b > it.g > it.r }
-fn is_green(it: TestColor) -> Bool { it.g > it.r and Int(it.g) > Int(it.b) + 25 }
-fn is_blossom(it: TestColor) -> Bool { it.r > 240 and it.b > 180 }
-fn is_bark(it: TestColor) -> Bool { it.r < 125 and Int(it.r) > Int(it.g) + 8 }
-fn is_tight_knot(it: TestColor) -> Bool { 125 < it.r < 200 and it.g < 115 and it.b < 75 }
-fn is_sawdust(it: TestColor) -> Bool { it.r > 235 and it.b < 175 }
-fn is_wood(it: TestColor) -> Bool { it.r > 170 and it.r > it.g and Int(it.r) > Int(it.b) + 55 }
-
-test "a browser with no GPU is told so" {
-  expect open_tab("/").is_visible("This page needs WebGPU.")
-}
+// ## What the picture shows
 
 test "there's blue sky above green grass" {
   set_time_limit(8m)
@@ -61,11 +26,6 @@ test "the trunk is shown in section, and thickens on both sides" {
   expect is_wood(color(tab, 355, 455)) and is_wood(color(tab, 445, 455))
 }
 
-// How many of twelve places in the right of the young crown have such a color.
-fn count_in_crown(tab: BrowserTab, matches: fn(TestColor) -> Bool) -> Int {
-  List.filled_by(12, k => color(tab, 450 + k % 4 * 12, 190 + k / 4 * 12)).count(it => matches(it))
-}
-
 test "the leaves are green in summer and orange in autumn, and give way to blossom" {
   set_time_limit(8m)
   tab = open_with_gpu()
@@ -74,16 +34,6 @@ test "the leaves are green in summer and orange in autumn, and give way to bloss
   expect count_in_crown(tab, it => Int(it.r) > Int(it.g) + 40 and it.b < 90) >= 7
   skip_ahead(tab, 2s)
   expect count_in_crown(tab, is_blossom) >= 3
-}
-
-fn click_at(tab: BrowserTab, x: Int, y: Int) {
-  tab.point_at(css("canvas"), F64(x), F64(y))
-  tab.pointer_down()
-  tab.pointer_up()
-}
-
-fn has_bark(tab: BrowserTab, x: Int, near_y: Int) -> Bool {
-  [-6, -3, 0, 3, 6].any(offset => is_bark(color(tab, x, near_y + offset)))
 }
 
 test "a click saws off that limb, which falls to the grass" {
@@ -101,15 +51,97 @@ test "a click saws off that limb, which falls to the grass" {
   expect is_wood(color(tab, 355, 325))
 }
 
-fn open_page() -> BrowserTab {
-  tab = open_blank_tab()
-  tab.set_frame_rate(4)
-  tab.visit("/")
-  tab
+test "the lens shows a tight knot, then a loose one, then clear wood and bark" {
+  set_time_limit(8m)
+  tab = open_with_gpu()
+  tab.set_gpu_drawing(false)
+  tab.type("Year", "11")
+  tab.click("Prune lowest")
+  go_to_year(tab, 18)
+  expect is_tight_knot(color(tab, 622, 339))
+  expect is_bark(color(tab, 658, 326))
+  expect is_wood(color(tab, 700, 315))
+  expect is_bark(color(tab, 721, 315))
+  expect is_green(color(tab, 745, 315))
+
+  // Going outward, each year's dark late wood gives way sharply to the next one's pale early wood.
+  shades = List.filled_by(28, k => Int(color(tab, 684 + k, 370).g))
+  expect List.filled_by(26, k => shades[k + 2] - shades[k]).count(rise => rise > 15) >= 3
 }
 
-fn heading(tab: BrowserTab) -> Text { tab.texts(css(".notes h2")).join("") }
-fn figures(tab: BrowserTab) -> List<Text> { tab.texts(css(".figures dd")) }
+test "the sawmill marks the trunk, then hangs the boards and oils them, and a click shows one's knots" {
+  set_time_limit(8m)
+  tab = open_with_gpu()
+  tab.set_gpu_drawing(false)
+  tend_and_harvest(tab)
+  skip_ahead(tab, 4750ms)
+  expect is_wall(color(tab, 470, 140)) and is_wall(color(tab, 300, 60))
+  expect is_green(color(tab, 361, 476))
+  clear_mark = color(tab, 322, 476)
+  expect clear_mark.g > 190 and clear_mark.b < 100
+
+  skip_ahead(tab, 1750ms)
+  expect is_wood(color(tab, 474, 140)) and not is_oiled(color(tab, 474, 140))
+  skip_ahead(tab, 9s)
+  expect is_oiled(color(tab, 474, 140)) and is_oiled(color(tab, 745, 445))
+  expect is_tight_knot(color(tab, 579, 219))
+
+  click_at(tab, 645, 400)
+  tab.point_at(css("canvas"), 540.0, 240.0)
+  skip_ahead(tab, 2s)
+  expect [477, 478, 479].any(x => color(tab, x, 240).b > 230)
+  expect is_bark(color(tab, 519, 56)) and is_oiled(color(tab, 570, 56))
+}
+
+test "on a phone, the caption and the price tags keep clear of the notes and the controls" {
+  set_time_limit(8m)
+  tab = open_with_gpu()
+  tab.set_gpu_drawing(false)
+  tab.resize(390, 800)
+  wait(500ms)
+  (notes, label) = (tab.bounding_box(css(".notes")), tab.bounding_box(css(".caption")))
+  expect notes.y + notes.height < label.y < 400.0 and label.x + label.width <= 390.0
+  tend_and_harvest(tab)
+  wait(15s)
+  cheapest = tab.bounding_box(css(".tag", text: "£6"))
+  expect cheapest.y + cheapest.height < tab.bounding_box(css(".controls")).y
+}
+
+test "it stays summer for someone who prefers less motion" {
+  set_time_limit(8m)
+  tab = open_with_gpu(is_motion_reduced: true)
+  skip_ahead(tab, 2250ms)
+  expect count_in_crown(tab, is_green) >= 7
+}
+
+test "the same tree is drawn again after the GPU has been lost" {
+  set_time_limit(8m)
+  tab = open_with_gpu()
+  tab.set_gpu_drawing(false)
+  tab.type("Year", "40")
+  tab.lose_gpu()
+  skip_ahead(tab, 10s)
+  expect is_wood(color(tab, 355, 455)) and is_wood(color(tab, 445, 455))
+}
+
+test "a limb fades under the pointer, and the caption tells of it" {
+  set_time_limit(8m)
+  tab = open_with_gpu()
+  tab.click("Pause")
+  expect has_bark(tab, 495, 343)
+  tab.point_at(css("canvas"), 500.0, 350.0)
+  wait(250ms)
+  expect not has_bark(tab, 495, 343) and figures(tab)[0] == "425"
+  tab.point_at(css("canvas"), 345.0, 322.0)
+  share = 100 * Tree.wild(1, 6).limbs[1].leaves / 425
+  expect share != 8 and caption(tab) == "Living, with {share}% of the leaves. Its knot is tight."
+}
+
+// ## The controls and the text
+
+test "a browser with no GPU is told so" {
+  expect open_tab("/").is_visible("This page needs WebGPU.")
+}
 
 test "a year takes six seconds, or one in a hurry, and waits for a pause or the help" {
   tab = open_page()
@@ -164,8 +196,6 @@ test "sliding back undoes a cut, which is kept for sliding forward until the tre
   expect tab.count(css(".timeline .cut")) == 0
 }
 
-fn caption(tab: BrowserTab) -> Text { tab.texts(css(".caption")).join("") }
-
 test "the lens's caption follows a limb through its life" {
   tab = open_page()
   expect caption(tab) == "Living, with 8% of the leaves. Its knot is tight."
@@ -177,35 +207,6 @@ test "the lens's caption follows a limb through its life" {
   expect caption(tab) == "Sawn in year 11. The stub's knot is growing loose."
   tab.type("Year", "15")
   expect caption(tab) == "Sawn in year 11. Clear wood has closed over it."
-}
-
-test "the lens shows a tight knot, then a loose one, then clear wood and bark" {
-  set_time_limit(8m)
-  tab = open_with_gpu()
-  tab.set_gpu_drawing(false)
-  tab.type("Year", "11")
-  tab.click("Prune lowest")
-  go_to_year(tab, 18)
-  expect is_tight_knot(color(tab, 622, 339))
-  expect is_bark(color(tab, 658, 326))
-  expect is_wood(color(tab, 700, 315))
-  expect is_bark(color(tab, 721, 315))
-  expect is_green(color(tab, 745, 315))
-
-  // Going outward, each year's dark late wood gives way sharply to the next one's pale early wood.
-  shades = List.filled_by(28, k => Int(color(tab, 684 + k, 370).g))
-  expect List.filled_by(26, k => shades[k + 2] - shades[k]).count(rise => rise > 15) >= 3
-}
-
-// Prunes the lowest limb in each year from 8 to 24, and harvests at 40.
-fn tend_and_harvest(tab: BrowserTab) {
-  for year in 8..=24 {
-    tab.type("Year", "{year}")
-    tab.press("x")
-  }
-
-  tab.type("Year", "40")
-  tab.click("Harvest")
 }
 
 test "a tree that's left alone is harvested at forty, and the ledger adds up" {
@@ -250,33 +251,6 @@ test "the boards hang best first, and their tags add up to the ledger's total" {
   expect tab.count(css(".tag.grade-clear")) == 12
 }
 
-fn is_wall(it: TestColor) -> Bool { it.g > it.r and it.g < 80 }
-fn is_oiled(it: TestColor) -> Bool { it.r > 140 and Int(it.r) > Int(it.b) * 2 }
-
-test "the sawmill marks the trunk, then hangs the boards and oils them, and a click shows one's knots" {
-  set_time_limit(8m)
-  tab = open_with_gpu()
-  tab.set_gpu_drawing(false)
-  tend_and_harvest(tab)
-  skip_ahead(tab, 4750ms)
-  expect is_wall(color(tab, 470, 140)) and is_wall(color(tab, 300, 60))
-  expect is_green(color(tab, 361, 476))
-  clear_mark = color(tab, 322, 476)
-  expect clear_mark.g > 190 and clear_mark.b < 100
-
-  skip_ahead(tab, 1750ms)
-  expect is_wood(color(tab, 474, 140)) and not is_oiled(color(tab, 474, 140))
-  skip_ahead(tab, 9s)
-  expect is_oiled(color(tab, 474, 140)) and is_oiled(color(tab, 745, 445))
-  expect is_tight_knot(color(tab, 579, 219))
-
-  click_at(tab, 645, 400)
-  tab.point_at(css("canvas"), 540.0, 240.0)
-  skip_ahead(tab, 2s)
-  expect [477, 478, 479].any(x => color(tab, x, 240).b > 230)
-  expect is_bark(color(tab, 519, 56)) and is_oiled(color(tab, 570, 56))
-}
-
 test "the zoom buttons and the wheel close in, a drag doesn't prune, and a harvest backs out" {
   set_time_limit(8m)
   tab = open_page()
@@ -317,52 +291,8 @@ test "after a harvest there's a price to beat, and the same sapling or a new one
   expect heading(tab) == "Year 6 of 40" and figures(tab)[0] != "425"
 }
 
-test "on a phone, the caption and the price tags keep clear of the notes and the controls" {
-  set_time_limit(8m)
-  tab = open_with_gpu()
-  tab.set_gpu_drawing(false)
-  tab.resize(390, 800)
-  wait(500ms)
-  (notes, label) = (tab.bounding_box(css(".notes")), tab.bounding_box(css(".caption")))
-  expect notes.y + notes.height < label.y < 400.0 and label.x + label.width <= 390.0
-  tend_and_harvest(tab)
-  wait(15s)
-  cheapest = tab.bounding_box(css(".tag", text: "£6"))
-  expect cheapest.y + cheapest.height < tab.bounding_box(css(".controls")).y
-}
-
-test "it stays summer for someone who prefers less motion" {
-  set_time_limit(8m)
-  tab = open_with_gpu(is_motion_reduced: true)
-  skip_ahead(tab, 2250ms)
-  expect count_in_crown(tab, is_green) >= 7
-}
-
-test "the same tree is drawn again after the GPU has been lost" {
-  set_time_limit(8m)
-  tab = open_with_gpu()
-  tab.set_gpu_drawing(false)
-  tab.type("Year", "40")
-  tab.lose_gpu()
-  skip_ahead(tab, 10s)
-  expect is_wood(color(tab, 355, 455)) and is_wood(color(tab, 445, 455))
-}
-
 test "random play never breaks the page" {
   set_time_limit(8m)
   tab = open_page()
   tab.run_random_steps(150)
-}
-
-test "a limb fades under the pointer, and the caption tells of it" {
-  set_time_limit(8m)
-  tab = open_with_gpu()
-  tab.click("Pause")
-  expect has_bark(tab, 495, 343)
-  tab.point_at(css("canvas"), 500.0, 350.0)
-  wait(250ms)
-  expect not has_bark(tab, 495, 343) and figures(tab)[0] == "425"
-  tab.point_at(css("canvas"), 345.0, 322.0)
-  share = 100 * Tree.wild(1, 6).limbs[1].leaves / 425
-  expect share != 8 and caption(tab) == "Living, with {share}% of the leaves. Its knot is tight."
 }

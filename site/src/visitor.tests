@@ -1,0 +1,89 @@
+// The steps that the page's tests share, and the colors that they look for.
+import test_tabs { BrowserTab, TestColor, css, open_blank_tab, wait }
+
+// In this window the pith is at x = 400, and the ground is at y = 480.
+pub fn open_with_gpu(is_motion_reduced: Bool = false) -> BrowserTab {
+  tab = open_blank_tab()
+  tab.add_gpu()
+  tab.set_reduced_motion(is_motion_reduced)
+  tab.resize(800, 600)
+  tab.set_frame_rate(4)
+  tab.visit("/")
+  skip_ahead(tab, 750ms)
+  tab
+}
+
+// Drawing is slow without a real GPU, so this draws only the last frame.
+pub fn skip_ahead(tab: BrowserTab, time: Duration) {
+  tab.set_gpu_drawing(false)
+  wait(time - 250ms)
+  tab.set_gpu_drawing(true)
+  wait(250ms)
+}
+
+pub fn go_to_year(tab: BrowserTab, year: Int) {
+  tab.set_gpu_drawing(false)
+  tab.type("Year", "{year}")
+  skip_ahead(tab, 2s)
+}
+
+pub fn color(tab: BrowserTab, x: Int, y: Int) -> TestColor {
+  tab.color_at(css("canvas"), F64(x), F64(y))
+}
+
+// How many of twelve places in the right of the young crown have such a color.
+pub fn count_in_crown(tab: BrowserTab, matches: fn(TestColor) -> Bool) -> Int {
+  List.filled_by(12, k => color(tab, 450 + k % 4 * 12, 190 + k / 4 * 12)).count(it => matches(it))
+}
+
+pub fn click_at(tab: BrowserTab, x: Int, y: Int) {
+  tab.point_at(css("canvas"), F64(x), F64(y))
+  tab.pointer_down()
+  tab.pointer_up()
+}
+
+pub fn has_bark(tab: BrowserTab, x: Int, near_y: Int) -> Bool {
+  [-6, -3, 0, 3, 6].any(offset => is_bark(color(tab, x, near_y + offset)))
+}
+
+pub fn open_page() -> BrowserTab {
+  tab = open_blank_tab()
+  tab.set_frame_rate(4)
+  tab.visit("/")
+  tab
+}
+
+pub fn heading(tab: BrowserTab) -> Text { tab.texts(css(".notes h2")).join("") }
+
+pub fn figures(tab: BrowserTab) -> List<Text> { tab.texts(css(".figures dd")) }
+
+pub fn caption(tab: BrowserTab) -> Text { tab.texts(css(".caption")).join("") }
+
+// Prunes the lowest limb in each year from 8 to 24, and harvests at 40.
+pub fn tend_and_harvest(tab: BrowserTab) {
+  for year in 8..=24 {
+    tab.type("Year", "{year}")
+    tab.press("x")
+  }
+
+  tab.type("Year", "40")
+  tab.click("Harvest")
+}
+
+pub fn is_sky(it: TestColor) -> Bool { it.b > it.g > it.r }
+
+pub fn is_green(it: TestColor) -> Bool { it.g > it.r and Int(it.g) > Int(it.b) + 25 }
+
+pub fn is_blossom(it: TestColor) -> Bool { it.r > 240 and it.b > 180 }
+
+pub fn is_bark(it: TestColor) -> Bool { it.r < 125 and Int(it.r) > Int(it.g) + 8 }
+
+pub fn is_tight_knot(it: TestColor) -> Bool { 125 < it.r < 200 and it.g < 115 and it.b < 75 }
+
+pub fn is_sawdust(it: TestColor) -> Bool { it.r > 235 and it.b < 175 }
+
+pub fn is_wood(it: TestColor) -> Bool { it.r > 170 and it.r > it.g and Int(it.r) > Int(it.b) + 55 }
+
+pub fn is_wall(it: TestColor) -> Bool { it.g > it.r and it.g < 80 }
+
+pub fn is_oiled(it: TestColor) -> Bool { it.r > 140 and Int(it.r) > Int(it.b) * 2 }

@@ -56,3 +56,14 @@ test "a replay gives the tree exactly as each year found it" (seed: u32, cuts: [
 
   for years in [3, 9, 16] { expect tended.at_age(years) == each_year[years - 1] }
 }
+
+test "a living limb is buried as far as the bark that it comes out of" {
+  tree = Tree.wild(each(1, 2), each(10, 25, 40))
+  radii = tree.radii()
+  for branch in tree.limbs.filter(it => it.life is :living) {
+    exit = (branch.bud.height + branch.buried() * branch.bud.rise / 100) / 100
+
+    // The limb may have climbed into this level since its burial was last measured.
+    expect radii[exit] <= branch.buried() <= radii[exit - 1] + 1
+  }
+}

@@ -49,6 +49,8 @@ fn crosscut(left: Int, radii: [Size], limbs: [Limb]) -> List<Board> {
   plan = best_lengths(left, radii, limbs)
   var boards = List<Board>(), bottom = 0
   while plan.get(bottom) is some(length) {
+    invariant never_overlap(boards) and every below in boards { below.slot.top <= bottom }
+
     if board.cut(Slot { left, bottom, top: bottom + length }, radii, limbs) is some(sawn) {
       boards.push(sawn)
     }

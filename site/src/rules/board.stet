@@ -17,6 +17,9 @@ pub table Grade | title: Str | meaning: Str          | rate: Int {
   crate         | "Crate"    | "several loose knots" | 8
 }
 
+// A better grade always pays more.
+claim Grade.clear.rate > Grade.sound.rate > Grade.rustic.rate > Grade.crate.rate > 0
+
 // `height` is from the ground.
 pub data Knot { height: Int, radius: Size, grip: Grip }
 
@@ -34,6 +37,10 @@ pub fn Board.grade(self) -> Grade {
 
   // A buyer who pays for a clear or a sound board never has a knot drop out of it.
   claim (result is :clear | :sound) == (every knot in @knots { knot.grip == :tight })
+
+  // One loose knot makes a board Rustic, and any more make it Crate.
+  claim (result == :rustic) == (@knots.count(knot => knot.grip == :loose) == 1)
+  claim (result == :crate) == (@knots.count(knot => knot.grip == :loose) >= 2)
 
   match @knots.count(knot => knot.grip == :loose) {
     0 => if @knots.is_empty() { :clear } else { :sound }

@@ -5,6 +5,9 @@ import ./limb { Bud, Side }
 
 // The buds along a stem of this height, from the bottom up. They mostly alternate sides.
 pub fn buds(seed: u32, height: Size) -> List<Bud> {
+  // So no seed gives a bud too little vigor.
+  claim never panics
+
   var rng = random.new(seed), found = List<Bud>()
   var at = 500 + rng.below(200), is_left = rng.chance(0.5)
   while at < height {
@@ -24,6 +27,8 @@ pub fn buds(seed: u32, height: Size) -> List<Bud> {
 
 // The percentage of its usual leaves that a limb opens in this year.
 pub fn weather(seed: u32, year: Size) -> Size {
+  claim result >= limb.worst_weather
+
   var rng = random.stream(seed, year)
-  72 + rng.below(50)
+  limb.worst_weather + rng.below(50)
 }

@@ -4,6 +4,9 @@
 // A limb dies in the spring when it gets less than this percentage of full light.
 pub const least_light = 25
 
+// No year's weather is below this percentage.
+pub const worst_weather = 72
+
 const years_until_snapping = 11
 const snapped_stub_length = 90
 const years_to_fill_out = 9
@@ -13,8 +16,11 @@ pub table Side | sign: Int {
   right        | 1
 }
 
+// With any less, a young limb in the shade could have no leaves at all.
+type Vigor = Size where it >= 16
+
 // `rise` is the limb's slope, and `vigor` is how leafy it is for its age. Both are percentages.
-pub data Bud { height: Size, side: Side, rise: Size = 100, vigor: Size = 100 }
+pub data Bud { height: Size, side: Side, rise: Size = 100, vigor: Vigor = 100 }
 
 // A dead limb hangs on for years before it snaps. A stub is what's left by that, or by the saw, and
 // `end` is the reach at which it stops.
@@ -39,17 +45,43 @@ pub type Limb {
 }
   // Only a living limb has leaves.
   claim @life is :living or @leaves == 0
+  // Its knot runs out from the pith without a gap, and no further than it's buried.
+  claim every at, collar in @collars {
+    collar.from == (if at == 0 { 0 } else { @collars[at - 1].to })
+      and collar.from < collar.to <= (@collars.last()?.to else 0)
+  }
+  // A living limb's knot is tight all through.
+  claim @life is not :living or every collar in @collars { collar.grip == :tight }
+  // A stub's knot stops at its end, and the wood that closes over that end is always loose.
+  claim if @life is :stub(end) {
+    end > 0 and every collar in @collars {
+      collar.to < end or (collar.to == end and collar.grip == :loose)
+    }
+  }
+  claim @pruned_in is none or @life is :stub(_)
 
 pub fn Limb.new(bud: Bud) -> Limb { Limb { bud } }
 
 pub fn Limb.radius(self) -> Size { @wood.isqrt() }
 
 // The reach up to which the limb is inside the trunk.
-pub fn Limb.buried(self) -> Size { @collars.last()?.to else 0 }
+pub fn Limb.buried(self) -> Size {
+  claim every collar in @collars { collar.to <= result }
+  claim result == 0 or any collar in @collars { collar.to == result }
+
+  @collars.last()?.to else 0
+}
 
 pub fn Limb.height_at(self, reach: Size) -> Int { @bud.height + reach * @bud.rise / 100 }
 
-pub fn Limb.is_healed(self) -> Bool { @life is :stub(end) and @buried() >= end }
+pub fn Limb.is_healed(self) -> Bool {
+  claim result == (@life == :stub(@buried()))
+
+  // No cut, however clean, heals without a loose knot.
+  claim if result { @collars.last()?.grip == :loose }
+
+  @life is :stub(end) and @buried() >= end
+}
 
 // A limb fills out quickly at first, and then levels off.
 fn usual_leaves(age: Size) -> Size {
@@ -62,6 +94,16 @@ pub fn Limb.leaf_out(edit self, light: Size, weather: Size) {
   claim (@life is :living) == (old @life is :living and light >= least_light)
   claim if old @life is :stub(_) { @life == old @life }
   claim @wood == old @wood and @collars == old @collars and @bud == old @bud
+  claim @pruned_in == old @pruned_in
+
+  // A dead limb hangs on for its eleven years, and then snaps to a long stub.
+  claim if old @life is :living and light < least_light { @life == :dead(0) }
+  claim if old @life is :dead(years) {
+    if years < 10 { @life == :dead(years + 1) } else { @life == :stub(@buried() + 90) }
+  }
+
+  // Even the weakest limb, in the worst year, has leaves for as long as it lives.
+  claim if @life is :living and weather >= worst_weather { @leaves > 0 }
 
   @light = light
   match @life {
@@ -109,7 +151,11 @@ pub fn Limb.prune(edit self, year: Size) -> Bool {
   claim result == (old @life is not :stub(_))
   claim @life is :stub(_) and @leaves == 0
   claim @wood == old @wood and @collars == old @collars
+  claim @bud == old @bud and (not result or @pruned_in == year)
   claim result or identical(self, old self)
+
+  // Even a sawn limb leaves a stub, which stands out by a centimeter and at most half its radius.
+  claim if result and @life is :stub(end) { 10 <= end - @buried() <= 10 + @radius() / 2 }
 
   if @life is :stub(_) { return false }
   end = @buried() + 10 + @radius() / 2

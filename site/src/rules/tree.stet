@@ -28,6 +28,10 @@ pub type Tree {
   claim @trunk.size == level_count
   // The tree holds all the wood that its leaves have ever made, and no other.
   claim @trunk.sum() + @limbs.sum(wood_of) == @rings.sum(ring => ring.leaves) * wood_per_leaf
+  // Every living limb has leaves, so none is free to cut.
+  claim every branch in @limbs { is_leafy(branch) }
+
+spec fn is_leafy(branch: Limb) -> Bool { branch.life is not :living or branch.leaves > 0 }
 
 fn wood_of(branch: Limb) -> Int { branch.wood }
 
@@ -137,6 +141,8 @@ fn light_on(bud: Bud, height: Size, leaves_above: Int) -> Size {
 }
 
 fn leaf_out(edit limbs: List<Limb>, height: Size, weather: Size) {
+  proved require weather >= limb.worst_weather
+  claim every branch in limbs { is_leafy(branch) }
   claim limbs.size == old limbs.size and limbs.sum(wood_of) == old limbs.sum(wood_of)
   claim every at, before in old limbs {
     limbs[at].collars == before.collars
@@ -179,7 +185,9 @@ fn wrap(edit limbs: List<Limb>, portions: [Size], trunk: [Size]) {
   claim limbs.size == old limbs.size and leaves_on(limbs) == leaves_on(old limbs)
   claim limbs.sum(wood_of) == old limbs.sum(wood_of) + portions.sum()
   claim every at, before in old limbs {
-    limb.is_wrapped(before, limbs[at], bark_around(before, trunk)) and limbs[at].life == before.life
+    limb.is_wrapped(before, limbs[at], bark_around(before, trunk))
+      and limbs[at].life == before.life
+      and limbs[at].leaves == before.leaves
   }
 
   for at, portion in portions {

@@ -59,10 +59,3 @@ pub fn Rings.growth_at(self, radius: F32, height: F32) -> Growth {
   spacing = max(@radius_in(year + 1, height) - inner, 0.0001)
   Growth { year: year + shading.saturate((radius - inner) / spacing), spacing }
 }
-
-test "wood is dated to the year in which the trunk grew past it" {
-  grown = Tree.wild(1, 40)
-  year = each(8, 20, 39)
-  between = meters(grown.rings[year - 1].radii[10] + grown.rings[year].radii[10]) / 2
-  expect floor(Rings(outlines(grown), 40).growth_at(between, 1).year) == F32(year)
-}

@@ -28,8 +28,25 @@ pub type Tree {
   claim @trunk.size == level_count
   // The tree holds all the wood that its leaves have ever made, and no other.
   claim @trunk.sum() + @limbs.sum(wood_of) == @rings.sum(ring => ring.leaves) * wood_per_leaf
+  // The newest ring is the outside of the trunk that gets sawn, and each ring lies within the next.
+  claim if @rings.last() is some(ring) { ring.height == @height and measures(ring.radii, @trunk) }
+  claim every ring in @rings { ring.radii.size == level_count }
+  claim every year in 1..@rings.size { lies_within(@rings[year - 1], @rings[year]) }
   // Every living limb has leaves, so none is free to cut.
   claim every branch in @limbs { is_leafy(branch) }
+
+// Whether these are the radii of this wood, to the millimeter below.
+spec fn measures(radii: [Size], trunk: [Size]) -> Bool {
+  radii.size == trunk.size and every level, radius in radii {
+    radius * radius <= trunk[level] < (radius + 1) * (radius + 1)
+  }
+}
+
+spec fn lies_within(inner: Ring, outer: Ring) -> Bool {
+  inner.height <= outer.height
+    and inner.radii.size == outer.radii.size
+    and every level, radius in inner.radii { radius <= outer.radii[level] }
+}
 
 spec fn is_leafy(branch: Limb) -> Bool { branch.life is not :living or branch.leaves > 0 }
 
@@ -49,9 +66,22 @@ pub fn Tree.wild(seed: u32, years: Int) -> Tree {
 }
 
 pub fn Tree.age(self) -> Size { @rings.size }
-pub fn Tree.leaves(self) -> Int { leaves_on(@limbs) }
+
+pub fn Tree.leaves(self) -> Int {
+  claim result == leader_leaves + @limbs.sum(branch => branch.leaves) and result > 0
+
+  leaves_on(@limbs)
+}
+
 pub fn Tree.wood(self) -> Int { @trunk.sum() + @limbs.sum(wood_of) }
-pub fn Tree.radii(self) -> List<Size> { radii_of(@trunk) }
+
+// The trunk as the mill sees it.
+pub fn Tree.radii(self) -> List<Size> {
+  claim measures(result, @trunk)
+  claim if @rings.last() is some(ring) { result == ring.radii }
+
+  radii_of(@trunk)
+}
 
 fn radii_of(trunk: [Size]) -> List<Size> { trunk.map(wood => wood.isqrt()) }
 
@@ -63,6 +93,12 @@ fn bark_around(branch: Limb, trunk: [Size]) -> Size {
 pub fn Tree.grow(edit self) {
   // A year's wood is set by the leaves that the tree has, and all of it is laid down.
   claim @wood() == old @wood() + @leaves() * wood_per_leaf
+
+  // The year adds one ring, which records its leaves, and the older rings stay as they were.
+  claim @rings.last() is some(ring)
+    and @rings == old @rings + [ring]
+    and ring.leaves == leader_leaves + @limbs.sum(branch => branch.leaves)
+  claim @seed == old @seed
 
   // No part of the trunk ever gets thinner.
   claim every level in 0..level_count { @trunk[level] >= (old @trunk)[level] }
@@ -97,7 +133,7 @@ pub fn Tree.prune(edit self, which: Size) -> Bool {
   // Pruning costs that limb's leaves, and takes nothing from the trunk or the other limbs.
   claim @leaves() == old @leaves() - (old @limbs)[which].leaves
   claim @limbs[which].life is :stub(_) and @limbs[which].collars == (old @limbs)[which].collars
-  claim @trunk == old @trunk and @limbs.size == old @limbs.size
+  claim identical(self, Tree { ..old self, limbs: @limbs }) and @limbs.size == old @limbs.size
   claim every at, before in old @limbs { at == which or @limbs[at] == before }
 
   @limbs[which].prune(@rings.size)

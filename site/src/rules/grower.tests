@@ -1,0 +1,30 @@
+// Generated games, for the tests that need a whole life of pruning.
+import random
+import ./tree { Tree }
+
+// Someone who prunes at random. Each year, each limb has `zeal` chances in a hundred of being cut.
+pub data Grower { seed: u32, whim: u32, zeal: Zeal }
+
+table Zeal | percent: Int {
+  idle     | 0
+  sparing  | 3
+  steady   | 10
+  keen     | 25
+  ruthless | 70
+}
+
+// The tree at each age from 0 to 40, before that year's cuts.
+pub fn Grower.springs(self) -> List<Tree> {
+  var tended = Tree(@seed), rng = random.new(@whim)
+  var springs: List<Tree> = [tended]
+  for _ in 0..40 {
+    for which in 0..tended.limbs.size {
+      if rng.below(100) < @zeal.percent { _ = tended.prune(which) }
+    }
+
+    tended.grow()
+    springs.push(tended)
+  }
+
+  springs
+}

@@ -32,6 +32,10 @@ pub type Tree {
   claim if @rings.last() is some(ring) { ring.height == @height and measures(ring.radii, @trunk) }
   claim every ring in @rings { ring.radii.size == level_count }
   claim every year in 1..@rings.size { lies_within(@rings[year - 1], @rings[year]) }
+  // Each limb is buried just as far as the bark, unless its stub ends before that.
+  claim every branch in @limbs {
+    @rings.last() is some(ring) and meets_bark(branch, ring.radii)
+  }
   // Every living limb has leaves, so none is free to cut.
   claim every branch in @limbs { is_leafy(branch) }
 
@@ -46,6 +50,21 @@ spec fn lies_within(inner: Ring, outer: Ring) -> Bool {
   inner.height <= outer.height
     and inner.radii.size == outer.radii.size
     and every level, radius in inner.radii { radius <= outer.radii[level] }
+}
+
+// Whether the line along the middle of a limb is inside the trunk at this reach.
+spec fn is_inside(bud: Bud, reach: Int, radii: [Size]) -> Bool {
+  level = (bud.height + reach * bud.rise / 100) / level_height
+  0 <= level < radii.size and reach < radii[level]
+}
+
+spec fn is_covered(branch: Limb, radii: [Size]) -> Bool {
+  every reach in 0..branch.buried() { is_inside(branch.bud, reach, radii) }
+}
+
+spec fn meets_bark(branch: Limb, radii: [Size]) -> Bool {
+  is_covered(branch, radii)
+    and (branch.is_healed() or not is_inside(branch.bud, branch.buried(), radii))
 }
 
 spec fn is_leafy(branch: Limb) -> Bool { branch.life is not :living or branch.leaves > 0 }
@@ -85,9 +104,18 @@ pub fn Tree.radii(self) -> List<Size> {
 
 fn radii_of(trunk: [Size]) -> List<Size> { trunk.map(wood => wood.isqrt()) }
 
-// The trunk's radius at the place where a limb comes out of it.
-fn bark_around(branch: Limb, trunk: [Size]) -> Size {
-  trunk[min(branch.height_at(branch.buried()) / level_height, level_count - 1)].isqrt()
+// The reach at which a limb comes out of the trunk. It climbs as it goes, so it may have left the
+// level that it came out of last year.
+fn bark_around(branch: Limb, radii: [Size]) -> Size {
+  claim result >= branch.buried() and not is_inside(branch.bud, result, radii)
+  claim every reach in branch.buried()..result { is_inside(branch.bud, reach, radii) }
+
+  var reach = branch.buried()
+  while radii.get(branch.height_at(reach) / level_height) is some(radius) and reach < radius {
+    reach += 1
+  }
+
+  reach
 }
 
 pub fn Tree.grow(edit self) {
@@ -103,10 +131,11 @@ pub fn Tree.grow(edit self) {
   // No part of the trunk ever gets thinner.
   claim every level in 0..level_count { @trunk[level] >= (old @trunk)[level] }
 
-  // Every limb is buried as far as the new bark, tightly if it's alive and loosely if it isn't.
+  // The year's stretch of each knot is tight if its limb is alive, and loose if it isn't. Tree's
+  // own claim says where that stretch ends.
   claim @limbs.size >= old @limbs.size
   claim every at, before in old @limbs {
-    limb.is_wrapped(before, @limbs[at], bark_around(before, @trunk))
+    @limbs[at].bud == before.bud and limb.is_wrapped(before, @limbs[at], @limbs[at].buried())
   }
 
   claim every at in old @limbs.size..@limbs.size {
@@ -122,8 +151,15 @@ pub fn Tree.grow(edit self) {
   leaves = leaves_on(@limbs)
   portions = shares.split(leaves * wood_per_leaf, appetites(@limbs, @height))
   thicken(edit @trunk, portions[..level_count])
-  wrap(edit @limbs, portions[level_count..], @trunk)
-  @rings.push(Ring { leaves, height: @height, radii: radii_of(@trunk) })
+  radii = radii_of(@trunk)
+  prove if @rings.last() is some(ring) {
+    every level, radius in ring.radii { radius <= radii[level] }
+  }
+
+  prove every before in old @limbs { is_covered(before, radii) }
+  prove every at in 0..old @limbs.size { is_covered(@limbs[at], radii) }
+  wrap(edit @limbs, portions[level_count..], radii)
+  @rings.push(Ring { leaves, height: @height, radii })
 }
 
 // Saws off a limb, and returns false if it was a stub already.
@@ -216,18 +252,21 @@ fn thicken(edit trunk: List<Size>, portions: [Size]) {
   for level, portion in portions { trunk[level] += portion }
 }
 
-fn wrap(edit limbs: List<Limb>, portions: [Size], trunk: [Size]) {
-  require portions.size == limbs.size and trunk.size == level_count
+fn wrap(edit limbs: List<Limb>, portions: [Size], radii: [Size]) {
+  require portions.size == limbs.size
+  proved require every branch in limbs { is_covered(branch, radii) }
   claim limbs.size == old limbs.size and leaves_on(limbs) == leaves_on(old limbs)
   claim limbs.sum(wood_of) == old limbs.sum(wood_of) + portions.sum()
+  claim every branch in limbs { meets_bark(branch, radii) }
   claim every at, before in old limbs {
-    limb.is_wrapped(before, limbs[at], bark_around(before, trunk))
+    limb.is_wrapped(before, limbs[at], limbs[at].buried())
+      and limbs[at].bud == before.bud
       and limbs[at].life == before.life
       and limbs[at].leaves == before.leaves
   }
 
   for at, portion in portions {
-    bark = bark_around(limbs[at], trunk)
+    bark = bark_around(limbs[at], radii)
     limbs[at].wrap(portion, bark)
   }
 }

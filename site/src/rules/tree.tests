@@ -67,3 +67,25 @@ test "a living limb is buried as far as the bark that it comes out of" {
     expect radii[exit] <= branch.buried() <= radii[exit - 1] + 1
   }
 }
+
+// The year in which the trunk grew past this reach of a limb's center line.
+fn year_buried(tree: Tree, bud: Bud, reach: Int) -> Int {
+  level = (bud.height + reach * bud.rise / 100) / 100
+  1 + (tree.rings.find_where(ring => ring.radii[level] > reach) else 99)
+}
+
+test "a limb that climbs onto a thinner level gets no tight knot from wood that grew after its cut" {
+  var tree = Tree(1)
+  for _ in 0..40 {
+    tree.grow()
+    for which in 0..tree.limbs.size { _ = tree.prune(which) }
+  }
+
+  for branch in tree.limbs {
+    cut_in = branch.pruned_in else panic("every limb was cut")
+    for collar in branch.collars {
+      is_older_than_cut = year_buried(tree, branch.bud, collar.to - 1) <= cut_in
+      expect is_older_than_cut == (collar.grip == :tight)
+    }
+  }
+}

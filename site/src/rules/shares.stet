@@ -3,6 +3,11 @@ pub fn split(amount: Size, weights: [Size]) -> List<Size> {
   require weights.sum() > 0
   claim result.size == weights.size and result.sum() == amount
 
+  // Each share is within one of its exact proportion.
+  claim every at, share in result {
+    (share * weights.sum() - amount * weights[at]).abs() < weights.sum()
+  }
+
   whole = weights.sum()
   var shares = List<Size>(), carry = 0
   for at, weight in weights {

@@ -25,7 +25,7 @@ pub type Tree {
   pub readonly limbs: List<Limb> = [],
   pub readonly rings: List<Ring> = [],
 }
-  claim @trunk.size == level_count
+  claim @trunk.size == level_count and @height <= greatest_height
   // The tree holds all the wood that its leaves have ever made, and no other.
   claim @trunk.sum() + @limbs.sum(wood_of) == @rings.sum(ring => ring.leaves) * wood_per_leaf
   // The newest ring is the outside of the trunk that gets sawn, and each ring lies within the next.
@@ -36,6 +36,8 @@ pub type Tree {
   claim every branch in @limbs {
     @rings.last() is some(ring) and meets_bark(branch, ring.radii)
   }
+  // Every limb has a knot, even in its first year.
+  claim every branch in @limbs { branch.buried() > 0 }
   // Every living limb has leaves, so none is free to cut.
   claim every branch in @limbs { is_leafy(branch) }
 
@@ -131,6 +133,11 @@ pub fn Tree.grow(edit self) {
   // No part of the trunk ever gets thinner.
   claim every level in 0..level_count { @trunk[level] >= (old @trunk)[level] }
 
+  // The new sleeve covers the whole trunk, and none of it hangs in the air above the tip.
+  claim every level in 0..level_count {
+    (@trunk[level] > (old @trunk)[level]) == (level * level_height < @height)
+  }
+
   // The year's stretch of each knot is tight if its limb is alive, and loose if it isn't. Tree's
   // own claim says where that stretch ends.
   claim @limbs.size >= old @limbs.size
@@ -158,6 +165,11 @@ pub fn Tree.grow(edit self) {
 
   prove every before in old @limbs { is_covered(before, radii) }
   prove every at in 0..old @limbs.size { is_covered(@limbs[at], radii) }
+  prove every at in old @limbs.size..@limbs.size {
+    @trunk[@limbs[at].bud.height / level_height] > 0
+  }
+
+  prove every at in old @limbs.size..@limbs.size { is_inside(@limbs[at].bud, 0, radii) }
   wrap(edit @limbs, portions[level_count..], radii)
   @rings.push(Ring { leaves, height: @height, radii })
 }
@@ -201,7 +213,9 @@ fn shoot_length(height: Size, leaves: Int) -> Size {
 fn open_buds(edit limbs: List<Limb>, buds: [Bud], height: Size) {
   claim limbs.size >= old limbs.size and limbs.sum(wood_of) == old limbs.sum(wood_of)
   claim every at, before in old limbs { limbs[at] == before }
-  claim every at in old limbs.size..limbs.size { limbs[at].collars.is_empty() }
+  claim every at in old limbs.size..limbs.size {
+    limbs[at].collars.is_empty() and limbs[at].bud.height < height
+  }
 
   while buds.get(limbs.size) is some(bud) and bud.height + 250 <= height { limbs.push(Limb(bud)) }
 }
@@ -234,6 +248,11 @@ fn leaf_out(edit limbs: List<Limb>, height: Size, weather: Size) {
 // takes wood in proportion to the leaves that it carries, and the foot of the trunk takes extra.
 fn appetites(limbs: [Limb], height: Size) -> List<Size> {
   claim result.size == level_count + limbs.size
+  claim every level in 0..level_count {
+    if level * level_height < height { result[level] >= leader_leaves } else { result[level] == 0 }
+  }
+
+  claim result.sum() <= 200 * (leader_leaves + limbs.sum(branch => branch.leaves))
 
   of_trunk: List<Size> = List.filled_by(level_count, level => {
     floor = level * level_height
@@ -241,13 +260,16 @@ fn appetites(limbs: [Limb], height: Size) -> List<Size> {
     if floor < height { carried + carried * max(6 - level, 0).pow(2) / 60 } else { 0 }
   })
 
+  spec leaves = leader_leaves + limbs.sum(branch => branch.leaves)
+  prove every appetite in of_trunk { 0 <= appetite <= 2 * leaves }
+  proof sum_bounds(of_trunk, appetite => appetite, 0, 2 * leaves)
   of_trunk + limbs.map(branch => branch.leaves)
 }
 
 fn thicken(edit trunk: List<Size>, portions: [Size]) {
   require portions.size == trunk.size
   claim trunk.size == old trunk.size and trunk.sum() == old trunk.sum() + portions.sum()
-  claim every level, before in old trunk { trunk[level] >= before }
+  claim every level, before in old trunk { trunk[level] == before + portions[level] }
 
   for level, portion in portions { trunk[level] += portion }
 }

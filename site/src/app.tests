@@ -84,13 +84,13 @@ test "the sawmill marks the trunk, then hangs the boards and oils them, and a cl
   expect is_wood(color(tab, 474, 140)) and not is_oiled(color(tab, 474, 140))
   skip_ahead(tab, 9s)
   expect is_oiled(color(tab, 474, 140)) and is_oiled(color(tab, 745, 445))
-  expect is_tight_knot(color(tab, 579, 219))
+  expect is_tight_knot(color(tab, 578, 208))
 
   click_at(tab, 645, 400)
   tab.point_at(css("canvas"), 540.0, 240.0)
   skip_ahead(tab, 2s)
-  expect [477, 478, 479].any(x => color(tab, x, 240).b > 230)
-  expect is_bark(color(tab, 519, 56)) and is_oiled(color(tab, 570, 56))
+  expect [488, 489, 490].any(x => color(tab, x, 240).b > 230)
+  expect is_bark(color(tab, 552, 85)) and is_oiled(color(tab, 520, 85))
 }
 
 test "on a phone, the caption and the price tags keep clear of the notes and the controls" {
@@ -213,12 +213,12 @@ test "a tree that's left alone is harvested at forty, and the ledger adds up" {
   tab = open_page()
   tab.click("Hurry")
   wait(40s)
-  expect heading(tab) == "£950 in 40 years"
+  expect heading(tab) == "£948 in 40 years"
   expect tab.texts(css(".grades li")) == [
     "0 Clear no knots £0",
     "15 Sound tight knots only £712",
-    "11 Rustic one loose knot £172",
-    "10 Crate several loose knots £66",
+    "11 Rustic one loose knot £169",
+    "10 Crate several loose knots £67",
   ]
   expect tab.has_text(css(".advice"), "just what it makes unpruned")
 }
@@ -227,9 +227,9 @@ test "the ledger credits good timing, and the slider stands the tree up again" {
   tab = open_page()
   tend_and_harvest(tab)
   tab.press("x")
-  expect heading(tab) == "£1,756 in 40 years"
+  expect heading(tab) == "£1,755 in 40 years"
   expect tab.texts(css(".advice"))
-    == ["Unpruned, it would have made £950. Your timing earned £806."]
+    == ["Unpruned, it would have made £948. Your timing earned £807."]
   tab.type("Year", "30")
   expect heading(tab) == "Year 30 of 40" and tab.count(css(".timeline .cut")) == 17
 }
@@ -247,7 +247,7 @@ test "the boards hang best first, and their tags add up to the ledger's total" {
   expect tab.count(css(".tag")) == 0
   wait(15s)
   prices = tab.texts(css(".tag")).filter_map(tag => tag.strip_prefix("£")?.to_int())
-  expect prices.size == 34 and prices.sum() == 1756 and prices[..12].sum() == 990
+  expect prices.size == 34 and prices.sum() == 1755 and prices[..12].sum() == 990
   expect tab.count(css(".tag.grade-clear")) == 12
 }
 
@@ -278,7 +278,7 @@ test "the zoom buttons and the wheel close in, a drag doesn't prune, and a harve
 test "after a harvest there's a price to beat, and the same sapling or a new one to plant" {
   tab = open_page()
   tend_and_harvest(tab)
-  expect tab.texts(css(".rival")) == ["The old forester gets £2,125 for it."]
+  expect tab.texts(css(".rival")) == ["The old forester gets £2,121 for it."]
   tab.click("Try again")
   expect figures(tab) == ["425", "10 cm", "£0", "£0"] and tab.count(css(".timeline .cut")) == 0
   wait(6s)

@@ -1,7 +1,7 @@
 // One board: where it lies in the trunk, which knots it has, and what it's worth. The section shows
 // a board edge on, so its width runs away from the viewer, and a limb passes through it face to
 // face.
-import ./limb { Collar, Grip, Limb }
+import ./limb { Bud, Collar, Grip, Limb }
 import ./tree { level_height }
 
 pub const thickness = 64
@@ -85,10 +85,49 @@ pub spec fn hides_no_knot(board: Board, limbs: [Limb]) -> Bool {
   }
 }
 
+// Whether the millimeter of a collar that begins at this reach has any wood in the slot.
+spec fn has_wood_at(reach: Int, collar: Collar, bud: Bud, slot: Slot) -> Bool {
+  x = if bud.side == :right { reach } else { -reach - 1 }
+  underside = bud.height + reach * bud.rise / 100 - collar.radius
+  upper_side = bud.height + (reach + 1) * bud.rise / 100 + collar.radius
+  slot.left <= x < slot.left + thickness
+    and upper_side >= slot.bottom * level_height
+    and underside < slot.top * level_height
+}
+
+spec fn has_wood_in(slot: Slot, collar: Collar, bud: Bud) -> Bool {
+  opaque
+  any reach in collar.from..collar.to { has_wood_at(reach, collar, bud, slot) }
+}
+
+spec fn enters(branch: Limb, slot: Slot) -> Bool {
+  opaque
+  any collar in branch.collars { has_wood_in(slot, collar, branch.bud) }
+}
+
+spec fn enters_loose(branch: Limb, slot: Slot) -> Bool {
+  opaque
+  any collar in branch.collars {
+    collar.grip == :loose and has_wood_in(slot, collar, branch.bud)
+  }
+}
+
+// Whether the board has just one knot for each limb that has wood in it, and a loose one for each
+// that has loose wood in it.
+pub spec fn has_true_knots(board: Board, limbs: [Limb]) -> Bool {
+  board.knots.size == limbs.count(branch => enters(branch, board.slot))
+    and board.knots.count(knot => knot.grip == :loose)
+      == limbs.count(branch => enters_loose(branch, board.slot))
+    and every knot in board.knots {
+      board.slot.bottom * level_height <= knot.height <= board.slot.top * level_height
+    }
+}
+
 // The widest board that a trunk yields from this slot, unless that's too narrow to sell.
 pub fn cut(slot: Slot, radii: [Size], limbs: [Limb]) -> Board? {
   claim if result is some(board) { board.slot == slot and is_solid(board, radii) }
   claim if result is some(board) { hides_no_knot(board, limbs) }
+  claim if result is some(board) { has_true_knots(board, limbs) }
 
   if not (slot.bottom < slot.top <= radii.size) { return none }
   radius = try radii[slot.bottom..slot.top].min()
@@ -99,8 +138,15 @@ pub fn cut(slot: Slot, radii: [Size], limbs: [Limb]) -> Board? {
   Board { slot, width, knots: limbs.filter_map(branch => knot_in(slot, branch)) }
 }
 
-// The knot that a limb makes in a slot. It's loose if any part of it is.
+// The knot that a limb makes in a slot. It's loose if any of its wood there is.
 fn knot_in(slot: Slot, branch: Limb) -> Knot? {
+  proved require slot.bottom < slot.top
+  claim (result is not none) == enters(branch, slot)
+  claim (result?.grip == :loose) == enters_loose(branch, slot)
+  claim if result is some(knot) {
+    slot.bottom * level_height <= knot.height <= slot.top * level_height
+  }
+
   claim every collar in branch.collars {
     every reach in collar.from..collar.to {
       if passes_through(branch, reach, slot) {
@@ -109,20 +155,48 @@ fn knot_in(slot: Slot, branch: Limb) -> Knot? {
     }
   }
 
-  near = if branch.bud.side == :right { slot.left } else { -slot.right() }
-  crossed = branch.collars.filter(collar => collar.from < near + thickness and collar.to > near)
-  entry = max(near, 0)
-  exit = min(try crossed.map(collar => collar.to).max(), near + thickness)
-  (middle, radius) = (branch.height_at((entry + exit) / 2), try crossed.last()?.radius)
-
-  // The limb climbs on its way through, so it may only clip a corner.
-  (bottom, top) = (slot.bottom * level_height, slot.top * level_height)
-  if max(middle + radius, branch.height_at(exit)) < bottom { return none }
-  if min(middle - radius, branch.height_at(entry)) >= top { return none }
-  is_loose = crossed.any(collar => collar.grip == :loose)
+  near = near_face(slot, branch.bud)
+  far = near + thickness
+  if far <= 0 or branch.buried() <= near { return none }
+  inside = branch.collars.filter(it => it.from < far and it.to > near and clips(slot, it, branch))
+  prove every collar in inside { has_wood_in(slot, collar, branch.bud) }
+  prove every collar in inside { collar.grip == :tight or enters_loose(branch, slot) }
+  (first, last) = (try inside.first(), try inside.last())
+  middle = branch.height_at((max(first.from, near) + min(last.to, far)) / 2)
   Knot {
-    height: max(bottom, min(middle, top)),
-    radius,
-    grip: if is_loose { :loose } else { :tight },
+    height: middle.clamp(slot.bottom * level_height, slot.top * level_height),
+    radius: last.radius,
+    grip: if inside.any(collar => collar.grip == :loose) { :loose } else { :tight },
   }
+}
+
+// The reach at which a limb from this bud would enter the slot's lane.
+fn near_face(slot: Slot, bud: Bud) -> Int {
+  if bud.side == :right { slot.left } else { -slot.right() }
+}
+
+// The limb climbs on its way through the lane, so a collar may only clip a corner of the slot.
+fn clips(slot: Slot, collar: Collar, branch: Limb) -> Bool {
+  proved require slot.bottom < slot.top
+  claim result == has_wood_in(slot, collar, branch.bud)
+
+  near = near_face(slot, branch.bud)
+  (entry, exit) = (max(collar.from, near), min(collar.to, near + thickness))
+  if entry >= exit { return false }
+  if branch.height_at(exit) + collar.radius < slot.bottom * level_height { return false }
+  if branch.height_at(entry) - collar.radius >= slot.top * level_height { return false }
+  proof climbs_into(slot, collar, branch.bud, entry, exit)
+  true
+}
+
+// A collar that starts below a slot's top, and ends above its bottom, is in it somewhere between.
+proof fn climbs_into(slot: Slot, collar: Collar, bud: Bud, entry: Int, exit: Int) {
+  require slot.bottom < slot.top and collar.from <= entry < exit <= collar.to
+  require near_face(slot, bud) <= entry and exit <= near_face(slot, bud) + thickness
+  require bud.height + exit * bud.rise / 100 + collar.radius >= slot.bottom * level_height
+  require bud.height + entry * bud.rise / 100 - collar.radius < slot.top * level_height
+  claim has_wood_in(slot, collar, bud)
+  decreases exit - entry
+
+  if not has_wood_at(entry, collar, bud, slot) { climbs_into(slot, collar, bud, entry + 1, exit) }
 }

@@ -25,11 +25,13 @@ test "one limb gives a tight knot near the pith, a loose one further out, and no
 
 test "a limb makes no knot on the other side of the pith, or above or below itself" {
   expect knots_of(-64) == []
-  expect knots_of(0, top: 10) == []
+  expect knots_of(0, top: 9) == []
+  expect knots_of(20, top: 10) == []
   expect knots_of(0, bottom: 11) == []
 }
 
 test "a knot that a crosscut runs through counts against both boards" {
+  expect knots_of(0, top: 10).size == 1
   expect knots_of(70, top: 11).size == 1
   expect knots_of(70, bottom: 11).size == 1
 }
@@ -63,4 +65,25 @@ test "a steep, thin limb that only clips a board's corner still makes a knot in 
   steep.wrap(100, 300)
   sawn = cut(Slot { left: 0, bottom: 0, top: 12 }, round_trunk, [steep]) else panic("no board")
   expect sawn.knots == [Knot { height: 1200, radius: 10, grip: :tight }]
+}
+
+test "a thick limb makes a knot in a board that only its edge gets into" {
+  // Its center line leaves the lane at a height of 1,064, and its radius is 40.
+  var thick = Limb(limb.Bud { height: 1000, side: :right })
+  thick.wrap(1600, 300)
+  sawn = cut(Slot { left: 0, bottom: 11, top: 23 }, round_trunk, [thick]) else panic("no board")
+  expect sawn.knots == [Knot { height: 1100, radius: 40, grip: :tight }]
+}
+
+test "a knot isn't loose in a board that its dead wood passes over" {
+  // It's tight up to a height of 1,260, and the board ends at 1,200.
+  var steep = Limb(limb.Bud { height: 1160, side: :left, rise: 200 })
+  steep.wrap(100, 50)
+  _ = steep.prune(1)
+  steep.wrap(0, 300)
+  grades = [(0, 12), (12, 24)].map(((bottom, top)) => {
+    cut(Slot { left: -64, bottom, top }, round_trunk, [steep])?.grade()
+  })
+
+  expect grades == [:sound, :rustic]
 }

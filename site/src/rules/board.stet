@@ -123,11 +123,40 @@ pub spec fn has_true_knots(board: Board, limbs: [Limb]) -> Bool {
     }
 }
 
+// Whether a limb is on the other side of the pith from a slot, or sprouts above it, or is a stub
+// that ends short of it or below it.
+pub spec fn stays_clear_of(branch: Limb, slot: Slot) -> Bool {
+  near = if branch.bud.side == :right { slot.left } else { -slot.left - thickness }
+  if near + thickness <= 0 { return true }
+  if branch.bud.height - branch.radius() >= slot.top * level_height { return true }
+  :stub(end) = branch.life else return false
+  end <= near
+    or branch.bud.height + end * branch.bud.rise / 100 + branch.radius()
+      < slot.bottom * level_height
+}
+
+// What pruning is for: the wood beyond healed stubs is Clear. And a board is never worse than Sound
+// for the living limbs that run through it.
+pub proof fn pruning_pays(board: Board, limbs: [Limb]) {
+  require has_true_knots(board, limbs)
+  claim if every branch in limbs { stays_clear_of(branch, board.slot) } { board.grade() == :clear }
+  claim if every branch in limbs { branch.life is :living or stays_clear_of(branch, board.slot) } {
+    board.grade() is :clear | :sound
+  }
+}
+
 // The widest board that a trunk yields from this slot, unless that's too narrow to sell.
 pub fn cut(slot: Slot, radii: [Size], limbs: [Limb]) -> Board? {
   claim if result is some(board) { board.slot == slot and is_solid(board, radii) }
   claim if result is some(board) { hides_no_knot(board, limbs) }
   claim if result is some(board) { has_true_knots(board, limbs) }
+
+  // No slot that would hold a board is refused, and no board could be two millimeters wider.
+  claim (result is none) == not is_solid(Board { slot, width: narrowest, knots: [] }, radii)
+  claim if result is some(board) {
+    narrowest <= board.width <= widest
+      and (board.width == widest or not is_solid(Board { ..board, width: board.width + 2 }, radii))
+  }
 
   if not (slot.bottom < slot.top <= radii.size) { return none }
   radius = try radii[slot.bottom..slot.top].min()

@@ -50,6 +50,8 @@ pub type Limb {
     collar.from == (if at == 0 { 0 } else { @collars[at - 1].to })
       and collar.from < collar.to <= (@collars.last()?.to else 0)
   }
+  // No part of the knot is thicker than the limb is now.
+  claim every collar in @collars { collar.radius * collar.radius <= @wood }
   // A living limb's knot is tight all through.
   claim @life is not :living or every collar in @collars { collar.grip == :tight }
   // A stub's knot stops at its end, and the wood that closes over that end is always loose.
@@ -62,7 +64,12 @@ pub type Limb {
 
 pub fn Limb.new(bud: Bud) -> Limb { Limb { bud } }
 
-pub fn Limb.radius(self) -> Size { @wood.isqrt() }
+pub fn Limb.radius(self) -> Size {
+  claim result * result <= @wood < (result + 1) * (result + 1)
+  claim every collar in @collars { collar.radius <= result }
+
+  @wood.isqrt()
+}
 
 // The reach up to which the limb is inside the trunk.
 pub fn Limb.buried(self) -> Size {
@@ -137,6 +144,7 @@ pub fn Limb.wrap(edit self, wood: Size, bark: Size) {
   claim is_wrapped(old self, self, bark)
   claim identical(self, Limb { ..old self, wood: @wood, collars: @collars })
   claim @wood == old @wood + wood
+  claim every collar in @collars[old @collars.size..] { collar.radius == @radius() }
 
   @wood += wood
   to = if @life is :stub(end) { min(end, bark) } else { bark }

@@ -1,3 +1,4 @@
+import ./grower { Grower }
 import ./limb
 
 // A tree of forty whose limbs below 5.5 m were each sawn off `delay` years after they sprouted.
@@ -69,6 +70,74 @@ test "no limb runs through a clear board, and no dead one through a sound board"
         expect sawn.grade() != :clear
         expect sawn.grade() != :sound or collar.grip == :tight
       }
+    }
+  }
+}
+
+// One millimeter of a limb. `x` is its left side.
+data Sliver { x: Int, low: Int, high: Int, is_loose: Bool }
+
+// A limb's buried wood, worked out afresh from how the tree stood each year, without its collars.
+fn slivers(springs: [Tree], which: Size) -> List<Sliver> {
+  bud = springs[40].limbs[which].bud
+  var found = List<Sliver>()
+  for reach in 0..1000 {
+    height = bud.height + reach * bud.rise / 100
+    burier = springs.first_where(it => {
+      which < it.limbs.size and reach < (it.rings[it.age() - 1].radii.get(height / 100) else 0)
+    }) else continue
+
+    branch = burier.limbs[which]
+    if branch.life is :stub(end) and reach >= end { break }
+    found.push(Sliver {
+      x: if bud.side == :right { reach } else { -reach - 1 },
+      low: height - branch.radius(),
+      high: bud.height + (reach + 1) * bud.rise / 100 + branch.radius(),
+      is_loose: branch.life is not :living,
+    })
+  }
+
+  found
+}
+
+test "every board's grade follows from how its limbs stood when its wood grew" (grower: Grower) {
+  springs = grower.springs()
+  limbs = List.filled_by(springs[40].limbs.size, which => slivers(springs, which))
+  for sawn in saw(springs[40]) {
+    Slot { left, bottom, top } = sawn.slot
+    knots = limbs
+      .map(all => all.filter(it => {
+        left <= it.x < left + 64 and it.high >= bottom * 100 and it.low < top * 100
+      }))
+      .filter(knot => not knot.is_empty())
+
+    expect sawn.knots.size == knots.size
+    expect sawn.grade() == match knots.count(knot => knot.any(it => it.is_loose)) {
+      0 => if knots.is_empty() { :clear } else { :sound }
+      1 => :rustic
+      else => :crate
+    }
+  }
+}
+
+test "the mill keeps to its lanes and lengths, and leaves no room for another board" (
+  grower: Grower,
+  age: u8,
+) {
+  felled = grower.springs()[40 - age % 35]
+  (boards, radii) = (saw(felled), felled.radii())
+  for sawn in boards {
+    expect sawn.slot.left.floor_mod(70) == 3 and sawn.slot.length() is 1200 | 1600 | 2000 | 2400
+  }
+
+  for lane in -10..10 {
+    left = lane * 70 + 3
+    for bottom in 0..96 {
+      is_taken = boards.any(it => {
+        it.slot.left == left and it.slot.bottom < bottom + 12 and bottom < it.slot.top
+      })
+
+      expect is_taken or board.cut(Slot { left, bottom, top: bottom + 12 }, radii, []) is none
     }
   }
 }

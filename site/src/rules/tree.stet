@@ -152,6 +152,9 @@ pub fn Tree.grow(edit self) {
   // A limb that has died, or been sawn off, never feeds the tree again.
   claim every at, before in old @limbs { before.life is :living or @limbs[at].life is not :living }
 
+  // Growing neither makes a cut nor forgets one.
+  claim every at, branch in @limbs { branch.pruned_in == (old @limbs).get(at)?.pruned_in }
+
   @height += shoot_length(@height, @leaves())
   open_buds(edit @limbs, @buds, @height)
   leaf_out(edit @limbs, @height, fortune.weather(@seed, @rings.size + 1))
@@ -184,14 +187,35 @@ pub fn Tree.prune(edit self, which: Size) -> Bool {
   claim identical(self, Tree { ..old self, limbs: @limbs }) and @limbs.size == old @limbs.size
   claim every at, before in old @limbs { at == which or @limbs[at] == before }
 
+  // The cut is dated, for the replay. Sawing at a stub changes nothing.
+  claim result == ((old @limbs)[which].life is not :stub(_))
+  claim if result { @limbs[which].pruned_in == @age() } else { self == old self }
+
   @limbs[which].prune(@rings.size)
+}
+
+spec fn has_only_cuts_of(limbs: [Limb], model: [Limb], until: Int) -> Bool {
+  every at, branch in limbs {
+    if branch.pruned_in is some(year) {
+      year < until and at < model.size and model[at].pruned_in == year
+    }
+  }
 }
 
 // The same tree at another age, with whichever of its cuts were made before that year.
 pub fn Tree.at_age(self, years: Int) -> Tree {
+  claim result.seed == @seed and result.age() == max(years, 0)
+
+  // It makes no cut that wasn't made, none in another year, and none from that year on.
+  claim has_only_cuts_of(result.limbs, @limbs, years)
+
   var replayed = Tree(@seed)
   for year in 0..years {
+    invariant replayed.age() == year and has_only_cuts_of(replayed.limbs, @limbs, year)
+
     for which, branch in @limbs {
+      invariant replayed.age() == year and has_only_cuts_of(replayed.limbs, @limbs, year + 1)
+
       if branch.pruned_in == year { _ = replayed.prune(which) }
     }
 
@@ -214,7 +238,7 @@ fn open_buds(edit limbs: List<Limb>, buds: [Bud], height: Size) {
   claim limbs.size >= old limbs.size and limbs.sum(wood_of) == old limbs.sum(wood_of)
   claim every at, before in old limbs { limbs[at] == before }
   claim every at in old limbs.size..limbs.size {
-    limbs[at].collars.is_empty() and limbs[at].bud.height < height
+    limbs[at] == Limb(limbs[at].bud) and limbs[at].bud.height < height
   }
 
   while buds.get(limbs.size) is some(bud) and bud.height + 250 <= height { limbs.push(Limb(bud)) }
@@ -233,6 +257,7 @@ fn leaf_out(edit limbs: List<Limb>, height: Size, weather: Size) {
   claim every at, before in old limbs {
     limbs[at].collars == before.collars
       and limbs[at].bud == before.bud
+      and limbs[at].pruned_in == before.pruned_in
       and (before.life is :living or limbs[at].life is not :living)
   }
 
@@ -283,6 +308,7 @@ fn wrap(edit limbs: List<Limb>, portions: [Size], radii: [Size]) {
   claim every at, before in old limbs {
     limb.is_wrapped(before, limbs[at], limbs[at].buried())
       and limbs[at].bud == before.bud
+      and limbs[at].pruned_in == before.pruned_in
       and limbs[at].life == before.life
       and limbs[at].leaves == before.leaves
   }

@@ -1,3 +1,5 @@
+import ./grower { Grower }
+
 test "a seedling's thirty leaves make 3,300 of wood, all of it below the tip" {
   tree = Tree.wild(1, 1)
   expect tree.wood() == 3300 and tree.height == 533
@@ -55,6 +57,28 @@ test "a replay gives the tree exactly as each year found it" (seed: u32, cuts: [
   }
 
   for years in [3, 9, 16] { expect tended.at_age(years) == each_year[years - 1] }
+}
+
+test "a replay gives each of the forty years exactly, however many cuts it had" (grower: Grower) {
+  springs = grower.springs()
+  for years, spring in springs { expect springs[40].at_age(years) == spring }
+}
+
+test "a replay past the last cut gives the tree that would have grown" (grower: Grower, age: u8) {
+  var tended = copy grower.springs()[age % 40]
+  for which in 0..tended.limbs.size by 3 { _ = tended.prune(which) }
+  replayed = tended.at_age(40)
+  while tended.age() < 40 { tended.grow() }
+  expect replayed == tended
+}
+
+test "a sawn stub is shorter than a snapped one" (grower: Grower, age: u8) {
+  for standing in grower.springs()[40 - age % 40].limbs {
+    var branch = copy standing
+    if branch.prune(0) {
+      expect branch.life is :stub(end) and end - branch.buried() < 90
+    }
+  }
 }
 
 test "a living limb is buried as far as the bark that it comes out of" {

@@ -1,4 +1,7 @@
+import random
 import test_tabs { css, open_tab, wait }
+import ./rules/grower { Diary }
+import ./rules/sawmill
 import ./rules/tree { Tree }
 import ./visitor {
   caption, click_at, color, count_in_crown, figures, go_to_year, has_bark, heading, is_bark,
@@ -194,6 +197,67 @@ test "sliding back undoes a cut, which is kept for sliding forward until the tre
   wait(12s)
   expect heading(tab) == "Year 10 of 40" and tab.has_text(css(".advice"), "dead limb")
   expect tab.count(css(".timeline .cut")) == 0
+}
+
+type Move = slide | prune | wait_a_year | harvest | try_again
+
+const usual_moves: List<Move> = [
+  :slide, :slide, :slide, :prune, :prune, :prune, :wait_a_year, :harvest, :try_again,
+]
+
+test "after each move, the page shows the tree and the cuts that a plain list gives" {
+  set_time_limit(4m)
+  tab = open_page()
+  var diary = Diary { seed: 1 }, is_felled = false, rng = random.new(each(0..8))
+  for _ in 0..50 {
+    match usual_moves[rng.below(usual_moves.size)] {
+      :slide => {
+        year = 6 + rng.below(35)
+        tab.type("Year", "{year}")
+
+        // A slider that hasn't moved sends no event.
+        if year != diary.year {
+          diary.turn_to(year)
+          is_felled = false
+        }
+      }
+      :prune => {
+        tab.press("x")
+        lowest = diary.tree().limbs.find_where(branch => branch.life is not :stub(_))
+        if not is_felled and lowest is some(which) { diary.prune(which) }
+      }
+      :wait_a_year => {
+        if tab.is_visible("Go on") { tab.click("Go on") }
+        wait(6s)
+        if diary.year == 40 { is_felled = true }
+        if not is_felled { diary.grow() }
+      }
+      :harvest => {
+        tab.press("h")
+        is_felled = true
+      }
+      :try_again => if is_felled {
+        tab.click("Try again")
+        (diary, is_felled) = (Diary { seed: 1 }, false)
+      }
+    }
+
+    expected = diary.tree()
+    worth = "£{sawmill.value(sawmill.saw(expected)).with_commas()}"
+    if is_felled {
+      expect heading(tab) == "{worth} in {diary.year} years"
+    } else {
+      expect heading(tab) == "Year {diary.year} of 40"
+      expect figures(tab)[..3]
+        == [expected.leaves().with_commas(), "{expected.radii()[13] / 5} cm", worth]
+    }
+
+    years = Set.of(diary.remembered.map(cut => cut.year))
+    expect tab.count(css(".timeline .cut")) == years.size
+    for year in years {
+      expect tab.count(css(".timeline .cut[x='{(year - 6) * 10 + 1}']")) == 1
+    }
+  }
 }
 
 test "the lens's caption follows a limb through its life" {

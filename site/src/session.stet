@@ -4,6 +4,7 @@ import ./picture/bough { Bough }
 import ./picture/portrait
 import ./picture/season
 import ./rules/sawmill
+import ./rules/tending { Tending }
 import ./rules/tree { Tree }
 
 pub const first_year = 6
@@ -13,13 +14,10 @@ const first_phase: F32 = 0.3
 const seconds_a_year: F32 = 6
 const hurried_seconds_a_year: F32 = 1
 
-pub var standing: Tree = Tree.wild(1, first_year)
+var tended: Tending = Tending(Tree.wild(1, first_year))
+pub live standing = @tended.standing
 pub live year = @standing.age()
-
-// While the slider is being moved, this remembers the cuts of later years. They're forgotten once
-// the tree grows or is pruned again.
-var before_turning: Tree? = none
-pub live plan = @before_turning else @standing
+pub live plan = @tended.plan()
 
 pub live boards =
   sawmill.saw(@standing).sorted_by(it => (Int(it.grade()), -it.slot.length(), -it.price()))
@@ -84,8 +82,7 @@ fn begin_year() {
   for edit it in @falling { it.leaves = 0 }
 
   before = portrait.boughs_of(@standing, 0, 0)
-  @standing.grow()
-  @before_turning = none
+  @tended.grow()
   for which, it in before {
     has_snapped = not it.is_stub() and @standing.limbs[which].life is :stub(_)
     if has_snapped { @falling.push(it) }
@@ -96,16 +93,13 @@ pub fn prune(which: Size) {
   if @is_felled { return }
   @last_touched = which
   before = Bough.of(@standing.limbs[which], which, @to_come, 0)
-  if not @standing.prune(which) { return }
-  @falling.push(before)
-  @before_turning = none
+  if @tended.prune(which) { @falling.push(before) }
 }
 
 // Goes to the summer of another year, and waits there.
 pub fn turn_to(wanted: Int) {
-  whole_life = copy @plan
-  @standing = whole_life.at_age(wanted.clamp(first_year, last_year))
-  (@before_turning, @phase, @is_paused, @falling) = (whole_life, season.midsummer, true, [])
+  @tended.turn_to(wanted.clamp(first_year, last_year))
+  (@phase, @is_paused, @falling) = (season.midsummer, true, [])
   @seconds_since_felling = none
 }
 
@@ -116,6 +110,6 @@ pub fn fell() {
 }
 
 pub fn plant(seed: u32) {
-  (@standing, @before_turning, @seconds_since_felling) = (Tree.wild(seed, first_year), none, none)
+  (@tended, @seconds_since_felling) = (Tending(Tree.wild(seed, first_year)), none)
   (@phase, @falling, @last_touched, @is_paused) = (first_phase, [], 0, false)
 }

@@ -28,3 +28,30 @@ pub fn Grower.springs(self) -> List<Tree> {
 
   springs
 }
+
+pub data Cut { year: Int, which: Size }
+
+// A plain model of the years' slider: the cuts that have been made, and those that would come back.
+pub data Diary { seed: u32, year: Int = 6, made: List<Cut> = [], remembered: List<Cut> = [] }
+
+pub fn Diary.grow(edit self) { (@year, @remembered) = (@year + 1, @made) }
+
+pub fn Diary.prune(edit self, which: Size) {
+  @made.push(Cut { year: @year, which })
+  @remembered = @made
+}
+
+pub fn Diary.turn_to(edit self, year: Int) {
+  (@year, @made) = (year, @remembered.filter(cut => cut.year < year))
+}
+
+// Grows the tree from its seed, making the cuts on the way.
+pub fn Diary.tree(self) -> Tree {
+  var grown = Tree(@seed)
+  for year in 1..=@year {
+    grown.grow()
+    for cut in @made.filter(it => it.year == year) { _ = grown.prune(cut.which) }
+  }
+
+  grown
+}

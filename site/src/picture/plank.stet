@@ -101,12 +101,18 @@ fn Plank.color_at(self, pixel: Fragment, knots: [FaceKnot], grown: Rings, scene:
   growth = grown.growth_at(abs(radius), on_face.y)
   grain_pixel = scene.pixel * @slot.size.y / @outline().size.y
   blur = pixel.derivative(_ => radius).length() / growth.spacing
-  var color = grain.wood(growth.year, grown.age, blur) * grain.fibers(on_face * 1.3, grain_pixel)
-  for k in @first_knot..@end_knot { color = knots[k].over(color, on_face, grain_pixel) }
+  wood = grain.wood(growth.year, grown.age, blur) * grain.fibers(on_face * 1.3, grain_pixel)
+  color = @with_knots(wood, on_face, knots, grain_pixel)
 
   depth = @outline().depth_at(pixel.position_2d())
   chamfer = mix(0.7, 1, smoothstep(0, 0.014, depth))
   (@finish(color, pixel.uv, scene) * chamfer).with_alpha(scene.coverage(depth))
+}
+
+fn Plank.with_knots(self, wood: Rgb, on_face: Vec2, knots: [FaceKnot], pixel: F32) -> Rgb {
+  var color = wood
+  for k in @first_knot..@end_knot { color = knots[k].over(color, on_face, pixel) }
+  color
 }
 
 // Dry wood is pale and dusty. Oil deepens it, and lets a band of lamplight slide along it.

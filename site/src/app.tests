@@ -1,12 +1,15 @@
 import random
 import test_tabs { css, open_tab, wait }
+import ./picture/face_knot { FaceKnot }
+import ./picture/rack
+import ./picture/rings { meters }
 import ./rules/grower { Diary }
 import ./rules/sawmill
 import ./rules/tree { Tree }
 import ./visitor {
   caption, click_at, color, count_in_crown, figures, go_to_year, has_bark, heading, is_bark,
-  is_blossom, is_green, is_oiled, is_sawdust, is_sky, is_tight_knot, is_wall, is_wood, open_page,
-  open_with_gpu, skip_ahead, tend_and_harvest,
+  is_blossom, is_green, is_oiled, is_sawdust, is_sky, is_tight_knot, is_wall, is_wood, oiled_knot,
+  open_page, open_with_gpu, skip_ahead, tend_and_harvest,
 }
 
 with test_tabs
@@ -94,6 +97,47 @@ test "the sawmill marks the trunk, then hangs the boards and oils them, and a cl
   skip_ahead(tab, 2s)
   expect [488, 489, 490].any(x => color(tab, x, 240).b > 230)
   expect is_bark(color(tab, 552, 85)) and is_oiled(color(tab, 520, 85))
+}
+
+test "every board on the wall has its own grade and price on its tag, and its own knots" {
+  set_time_limit(8m)
+  tab = open_with_gpu()
+  tab.set_gpu_drawing(false)
+  tab.resize(1400, 1000)
+  tend_and_harvest(tab)
+  skip_ahead(tab, 16s)
+
+  var diary = Diary { seed: 1 }
+  for year in 8..=24 {
+    diary.turn_to(year)
+    diary.prune(year - 8)
+  }
+
+  diary.turn_to(40)
+  boards =
+    sawmill.saw(diary.tree()).sorted_by(it => (Int(it.grade()), -it.slot.length(), -it.price()))
+  expect tab.texts(css(".tag")) == boards.map(it => "£{it.price()}")
+
+  // Each tag hangs three pixels below the middle of its board's foot.
+  feet = List.filled_by(boards.size, k => {
+    tag = tab.bounding_box(css(".tag.grade-{boards[k].grade().name}:nth-of-type({k + 1})"))
+    (tag.x + tag.width / 2.0, tag.y - 3.0)
+  })
+
+  scale = (feet[1].0 - feet[0].0) / F64(meters(boards[0].width + boards[1].width) / 2 + rack.gap)
+  for k, sawn in boards {
+    (x, y) = feet[k]
+    for knot in sawn.knots {
+      across = F64(FaceKnot.of(knot, meters(sawn.width)).center.x)
+      up = (knot.height - sawn.slot.bottom * 100).clamp(20, sawn.slot.length() - 20)
+      expect oiled_knot(tab, x + across * scale, y - F64(meters(up)) * scale) == knot.grip
+    }
+
+    if sawn.grade() != :clear { continue }
+    for up in 100..sawn.slot.length() by 200 {
+      expect oiled_knot(tab, x, y - F64(meters(up)) * scale) is none
+    }
+  }
 }
 
 test "on a phone, the caption and the price tags keep clear of the notes and the controls" {

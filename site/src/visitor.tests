@@ -1,5 +1,6 @@
 // The steps that the page's tests share, and the colors that they look for.
 import test_tabs { BrowserTab, TestColor, css, open_blank_tab, wait }
+import ./rules/limb { Grip }
 
 // In this window the pith is at x = 400, and the ground is at y = 480.
 pub fn open_with_gpu(is_motion_reduced: Bool = false) -> BrowserTab {
@@ -87,3 +88,14 @@ pub fn is_wood(it: TestColor) -> Bool { it.r > 170 and it.r > it.g and Int(it.r)
 pub fn is_wall(it: TestColor) -> Bool { it.g > it.r and it.g < 80 }
 
 pub fn is_oiled(it: TestColor) -> Bool { it.r > 140 and Int(it.r) > Int(it.b) * 2 }
+
+// On an oiled board, a tight knot is a red patch and a loose one a dark one. A flame's edge is as
+// red, but is only a line.
+pub fn oiled_knot(tab: BrowserTab, x: F64, y: F64) -> Grip? {
+  patch = [(0.0, 0.0), (-1.0, -1.0), (1.0, -1.0), (-1.0, 1.0), (1.0, 1.0)].map(((right, down)) => {
+    tab.color_at(css("canvas"), x + right, y + down)
+  })
+
+  if patch.all(it => Int(it.g) * 2 < Int(it.r)) { return :tight }
+  if patch.all(it => it.r < 125) { :loose } else { none }
+}

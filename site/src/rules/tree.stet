@@ -152,6 +152,11 @@ pub fn Tree.grow(edit self) {
   // A limb that has died, or been sawn off, never feeds the tree again.
   claim every at, before in old @limbs { before.life is :living or @limbs[at].life is not :living }
 
+  // A stub stays as long as it was left.
+  claim every at, before in old @limbs {
+    before.life is not :stub(_) or @limbs[at].life == before.life
+  }
+
   // Growing neither makes a cut nor forgets one.
   claim every at, branch in @limbs { branch.pruned_in == (old @limbs).get(at)?.pruned_in }
 
@@ -162,12 +167,16 @@ pub fn Tree.grow(edit self) {
   portions = shares.split(leaves * wood_per_leaf, appetites(@limbs, @height))
   thicken(edit @trunk, portions[..level_count])
   radii = radii_of(@trunk)
+
+  // What was buried is still inside the trunk, since that has only thickened.
   prove if @rings.last() is some(ring) {
     every level, radius in ring.radii { radius <= radii[level] }
   }
 
   prove every before in old @limbs { is_covered(before, radii) }
   prove every at in 0..old @limbs.size { is_covered(@limbs[at], radii) }
+
+  // A new limb is below the tip, so there's wood around it.
   prove every at in old @limbs.size..@limbs.size {
     @trunk[@limbs[at].bud.height / level_height] > 0
   }
@@ -186,6 +195,11 @@ pub fn Tree.prune(edit self, which: Size) -> Bool {
   claim @limbs[which].life is :stub(_) and @limbs[which].collars == (old @limbs)[which].collars
   claim identical(self, Tree { ..old self, limbs: @limbs }) and @limbs.size == old @limbs.size
   claim every at, before in old @limbs { at == which or @limbs[at] == before }
+
+  // The stub stands out of the bark, so it's bound to make a loose knot.
+  claim if result and @limbs[which].life is :stub(end) {
+    10 <= end - @limbs[which].buried() <= 10 + @limbs[which].radius() / 2
+  }
 
   // The cut is dated, for the replay. Sawing at a stub changes nothing.
   claim result == ((old @limbs)[which].life is not :stub(_))
@@ -259,6 +273,7 @@ fn leaf_out(edit limbs: List<Limb>, height: Size, weather: Size) {
       and limbs[at].bud == before.bud
       and limbs[at].pruned_in == before.pruned_in
       and (before.life is :living or limbs[at].life is not :living)
+      and (before.life is not :stub(_) or limbs[at].life == before.life)
   }
 
   var above = 0
@@ -277,6 +292,7 @@ fn appetites(limbs: [Limb], height: Size) -> List<Size> {
     if level * level_height < height { result[level] >= leader_leaves } else { result[level] == 0 }
   }
 
+  // So the leader's leaves are enough to bring some wood to every level.
   claim result.sum() <= 200 * (leader_leaves + limbs.sum(branch => branch.leaves))
 
   of_trunk: List<Size> = List.filled_by(level_count, level => {

@@ -17,31 +17,38 @@ It's written in Stet, and needs a browser that has WebGPU.
 
 These are **proved**, for every seed and any pruning:
 
-- A year's wood is a fixed amount for each leaf that the tree opens that spring, and all of it goes into the trunk and the limbs. No part of the trunk gets thinner.
-- Only a living limb has leaves, and a dead or sawn one never comes back. A cut takes that limb's leaves, and changes neither the trunk, the buried knot nor any other limb.
-- Wood grown around a living limb makes a tight knot, and around a dead limb or a stub a loose one. A knot grows no further than its stub's end, and what's already buried never changes.
+- A year's wood is a fixed amount for each leaf that the tree opens that spring, and all of it goes into the trunk and the limbs. Every part of the trunk gets some, and none is laid above the tip.
+- Each year adds one ring around the last, and the older rings never change. The newest ring is the outside of the very trunk that's sawn.
+- Every living limb has leaves and no other does, and a dead or sawn one never comes back. A cut takes that limb's leaves, and changes neither the trunk, the buried knot nor any other limb.
+- From its first year, a limb's knot runs from the pith to just where its center line comes out of the bark, or to its stub's end. What's already buried never changes.
+- Wood grown around a living limb makes a tight knot, and around a dead limb or a stub a loose one.
+- Even a sawn limb leaves a stub, which stands out by a centimeter and at most half its radius more. No stub heals without a loose knot.
 - Sawn boards never overlap, and each lies wholly inside the round trunk.
-- If the center line of a limb runs through a board, the board isn't graded Clear. If the knot is loose there, it isn't graded Sound either.
+- A board has one knot for each limb that has buried wood in it, and no others, and as many loose knots as there are limbs with loose wood in it. With no knot it's Clear, with only tight ones Sound, with one loose knot Rustic, and with more Crate. A better grade has a higher rate.
+- So wood beyond a healed stub is Clear. A board is graded Clear if each limb is a stub that ends short of it or below it, or sprouts above it, or is across the pith. If the only other limbs are living, it's at least Sound.
+- Sliding the years forgets no cut, and a new year or a new cut forgets those that were undone. The tree that you slide to is of that age, and has no cut from that year on, nor any that you didn't make.
 
-These are **only tested**:
+The proofs stop at site/src/rules. They say nothing of a call that panics or never ends, or of what the page passes to the rules and draws from them. These are **only tested**:
 
-- Finding where a limb meets the bark, how light and weather set the leaves, and how a year's wood is shared along the trunk.
-- That the mill finds boards at all, that it crosscuts each lane for the best price, that it counts no knot that isn't there, and the prices themselves.
+- How light and weather set the number of leaves, when buds open and limbs die, and how a year's wood is shared among the levels and the limbs, which sets how thick a knot is.
+- That the mill finds boards at all. It's proved to accept any slot that it tries if a board fits there. But that it tries every lane, leaves no room for another board and crosscuts for the best price is tested, as are the prices themselves.
+- That no limb passes back into a board after it has left the bark. On generated games, every board's grade is compared with a plain model that goes by how the tree stood each year.
 - That pruning in good time pays better than pruning too early, too late or never, on a few seeds.
-- That sliding the years back replays the tree exactly.
-- All that the page shows. Tests read its text, and look in its picture for rings, leaves, blossom, knots, a falling limb, the lens, the grade marks and the boards. It hasn't been run on a real GPU.
+- That sliding the years replays the tree exactly, with all its earlier cuts. Generated games compare each of the forty years, and both the rules and the page are played against a plain list of cuts.
+- All that the page shows. On generated games, and without a GPU, tests check that each ring is drawn where the trunk stood, that the boards are marked apart and within the bark, and that the knots on every board's face agree with its grade. On seed 1, they read the page's text, and look in its picture for rings, leaves, blossom, a falling limb, the lens, the grade marks, and every board's tag and knots. It hasn't been run on a real GPU.
 
 ## Choices
 
 - A whole year is settled in its spring, so a cut costs wood from the next year on. The leading shoot can't be cut, so the tree can't be killed.
 - Even a sawn limb leaves a short stub, and so a short loose knot. A dead limb that's left hangs on for eleven years, and then snaps to a long stub.
 - Sliding to a year undoes the cuts of that year and later. They come back if you slide forward, until you prune or a new year begins.
+- Any of a limb's wood in a board counts as a knot, even its edge in a corner. A knot that a crosscut runs through counts against both boards, and is loose only in one that has some of its loose wood.
 - The mill rips at fixed distances from the pith, and only chooses where to cut across.
-- The standing trunk is drawn two and a half times too wide, so that its rings can be seen. The swelling of the grain around a knot, and a knot's place across its board, are only in the picture.
+- The standing trunk is drawn two and a half times too wide, so that its rings can be seen, and its steps are smoothed. The swelling of the grain around a knot, and a knot's place across its board, are only in the picture.
 
 ## The code
 
-It's in site/src. rules/ has the tree and the mill, in whole numbers, and tree.stet is the place to start. picture/ has the shaders, and page/ has the views. session.stet holds the game in progress, and stage.stet draws a frame.
+It's in site/src. rules/ has the tree and the mill, in whole numbers, and tree.stet is the place to start. picture/ has the shaders, and page/ has the views. session.stet holds the game in progress, and stage.stet draws a frame. rules/grower.tests generates the games that the tests play.
 
 The page uses Stet's look, icons, dialog, tooltips, shortcuts, gestures and zoom buttons. It leaves three parts that might have fitted:
 

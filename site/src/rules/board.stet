@@ -164,7 +164,23 @@ pub fn cut(slot: Slot, radii: [Size], limbs: [Limb]) -> Board? {
   if radius <= far { return none }
   width = min(2 * (radius * radius - far * far).isqrt(), widest)
   if width < narrowest { return none }
-  Board { slot, width, knots: limbs.filter_map(branch => knot_in(slot, branch)) }
+  Board { slot, width, knots: knots_in(slot, limbs) }
+}
+
+fn knots_in(slot: Slot, limbs: [Limb]) -> List<Knot> {
+  proved require slot.bottom < slot.top
+  claim hides_no_knot(Board { slot, width: 0, knots: result }, limbs)
+  claim has_true_knots(Board { slot, width: 0, knots: result }, limbs)
+
+  var knots = List<Knot>()
+  for at, branch in limbs {
+    invariant has_true_knots(Board { slot, width: 0, knots }, limbs[..at])
+    invariant hides_no_knot(Board { slot, width: 0, knots }, limbs[..at])
+
+    if knot_in(slot, branch) is some(knot) { knots.push(knot) }
+  }
+
+  knots
 }
 
 // The knot that a limb makes in a slot. It's loose if any of its wood there is.

@@ -1,6 +1,9 @@
 import test_tabs { css, wait }
+import ./picture/branches
+import ./picture/portrait
+import ./picture/season
 import ./rules/tree { Tree }
-import ./visitor { click_at, figures, open_page, open_with_gpu }
+import ./visitor { caption, click_at, figures, open_page, open_with_gpu }
 
 with test_tabs
 
@@ -11,6 +14,34 @@ test "a click on a limb that the breeze has moved saws off that limb, and not it
   click_at(tab, 822, 166)
   grown = Tree.wild(1, 36)
   expect figures(tab)[0] == (grown.leaves() - grown.limbs[21].leaves).with_commas()
+}
+
+test "wherever the breeze has carried a limb, the pointer finds it there" {
+  set_time_limit(4m)
+  (year, seconds) = each((14, 4), (27, 3), (33, 8), (37, 3), (40, 4))
+  tab = open_page()
+  tab.type("Year", "{year}")
+  wait(1s * seconds)
+
+  (grown, to_come) = (Tree.wild(1, year), season.growth_to_come(season.midsummer))
+  drawn = portrait.boughs_of(grown, to_come, F32(seconds))
+
+  // The window is 1,280 pixels wide, and the ground is 680 pixels down.
+  pixel = (portrait.height_of(grown, to_come) * 1.13 + 0.45) / 680
+  var tried = 0
+  for which, branch in grown.limbs {
+    if branch.life is not :living { continue }
+    share = 100 * branch.leaves / grown.leaves()
+    for tenths in 4..=10 {
+      at = drawn[which].point(F32(tenths) / 10)
+      if drawn.count(it => branches.is_painted(it, at)) > 1 { continue }
+      tab.point_at(css("canvas"), F64(640 + at.x / pixel), F64(680 - at.y / pixel))
+      expect caption(tab) == "Living, with {share}% of the leaves. Its knot is tight."
+      tried += 1
+    }
+  }
+
+  expect tried > 40
 }
 
 test "on a phone, a tap on the lens, its rim or its caption saws nothing that's behind them" {

@@ -52,7 +52,7 @@ dialog p { color: inherit; font: 16px/1.4 var(--font-heading); }
 
 .tag { position: fixed; translate: -50% 3px; padding: 1px 3px; border-radius: 2px; font: 600 11px/1.2 var(--font-heading); color: var(--ink); background: var(--grade); pointer-events: none; }
 
-.caption { translate: -50%; width: min(250px, 25vw); padding: 7px 10px; text-align: center; font: 14px/1.3 var(--font-heading); pointer-events: none; }
+.caption { translate: -50%; width: min(250px, 25vw); padding: 7px 10px; text-align: center; font: 14px/1.3 var(--font-heading); touch-action: none; }
 .caption strong { display: block; }
 
 .controls {

@@ -45,18 +45,19 @@ task play {
     // A hidden tab gets no frames, so the gap is limited.
     seconds = F32(min(now - last_frame, 250.0) / 1000.0)
     last_frame = now
+    session.set_time(F32(now / 1000.0))
     if not controls.shows_help { session.pass_time(seconds) }
     viewpoint.follow_tree(seconds)
     zoom.glide(seconds)
     magnifier.follow_subject(seconds)
-    if @has_gpu == true and @screen is some(canvas) { draw(canvas, F32(now / 1000.0)) }
+    if @has_gpu == true and @screen is some(canvas) { draw(canvas) }
   }
 }
 
-fn draw(canvas: HTMLCanvasElement, time: F32) {
+fn draw(canvas: HTMLCanvasElement) {
   graphics.resize_to_display(canvas)
   layout.resize(shading.vec2(F32(canvas.client_width), F32(canvas.client_height)))
-  stage.draw(canvas, time)
+  stage.draw(canvas)
 }
 
 view Page() {

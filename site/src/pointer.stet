@@ -4,7 +4,7 @@ import extra/gestures
 import ./layout
 import ./page/showroom
 import ./picture/cutting_plan
-import ./picture/portrait
+import ./picture/lens
 import ./picture/rack
 import ./session
 import ./viewpoint
@@ -25,13 +25,16 @@ fn place_of(event: PointerEvent) -> Vec2 { vec2(F32(event.x), F32(event.y)) }
 
 fn limb_at(on_screen: Vec2) -> Size? {
   if session.is_felled { return none }
-  if (on_screen - layout.lens_glass.center).length() < layout.lens_glass.radius { return none }
+  glass = layout.lens_glass
+  if (on_screen - glass.center).length() < glass.radius * lens.rim_radius { return none }
   camera = viewpoint.current()
   at = camera.to_world(on_screen)
-  distances = portrait.boughs_of(session.standing, session.to_come, 0).map(it => it.distance_to(at))
+
+  // Where limbs cross, the later one is drawn in front.
   var nearest: Size? = none, least = slack * camera.pixel
-  for which, distance in distances {
-    if distance < least { (nearest, least) = (which, distance) }
+  for which, it in session.boughs {
+    distance = it.distance_to(at)
+    if distance <= least { (nearest, least) = (which, distance) }
   }
 
   nearest

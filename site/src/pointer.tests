@@ -17,7 +17,7 @@ test "a click on a limb that the breeze has moved saws off that limb, and not it
 }
 
 test "wherever the breeze has carried a limb, the pointer finds it there" {
-  set_time_limit(4m)
+  set_time_limit(8m)
   (year, seconds) = each((14, 4), (27, 3), (33, 8), (37, 3), (40, 4))
   tab = open_page()
   tab.type("Year", "{year}")

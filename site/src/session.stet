@@ -36,6 +36,12 @@ pub var phase = first_phase
 
 pub live to_come = season.growth_to_come(@phase)
 
+// The seconds since the page opened, which the breeze goes by. It blows even during a pause.
+pub var time: F32 = 0
+
+// The limbs as they look now. What's drawn, what's picked and what falls all come from here.
+pub live boughs = portrait.boughs_of(@standing, @to_come, @time)
+
 // Limbs that have been sawn off, or have snapped, and are still in sight.
 pub var falling: List<Bough> = []
 
@@ -52,6 +58,8 @@ pub live time_of_year = season.Season.at(@phase).calmed(if @prefers_calm { 1 } e
 pub fn toggle_pause() { @is_paused = not @is_paused }
 
 pub fn toggle_hurry() { (@is_hurrying, @is_paused) = (not @is_hurrying, false) }
+
+pub fn set_time(time: F32) { @time = time }
 
 pub fn pass_time(seconds: F32) {
   for edit it in @falling { it.fall(seconds) }
@@ -81,7 +89,7 @@ fn begin_year() {
   // A limb that came off in winter mustn't blossom where it lies.
   for edit it in @falling { it.leaves = 0 }
 
-  before = portrait.boughs_of(@standing, 0, 0)
+  before = portrait.boughs_of(@standing, 0, @time)
   @tended.grow()
   for which, it in before {
     has_snapped = not it.is_stub() and @standing.limbs[which].life is :stub(_)
@@ -92,7 +100,7 @@ fn begin_year() {
 pub fn prune(which: Size) {
   if @is_felled { return }
   @last_touched = which
-  before = Bough.of(@standing.limbs[which], which, @to_come, 0)
+  before = @boughs[which]
   if @tended.prune(which) { @falling.push(before) }
 }
 
@@ -105,7 +113,7 @@ pub fn turn_to(wanted: Int) {
 
 pub fn fell() {
   if @is_felled { return }
-  @falling.extend(portrait.boughs_of(@standing, @to_come, 0).filter(it => not it.is_stub()))
+  @falling.extend(@boughs.filter(it => not it.is_stub()))
   (@seconds_since_felling, @is_hurrying) = (0, false)
 }
 

@@ -18,12 +18,12 @@ import ./viewpoint
 
 live history = History.of(session.standing)
 
-pub fn draw(canvas: HTMLCanvasElement, time: F32) {
+pub fn draw(canvas: HTMLCanvasElement) {
   var frame = Frame.new(canvas)
   camera = viewpoint.current()
   pixel = camera.pixel * camera.window.y / F32(frame.height)
-  scene = Scene { camera, season: session.time_of_year, time, pixel }
-  var subject = Portrait(session.standing, @history, session.to_come, time, session.is_felled)
+  scene = Scene { camera, season: session.time_of_year, time: session.time, pixel }
+  var subject = Portrait(session.standing, @history, session.boughs, session.to_come, session.is_felled)
   if pointer.hovered_limb is some(which) { subject.threaten(which) }
   subject.add_falling(session.falling)
 

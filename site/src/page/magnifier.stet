@@ -1,7 +1,6 @@
 // Which knot the lens is looking at, and its caption.
 import shading { exp, mix, vec2 }
 import ../layout
-import ../picture/bough { Bough }
 import ../picture/lens { Circle }
 import ../picture/rings
 import ../pointer
@@ -17,7 +16,7 @@ pub var seen: Circle = around_subject()
 
 // Takes in both the place where the limb's wood ends and the bark, however far apart they've grown.
 fn around_subject() -> Circle {
-  it = Bough.of(@subject, @which, session.to_come, 0)
+  it = session.boughs[@which]
   level = @subject.bud.height / tree.level_height
   surface = rings.meters(session.standing.radii()[level]) * rings.widening
   out = if it.is_stub() { mix(it.bark, surface, 0.3) } else { it.bark * 0.85 }

@@ -6,6 +6,8 @@ import ./rings { meters, widening }
 
 pub const twig_count = 12
 
+const bark_thickness: F32 = 0.012
+
 // `number` is the limb's place in the tree's list. It's tight up to the reach `tight_to`, comes out
 // of the trunk at `bark`, and stops at `end`. `vitality` falls from 1 to 0 after it dies.
 pub data Bough {
@@ -98,6 +100,11 @@ pub fn Bough.center_at(self, out: F32) -> Vec2 {
 // `along` runs from 0 at the bark to 1 at the tip.
 pub fn Bough.point(self, along: F32) -> Vec2 { @carried(@center_at(mix(@bark, @end, along))) }
 
+// The limb's radius there, with its bark.
+pub fn Bough.girth(self, along: F32) -> F32 {
+  mix(@radius + bark_thickness, 0.004 + (1 - @vitality) * @radius * 0.25, along)
+}
+
 // Where a part of the limb has got to since it came off. It tips outward, and lands flat.
 fn Bough.carried(self, at: Vec2) -> Vec2 {
   butt = vec2(@bark * @side, @foot + @bark * @slope)
@@ -126,21 +133,21 @@ pub fn Bough.twig(self, which: F32) -> (Vec2, Vec2) {
   (start, start + ahead.rotate(direction(turn)) * (length * kept))
 }
 
-// How far a place is from the limb. Twigs count as a little further off than they are, so that they
-// never hide another limb that they cross.
+// How far a place is from the limb, which is 0 anywhere on it. Twigs count as a little further
+// off than they are, so that they never hide another limb that they cross.
 pub fn Bough.distance_to(self, at: Vec2) -> F32 {
-  var nearest = distance_to_line(at, @center_at(0), @point(0))
+  var nearest = distance_to_stick(at, @center_at(0), @point(0), 0, @radius)
   for k in 0..twig_count {
-    (from, to) = (@point(F32(k) / twig_count), @point(F32(k + 1) / twig_count))
+    (near, far) = (F32(k) / twig_count, F32(k + 1) / twig_count)
+    to_limb = distance_to_stick(at, @point(near), @point(far), @girth(near), @girth(far))
     (fork, tip) = @twig(F32(k))
-    nearest =
-      min(nearest, min(distance_to_line(at, from, to), distance_to_line(at, fork, tip) + 0.06))
+    nearest = min(nearest, min(to_limb, distance_to_stick(at, fork, tip, 0, 0) + 0.06))
   }
 
   nearest
 }
 
-fn distance_to_line(at: Vec2, from: Vec2, to: Vec2) -> F32 {
+fn distance_to_stick(at: Vec2, from: Vec2, to: Vec2, from_radius: F32, to_radius: F32) -> F32 {
   along = shading.saturate((at - from).dot(to - from) / max((to - from).length_squared(), 0.000001))
-  (at - from.mix(to, along)).length()
+  max((at - from.mix(to, along)).length() - mix(from_radius, to_radius, along), 0)
 }

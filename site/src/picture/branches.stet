@@ -7,7 +7,6 @@ import ./grain
 import ./paint { Scene }
 
 const sticks_per_limb = 12
-const bark_thickness: F32 = 0.012
 const weathered = srgb(0x9a948a)
 
 data Stick { from: Vec2, to: Vec2, from_radius: F32, to_radius: F32, vitality: F32, opacity: F32 }
@@ -39,14 +38,10 @@ fn sticks_of(it: Bough) -> List<Stick> {
 
   for k in reverse 0..sticks_per_limb {
     (near, far) = (F32(k) / sticks_per_limb, F32(k + 1) / sticks_per_limb)
-    sticks.push(Stick.on(it, it.point(near), it.point(far), girth(it, near), girth(it, far)))
+    sticks.push(Stick.on(it, it.point(near), it.point(far), it.girth(near), it.girth(far)))
   }
 
   sticks.filter(stick => (stick.to - stick.from).length() > 0.001)
-}
-
-fn girth(it: Bough, along: F32) -> F32 {
-  mix(it.radius + bark_thickness, 0.004 + (1 - it.vitality) * it.radius * 0.25, along)
 }
 
 fn Stick.color_at(self, at: Vec2, scene: Scene) -> Rgba {

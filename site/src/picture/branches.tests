@@ -3,11 +3,13 @@ import ./camera { Camera }
 import ./portrait
 import ./season { Season }
 
-// Whether the shader paints this limb, or one of its twigs, at a place.
+// Whether the shader paints this limb at a place. Its twigs come first, and are left out, since
+// they give way to other limbs.
 pub fn is_painted(it: Bough, at: Vec2) -> Bool {
   camera = Camera { center: Vec2.zero(), pixel: 0.001, window: shading.vec2(1, 1) }
   scene = Scene { camera, season: Season.at(0), time: 0, pixel: 0.001 }
-  sticks_of(it).any(stick => stick.color_at(at, scene).a > 0)
+  sticks = sticks_of(it)
+  sticks[max(sticks.size - sticks_per_limb, 0)..].any(stick => stick.color_at(at, scene).a > 0)
 }
 
 test "a limb can be picked across its whole width, however close the view" (
@@ -20,7 +22,7 @@ test "a limb can be picked across its whole width, however close the view" (
     for k in 0..sticks_per_limb {
       along = (F32(k) + 0.5) / sticks_per_limb
       for side in [-0.8, 0.0, 0.8] {
-        at = it.point(along) + shading.vec2(0, girth(it, along) * F32(side))
+        at = it.point(along) + shading.vec2(0, it.girth(along) * F32(side))
         expect not is_painted(it, at) or it.distance_to(at) < 0.001
       }
     }

@@ -8,6 +8,9 @@ import ./paint { Scene }
 const dark_brass = srgb(0x5c3e18)
 const bright_brass = srgb(0xf0d088)
 
+// The outer edge of the rim, where the glass has a radius of 1.
+pub const rim_radius: F32 = 1.052
+
 pub data Circle { center: Vec2, radius: F32 }
 
 // The camera that sees just this part of the world, in a square of `size` pixels.
@@ -49,7 +52,7 @@ fn framed(picture: Rgb, at: Vec2, pixel: F32) -> Rgba {
     rim,
     smoothstep(-pixel, pixel, distance - 1),
   )
-  solid = smoothstep(pixel, -pixel, distance - 1.052)
+  solid = smoothstep(pixel, -pixel, distance - rim_radius)
   shadow = smoothstep(1.17, 0.98, (at + vec2(0, 0.04)).length()) * 0.4
   (color * solid).with_alpha(max(solid, shadow))
 }

@@ -33,11 +33,11 @@ pub type Portrait { pub readonly rings: Rings, knots: Knots, crown: List<Bough>,
 pub fn Portrait.new(
   grown: Tree,
   history: History,
+  limbs: [Bough],
   to_come: F32,
-  time: F32,
   is_felled: Bool,
 ) -> Portrait {
-  boughs = boughs_of(grown, to_come, time).map(it => if is_felled { it.trimmed() } else { it })
+  boughs = limbs.map(it => if is_felled { it.trimmed() } else { it })
   height = height_of(grown, to_come)
   Portrait {
     rings: Rings(history.outlines, F32(grown.age()) - to_come),

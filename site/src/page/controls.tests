@@ -1,4 +1,4 @@
-import test_tabs { css, wait }
+import test_tabs { BrowserTab, css, wait }
 import ../visitor { heading, open_page }
 
 with test_tabs
@@ -13,4 +13,42 @@ test "a click on Prune lowest that comes just after the fortieth autumn doesn't 
   tab.pointer_down()
   tab.pointer_up()
   expect heading(tab).ends_with("in 40 years") and tab.count(css(".timeline .cut")) == 1
+}
+
+// Clicks a button, and after a moment clicks whatever has taken its place.
+fn click_twice(tab: BrowserTab, label: Str) {
+  tab.hover(label)
+  for _ in 0..2 {
+    tab.pointer_down()
+    tab.pointer_up()
+    wait(250ms)
+  }
+}
+
+test "a double click does no more than one click, whichever button takes the first one's place" {
+  set_time_limit(4m)
+  tab = open_page()
+  tab.resize(each(1280, 700, 390), 800)
+  tab.click("Prune lowest")
+  click_twice(tab, "Harvest")
+  expect heading(tab) == "£0 in 6 years" and tab.count(css(".timeline .cut")) == 1
+
+  for label in ["Try again", "New tree"] {
+    wait(3s)
+    click_twice(tab, label)
+    expect heading(tab) == "Year 6 of 40" and tab.count(css(".timeline .cut")) == 0
+    expect tab.is_visible("Pause") and tab.attribute("Hurry", "aria-pressed") == "false"
+    tab.press("h")
+  }
+}
+
+test "for two seconds after a harvest, no button on the bar loses a cut" {
+  tab = open_page()
+  tab.click("Prune lowest")
+  tab.press("h")
+  wait(each(0s, 1s, 2s))
+  for label in ["Try again", "New tree"] {
+    if not tab.is_disabled(label) { tab.click(label) }
+    expect tab.count(css(".timeline .cut")) == 1
+  }
 }

@@ -52,3 +52,16 @@ test "for two seconds after a harvest, no button on the bar loses a cut" {
     expect tab.count(css(".timeline .cut")) == 1
   }
 }
+
+test "a press on a year's bar at the sawmill goes to that year, even if the hand shakes" {
+  tab = open_page()
+  tab.type("Year", "40")
+  tab.click("Harvest")
+  bar = tab.bounding_box(css(".timeline .unpruned rect[x='61']"))
+  (x, y) = (bar.x + bar.width / 2.0, bar.y)
+  tab.point_at(css("main"), x, y)
+  tab.pointer_down()
+  tab.point_at(css("main"), x + 1.0, y)
+  tab.pointer_up()
+  expect heading(tab) == "Year 12 of 40"
+}

@@ -65,3 +65,12 @@ test "a press on a year's bar at the sawmill goes to that year, even if the hand
   tab.pointer_up()
   expect heading(tab) == "Year 12 of 40"
 }
+
+test "the slider and the buttons beside it stay where they are when the tree is felled" {
+  set_time_limit(4m)
+  tab = open_page()
+  tab.resize(each(1280, 800, 799, 390, 320), 700)
+  before = [tab.bounding_box("Year"), tab.bounding_box("How to play")]
+  tab.press("h")
+  expect [tab.bounding_box("Year"), tab.bounding_box("How to play")] == before
+}

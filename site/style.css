@@ -65,6 +65,9 @@ dialog p { color: inherit; font: 16px/1.4 var(--font-heading); }
   gap: 8px;
 }
 
+.actions { display: flex; flex: none; gap: inherit; width: 15rem; }
+.actions button { flex: auto; }
+
 .controls [aria-pressed="true"] { color: var(--paper); background: var(--ink); }
 
 .zoom { position: fixed; bottom: 78px; left: 12px; width: 120px; height: 48px; pointer-events: none; }

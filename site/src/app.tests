@@ -271,7 +271,7 @@ test "after each move, the page shows the tree and the cuts that a plain list gi
         if not is_felled and lowest is some(which) { diary.prune(which) }
       }
       :wait_a_year => {
-        if tab.is_visible("Go on") { tab.click("Go on") }
+        if not is_felled and tab.is_visible("Go on") { tab.click("Go on") }
         wait(6s)
         if diary.year == 40 { is_felled = true }
         if not is_felled { diary.grow() }
@@ -281,6 +281,7 @@ test "after each move, the page shows the tree and the cuts that a plain list gi
         is_felled = true
       }
       :try_again => if is_felled {
+        wait(3s)
         tab.click("Try again")
         (diary, is_felled) = (Diary { seed: 1 }, false)
       }
@@ -387,6 +388,7 @@ test "after a harvest there's a price to beat, and the same sapling or a new one
   tab = open_page()
   tend_and_harvest(tab)
   expect tab.texts(css(".rival")) == ["The old forester gets £2,121 for it."]
+  wait(3s)
   tab.click("Try again")
   expect figures(tab) == ["425", "10 cm", "£0", "£0"] and tab.count(css(".timeline .cut")) == 0
   wait(6s)

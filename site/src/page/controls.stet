@@ -38,28 +38,14 @@ pub fn press(event: KeyEvent) {
   if @listener.press(event, @commands) is some(command) { run(command) }
 }
 
+// The bar keeps one layout, since the slider can stand the tree up while it's being dragged.
 pub view Controls() {
   <footer class="controls paper">
-    if not session.is_felled { <ClockButtons/> }
+    <ClockButtons/>
     <Timeline/>
-    if session.is_felled {
-      <button on.click={session.plant(session.standing.seed)}>
-        <Icon name={icons.rotate_ccw}/>"Try again"
-      </button>
-      // This takes the place of Harvest, so it waits in case that was clicked twice.
-      <button
-        class="primary"
-        disabled={viewpoint.indoors < 1}
-        on.click={session.plant(u32(Random.below(1_000_000_000)))}
-      >
-        <Icon name={icons.sprout}/>"New tree"
-      </button>
-    } else {
-      <button disabled={@lowest_limb is none} on.click={run(:prune)}>
-        <Icon name={icons.scissors}/>"Prune lowest"
-      </button>
-      <button class="primary" on.click={run(:harvest)}><Icon name={icons.axe}/>"Harvest"</button>
-    }
+    <div class="actions">
+      if session.is_felled { <MillButtons/> } else { <MeadowButtons/> }
+    </div>
     <IconButton label="How to play" icon={icons.info} on.click={run(:help)}/>
   </footer>
   <div class="zoom">
@@ -77,14 +63,44 @@ view ClockButtons() {
   <IconButton
     label={if session.is_paused { "Go on" } else { "Pause" }}
     icon={if session.is_paused { icons.play } else { icons.pause }}
+    disabled={session.is_felled}
     on.click={run(:pause)}
   />
   <IconButton
     label="Hurry"
     icon={icons.fast_forward}
     aria-pressed={session.is_hurrying}
+    disabled={session.is_felled}
     on.click={run(:hurry)}
   />
+}
+
+// These and the mill's buttons take each other's place, and the fortieth autumn swaps them unasked.
+// So each pair waits till the camera has arrived, in case a click was meant for the other.
+view MeadowButtons() {
+  is_arriving = viewpoint.indoors > 0
+
+  <button disabled={is_arriving or @lowest_limb is none} on.click={run(:prune)}>
+    <Icon name={icons.scissors}/>"Prune lowest"
+  </button>
+  <button class="primary" disabled={is_arriving} on.click={run(:harvest)}>
+    <Icon name={icons.axe}/>"Harvest"
+  </button>
+}
+
+view MillButtons() {
+  is_arriving = viewpoint.indoors < 1
+
+  <button disabled={is_arriving} on.click={session.plant(session.standing.seed)}>
+    <Icon name={icons.rotate_ccw}/>"Try again"
+  </button>
+  <button
+    class="primary"
+    disabled={is_arriving}
+    on.click={session.plant(u32(Random.below(1_000_000_000)))}
+  >
+    <Icon name={icons.sprout}/>"New tree"
+  </button>
 }
 
 view IconButton(label: Str, icon: icons.Drawing, ...button) {

@@ -74,3 +74,13 @@ test "the slider and the buttons beside it stay where they are when the tree is 
   tab.press("h")
   expect [tab.bounding_box("Year"), tab.bounding_box("How to play")] == before
 }
+
+test "the key for Hurry, pressed at the sawmill, doesn't rush the next tree" {
+  tab = open_page()
+  tab.press("h")
+  tab.press("f")
+  wait(3s)
+  tab.click("Try again")
+  wait(6s)
+  expect heading(tab) == "Year 7 of 40"
+}

@@ -84,3 +84,23 @@ test "the key for Hurry, pressed at the sawmill, doesn't rush the next tree" {
   wait(6s)
   expect heading(tab) == "Year 7 of 40"
 }
+
+test "the meadow's keys change nothing at the sawmill, and the help doesn't list them there" {
+  (key, label) = each(
+    ("p", "Pause or go on"),
+    ("f", "Hurry the years"),
+    ("x", "Prune the lowest limb"),
+    ("h", "Harvest"),
+  )
+
+  tab = open_page()
+  tab.press("?")
+  expect tab.has_text(css("dialog dl"), label)
+  tab.click("Close")
+  tab.press("h")
+  before = (tab.screen(), tab.attribute("Hurry", "aria-pressed"))
+  tab.press(key)
+  expect (tab.screen(), tab.attribute("Hurry", "aria-pressed")) == before
+  tab.press("?")
+  expect not tab.has_text(css("dialog dl"), label)
+}

@@ -14,13 +14,16 @@ type Command = pause | hurry | prune | harvest | help
 var listener = shortcuts.Listener()
 pub var shows_help = false
 
-live commands = [
+live meadow_commands: List<shortcuts.Command<Command>> = [
   shortcuts.Command { id: Command.pause, label: "Pause or go on", keys: "p" },
   shortcuts.Command { id: Command.hurry, label: "Hurry the years", keys: "f" },
   shortcuts.Command { id: Command.prune, label: "Prune the lowest limb", keys: "x" },
   shortcuts.Command { id: Command.harvest, label: "Harvest", keys: "h" },
-  shortcuts.Command { id: Command.help, label: "How to play", keys: "?" },
 ]
+
+// Only the commands that apply now, so that no key acts unseen.
+live commands = (if session.is_felled { [] } else { @meadow_commands })
+  + [shortcuts.Command { id: Command.help, label: "How to play", keys: "?" }]
 
 live lowest_limb = session.standing.limbs.find_where(branch => branch.life is not :stub(_))
 

@@ -1,0 +1,36 @@
+import test_tabs { BrowserTab, css, wait }
+import ./visitor { click_at, open_page, open_with_gpu, tend_and_harvest }
+
+with test_tabs
+
+// Clicks a board just above its tag, and waits for the camera.
+fn click_board(tab: BrowserTab, number: Int) {
+  tag = tab.bounding_box(css(".tag:nth-of-type({number})"))
+  click_at(
+    tab,
+    (tag.x + tag.width / 2.0).to_int_clamped(0, 9999),
+    tag.y.to_int_clamped(0, 9999) - 30,
+  )
+  wait(2s)
+}
+
+// How far the picture moves when it's dragged 20 pixels down and to the right.
+fn distance_dragged(tab: BrowserTab) -> F64 {
+  before = tab.bounding_box(css(".tag:nth-of-type(1)"))
+  tab.point_at(css("canvas"), 380.0, 320.0)
+  tab.pointer_down()
+  tab.point_at(css("canvas"), 400.0, 340.0)
+  tab.pointer_up()
+  wait(250ms)
+  after = tab.bounding_box(css(".tag:nth-of-type(1)"))
+  max((after.x - before.x).abs(), (after.y - before.y).abs())
+}
+
+test "the close view of the last board in a row doesn't jump when it's dragged" {
+  set_time_limit(4m)
+  tab = open_page()
+  tend_and_harvest(tab)
+  wait(15s)
+  click_board(tab, 17)
+  expect 19.0 < distance_dragged(tab) < 21.0
+}

@@ -34,3 +34,26 @@ test "the close view of the last board in a row doesn't jump when it's dragged" 
   click_board(tab, 17)
   expect 19.0 < distance_dragged(tab) < 21.0
 }
+
+test "a drag moves the picture no further than the pointer, after any close view or new window" {
+  set_time_limit(8m)
+  tab = open_with_gpu()
+  tab.set_gpu_drawing(false)
+  tab.resize(1280, 800)
+  tend_and_harvest(tab)
+  wait(15s)
+  for number in [1, 9, 17, 18, 26, 34] {
+    click_board(tab, number)
+    tab.resize(820, 560)
+    wait(2s)
+    expect distance_dragged(tab) < 21.0
+    tab.resize(1280, 800)
+    tab.click("Show all")
+    wait(2s)
+
+    click_board(tab, number)
+    expect distance_dragged(tab) < 21.0
+    tab.click("Show all")
+    wait(2s)
+  }
+}

@@ -7,20 +7,26 @@ import ./picture/paint { Rect }
 
 const closest = 10.0
 
-// `shown` glides after `wanted`.
-var wanted = Placement {}
+var asked_for = Placement {}
+
+// The picture always covers the window, whatever its size, so it can't be lost.
+live wanted = {
+  slack = layout.window_size.to_f64() * (@asked_for.scale - 1.0)
+  (x, y) = (@asked_for.x.clamp(-slack.x, 0.0), @asked_for.y.clamp(-slack.y, 0.0))
+  Placement { ..@asked_for, x, y }
+}
+
+// This glides after `wanted`.
 var shown = Placement {}
 
 pub live can_zoom_in = @wanted.scale < closest
 pub live can_zoom_out = @wanted.scale > 1.0
 
-pub fn reset() { @wanted = Placement {} }
+pub fn reset() { @asked_for = Placement {} }
 
-// The picture always covers the window, so it can't be lost.
 pub fn follow(motion: Motion) {
-  @wanted.follow(motion, min_scale: 1.0, max_scale: closest)
-  slack = layout.window_size.to_f64() * (@wanted.scale - 1.0)
-  (@wanted.x, @wanted.y) = (@wanted.x.clamp(-slack.x, 0.0), @wanted.y.clamp(-slack.y, 0.0))
+  @asked_for = @wanted
+  @asked_for.follow(motion, min_scale: 1.0, max_scale: closest)
   if motion.pointer_count > 0 { @shown = @wanted }
 }
 
@@ -34,7 +40,7 @@ pub fn close_in_on(place: Rect, unzoomed: Camera) {
   room = layout.free_size * unzoomed.pixel * 0.9 / place.size
   scale = min(room.x, room.y).clamp(1.1, closest)
   corner = layout.free_corner + layout.free_size / 2 - unzoomed.to_screen(place.center) * scale
-  @wanted = Placement { x: corner.x, y: corner.y, scale }
+  @asked_for = Placement { x: corner.x, y: corner.y, scale }
 }
 
 pub fn glide(seconds: F32) {

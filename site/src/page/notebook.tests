@@ -1,3 +1,5 @@
+import ../rules/grower { Grower }
+
 test "the notes don't say that a limb will soon die when it outlives the game" {
   var tended = Tree.wild(1, 35)
   for which in 0..19 { _ = tended.prune(which) }
@@ -5,4 +7,19 @@ test "the notes don't say that a limb will soon die when it outlives the game" {
   while tended.age() < 40 { tended.grow() }
   expect tended.limbs[19..].all(branch => branch.life is :living)
   expect not said.contains("soon die")
+}
+
+test "the notes say that a fading limb will soon die just when one dies within two years" (
+  grower: Grower,
+  age: u8,
+) {
+  var tended = copy grower.springs()[40 - age % 35]
+  for which, branch in copy tended.limbs {
+    if branch.life is :dead(_) { _ = tended.prune(which) }
+  }
+
+  said = advice(tended, Tree.wild(tended.seed, tended.age()))
+  later = tended.at_age(tended.age() + 2)
+  dies = later.limbs.any(branch => branch.life is :dead(_))
+  expect said.contains("soon die") == (dies and said.contains("fading"))
 }

@@ -2,11 +2,18 @@
 import ../rules/tree { Tree }
 import ../session
 
-// A limb with less light than this will probably die within two years.
+// A limb with less light than this is fading, though under a full-grown crown it may last for
+// years.
 const fading_light = 42
 
 // Foresters measure a trunk at breast height.
 const measured_level = 13
+
+// Whether a tree that has no dead limb would have one in two years, if it were left alone.
+fn loses_a_limb_soon(take tended: Tree) -> Bool {
+  for _ in 0..2 { tended.grow() }
+  tended.limbs.any(branch => branch.life is :dead(_))
+}
 
 fn advice(tended: Tree, wild: Tree) -> Text {
   dead = tended.limbs.count(branch => branch.life is :dead(_))
@@ -17,7 +24,8 @@ fn advice(tended: Tree, wild: Tree) -> Text {
   } else if tended.leaves() * 2 < wild.leaves() {
     "The crown is thin, so the next rings will be too. Give it time to fill out."
   } else if tended.limbs.any(branch => branch.life is :living and branch.light < fading_light) {
-    "A low limb is fading in the shade, and will soon die."
+    fate = if loses_a_limb_soon(tended) { ", and will soon die" } else { "" }
+    "A low limb is fading in the shade{fate}."
   } else {
     "The crown is in good light. Every limb that's left is earning its knot."
   }

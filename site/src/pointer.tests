@@ -61,3 +61,9 @@ test "on a phone, a tap on the lens, its rim or its caption saws nothing that's 
   click_at(tab, 250, 305)
   expect figures(tab)[0] != "3,032"
 }
+
+test "the keys alone can saw off a limb and spare the one below it" {
+  tab = open_page()
+  for key in ["k", "k", "s"] { tab.press(key) }
+  expect figures(tab)[0] == "{425 - Tree.wild(1, 6).limbs[1].leaves}"
+}

@@ -67,3 +67,35 @@ test "the keys alone can saw off a limb and spare the one below it" {
   for key in ["k", "k", "s"] { tab.press(key) }
   expect figures(tab)[0] == "{425 - Tree.wild(1, 6).limbs[1].leaves}"
 }
+
+test "the keys can look at any limb, and saw off just that one" {
+  (year, which) = each((6, 0), (6, 6), (15, 9), (15, 16), (40, 19), (40, 30))
+  tab = open_page()
+  tab.type("Year", "{year}")
+  grown = Tree.wild(1, year)
+
+  // The choice stops at the top, and comes down again.
+  for _ in 0..grown.limbs.size + 2 { tab.press("k") }
+  for _ in which + 1..grown.limbs.size { tab.press("j") }
+  leaves = grown.limbs[which].leaves
+  expect caption(tab).starts_with("Living, with {100 * leaves / grown.leaves()}% ")
+  tab.press("s")
+  expect figures(tab)[0] == (grown.leaves() - leaves).with_commas()
+  expect caption(tab).starts_with("Sawn in year {year}.")
+}
+
+test "the key for the saw cuts nothing until a limb of this tree has been chosen" {
+  tab = open_page()
+  tab.press("s")
+  tab.type("Year", "30")
+  for _ in 0..20 { tab.press("k") }
+  tab.type("Year", "6")
+  tab.press("s")
+  expect tab.count(css(".timeline .cut")) == 0
+
+  for key in ["k", "h"] { tab.press(key) }
+  wait(3s)
+  tab.click("Try again")
+  tab.press("s")
+  expect tab.count(css(".timeline .cut")) == 0
+}

@@ -57,3 +57,39 @@ test "a drag moves the picture no further than the pointer, after any close view
     wait(2s)
   }
 }
+
+test "the keys give the same close view of a board as a click does, and back out of it" {
+  set_time_limit(4m)
+  number = each(1, 17, 34)
+  tab = open_page()
+  tend_and_harvest(tab)
+  wait(15s)
+  for _ in 0..number { tab.press("k") }
+  tab.press("s")
+  wait(2s)
+  by_keys = tab.bounding_box(css(".tag:nth-of-type({number})"))
+  expect 280.0 < by_keys.x < 1250.0 and 400.0 < by_keys.y < 700.0
+  tab.press("s")
+  expect tab.is_disabled("Zoom out")
+  wait(2s)
+
+  click_board(tab, number)
+  by_click = tab.bounding_box(css(".tag:nth-of-type({number})"))
+  expect (by_click.x - by_keys.x).abs() < 1.0 and (by_click.y - by_keys.y).abs() < 1.0
+}
+
+test "the keys zoom the picture and move it, once it has the focus" {
+  set_time_limit(4m)
+  tab = open_page()
+  tend_and_harvest(tab)
+  wait(15s)
+  tab.press_in(css("canvas"), "+")
+  wait(2s)
+  expect not tab.is_disabled("Zoom out")
+  before = tab.bounding_box(css(".tag:nth-of-type(1)"))
+  tab.press("right")
+  wait(2s)
+  expect 127.0 < before.x - tab.bounding_box(css(".tag:nth-of-type(1)")).x < 129.0
+  tab.press("0")
+  expect tab.is_disabled("Zoom out")
+}

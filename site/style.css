@@ -11,6 +11,7 @@
 
 html, body { height: 100%; overflow: hidden; background: #a4d2dc; }
 canvas { position: fixed; inset: 0; width: 100%; height: 100%; touch-action: none; }
+canvas:focus-visible { outline-offset: -4px; }
 canvas.pointing { cursor: pointer; }
 
 .paper {

@@ -35,6 +35,7 @@ task step_back {
   restart on session.is_felled
 
   zoom.reset()
+  pointer.forget_choice()
 }
 
 task play {
@@ -64,6 +65,7 @@ view Page() {
   <main class="light" on.keydown={controls.press(event)}>
     <canvas
       role="img"
+      tabindex="0"
       aria-label="A cherry tree in a meadow, cut open to show its rings and knots"
       class.pointing={pointer.hovered_limb is not none or pointer.hovered_board is not none}
       on.mount={@screen = element}
@@ -72,6 +74,7 @@ view Page() {
       on.pointerdown={pointer.press(event)}
       on.pointerup={pointer.lift(event)}
       on.pointercancel={pointer.cancel(event)}
+      on.keydown={pointer.press_key(event)}
       on.wheel={pointer.turn_wheel(event)}
     ></canvas>
     if session.is_felled { <showroom.PriceTags/> } else { <magnifier.Caption/> }

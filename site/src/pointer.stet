@@ -1,4 +1,4 @@
-// What the mouse or a finger is doing on the picture.
+// What the mouse, a finger or the keys are doing on the picture.
 import shading { Vec2, vec2 }
 import extra/gestures
 import ./layout
@@ -13,13 +13,25 @@ import ./zoom
 // A limb can be picked from this many pixels away.
 const slack: F32 = 26
 
+// The keys choose a limb by its number, or a board once the tree is felled.
+type Aim = nowhere | at(Vec2) | chosen(Size)
+
 var pointers = gestures.Pointers()
-var hovering_at: Vec2? = none
+var aim = Aim.nowhere
 
 // The limb that a click would saw off. The tree moves under a pointer that's still, so this is
 // live.
-pub live hovered_limb: Size? = if @hovering_at is some(at) { limb_at(at) } else { none }
-pub live hovered_board: Size? = if @hovering_at is some(at) { board_at(at) } else { none }
+pub live hovered_limb: Size? = match @aim {
+  :at(place) => limb_at(place)
+  :chosen(which) if not session.is_felled and which < session.standing.limbs.size => which
+  else => none
+}
+
+pub live hovered_board: Size? = match @aim {
+  :at(place) => board_at(place)
+  :chosen(which) if which < showroom.hanging_count => which
+  else => none
+}
 
 fn place_of(event: PointerEvent) -> Vec2 { vec2(F32(event.x), F32(event.y)) }
 
@@ -57,29 +69,55 @@ pub fn press(event: PointerEvent) {
 }
 
 pub fn move(event: PointerEvent) {
-  @hovering_at = if event.touch { none } else { place_of(event) }
+  @aim = if event.touch { :nowhere } else { :at(place_of(event)) }
   if @pointers.move(event) is some(motion) { zoom.follow(motion) }
 }
 
 pub fn lift(event: PointerEvent) {
-  if @pointers.lift(event) { tap(place_of(event)) }
+  at = place_of(event)
+  if @pointers.lift(event) { tap(limb_at(at), board_at(at)) }
 }
 
 pub fn cancel(event: PointerEvent) { @pointers.cancel(event) }
 
-pub fn leave() { @hovering_at = none }
+pub fn leave() { @aim = :nowhere }
 
 pub fn turn_wheel(event: PointerEvent) {
   event.prevent_default()
   zoom.follow(gestures.wheel(event, always_zooms: true))
 }
 
-fn tap(at: Vec2) {
-  if limb_at(at) is some(which) {
+pub fn press_key(event: KeyEvent) {
+  motion = gestures.key(event, layout.window_size.x, layout.window_size.y) else return
+  event.prevent_default()
+  zoom.follow(motion)
+}
+
+// Aims at a later limb or board, or an earlier one. The first press takes the limb that the lens
+// shows, or the first board.
+pub fn choose(step: Int) {
+  (current, first, count) = if session.is_felled {
+    (@hovered_board, 0, showroom.hanging_count)
+  } else {
+    (@hovered_limb, session.last_touched, session.standing.limbs.size)
+  }
+
+  wanted = if current is some(which) { which + step } else { first }
+  if count > 0 { @aim = :chosen(wanted.clamp(0, count - 1)) }
+}
+
+pub fn forget_choice() {
+  if @aim is :chosen(_) { @aim = :nowhere }
+}
+
+pub fn tap_choice() { tap(@hovered_limb, @hovered_board) }
+
+fn tap(on_limb: Size?, on_board: Size?) {
+  if on_limb is some(which) {
     session.prune(which)
   } else if session.is_felled and zoom.can_zoom_out {
     zoom.reset()
-  } else if board_at(at) is some(which) {
+  } else if on_board is some(which) {
     zoom.close_in_on(showroom.shelving.places[which], viewpoint.unzoomed())
   }
 }

@@ -69,7 +69,7 @@ test "the keys alone can saw off a limb and spare the one below it" {
 }
 
 test "the keys can look at any limb, and saw off just that one" {
-  (year, which) = each((6, 0), (6, 6), (15, 9), (15, 16), (40, 19), (40, 30))
+  (year, which) = each((6, 0), (6, 6), (15, 9), (15, 16), (40, 19), (40, 28))
   tab = open_page()
   tab.type("Year", "{year}")
   grown = Tree.wild(1, year)

@@ -4,12 +4,13 @@ import extra/zoomable/buttons
 import widgets/dialog
 import widgets/shortcuts
 import widgets/tooltips
+import ../pointer
 import ../session
 import ../viewpoint
 import ../zoom
 import ./timeline { Timeline }
 
-type Command = pause | hurry | prune | harvest | help
+type Command = pause | hurry | prune | next | previous | tap | harvest | help
 
 var listener = shortcuts.Listener()
 pub var shows_help = false
@@ -18,11 +19,20 @@ live meadow_commands: List<shortcuts.Command<Command>> = [
   shortcuts.Command { id: Command.pause, label: "Pause or go on", keys: "p" },
   shortcuts.Command { id: Command.hurry, label: "Hurry the years", keys: "f" },
   shortcuts.Command { id: Command.prune, label: "Prune the lowest limb", keys: "x" },
+  shortcuts.Command { id: Command.next, label: "Choose a higher limb", keys: "k" },
+  shortcuts.Command { id: Command.previous, label: "Choose a lower limb", keys: "j" },
+  shortcuts.Command { id: Command.tap, label: "Saw off the chosen limb", keys: "s" },
   shortcuts.Command { id: Command.harvest, label: "Harvest", keys: "h" },
 ]
 
+live mill_commands: List<shortcuts.Command<Command>> = [
+  shortcuts.Command { id: Command.next, label: "Choose the next board", keys: "k" },
+  shortcuts.Command { id: Command.previous, label: "Choose the board before", keys: "j" },
+  shortcuts.Command { id: Command.tap, label: "See it close up, or back out", keys: "s" },
+]
+
 // Only the commands that apply now, so that no key acts unseen.
-live commands = (if session.is_felled { [] } else { @meadow_commands })
+live commands = (if session.is_felled { @mill_commands } else { @meadow_commands })
   + [shortcuts.Command { id: Command.help, label: "How to play", keys: "?" }]
 
 live lowest_limb = session.standing.limbs.find_where(branch => branch.life is not :stub(_))
@@ -32,6 +42,9 @@ fn run(command: Command) {
     :pause => session.toggle_pause()
     :hurry => session.toggle_hurry()
     :prune => if @lowest_limb is some(which) { session.prune(which) }
+    :next => pointer.choose(1)
+    :previous => pointer.choose(-1)
+    :tap => pointer.tap_choice()
     :harvest => session.fell()
     :help => @shows_help = true
   }
@@ -123,7 +136,7 @@ view Help() {
       "Clear boards pay best. Prune too soon and the trunk stays thin. Prune too late and the knots are already in it."
     </p>
     <p>
-      "Slide the years back to try another timing. Scroll or pinch to look closer, and at the sawmill, tap a board."
+      "Slide the years back to try another timing. Scroll or pinch to look closer, and at the sawmill, tap a board. With the focus on the picture, + and - zoom, and the arrows move it."
     </p>
     <shortcuts.Sheet commands={@commands}/>
     <button class="primary" on.click={@shows_help = false}>"Close"</button>

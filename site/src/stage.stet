@@ -23,7 +23,8 @@ pub fn draw(canvas: HTMLCanvasElement) {
   camera = viewpoint.current()
   pixel = camera.pixel * camera.window.y / F32(frame.height)
   scene = Scene { camera, season: session.time_of_year, time: session.time, pixel }
-  var subject = Portrait(session.standing, @history, session.boughs, session.to_come, session.is_felled)
+  var subject =
+    Portrait(session.standing, @history, session.boughs, session.to_come, session.is_felled)
   if pointer.hovered_limb is some(which) { subject.threaten(which) }
   subject.add_falling(session.falling)
 

@@ -8,6 +8,8 @@ pub fn split(amount: Size, weights: [Size]) -> List<Size> {
     (share * weights.sum() - amount * weights[at]).abs() < weights.sum()
   }
 
+  claim every at, share in result { weights[at] > 0 or share == 0 }
+
   whole = weights.sum()
   var shares = List<Size>(), carry = 0
   for at, weight in weights {

@@ -152,6 +152,11 @@ pub fn Tree.grow(edit self) {
   // A limb that has died, or been sawn off, never feeds the tree again.
   claim every at, before in old @limbs { before.life is :living or @limbs[at].life is not :living }
 
+  // None of the year's wood is lost on a dead limb or a stub.
+  claim every at, before in old @limbs {
+    @limbs[at].life is :living or @limbs[at].wood == before.wood
+  }
+
   // A stub stays as long as it was left.
   claim every at, before in old @limbs {
     before.life is not :stub(_) or @limbs[at].life == before.life
@@ -165,6 +170,7 @@ pub fn Tree.grow(edit self) {
   leaf_out(edit @limbs, @height, fortune.weather(@seed, @rings.size + 1))
   leaves = leaves_on(@limbs)
   portions = shares.split(leaves * wood_per_leaf, appetites(@limbs, @height))
+  prove every at, branch in @limbs { branch.life is :living or portions[level_count + at] == 0 }
   thicken(edit @trunk, portions[..level_count])
   radii = radii_of(@trunk)
 
@@ -216,6 +222,14 @@ spec fn has_only_cuts_of(limbs: [Limb], model: [Limb], until: Int) -> Bool {
   }
 }
 
+spec fn has_stubs_for_cuts_of(limbs: [Limb], model: [Limb], until: Int) -> Bool {
+  every at, branch in model {
+    if branch.pruned_in is some(year) and year < until {
+      at < limbs.size and limbs[at].life is :stub(_)
+    }
+  }
+}
+
 // The same tree at another age, with whichever of its cuts were made before that year.
 pub fn Tree.at_age(self, years: Int) -> Tree {
   claim result.seed == @seed and result.age() == max(years, 0)
@@ -223,12 +237,18 @@ pub fn Tree.at_age(self, years: Int) -> Tree {
   // It makes no cut that wasn't made, none in another year, and none from that year on.
   claim has_only_cuts_of(result.limbs, @limbs, years)
 
+  // No limb that was sawn off before that year grows back.
+  claim has_stubs_for_cuts_of(result.limbs, @limbs, years)
+
   var replayed = Tree(@seed)
   for year in 0..years {
     invariant replayed.age() == year and has_only_cuts_of(replayed.limbs, @limbs, year)
+    invariant has_stubs_for_cuts_of(replayed.limbs, @limbs, year)
 
     for which, branch in @limbs {
       invariant replayed.age() == year and has_only_cuts_of(replayed.limbs, @limbs, year + 1)
+      invariant has_stubs_for_cuts_of(replayed.limbs, @limbs, year)
+      invariant has_stubs_for_cuts_of(replayed.limbs, @limbs[..which], year + 1)
 
       if branch.pruned_in == year { _ = replayed.prune(which) }
     }
@@ -270,6 +290,7 @@ fn leaf_out(edit limbs: List<Limb>, height: Size, weather: Size) {
   claim limbs.size == old limbs.size and limbs.sum(wood_of) == old limbs.sum(wood_of)
   claim every at, before in old limbs {
     limbs[at].collars == before.collars
+      and limbs[at].wood == before.wood
       and limbs[at].bud == before.bud
       and limbs[at].pruned_in == before.pruned_in
       and (before.life is :living or limbs[at].life is not :living)
@@ -291,6 +312,8 @@ fn appetites(limbs: [Limb], height: Size) -> List<Size> {
   claim every level in 0..level_count {
     if level * level_height < height { result[level] >= leader_leaves } else { result[level] == 0 }
   }
+
+  claim every at, branch in limbs { result[level_count + at] == branch.leaves }
 
   // So the leader's leaves are enough to bring some wood to every level.
   claim result.sum() <= 200 * (leader_leaves + limbs.sum(branch => branch.leaves))
@@ -327,6 +350,7 @@ fn wrap(edit limbs: List<Limb>, portions: [Size], radii: [Size]) {
       and limbs[at].pruned_in == before.pruned_in
       and limbs[at].life == before.life
       and limbs[at].leaves == before.leaves
+      and limbs[at].wood == before.wood + portions[at]
   }
 
   for at, portion in portions {

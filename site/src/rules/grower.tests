@@ -13,13 +13,18 @@ table Zeal | percent: Int {
   ruthless | 70
 }
 
+// A few neighboring limbs that are never cut. They grow thick, and leave a steep step in the trunk.
+pub data Spared { first: u8, count: u8 }
+
+fn Spared.has(self, which: Size) -> Bool { 0 <= which - @first % 20 < @count % 8 }
+
 // The tree at each age from 0 to 40, before that year's cuts.
-pub fn Grower.springs(self) -> List<Tree> {
+pub fn Grower.springs(self, spared: Spared = Spared { first: 0, count: 0 }) -> List<Tree> {
   var tended = Tree(@seed), rng = random.new(@whim)
   var springs: List<Tree> = [tended]
   for _ in 0..40 {
     for which in 0..tended.limbs.size {
-      if rng.below(100) < @zeal.percent { _ = tended.prune(which) }
+      if rng.below(100) < @zeal.percent and not spared.has(which) { _ = tended.prune(which) }
     }
 
     tended.grow()

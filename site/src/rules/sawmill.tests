@@ -1,4 +1,4 @@
-import ./grower { Grower }
+import ./grower { Grower, Spared }
 import ./limb
 
 // A tree of forty whose limbs below 5.5 m were each sawn off `delay` years after they sprouted.
@@ -52,6 +52,21 @@ test "no other way of crosscutting a lane earns more" {
   expect value(crosscut(left, radii[..40], grown.limbs)) == best
 }
 
+test "nor does one in any four meters of any lane, on generated games" (
+  grower: Grower,
+  lane: u8,
+  start: u8,
+) {
+  set_time_limit(4m)
+  grown = grower.springs()[40]
+  (left, bottom) = ((Int(lane % 10) - 5) * 70 + 3, Size(start % 50))
+  var radii = grown.radii()
+  radii.truncate(bottom + 40)
+  radii[..bottom].fill(0)
+  expect value(crosscut(left, radii, grown.limbs))
+    == best_by_search(left, bottom, radii, grown.limbs)
+}
+
 // Whether the line along the middle of a limb passes through the slot, within this collar.
 fn runs_through(branch: Limb, collar: limb.Collar, slot: Slot) -> Bool {
   for reach in collar.from..collar.to {
@@ -100,8 +115,11 @@ fn slivers(springs: [Tree], which: Size) -> List<Sliver> {
   found
 }
 
-test "every board's grade follows from how its limbs stood when its wood grew" (grower: Grower) {
-  springs = grower.springs()
+test "every board's grade follows from how its limbs stood when its wood grew" (
+  grower: Grower,
+  spared: Spared,
+) {
+  springs = grower.springs(spared: spared)
   limbs = List.filled_by(springs[40].limbs.size, which => slivers(springs, which))
   for sawn in saw(springs[40]) {
     Slot { left, bottom, top } = sawn.slot

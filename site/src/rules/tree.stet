@@ -248,6 +248,8 @@ pub fn Tree.at_age(self, years: Int) -> Tree {
     for which, branch in @limbs {
       invariant replayed.age() == year and has_only_cuts_of(replayed.limbs, @limbs, year + 1)
       invariant has_stubs_for_cuts_of(replayed.limbs, @limbs, year)
+
+      // This year's cuts have been made on the limbs that the loop has passed.
       invariant has_stubs_for_cuts_of(replayed.limbs, @limbs[..which], year + 1)
 
       if branch.pruned_in == year { _ = replayed.prune(which) }

@@ -25,6 +25,7 @@ canvas.pointing { cursor: pointer; }
 }
 
 dialog { color: var(--ink); background: var(--paper); }
+dialog h2 { outline: none; }
 dialog p { color: inherit; font: 16px/1.4 var(--font-heading); }
 
 .apology { inset: 45% auto auto 50%; translate: -50%; padding: 1rem 1.5rem; }

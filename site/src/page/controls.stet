@@ -125,7 +125,8 @@ view IconButton(label: Str, icon: icons.Drawing, ...button) {
 
 view Help() {
   <dialog.Dialog aria-label="How to play" on.close={@shows_help = false}>
-    <h2>"How to play"</h2>
+    // Otherwise Close would take the focus, and scroll a short window to the end.
+    <h2 tabindex="-1" autofocus>"How to play"</h2>
     <p>
       "Each year, this cherry's leaves wrap it in a new sleeve of wood. The more leaves it opens in spring, the thicker the sleeve."
     </p>

@@ -104,3 +104,11 @@ test "the meadow's keys change nothing at the sawmill, and the help doesn't list
   tab.press("?")
   expect not tab.has_text(css("dialog dl"), label)
 }
+
+test "the help opens at its top in a short window" {
+  tab = open_page()
+  tab.resize(1280, 620)
+  tab.press("?")
+  wait(500ms)
+  expect tab.bounding_box(css("dialog h2")).y > tab.bounding_box(css("dialog")).y
+}

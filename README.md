@@ -5,7 +5,8 @@ A cherry tree grows for forty years, cut open down the middle. Each year wraps i
 - **Tap a limb** to saw it off. You lose its leaves, but the wood that closes over the stub is clear. The lens shows the knot that you point at, or the last that you touched.
 - **Harvest** when you like, or wait for year 40. The ledger compares your price with the same tree's unpruned, and with an old forester's.
 - **Tap a board** to see it close up, or point at it to see where it lay in the trunk.
-- **Slide the years** back to try another timing. Scroll or pinch to zoom, and press `?` for the keys.
+- **Slide the years** back to try another timing. Scroll or pinch to zoom.
+- **With a keyboard,** `k` and `j` choose a limb or a board, and `s` taps it. Press `?` for the other keys.
 
 It's written in Stet, and needs a browser that has WebGPU.
 
@@ -13,11 +14,21 @@ It's written in Stet, and needs a browser that has WebGPU.
     stet prove    # proves the rules
     stet test     # takes a few minutes, since it draws on a software GPU
 
+## Questions for the owner
+
+The spec doesn't settle these. Each says what happens today, and what could instead.
+
+- **Should a game be saved?** A reload loses the tree and its cuts, and so do Try again and New tree, without asking. The seed and the cuts could be kept in the browser.
+- **Should later cuts outlive a change of timing?** Slide back and then prune, or let a new year begin, and every cut from that year on is forgotten. They could be replayed instead, so that one cut could be moved by itself.
+- **Should a cut count in the year that it's made?** A tree that's stripped in early spring still lays that year's whole ring, tight around the fresh stubs, while the notes show 30 leaves. The year could be settled in autumn instead.
+- **May a snapped stub be sawn?** It stands out by 9 cm, and makes a loose knot for years, but a tap on it does nothing. The saw could shorten it.
+- **Should the mill choose where to rip?** Its lanes are fixed. On three seeds, moving them all sideways earned a pruned tree nothing more, and an unpruned one up to 3%, which would lower what "your timing earned".
+
 ## The rules that it keeps
 
 These are **proved**, for every seed and any pruning:
 
-- A year's wood is a fixed amount for each leaf that the tree opens that spring, and all of it goes into the trunk and the limbs. Every part of the trunk gets some, and none is laid above the tip.
+- A year's wood is a fixed amount for each leaf that the tree opens that spring, and all of it goes into the trunk and the limbs. Every part of the trunk gets some, and none is laid above the tip, or on a dead limb or a stub.
 - Each year adds one ring around the last, and the older rings never change. The newest ring is the outside of the very trunk that's sawn.
 - Every living limb has leaves and no other does, and a dead or sawn one never comes back. A cut takes that limb's leaves, and changes neither the trunk, the buried knot nor any other limb.
 - From its first year, a limb's knot runs from the pith to just where its center line comes out of the bark, or to its stub's end. What's already buried never changes.
@@ -26,7 +37,7 @@ These are **proved**, for every seed and any pruning:
 - Sawn boards never overlap, and each lies wholly inside the round trunk.
 - A board has one knot for each limb that has buried wood in it, and no others, and as many loose knots as there are limbs with loose wood in it. With no knot it's Clear, with only tight ones Sound, with one loose knot Rustic, and with more Crate. A better grade has a higher rate.
 - So wood beyond a healed stub is Clear. A board is graded Clear if each limb is a stub that ends short of it or below it, or sprouts above it, or is across the pith. If the only other limbs are living, it's at least Sound.
-- Sliding the years forgets no cut, and a new year or a new cut forgets those that were undone. The tree that you slide to is of that age, and has no cut from that year on, nor any that you didn't make.
+- Sliding the years forgets no cut. A new year or a new cut forgets those that were undone, and keeps the others. The tree that you slide to is of that age, and every limb that you sawed before that year is a stub. It has no cut from that year on, nor any that you didn't make.
 
 The proofs stop at site/src/rules. They say nothing of a call that panics or never ends, or of what the page passes to the rules and draws from them. These are **only tested**:
 
@@ -35,7 +46,7 @@ The proofs stop at site/src/rules. They say nothing of a call that panics or nev
 - That no limb passes back into a board after it has left the bark. On generated games, every board's grade is compared with a plain model that goes by how the tree stood each year.
 - That pruning in good time pays better than pruning too early, too late or never, on a few seeds.
 - That sliding the years replays the tree exactly, with all its earlier cuts. Generated games compare each of the forty years, and both the rules and the page are played against a plain list of cuts.
-- All that the page shows. On generated games, and without a GPU, tests check that each ring is drawn where the trunk stood, that the boards are marked apart and within the bark, and that the knots on every board's face agree with its grade. On seed 1, they read the page's text, and look in its picture for rings, leaves, blossom, a falling limb, the lens, the grade marks, and every board's tag and knots. It hasn't been run on a real GPU.
+- All that the page shows. On generated games, and without a GPU, tests check that each ring is drawn where the trunk stood, that the boards are marked apart with their corners on wood, that a limb can be picked across its whole width, that the notes foretell only deaths that come, and that the knots on every board's face agree with its grade. On seed 1, they read the page's text, point along the limbs in the breeze, play by the keys alone, and look in its picture for rings, leaves, blossom, a falling limb, the lens, the grade marks, and every board's tag and knots. It hasn't been run on a real GPU.
 
 ## Choices
 
@@ -43,6 +54,7 @@ The proofs stop at site/src/rules. They say nothing of a call that panics or nev
 - Even a sawn limb leaves a short stub, and so a short loose knot. A dead limb that's left hangs on for eleven years, and then snaps to a long stub.
 - Sliding to a year undoes the cuts of that year and later. They come back if you slide forward, until you prune or a new year begins.
 - Any of a limb's wood in a board counts as a knot, even its edge in a corner. A knot that a crosscut runs through counts against both boards, and is loose only in one that has some of its loose wood.
+- At the sawmill, Try again and New tree wait until the camera has arrived, as do Prune lowest and Harvest on the way back, since a click may have been meant for the button that was there before.
 - The mill rips at fixed distances from the pith, and only chooses where to cut across.
 - The standing trunk is drawn two and a half times too wide, so that its rings can be seen, and its steps are smoothed. The swelling of the grain around a knot, and a knot's place across its board, are only in the picture.
 

@@ -14,15 +14,17 @@ It's written in Stet, and needs a browser that has WebGPU.
     stet prove    # proves the rules
     stet test     # takes a few minutes, since it draws on a software GPU
 
-## Questions for the owner
+## The plan
 
-The spec doesn't settle these. Each says what happens today, and what could instead.
+Limbs are numbered from 1 at the ground. The plan gives each limb one year from 6 to 40, or no cut.
 
-- **Should a game be saved?** A reload loses the tree and its cuts, and so do Try again and New tree, without asking. The seed and the cuts could be kept in the browser.
-- **Should later cuts outlive a change of timing?** Slide back and then prune, or let a new year begin, and every cut from that year on is forgotten. They could be replayed instead, so that one cut could be moved by itself.
-- **Should a cut count in the year that it's made?** A tree that's stripped in early spring still lays that year's whole ring, tight around the fresh stubs, while the notes show 30 leaves. The year could be settled in autumn instead.
-- **May a snapped stub be sawn?** It stands out by 9 cm, and makes a loose knot for years, but a tap on it does nothing. The saw could shorten it.
-- **Should the mill choose where to rip?** Its lanes are fixed. On three seeds, moving them all sideways earned a pruned tree nothing more, and an unpruned one up to 3%, which would lower what "your timing earned".
+- The tree and its boards depend only on the seed, the plan and the year. In any year, the cuts of that year and earlier have been made.
+- A cut whose limb hasn't sprouted is made in the year that it sprouts. One whose limb has already snapped does nothing. Both keep the year that you asked for.
+- Changing one limb's cut alters no other entry, and no ring up to the earlier of its old and new years. It leaves you in the same year and place.
+- The knots listed for a board are exactly those that set its grade.
+- Undo takes back a change to the plan, and leaves the year alone. After Try again or New tree, it brings back the tree, plan, year and place. Whatever changes nothing isn't a step.
+- A reload brings back the tree, plan, year and place, paused. If the saved game is damaged, or the browser can't save, you get a first visit's game.
+- No price tag overlaps another or a board. A board that has no room for one shows its price close up.
 
 ## The rules that it keeps
 
@@ -50,9 +52,8 @@ The proofs stop at site/src/rules. They say nothing of a call that panics or nev
 
 ## Choices
 
-- A whole year is settled in its spring, so a cut costs wood from the next year on. The leading shoot can't be cut, so the tree can't be killed.
-- Even a sawn limb leaves a short stub, and so a short loose knot. A dead limb that's left hangs on for eleven years, and then snaps to a long stub.
-- Sliding to a year undoes the cuts of that year and later. They come back if you slide forward, until you prune or a new year begins.
+- A whole year is settled in its spring, so a cut costs wood from the next year on, and the lens says so beside a fresh one. The leading shoot can't be cut, so the tree can't be killed.
+- Even a sawn limb leaves a short stub, and so a short loose knot. A dead limb that's left hangs on for eleven years, and then snaps to a long stub, which can't be sawn.
 - Any of a limb's wood in a board counts as a knot, even its edge in a corner. A knot that a crosscut runs through counts against both boards, and is loose only in one that has some of its loose wood.
 - At the sawmill, Try again and New tree wait until the camera has arrived, as do Prune lowest and Harvest on the way back, since a click may have been meant for the button that was there before.
 - The mill rips at fixed distances from the pith, and only chooses where to cut across.

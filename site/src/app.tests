@@ -181,7 +181,7 @@ test "a limb fades under the pointer, and the caption tells of it" {
   expect not has_bark(tab, 495, 343) and figures(tab)[0] == "425"
   tab.point_at(css("canvas"), 345.0, 322.0)
   share = 100 * Tree.wild(1, 6).limbs[1].leaves / 425
-  expect share != 8 and caption(tab) == "Living, with {share}% of the leaves. Its knot is tight."
+  expect share != 8 and caption(tab) == "Limb 2. Living, with {share}% of the leaves. Its knot is tight."
 }
 
 // ## The controls and the text
@@ -307,15 +307,15 @@ test "after each move, the page shows the tree and the cuts that a plain list gi
 
 test "the lens's caption follows a limb through its life" {
   tab = open_page()
-  expect caption(tab) == "Living, with 8% of the leaves. Its knot is tight."
+  expect caption(tab) == "Limb 1. Living, with 8% of the leaves. Its knot is tight."
   tab.type("Year", "22")
-  expect caption(tab) == "Snapped off. The stub's knot is growing loose."
+  expect caption(tab) == "Limb 1. Snapped off. The stub's knot is growing loose."
   tab.type("Year", "11")
-  expect caption(tab) == "Dead in the shade. Its knot is growing loose."
+  expect caption(tab) == "Limb 1. Dead in the shade. Its knot is growing loose."
   tab.click("Prune lowest")
-  expect caption(tab) == "Sawn in year 11. The stub's knot is growing loose."
+  expect caption(tab) == "Limb 1. Sawn in year 11. The stub's knot is growing loose."
   tab.type("Year", "15")
-  expect caption(tab) == "Sawn in year 11. Clear wood has closed over it."
+  expect caption(tab) == "Limb 1. Sawn in year 11. Clear wood has closed over it."
 }
 
 test "a tree that's left alone is harvested at forty, and the ledger adds up" {

@@ -36,7 +36,8 @@ test "wherever the breeze has carried a limb, the pointer finds it there" {
       at = drawn[which].point(F32(tenths) / 10)
       if drawn.count(it => branches.is_painted(it, at)) > 1 { continue }
       tab.point_at(css("canvas"), F64(640 + at.x / pixel), F64(680 - at.y / pixel))
-      expect caption(tab) == "Living, with {share}% of the leaves. Its knot is tight."
+      expect caption(tab)
+        == "Limb {which + 1}. Living, with {share}% of the leaves. Its knot is tight."
       tried += 1
     }
   }
@@ -78,10 +79,11 @@ test "the keys can look at any limb, and saw off just that one" {
   for _ in 0..grown.limbs.size + 2 { tab.press("k") }
   for _ in which + 1..grown.limbs.size { tab.press("j") }
   leaves = grown.limbs[which].leaves
-  expect caption(tab).starts_with("Living, with {100 * leaves / grown.leaves()}% ")
+  expect caption(tab)
+    .starts_with("Limb {which + 1}. Living, with {100 * leaves / grown.leaves()}% ")
   tab.press("s")
   expect figures(tab)[0] == (grown.leaves() - leaves).with_commas()
-  expect caption(tab).starts_with("Sawn in year {year}.")
+  expect caption(tab).starts_with("Limb {which + 1}. Sawn in year {year}.")
 }
 
 test "the key for the saw cuts nothing until a limb of this tree has been chosen" {

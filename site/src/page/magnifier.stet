@@ -54,6 +54,6 @@ pub view Caption() {
     style.left="{glass.center.x}px"
     style.top="{glass.center.y + glass.radius + 18}px"
   >
-    <strong>"{title}."</strong> " {detail}"
+    <strong>"Limb {@which + 1}. {title}."</strong> " {detail}"
   </p>
 }

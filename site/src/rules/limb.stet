@@ -41,6 +41,9 @@ pub type Limb {
   pub readonly leaves: Size = 0,
   pub readonly wood: Size = 0,
   pub readonly collars: List<Collar> = [],
+  pub readonly sprouted_in: Size,
+  pub readonly died_in: Size? = none,
+  pub readonly snapped_in: Size? = none,
   pub readonly pruned_in: Size? = none,
 }
   // Only a living limb has leaves.
@@ -60,9 +63,11 @@ pub type Limb {
       collar.to < end or (collar.to == end and collar.grip == :loose)
     }
   }
-  claim @pruned_in is none or @life is :stub(_)
+  // A stub was either sawn or snapped, and no other limb has been.
+  claim (@life is :stub(_)) == (@pruned_in is not none or @snapped_in is not none)
+  claim @pruned_in is none or @snapped_in is none
 
-pub fn Limb.new(bud: Bud) -> Limb { Limb { bud } }
+pub fn Limb.new(bud: Bud, sprouted_in: Size = 1) -> Limb { Limb { bud, sprouted_in } }
 
 pub fn Limb.radius(self) -> Size {
   claim result * result <= @wood < (result + 1) * (result + 1)
@@ -96,12 +101,25 @@ fn usual_leaves(age: Size) -> Size {
   4 * years * (2 * years_to_fill_out - years)
 }
 
+pub spec fn has_same_dates(a: Limb, b: Limb) -> Bool {
+  a.sprouted_in == b.sprouted_in and a.died_in == b.died_in and a.snapped_in == b.snapped_in
+}
+
+// Whether `after` has the dates of `before`, and this year's for a death or a snap between the two.
+pub spec fn is_dated(before: Limb, after: Limb, year: Size) -> Bool {
+  has_died = before.life is :living and after.life is not :living
+  has_snapped = before.life is not :stub(_) and after.life is :stub(_)
+  after.sprouted_in == before.sprouted_in
+    and after.died_in == (if has_died { some(year) } else { before.died_in })
+    and after.snapped_in == (if has_snapped { some(year) } else { before.snapped_in })
+}
+
 // Begins a year. `light` and `weather` are percentages.
-pub fn Limb.leaf_out(edit self, light: Size, weather: Size) {
+pub fn Limb.leaf_out(edit self, year: Size, light: Size, weather: Size) {
   claim (@life is :living) == (old @life is :living and light >= least_light)
   claim if old @life is :stub(_) { @life == old @life }
   claim @wood == old @wood and @collars == old @collars and @bud == old @bud
-  claim @pruned_in == old @pruned_in
+  claim @pruned_in == old @pruned_in and is_dated(old self, self, year)
 
   // A dead limb hangs on for its eleven years, and then snaps to a long stub.
   claim if old @life is :living and light < least_light { @life == :dead(0) }
@@ -119,9 +137,9 @@ pub fn Limb.leaf_out(edit self, light: Size, weather: Size) {
       in_full_light = usual_leaves(@age) * @bud.vigor / 100
       @leaves = in_full_light * light * weather / 10_000
     }
-    :living => (@life, @leaves) = (:dead(0), 0)
+    :living => (@life, @leaves, @died_in) = (:dead(0), 0, year)
     :dead(years) if years + 1 < years_until_snapping => @life = :dead(years + 1)
-    :dead(_) => @life = :stub(@buried() + snapped_stub_length)
+    :dead(_) => (@life, @snapped_in) = (:stub(@buried() + snapped_stub_length), year)
     :stub(_) => {}
   }
 }
@@ -161,6 +179,7 @@ pub fn Limb.prune(edit self, year: Size) -> Bool {
   claim @wood == old @wood and @collars == old @collars
   claim @bud == old @bud and (not result or @pruned_in == year)
   claim result or identical(self, old self)
+  claim has_same_dates(old self, self)
 
   // Even a sawn limb leaves a stub, which stands out by a centimeter and at most half its radius.
   claim if result and @life is :stub(end) { 10 <= end - @buried() <= 10 + @radius() / 2 }

@@ -1,7 +1,7 @@
 // A limb of radius 20 that's alive, and is buried to a reach of 30.
 fn young_limb() -> Limb {
   var limb = Limb(Bud { height: 1000, side: :left })
-  limb.leaf_out(100, 100)
+  limb.leaf_out(1, 100, 100)
   limb.wrap(400, 30)
   limb
 }
@@ -25,16 +25,17 @@ test "a pruned limb leaves a tight knot, then a short loose one, and then clear 
 
 test "a shaded limb dies, hangs on for eleven years, and snaps to a long stub" {
   var limb = young_limb()
-  limb.leaf_out(24, 100)
-  for _ in 0..10 { limb.leaf_out(100, 100) }
+  limb.leaf_out(2, 24, 100)
+  for year in 3..13 { limb.leaf_out(year, 100, 100) }
   expect limb.life == :dead(10) and limb.leaves == 0
-  limb.leaf_out(100, 100)
+  limb.leaf_out(13, 100, 100)
   expect limb.life == :stub(120)
+  expect limb.sprouted_in == 1 and limb.died_in == 2 and limb.snapped_in == 13
 }
 
 test "shade and poor weather both cost leaves" {
   (light, weather, leaves) = each((100, 100, 128), (50, 100, 64), (100, 50, 64), (25, 100, 32))
   var limb = young_limb()
-  limb.leaf_out(light, weather)
+  limb.leaf_out(2, light, weather)
   expect limb.leaves == leaves
 }

@@ -165,9 +165,16 @@ pub fn Tree.grow(edit self) {
   // Growing neither makes a cut nor forgets one.
   claim every at, branch in @limbs { branch.pruned_in == (old @limbs).get(at)?.pruned_in }
 
+  // A limb that sprouts, dies or snaps is dated with this year, and no other date changes.
+  claim every at, before in old @limbs { limb.is_dated(before, @limbs[at], @age()) }
+  claim every at in old @limbs.size..@limbs.size {
+    @limbs[at].sprouted_in == @age() and @limbs[at].snapped_in is none
+  }
+
+  year = @rings.size + 1
   @height += shoot_length(@height, @leaves())
-  open_buds(edit @limbs, @buds, @height)
-  leaf_out(edit @limbs, @height, fortune.weather(@seed, @rings.size + 1))
+  open_buds(edit @limbs, @buds, @height, year)
+  leaf_out(edit @limbs, @height, year, fortune.weather(@seed, year))
   leaves = leaves_on(@limbs)
   portions = shares.split(leaves * wood_per_leaf, appetites(@limbs, @height))
   prove every at, branch in @limbs { branch.life is :living or portions[level_count + at] == 0 }
@@ -210,6 +217,7 @@ pub fn Tree.prune(edit self, which: Size) -> Bool {
   // The cut is dated, for the replay. Sawing at a stub changes nothing.
   claim result == ((old @limbs)[which].life is not :stub(_))
   claim if result { @limbs[which].pruned_in == @age() } else { self == old self }
+  claim limb.has_same_dates((old @limbs)[which], @limbs[which])
 
   @limbs[which].prune(@rings.size)
 }
@@ -270,14 +278,16 @@ fn shoot_length(height: Size, leaves: Int) -> Size {
 }
 
 // A bud opens once the leading shoot is well past it.
-fn open_buds(edit limbs: List<Limb>, buds: [Bud], height: Size) {
+fn open_buds(edit limbs: List<Limb>, buds: [Bud], height: Size, year: Size) {
   claim limbs.size >= old limbs.size and limbs.sum(wood_of) == old limbs.sum(wood_of)
   claim every at, before in old limbs { limbs[at] == before }
   claim every at in old limbs.size..limbs.size {
-    limbs[at] == Limb(limbs[at].bud) and limbs[at].bud.height < height
+    limbs[at] == Limb(limbs[at].bud, sprouted_in: year) and limbs[at].bud.height < height
   }
 
-  while buds.get(limbs.size) is some(bud) and bud.height + 250 <= height { limbs.push(Limb(bud)) }
+  while buds.get(limbs.size) is some(bud) and bud.height + 250 <= height {
+    limbs.push(Limb(bud, sprouted_in: year))
+  }
 }
 
 // The percentage of full light that reaches a limb. It dims as the tree climbs away, and under the
@@ -286,7 +296,7 @@ fn light_on(bud: Bud, height: Size, leaves_above: Int) -> Size {
   max(100 - (height - bud.height) / 55 - 25 * leaves_above / (300 + bud.height * 2 / 3), 0)
 }
 
-fn leaf_out(edit limbs: List<Limb>, height: Size, weather: Size) {
+fn leaf_out(edit limbs: List<Limb>, height: Size, year: Size, weather: Size) {
   proved require weather >= limb.worst_weather
   claim every branch in limbs { is_leafy(branch) }
   claim limbs.size == old limbs.size and limbs.sum(wood_of) == old limbs.sum(wood_of)
@@ -295,6 +305,7 @@ fn leaf_out(edit limbs: List<Limb>, height: Size, weather: Size) {
       and limbs[at].wood == before.wood
       and limbs[at].bud == before.bud
       and limbs[at].pruned_in == before.pruned_in
+      and limb.is_dated(before, limbs[at], year)
       and (before.life is :living or limbs[at].life is not :living)
       and (before.life is not :stub(_) or limbs[at].life == before.life)
   }
@@ -302,7 +313,7 @@ fn leaf_out(edit limbs: List<Limb>, height: Size, weather: Size) {
   var above = 0
   for at in reverse 0..limbs.size {
     light = light_on(limbs[at].bud, height, above)
-    limbs[at].leaf_out(light, weather)
+    limbs[at].leaf_out(year, light, weather)
     above += limbs[at].leaves
   }
 }
@@ -350,6 +361,7 @@ fn wrap(edit limbs: List<Limb>, portions: [Size], radii: [Size]) {
     limb.is_wrapped(before, limbs[at], limbs[at].buried())
       and limbs[at].bud == before.bud
       and limbs[at].pruned_in == before.pruned_in
+      and limb.has_same_dates(before, limbs[at])
       and limbs[at].life == before.life
       and limbs[at].leaves == before.leaves
       and limbs[at].wood == before.wood + portions[at]

@@ -113,3 +113,16 @@ test "a limb that climbs onto a thinner level gets no tight knot from wood that 
     }
   }
 }
+
+test "a limb's dates are the years in which it was first seen, first dead and first a stub" (
+  grower: Grower,
+) {
+  springs = grower.springs()
+  for which, branch in springs[40].limbs {
+    lives = springs.map(it => it.limbs.get(which)?.life)
+    expect branch.sprouted_in == lives.find_where(life => life is not none)
+    expect branch.died_in == lives.find_where(life => life is some(:dead(_)))
+    first_stub = lives.find_where(life => life is some(:stub(_)))
+    expect branch.snapped_in == (if branch.pruned_in is none { first_stub } else { none })
+  }
+}

@@ -107,13 +107,8 @@ test "every board on the wall has its own grade and price on its tag, and its ow
   tend_and_harvest(tab)
   skip_ahead(tab, 16s)
 
-  var diary = Diary { seed: 1 }
-  for year in 8..=24 {
-    diary.turn_to(year)
-    diary.prune(year - 8)
-  }
-
-  diary.turn_to(40)
+  var diary = Diary { seed: 1, year: 40 }
+  for year in 8..=24 { diary.set(year - 8, year) }
   boards =
     sawmill.saw(diary.tree()).sorted_by(it => (Int(it.grade()), -it.slot.length(), -it.price()))
   expect tab.texts(css(".tag")) == boards.map(it => "£{it.price()}")
@@ -181,7 +176,8 @@ test "a limb fades under the pointer, and the caption tells of it" {
   expect not has_bark(tab, 495, 343) and figures(tab)[0] == "425"
   tab.point_at(css("canvas"), 345.0, 322.0)
   share = 100 * Tree.wild(1, 6).limbs[1].leaves / 425
-  expect share != 8 and caption(tab) == "Limb 2. Living, with {share}% of the leaves. Its knot is tight."
+  expect share != 8
+    and caption(tab) == "Limb 2. Living, with {share}% of the leaves. Its knot is tight."
 }
 
 // ## The controls and the text
@@ -226,7 +222,7 @@ test "the notes point out dead limbs until they're pruned" {
   expect tab.has_text(css(".advice"), "fading in the shade")
 }
 
-test "sliding back undoes a cut, which is kept for sliding forward until the tree grows again" {
+test "sliding back undoes a cut, which is made again whenever its year comes" {
   tab = open_page()
   tab.type("Year", "9")
   tab.click("Prune lowest")
@@ -239,8 +235,24 @@ test "sliding back undoes a cut, which is kept for sliding forward until the tre
   tab.type("Year", "8")
   tab.click("Go on")
   wait(12s)
-  expect heading(tab) == "Year 10 of 40" and tab.has_text(css(".advice"), "dead limb")
-  expect tab.count(css(".timeline .cut")) == 0
+  expect heading(tab) == "Year 10 of 40" and not tab.has_text(css(".advice"), "dead limb")
+  expect tab.attribute(css(".timeline .cut"), "x") == "31"
+}
+
+test "pruning early moves that limb's cut, and the others are made as the years run" {
+  tab = open_page()
+  tend_and_harvest(tab)
+  tab.type("Year", "10")
+  expect figures(tab)[0] == "738"
+  tab.click("Prune lowest")
+  expect caption(tab).starts_with("Limb 4. Sawn in year 10.")
+  expect tab.count(css(".timeline .cut")) == 16 and tab.count(css(".timeline .cut[x='51']")) == 0
+  tab.click("Go on")
+  wait(12s)
+  expect caption(tab).starts_with("Limb 5. Sawn in year 12.")
+  tab.click("Hurry")
+  wait(32s)
+  expect heading(tab) == "£1,790 in 40 years"
 }
 
 type Move = slide | prune | wait_a_year | harvest | try_again
@@ -260,21 +272,18 @@ test "after each move, the page shows the tree and the cuts that a plain list gi
         tab.type("Year", "{year}")
 
         // A slider that hasn't moved sends no event.
-        if year != diary.year {
-          diary.turn_to(year)
-          is_felled = false
-        }
+        if year != diary.year { (diary.year, is_felled) = (year, false) }
       }
       :prune => {
         tab.press("x")
         lowest = diary.tree().limbs.find_where(branch => branch.life is not :stub(_))
-        if not is_felled and lowest is some(which) { diary.prune(which) }
+        if not is_felled and lowest is some(which) { diary.set(which, diary.year) }
       }
       :wait_a_year => {
         if not is_felled and tab.is_visible("Go on") { tab.click("Go on") }
         wait(6s)
         if diary.year == 40 { is_felled = true }
-        if not is_felled { diary.grow() }
+        if not is_felled { diary.year += 1 }
       }
       :harvest => {
         tab.press("h")
@@ -297,7 +306,7 @@ test "after each move, the page shows the tree and the cuts that a plain list gi
         == [expected.leaves().with_commas(), "{expected.radii()[13] / 5} cm", worth]
     }
 
-    years = Set.of(diary.remembered.map(cut => cut.year))
+    years = Set.of(diary.cuts.map(cut => cut.year))
     expect tab.count(css(".timeline .cut")) == years.size
     for year in years {
       expect tab.count(css(".timeline .cut[x='{(year - 6) * 10 + 1}']")) == 1

@@ -3,29 +3,29 @@ import shading
 import ./picture/bough { Bough }
 import ./picture/portrait
 import ./picture/season
+import ./rules/plan { first_year, last_year }
 import ./rules/sawmill
-import ./rules/tending { Tending }
+import ./rules/tending { Game, Tending }
 import ./rules/tree { Tree }
-
-pub const first_year = 6
-pub const last_year = 40
 
 const first_phase: F32 = 0.3
 const seconds_a_year: F32 = 6
 const hurried_seconds_a_year: F32 = 1
 
-var tended: Tending = Tending(Tree.wild(1, first_year))
-pub live standing = @tended.standing
-pub live year = @standing.age()
-pub live plan = @tended.plan()
+var tended: Tending = Tending(Game(1))
+pub live game = @tended.game
+pub live standing = @game.tree()
+pub live year = @game.year
+pub live plan = @game.plan
+pub live is_felled = @game.is_felled
 
 pub live boards =
   sawmill.saw(@standing).sorted_by(it => (Int(it.grade()), -it.slot.length(), -it.price()))
 
 pub live worth = sawmill.value(@boards)
 
-pub var seconds_since_felling: F32? = none
-pub live is_felled = @seconds_since_felling is not none
+// This is 0 while the tree stands.
+pub var seconds_since_felling: F32 = 0
 
 // The same tree in the same weather, as it would be if it had been left alone.
 pub live wild = Tree.wild(@standing.seed, @year)
@@ -65,8 +65,8 @@ pub fn pass_time(seconds: F32) {
   for edit it in @falling { it.fall(seconds) }
   @falling.retain(it => it.opacity > 0)
   @haste = shading.saturate(@haste + (if @is_hurrying { seconds } else { -seconds }) * 2)
-  if @seconds_since_felling is some(so_far) {
-    @seconds_since_felling = so_far + seconds
+  if @is_felled {
+    @seconds_since_felling += seconds
 
     // The boards include all of this year's wood, so the picture catches up.
     if @to_come > 0 { @phase = min(@phase + seconds, season.end_of_growth) }
@@ -86,38 +86,49 @@ fn pass_seasons(seconds: F32) {
 }
 
 fn begin_year() {
+  before = portrait.boughs_of(@standing, 0, @time)
+  @tended.turn_to(@year + 1)
+  drop_limbs(before)
+
   // A limb that came off in winter mustn't blossom where it lies.
   for edit it in @falling { it.leaves = 0 }
+}
 
-  before = portrait.boughs_of(@standing, 0, @time)
-  @tended.grow()
-  for which, it in before {
-    has_snapped = not it.is_stub() and @standing.limbs[which].life is :stub(_)
-    if has_snapped { @falling.push(it) }
+// Lets fall each of these limbs that has just been sawn or has just snapped. The lens follows the
+// saw.
+fn drop_limbs(before: [Bough]) {
+  for which, branch in @standing.limbs {
+    it = before.get(which) else break
+    if it.is_stub() { continue }
+    if branch.pruned_in == @year { @last_touched = which }
+    if branch.pruned_in == @year or branch.snapped_in == @year { @falling.push(it) }
   }
 }
 
 pub fn prune(which: Size) {
   if @is_felled { return }
   @last_touched = which
-  before = @boughs[which]
-  if @tended.prune(which) { @falling.push(before) }
+  before = copy @boughs
+  @tended.prune(which)
+  drop_limbs(before)
 }
 
 // Goes to the summer of another year, and waits there.
 pub fn turn_to(wanted: Int) {
   @tended.turn_to(wanted.clamp(first_year, last_year))
   (@phase, @is_paused, @falling) = (season.midsummer, true, [])
-  @seconds_since_felling = none
+  @seconds_since_felling = 0
 }
 
 pub fn fell() {
   if @is_felled { return }
   @falling.extend(@boughs.filter(it => not it.is_stub()))
-  (@seconds_since_felling, @is_hurrying) = (0, false)
+  @tended.fell()
+  @is_hurrying = false
 }
 
 pub fn plant(seed: u32) {
-  (@tended, @seconds_since_felling) = (Tending(Tree.wild(seed, first_year)), none)
+  @tended.plant(seed)
   (@phase, @falling, @last_touched, @is_paused) = (first_phase, [], 0, false)
+  @seconds_since_felling = 0
 }

@@ -21,7 +21,7 @@ fn room_needed() -> F32 {
 
 pub fn follow_tree(seconds: F32) {
   @room += (room_needed() - @room) * (1 - exp(-seconds * 5))
-  has_crown_fallen = (session.seconds_since_felling else 0) > 1
+  has_crown_fallen = session.seconds_since_felling > 1
   @journey = shading.saturate(@journey + seconds * (if has_crown_fallen { 0.7 } else { -2 }))
 }
 

@@ -1,4 +1,5 @@
 // The grower's notes on the standing tree.
+import ../rules/plan
 import ../rules/tree { Tree }
 import ../session
 
@@ -32,7 +33,7 @@ fn advice(tended: Tree, wild: Tree) -> Text {
 }
 
 pub view Notebook() {
-  <h2>"Year {session.year}" <small>" of {session.last_year}"</small></h2>
+  <h2>"Year {session.year}" <small>" of {plan.last_year}"</small></h2>
   <dl class="figures">
     <div><dt>"Leaves"</dt><dd>{session.standing.leaves().with_commas()}</dd></div>
     <div><dt>"Trunk"</dt><dd>"{session.standing.radii()[measured_level] / 5} cm"</dd></div>

@@ -19,7 +19,7 @@ test "the notes say that a fading limb will soon die just when one dies within t
   }
 
   said = advice(tended, Tree.wild(tended.seed, tended.age()))
-  later = tended.at_age(tended.age() + 2)
-  dies = later.limbs.any(branch => branch.life is :dead(_))
+  for _ in 0..2 { tended.grow() }
+  dies = tended.limbs.any(branch => branch.life is :dead(_))
   expect said.contains("soon die") == (dies and said.contains("fading"))
 }

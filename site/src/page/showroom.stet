@@ -14,7 +14,7 @@ const between_boards: F32 = 0.16
 // A price tag needs a board that's this many pixels wide.
 const narrowest_tag: F32 = 17
 
-live seconds = session.seconds_since_felling else 0
+live seconds = session.seconds_since_felling
 live sizes = session.boards.map(it => vec2(meters(it.width), meters(it.slot.length())))
 
 pub live shelving = rack.arrange(@sizes, viewpoint.free_wall)

@@ -1,7 +1,8 @@
 // A slider through the years. Its bars show each year's wood, over what an unpruned tree would
 // make.
+import ../rules/plan { first_year, last_year }
 import ../rules/tree { Ring, Tree }
-import ../session { first_year, last_year }
+import ../session
 
 const year_width = 10
 const chart_height = 30
@@ -24,7 +25,7 @@ pub view Timeline() {
         if session.standing.rings.get(year - 1) is some(ring) {
           <g class="grown"><Bar x={x} ring={ring}/></g>
         }
-        if session.plan.limbs.any(branch => branch.pruned_in == year) {
+        if session.plan.cuts.any((_, asked) => asked == year) {
           <rect class="cut" x={x} y={chart_height + 2} width={year_width - 2} height="3"/>
         }
       }

@@ -1,5 +1,6 @@
 // Generated games, for the tests that need a whole life of pruning.
 import random
+import ./plan { Plan }
 import ./tree { Tree }
 
 // Someone who prunes at random. Each year, each limb has `zeal` chances in a hundred of being cut.
@@ -18,13 +19,19 @@ pub data Spared { first: u8, count: u8 }
 
 fn Spared.has(self, which: Size) -> Bool { 0 <= which - @first % 20 < @count % 8 }
 
-// The tree at each age from 0 to 40, before that year's cuts.
-pub fn Grower.springs(self, spared: Spared = Spared { first: 0, count: 0 }) -> List<Tree> {
+// The tree at each age from 0 to 40, before that year's cuts. Pruning begins at the age `from`.
+pub fn Grower.springs(
+  self,
+  spared: Spared = Spared { first: 0, count: 0 },
+  from: Int = 0,
+) -> List<Tree> {
   var tended = Tree(@seed), rng = random.new(@whim)
   var springs: List<Tree> = [tended]
-  for _ in 0..40 {
+  for age in 0..40 {
     for which in 0..tended.limbs.size {
-      if rng.below(100) < @zeal.percent and not spared.has(which) { _ = tended.prune(which) }
+      if age >= from and rng.below(100) < @zeal.percent and not spared.has(which) {
+        _ = tended.prune(which)
+      }
     }
 
     tended.grow()
@@ -34,28 +41,45 @@ pub fn Grower.springs(self, spared: Spared = Spared { first: 0, count: 0 }) -> L
   springs
 }
 
+// Cuts in any years, so that some come before their limbs have sprouted, and some too late.
+pub fn Grower.plan(self) -> Plan {
+  var cuts = Plan(), rng = random.new(@whim)
+  for which in 0..30 {
+    if rng.below(25) < @zeal.percent { cuts.set(which, 6 + rng.below(35)) }
+  }
+
+  cuts
+}
+
+// Cuts limb 1 in year 8, limb 2 in year 9, and so on to limb 17.
+pub fn usual_plan() -> Plan {
+  var cuts = Plan()
+  for which in 0..17 { cuts.set(which, 8 + which) }
+  cuts
+}
+
 pub data Cut { year: Int, which: Size }
 
-// A plain model of the years' slider: the cuts that have been made, and those that would come back.
-pub data Diary { seed: u32, year: Int = 6, made: List<Cut> = [], remembered: List<Cut> = [] }
+// A plain model of a game, with a list for its plan.
+pub data Diary { seed: u32, year: Int = 6, cuts: List<Cut> = [] }
 
-pub fn Diary.grow(edit self) { (@year, @remembered) = (@year + 1, @made) }
-
-pub fn Diary.prune(edit self, which: Size) {
-  @made.push(Cut { year: @year, which })
-  @remembered = @made
+pub fn Diary.set(edit self, which: Size, year: Int?) {
+  @cuts.retain(cut => cut.which != which)
+  if year is some(asked) { @cuts.push(Cut { year: asked, which }) }
+  @cuts.sort_by(cut => cut.which)
 }
 
-pub fn Diary.turn_to(edit self, year: Int) {
-  (@year, @made) = (year, @remembered.filter(cut => cut.year < year))
-}
-
-// Grows the tree from its seed, making the cuts on the way.
+// Grows the tree from its seed. A cut is tried once, and is put off only if its limb isn't there.
 pub fn Diary.tree(self) -> Tree {
-  var grown = Tree(@seed)
+  var grown = Tree(@seed), waiting = List<Cut>()
   for year in 1..=@year {
     grown.grow()
-    for cut in @made.filter(it => it.year == year) { _ = grown.prune(cut.which) }
+    waiting.extend(@cuts.filter(cut => cut.year == year))
+    for cut in waiting {
+      if cut.which < grown.limbs.size { _ = grown.prune(cut.which) }
+    }
+
+    waiting.retain(cut => cut.which >= grown.limbs.size)
   }
 
   grown

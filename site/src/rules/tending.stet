@@ -1,61 +1,64 @@
-// A tree that's being tended, whose years can be turned back to try another timing.
+// A game in progress, and the moves that a player can make in it.
+import ./plan { Plan, Year, first_year, last_year }
+import ./replay
 import ./tree { Tree }
 
-// While the years are being turned, `before_turning` remembers the cuts of later years.
-pub type Tending { pub readonly standing: Tree, before_turning: Tree? = none }
-  claim if @before_turning is some(whole_life) { whole_life.seed == @standing.seed }
+// The player is at the sawmill if the tree `is_felled`, and otherwise in the meadow.
+pub data Game { seed: u32, plan: Plan, year: Year, is_felled: Bool }
 
-pub fn Tending.new(sapling: Tree) -> Tending {
-  claim result.standing == sapling and result.plan() == sapling
-
-  Tending { standing: sapling }
+pub fn Game.new(seed: u32) -> Game {
+  Game { seed, plan: Plan(), year: first_year, is_felled: false }
 }
 
-// The tree that has every cut that's still remembered.
-pub fn Tending.plan(self) -> read Tree { @before_turning else @standing }
+pub fn Game.tree(self) -> Tree { replay.tree_in(@year, @seed, @plan) }
 
-pub fn Tending.turn_to(edit self, year: Size) {
-  // However often the years are turned, no cut is forgotten.
-  claim @plan() == old @plan()
-  claim @standing == (old @plan()).at_age(year)
+pub type Tending { pub readonly game: Game }
 
-  whole_life = copy @plan()
-  (@standing, @before_turning) = (whole_life.at_age(year), whole_life)
+pub fn Tending.new(game: Game) -> Tending {
+  claim result.game == game
+
+  Tending { game }
 }
 
-pub fn Tending.grow(edit self) {
-  claim @standing.age() == old @standing.age() + 1
+// Stands the tree in the meadow, in any year. No cut is forgotten.
+pub fn Tending.turn_to(edit self, year: Year) {
+  claim @game == Game { ..old @game, year, is_felled: false }
 
-  // It's the same tree that goes on, with all of its rings and all of its cuts.
-  claim @standing.seed == old @standing.seed
-  claim @standing.wood() == old @standing.wood() + @standing.leaves() * tree.wood_per_leaf
-  claim every at, ring in old @standing.rings { @standing.rings[at] == ring }
-  claim every at, before in old @standing.limbs {
-    @standing.limbs[at].pruned_in == before.pruned_in
+  (@game.year, @game.is_felled) = (year, false)
+}
+
+pub fn Tending.fell(edit self) {
+  claim @game == Game { ..old @game, is_felled: true }
+
+  @game.is_felled = true
+}
+
+// Sets, moves or removes one limb's cut.
+pub fn Tending.set_cut(edit self, which: Size, year: Year?) {
+  claim @game == Game { ..old @game, plan: @game.plan }
+  claim every other: Size {
+    @game.plan.year_of(other)
+      == (if other == which { year } else { (old @game).plan.year_of(other) })
   }
 
-  // A new year forgets the cuts that were undone.
-  claim @plan() == @standing
-
-  @standing.grow()
-  @before_turning = none
+  @game.plan.set(which, year)
 }
 
-// Saws off a limb, and returns false if it was a stub already.
-pub fn Tending.prune(edit self, which: Size) -> Bool {
-  require which < @standing.limbs.size
-  claim result == ((old @standing).limbs[which].life is not :stub(_))
-  claim @standing.limbs[which].life is :stub(_) and @standing.age() == old @standing.age()
+// Saws off a limb this year, unless it's a stub already.
+pub fn Tending.prune(edit self, which: Size) {
+  require which < @game.tree().limbs.size
+  spec is_stub = (old @game).tree().limbs[which].life is :stub(_)
+  claim if is_stub { self == old self } else { @game.plan.year_of(which) == @game.year }
+  claim @game == Game { ..old @game, plan: @game.plan }
+  claim every other: Size {
+    other == which or @game.plan.year_of(other) == (old @game).plan.year_of(other)
+  }
 
-  // The cut is dated, and leaves the rings and the other limbs as they were.
-  claim if result { @standing.limbs[which].pruned_in == @standing.age() }
-  claim @standing.rings == old @standing.rings and @standing.limbs.size == old @standing.limbs.size
-  claim every at, before in old @standing.limbs { at == which or @standing.limbs[at] == before }
+  if @game.tree().limbs[which].life is not :stub(_) { @set_cut(which, @game.year) }
+}
 
-  // A new cut forgets the cuts that were undone, but a tap on a stub doesn't.
-  claim if result { @plan() == @standing } else { self == old self }
+pub fn Tending.plant(edit self, seed: u32) {
+  claim @game == Game(seed)
 
-  if not @standing.prune(which) { return false }
-  @before_turning = none
-  true
+  @game = Game(seed)
 }

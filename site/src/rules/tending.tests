@@ -1,32 +1,30 @@
 import ./grower { Diary }
 
-type Year = Size where 6 <= it <= 40
-type Step = grow | prune(u8) | turn_to(Year)
-type Steps = List<Step> where it.size <= 30
+type Move = prune(u8) | set_cut(u8, Year?) | turn_to(Year)
+type Moves = List<Move> where it.size <= 30
 
-test "turning the years keeps and forgets cuts as a plain list does" (seed: u32, steps: Steps) {
-  var tending = Tending(Tree.wild(seed, 6)), diary = Diary { seed }
-  for step in steps {
-    match step {
-      :grow => {
-        tending.grow()
-        diary.grow()
-      }
+test "any moves give the plan and the tree that a plain list does" (seed: u32, moves: Moves) {
+  var tending = Tending(Game(seed)), diary = Diary { seed }
+  for move in moves {
+    match move {
       :prune(pick) => {
-        which = pick % tending.standing.limbs.size
-        is_stub = tending.standing.limbs[which].life is :stub(_)
-        expect tending.prune(which) != is_stub
-        if not is_stub { diary.prune(which) }
+        limbs = diary.tree().limbs
+        which = pick % limbs.size
+        tending.prune(which)
+        if limbs[which].life is not :stub(_) { diary.set(which, diary.year) }
+      }
+      :set_cut(pick, year) => {
+        tending.set_cut(pick % 30, year)
+        diary.set(pick % 30, year)
       }
       :turn_to(year) => {
         tending.turn_to(year)
-        diary.turn_to(year)
+        diary.year = year
       }
     }
 
-    expect tending.standing == diary.tree()
-    limbs = tending.plan().limbs
-    expect limbs.count(branch => branch.pruned_in is not none) == diary.remembered.size
-    expect diary.remembered.all(cut => limbs[cut.which].pruned_in == cut.year)
+    expect tending.game.tree() == diary.tree()
+    expect tending.game.plan.cuts.size == diary.cuts.size
+    expect diary.cuts.all(cut => tending.game.plan.year_of(cut.which) == cut.year)
   }
 }

@@ -214,59 +214,12 @@ pub fn Tree.prune(edit self, which: Size) -> Bool {
     10 <= end - @limbs[which].buried() <= 10 + @limbs[which].radius() / 2
   }
 
-  // The cut is dated, for the replay. Sawing at a stub changes nothing.
+  // The cut is dated. Sawing at a stub changes nothing.
   claim result == ((old @limbs)[which].life is not :stub(_))
   claim if result { @limbs[which].pruned_in == @age() } else { self == old self }
   claim limb.has_same_dates((old @limbs)[which], @limbs[which])
 
   @limbs[which].prune(@rings.size)
-}
-
-spec fn has_only_cuts_of(limbs: [Limb], model: [Limb], until: Int) -> Bool {
-  every at, branch in limbs {
-    if branch.pruned_in is some(year) {
-      year < until and at < model.size and model[at].pruned_in == year
-    }
-  }
-}
-
-spec fn has_stubs_for_cuts_of(limbs: [Limb], model: [Limb], until: Int) -> Bool {
-  every at, branch in model {
-    if branch.pruned_in is some(year) and year < until {
-      at < limbs.size and limbs[at].life is :stub(_)
-    }
-  }
-}
-
-// The same tree at another age, with whichever of its cuts were made before that year.
-pub fn Tree.at_age(self, years: Int) -> Tree {
-  claim result.seed == @seed and result.age() == max(years, 0)
-
-  // It makes no cut that wasn't made, none in another year, and none from that year on.
-  claim has_only_cuts_of(result.limbs, @limbs, years)
-
-  // No limb that was sawn off before that year grows back.
-  claim has_stubs_for_cuts_of(result.limbs, @limbs, years)
-
-  var replayed = Tree(@seed)
-  for year in 0..years {
-    invariant replayed.age() == year and has_only_cuts_of(replayed.limbs, @limbs, year)
-    invariant has_stubs_for_cuts_of(replayed.limbs, @limbs, year)
-
-    for which, branch in @limbs {
-      invariant replayed.age() == year and has_only_cuts_of(replayed.limbs, @limbs, year + 1)
-      invariant has_stubs_for_cuts_of(replayed.limbs, @limbs, year)
-
-      // This year's cuts have been made on the limbs that the loop has passed.
-      invariant has_stubs_for_cuts_of(replayed.limbs, @limbs[..which], year + 1)
-
-      if branch.pruned_in == year { _ = replayed.prune(which) }
-    }
-
-    replayed.grow()
-  }
-
-  replayed
 }
 
 // A tree climbs more slowly as it nears its full height, and when it has too few leaves for its

@@ -48,30 +48,6 @@ test "a tree that's stripped every year is stunted, but lives" {
   expect tree.height < 6500 and tree.radii()[10] < 100
 }
 
-test "a replay gives the tree exactly as each year found it" (seed: u32, cuts: [u8; 16]) {
-  var tended = Tree(seed), each_year = List<Tree>()
-  for cut in cuts {
-    tended.grow()
-    each_year.push(tended)
-    if cut % 16 < tended.limbs.size { _ = tended.prune(cut % 16) }
-  }
-
-  for years in [3, 9, 16] { expect tended.at_age(years) == each_year[years - 1] }
-}
-
-test "a replay gives each of the forty years exactly, however many cuts it had" (grower: Grower) {
-  springs = grower.springs()
-  for years, spring in springs { expect springs[40].at_age(years) == spring }
-}
-
-test "a replay past the last cut gives the tree that would have grown" (grower: Grower, age: u8) {
-  var tended = copy grower.springs()[age % 40]
-  for which in 0..tended.limbs.size by 3 { _ = tended.prune(which) }
-  replayed = tended.at_age(40)
-  while tended.age() < 40 { tended.grow() }
-  expect replayed == tended
-}
-
 test "a sawn stub is shorter than a snapped one" (grower: Grower, age: u8) {
   for standing in grower.springs()[40 - age % 40].limbs {
     var branch = copy standing

@@ -8,8 +8,8 @@ import ./rules/sawmill
 import ./rules/tree { Tree }
 import ./visitor {
   caption, click_at, color, count_in_crown, figures, go_to_year, has_bark, heading, is_bark,
-  is_blossom, is_green, is_oiled, is_sawdust, is_sky, is_tight_knot, is_wall, is_wood, oiled_knot,
-  open_page, open_with_gpu, skip_ahead, tend_and_harvest,
+  is_blossom, is_green, is_oiled, is_ribbon, is_sawdust, is_sky, is_tight_knot, is_wall, is_wood,
+  oiled_knot, open_page, open_with_gpu, skip_ahead, tend_and_harvest,
 }
 
 with test_tabs
@@ -55,6 +55,21 @@ test "a click saws off that limb, which falls to the grass" {
   skip_ahead(tab, 500ms)
   expect not has_bark(tab, 495, 343) and has_bark(tab, 495, 455)
   expect is_wood(color(tab, 355, 325))
+}
+
+test "a limb that awaits a cut wears a ribbon, and falls when it's due" {
+  set_time_limit(8m)
+  tab = open_with_gpu()
+  tab.set_gpu_drawing(false)
+  tab.type("Year", "7")
+  tab.press("x")
+  go_to_year(tab, 6)
+  expect is_ribbon(color(tab, 438, 368)) and is_wood(color(tab, 362, 326))
+  expect not has_bark(tab, 495, 455)
+  tab.set_gpu_drawing(false)
+  tab.click("Go on")
+  skip_ahead(tab, 4s)
+  expect has_bark(tab, 495, 455) and not is_ribbon(color(tab, 442, 372))
 }
 
 test "the lens shows a tight knot, then a loose one, then clear wood and bark" {
@@ -245,11 +260,11 @@ test "pruning early moves that limb's cut, and the others are made as the years 
   tab.type("Year", "10")
   expect figures(tab)[0] == "738"
   tab.click("Prune lowest")
-  expect caption(tab).starts_with("Limb 4. Sawn in year 10.")
+  expect caption(tab) == "Limb 4. Sawn in year 10. It costs wood from next year."
   expect tab.count(css(".timeline .cut")) == 16 and tab.count(css(".timeline .cut[x='51']")) == 0
   tab.click("Go on")
   wait(12s)
-  expect caption(tab).starts_with("Limb 5. Sawn in year 12.")
+  expect caption(tab) == "Limb 5. Sawn in year 12. It costs wood from next year."
   tab.click("Hurry")
   wait(32s)
   expect heading(tab) == "£1,790 in 40 years"
@@ -322,6 +337,8 @@ test "the lens's caption follows a limb through its life" {
   tab.type("Year", "11")
   expect caption(tab) == "Limb 1. Dead in the shade. Its knot is growing loose."
   tab.click("Prune lowest")
+  expect caption(tab) == "Limb 1. Sawn in year 11. It was dead, so it costs no wood."
+  tab.type("Year", "12")
   expect caption(tab) == "Limb 1. Sawn in year 11. The stub's knot is growing loose."
   tab.type("Year", "15")
   expect caption(tab) == "Limb 1. Sawn in year 11. Clear wood has closed over it."

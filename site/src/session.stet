@@ -4,6 +4,7 @@ import ./picture/bough { Bough }
 import ./picture/portrait
 import ./picture/season
 import ./rules/plan { first_year, last_year }
+import ./rules/replay
 import ./rules/sawmill
 import ./rules/tending { Game, Tending }
 import ./rules/tree { Tree }
@@ -15,9 +16,13 @@ const hurried_seconds_a_year: F32 = 1
 var tended: Tending = Tending(Game(1))
 pub live game = @tended.game
 pub live standing = @game.tree()
+pub live seed = @game.seed
 pub live year = @game.year
 pub live plan = @game.plan
 pub live is_felled = @game.is_felled
+
+// The tree as the plan would leave it at forty, which tells what comes of each cut.
+pub live whole_life = replay.tree_in(last_year, @seed, @plan)
 
 pub live boards =
   sawmill.saw(@standing).sorted_by(it => (Int(it.grade()), -it.slot.length(), -it.price()))
@@ -28,7 +33,7 @@ pub live worth = sawmill.value(@boards)
 pub var seconds_since_felling: F32 = 0
 
 // The same tree in the same weather, as it would be if it had been left alone.
-pub live wild = Tree.wild(@standing.seed, @year)
+pub live wild = Tree.wild(@seed, @year)
 pub live wild_worth = sawmill.value(sawmill.saw(@wild))
 
 // The rules grow a whole year at once, as it begins. This is how much of it the picture has shown.
@@ -41,6 +46,11 @@ pub var time: F32 = 0
 
 // The limbs as they look now. What's drawn, what's picked and what falls all come from here.
 pub live boughs = portrait.boughs_of(@standing, @to_come, @time)
+
+// Whether a limb is still on the tree, and the saw will get to it before it snaps.
+pub fn awaits_cut(which: Size) -> Bool {
+  @whole_life.limbs.get(which)?.pruned_in is some(sawn_in) and sawn_in > @year
+}
 
 // Limbs that have been sawn off, or have snapped, and are still in sight.
 pub var falling: List<Bough> = []

@@ -5,8 +5,10 @@ import shading
 import ./layout
 import ./page/magnifier
 import ./page/showroom
+import ./picture/bough { Bough }
 import ./picture/cutting_plan
 import ./picture/lens
+import ./picture/marks
 import ./picture/meadow
 import ./picture/paint { Scene }
 import ./picture/portrait { History, Portrait }
@@ -55,8 +57,18 @@ fn draw_tree(edit pass: RenderPass, scene: Scene, subject: Portrait) {
   if viewpoint.indoors > 0 { workshop.draw(edit pass, scene, viewpoint.indoors) }
   subject.draw_crown(edit pass, scene)
   subject.draw_section(edit pass, scene)
+  if not session.is_felled { marks.draw_ribbons(edit pass, scene, awaiting_cuts()) }
   sawdust.draw(edit pass, session.falling)
   if viewpoint.indoors < 1 { meadow.draw_grass(edit pass, scene, 1 - viewpoint.indoors) }
+}
+
+fn awaiting_cuts() -> List<Bough> {
+  var found = List<Bough>()
+  for which, it in session.boughs {
+    if session.awaits_cut(which) { found.push(it) }
+  }
+
+  found
 }
 
 fn draw_harvest(edit pass: RenderPass, scene: Scene, subject: Portrait) {

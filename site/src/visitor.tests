@@ -81,6 +81,8 @@ pub fn is_bark(it: TestColor) -> Bool { it.r < 125 and Int(it.r) > Int(it.g) + 8
 
 pub fn is_tight_knot(it: TestColor) -> Bool { 125 < it.r < 200 and it.g < 115 and it.b < 75 }
 
+pub fn is_ribbon(it: TestColor) -> Bool { it.b > 240 and it.r < 80 }
+
 pub fn is_sawdust(it: TestColor) -> Bool { it.r > 235 and it.b < 175 }
 
 pub fn is_wood(it: TestColor) -> Bool { it.r > 170 and it.r > it.g and Int(it.r) > Int(it.b) + 55 }

@@ -8,8 +8,7 @@ const year_width = 10
 const chart_height = 30
 const chart_width = (last_year - first_year + 1) * year_width
 
-live seed = session.standing.seed
-live wild_rings = Tree.wild(@seed, last_year).rings
+live wild_rings = Tree.wild(session.seed, last_year).rings
 live most_leaves = (@wild_rings + session.standing.rings).map(ring => ring.leaves).max() else 1
 
 pub view Timeline() {

@@ -59,7 +59,7 @@ dialog p { color: inherit; font: 16px/1.4 var(--font-heading); }
 
 .controls {
   inset: auto 20px 16px;
-  max-width: 900px;
+  max-width: 1020px;
   margin-inline: auto;
   padding: 10px 12px;
   display: flex;
@@ -101,6 +101,10 @@ dialog p { color: inherit; font: 16px/1.4 var(--font-heading); }
   .figures { grid-template-columns: repeat(4, 1fr); padding: 5px 0; }
   .figures dd { font-size: 17px; }
   .controls { inset: auto 8px 8px; padding: 8px; gap: 4px; flex-wrap: wrap; justify-content: space-between; }
+  .controls > button { min-width: 0; width: 32px; padding: 0; }
+  .actions { width: 11.25rem; gap: 4px; }
+  .actions button { padding-inline: 6px; }
+  .actions svg { display: none; }
 }
 
 @media (width >= 800px) and (height < 500px) {

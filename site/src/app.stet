@@ -38,6 +38,16 @@ task step_back {
   pointer.forget_choice()
 }
 
+// At the sawmill, the game changes only when there are new boards on the wall.
+task face_new_boards {
+  restart on session.game
+
+  if session.is_felled {
+    zoom.reset()
+    pointer.forget_choice()
+  }
+}
+
 task play {
   var last_frame = await Window.next_frame()
   loop {

@@ -270,16 +270,19 @@ test "pruning early moves that limb's cut, and the others are made as the years 
   expect heading(tab) == "£1,790 in 40 years"
 }
 
-type Move = slide | prune | wait_a_year | harvest | try_again
+type Move = slide | prune | wait_a_year | harvest | try_again | undo
 
 const usual_moves: List<Move> = [
-  :slide, :slide, :slide, :prune, :prune, :prune, :wait_a_year, :harvest, :try_again,
+  :slide, :slide, :slide, :prune, :prune, :prune, :wait_a_year, :harvest, :try_again, :undo, :undo,
 ]
 
 test "after each move, the page shows the tree and the cuts that a plain list gives" {
   set_time_limit(4m)
   tab = open_page()
-  var diary = Diary { seed: 1 }, is_felled = false, rng = random.new(each(0..8))
+  var diary = Diary { seed: 1 }, rng = random.new(each(0..8))
+
+  // The diary before each step, and whether Undo brings back all of it.
+  var history = List<(Diary, Bool)>()
   for _ in 0..50 {
     match usual_moves[rng.below(usual_moves.size)] {
       :slide => {
@@ -287,33 +290,44 @@ test "after each move, the page shows the tree and the cuts that a plain list gi
         tab.type("Year", "{year}")
 
         // A slider that hasn't moved sends no event.
-        if year != diary.year { (diary.year, is_felled) = (year, false) }
+        if year != diary.year { (diary.year, diary.is_felled) = (year, false) }
       }
       :prune => {
         tab.press("x")
         lowest = diary.tree().limbs.find_where(branch => branch.life is not :stub(_))
-        if not is_felled and lowest is some(which) { diary.set(which, diary.year) }
+        if not diary.is_felled and lowest is some(which) {
+          history.push((diary, false))
+          diary.set(which, diary.year)
+        }
       }
       :wait_a_year => {
-        if not is_felled and tab.is_visible("Go on") { tab.click("Go on") }
+        if not diary.is_felled and tab.is_visible("Go on") { tab.click("Go on") }
         wait(6s)
-        if diary.year == 40 { is_felled = true }
-        if not is_felled { diary.year += 1 }
+        if diary.year == 40 { diary.is_felled = true }
+        if not diary.is_felled { diary.year += 1 }
       }
       :harvest => {
         tab.press("h")
-        is_felled = true
+        diary.is_felled = true
       }
-      :try_again => if is_felled {
+      :try_again => if diary.is_felled {
         wait(3s)
         tab.click("Try again")
-        (diary, is_felled) = (Diary { seed: 1 }, false)
+        history.push((diary, true))
+        diary = Diary { seed: 1 }
+      }
+      :undo => {
+        expect tab.is_disabled("Undo") == history.is_empty()
+        tab.press("u")
+        if history.pop() is some((earlier, is_whole)) {
+          if is_whole { diary = earlier } else { diary.cuts = earlier.cuts }
+        }
       }
     }
 
     expected = diary.tree()
     worth = "£{sawmill.value(sawmill.saw(expected)).with_commas()}"
-    if is_felled {
+    if diary.is_felled {
       expect heading(tab) == "{worth} in {diary.year} years"
     } else {
       expect heading(tab) == "Year {diary.year} of 40"
@@ -425,6 +439,21 @@ test "after a harvest there's a price to beat, and the same sapling or a new one
   wait(3s)
   tab.click("New tree")
   expect heading(tab) == "Year 6 of 40" and figures(tab)[0] != "425"
+}
+
+test "undoing Try again or New tree brings back the harvest that was left, with its boards" {
+  tab = open_page()
+  tend_and_harvest(tab, at: 22)
+  wait(3s)
+  tab.click(each("Try again", "New tree"))
+  wait(7s)
+  expect heading(tab) == "Year 7 of 40" and tab.count(css(".timeline .cut")) == 0
+  tab.click("Undo")
+  expect heading(tab) == "£390 in 22 years" and tab.count(css(".timeline .cut")) == 17
+  wait(2s)
+  expect tab.texts(css(".tag")).sum(tag => tag.strip_prefix("£")?.to_int() else 0) == 390
+  tab.type("Year", "40")
+  expect figures(tab)[2] == "£1,755"
 }
 
 test "random play never breaks the page" {

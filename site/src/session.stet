@@ -13,6 +13,9 @@ const first_phase: F32 = 0.3
 const seconds_a_year: F32 = 6
 const hurried_seconds_a_year: F32 = 1
 
+// By this many seconds after a felling, every board has been hung and oiled.
+const long_after: F32 = 60
+
 var tended: Tending = Tending(Game(1))
 pub live game = @tended.game
 pub live standing = @game.tree()
@@ -20,6 +23,7 @@ pub live seed = @game.seed
 pub live year = @game.year
 pub live plan = @game.plan
 pub live is_felled = @game.is_felled
+pub live can_undo = not @tended.steps.is_empty()
 
 // The tree as the plan would leave it at forty, which tells what comes of each cut.
 pub live whole_life = replay.tree_in(last_year, @seed, @plan)
@@ -121,6 +125,30 @@ pub fn prune(which: Size) {
   before = copy @boughs
   @tended.prune(which)
   drop_limbs(before)
+}
+
+// Brings the picture up to date with a new plan. At the sawmill, the new boards hang at once.
+fn show_new_plan(before: [Bough]) {
+  if @is_felled {
+    (@seconds_since_felling, @falling) = (long_after, [])
+  } else {
+    stubs = @boughs.filter(it => it.is_stub()).map(it => it.number)
+    @falling.retain(it => stubs.has(it.number))
+    drop_limbs(before)
+  }
+}
+
+pub fn undo() {
+  step = copy @tended.steps.last() else return
+  before = copy @boughs
+  @tended.undo()
+  match step {
+    :replanned(_) => show_new_plan(before)
+    :replanted(_) => {
+      (@phase, @falling, @is_paused, @is_hurrying) = (season.midsummer, [], true, false)
+      @seconds_since_felling = if @is_felled { long_after } else { 0 }
+    }
+  }
 }
 
 // Goes to the summer of another year, and waits there.

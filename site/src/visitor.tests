@@ -60,14 +60,14 @@ pub fn figures(tab: BrowserTab) -> List<Text> { tab.texts(css(".figures dd")) }
 
 pub fn caption(tab: BrowserTab) -> Text { tab.texts(css(".caption")).join("") }
 
-// Prunes the lowest limb in each year from 8 to 24, and harvests at 40.
-pub fn tend_and_harvest(tab: BrowserTab) {
+// Prunes the lowest limb in each year from 8 to 24, and harvests at this age.
+pub fn tend_and_harvest(tab: BrowserTab, at: Int = 40) {
   for year in 8..=24 {
     tab.type("Year", "{year}")
     tab.press("x")
   }
 
-  tab.type("Year", "40")
+  tab.type("Year", "{at}")
   tab.click("Harvest")
 }
 

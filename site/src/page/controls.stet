@@ -10,7 +10,7 @@ import ../viewpoint
 import ../zoom
 import ./timeline { Timeline }
 
-type Command = pause | hurry | prune | next | previous | tap | harvest | help
+type Command = pause | hurry | prune | next | previous | tap | harvest | undo | help
 
 var listener = shortcuts.Listener()
 pub var shows_help = false
@@ -32,8 +32,10 @@ live mill_commands: List<shortcuts.Command<Command>> = [
 ]
 
 // Only the commands that apply now, so that no key acts unseen.
-live commands = (if session.is_felled { @mill_commands } else { @meadow_commands })
-  + [shortcuts.Command { id: Command.help, label: "How to play", keys: "?" }]
+live commands = (if session.is_felled { @mill_commands } else { @meadow_commands }) + [
+  shortcuts.Command { id: Command.undo, label: "Undo", keys: "u" },
+  shortcuts.Command { id: Command.help, label: "How to play", keys: "?" },
+]
 
 live lowest_limb = session.standing.limbs.find_where(branch => branch.life is not :stub(_))
 
@@ -46,6 +48,7 @@ fn run(command: Command) {
     :previous => pointer.choose(-1)
     :tap => pointer.tap_choice()
     :harvest => session.fell()
+    :undo => session.undo()
     :help => @shows_help = true
   }
 }
@@ -59,6 +62,12 @@ pub view Controls() {
   <footer class="controls paper">
     <ClockButtons/>
     <Timeline/>
+    <IconButton
+      label="Undo"
+      icon={icons.undo_2}
+      disabled={not session.can_undo}
+      on.click={run(:undo)}
+    />
     <div class="actions">
       if session.is_felled { <MillButtons/> } else { <MeadowButtons/> }
     </div>
@@ -107,7 +116,7 @@ view MeadowButtons() {
 view MillButtons() {
   is_arriving = viewpoint.indoors < 1
 
-  <button disabled={is_arriving} on.click={session.plant(session.standing.seed)}>
+  <button disabled={is_arriving} on.click={session.plant(session.seed)}>
     <Icon name={icons.rotate_ccw}/>"Try again"
   </button>
   <button

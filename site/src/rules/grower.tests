@@ -61,7 +61,7 @@ pub fn usual_plan() -> Plan {
 pub data Cut { year: Int, which: Size }
 
 // A plain model of a game, with a list for its plan.
-pub data Diary { seed: u32, year: Int = 6, cuts: List<Cut> = [] }
+pub data Diary { seed: u32, year: Int = 6, is_felled: Bool = false, cuts: List<Cut> = [] }
 
 pub fn Diary.set(edit self, which: Size, year: Int?) {
   @cuts.retain(cut => cut.which != which)

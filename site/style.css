@@ -38,6 +38,24 @@ dialog p { color: inherit; font: 16px/1.4 var(--font-heading); }
 .advice { font: italic 15px/1.35 var(--font-heading); }
 .rival { font: 600 13px/1.3 var(--font-heading); color: #8c411c; }
 
+/* A screen reader only announces a change to what's already there, so this stays when it's empty. */
+.news { font: 600 15px/1.3 var(--font-heading); color: #8c411c; }
+.notes .news:empty { position: absolute; }
+
+.outlook { display: block; font: 12px/1.25 var(--font-sans); color: var(--faded-ink); }
+.outlook.too-late { font-weight: 600; color: #a5301c; }
+
+dialog.plan { --background: var(--paper); --secondary: #eee1c6; --accent: #e6d5b4; display: flex; flex-direction: column; gap: 4px; width: 330px; padding: 12px 14px; }
+dialog.plan::backdrop { background: none; backdrop-filter: none; }
+.plan > * { flex: none; margin: 0; }
+.plan header, .plan footer { display: flex; flex-direction: row; align-items: center; justify-content: space-between; gap: 8px; }
+.plan h2 { margin: 0; font: 600 22px/1 var(--font-heading); }
+.plan h2 small { font-size: 15px; font-weight: 400; color: var(--faded-ink); }
+.plan .news { min-height: 1.3em; }
+.plan .entries { flex: 1; min-height: 0; margin-bottom: 6px; padding: 0; overflow: auto; }
+.plan :is(th, td) { padding: 4px 6px; }
+.plan select { width: 5.5rem; }
+
 .figures { display: grid; grid-template-columns: 1fr 1fr; gap: 8px; padding: 10px 0; border-block: 1px solid #33241a22; }
 .figures dt { font-size: 12px; color: var(--faded-ink); }
 .figures dd { margin: 0; font: 600 20px/1.2 var(--font-heading); font-variant-numeric: tabular-nums lining-nums; }
@@ -67,6 +85,7 @@ dialog p { color: inherit; font: 16px/1.4 var(--font-heading); }
   gap: 8px;
 }
 
+.controls button { font-size: 14px; }
 .actions { display: flex; flex: none; gap: inherit; width: 15rem; }
 .actions button { flex: auto; }
 
@@ -86,11 +105,18 @@ dialog p { color: inherit; font: 16px/1.4 var(--font-heading); }
 .timeline input::-moz-range-track { background: none; }
 .timeline input::-moz-range-thumb { box-sizing: border-box; width: calc(100% / 35); height: 100%; border: 2px solid var(--ink); border-radius: 3px; background: none; }
 
+@media (800px <= width < 1000px) {
+  .open-plan span { display: none; }
+}
+
 /* In a narrow window, the notes run along the top. viewpoint.stet leaves room for them. */
 @media (width < 800px) {
   .notes { inset: 8px 8px auto; width: auto; padding: 10px 12px; gap: 6px; grid-template-columns: 1fr auto; align-items: baseline; }
-  .notes > :not(h1, h2) { grid-column: 1 / -1; }
+  .notes > :not(h1, h2, .news) { grid-column: 1 / -1; }
   .notes h2 { font-size: 22px; }
+  /* The news takes the title's place, so that the notes don't grow over the picture. */
+  .notes > :is(h1, .news) { grid-area: 1 / 1; }
+  .notes:has(.news:not(:empty)) h1 { opacity: 0; }
   .advice { font-size: 14px; }
   .zoom { display: none; }
   .grades { grid-template-columns: 1fr 1fr; gap: 4px 16px; padding: 5px 0; }
@@ -100,11 +126,12 @@ dialog p { color: inherit; font: 16px/1.4 var(--font-heading); }
   .timeline { flex-basis: 100%; order: -1; height: 34px; margin: 0 0 2px; }
   .figures { grid-template-columns: repeat(4, 1fr); padding: 5px 0; }
   .figures dd { font-size: 17px; }
-  .controls { inset: auto 8px 8px; padding: 8px; gap: 4px; flex-wrap: wrap; justify-content: space-between; }
-  .controls > button { min-width: 0; width: 32px; padding: 0; }
-  .actions { width: 11.25rem; gap: 4px; }
-  .actions button { padding-inline: 6px; }
-  .actions svg { display: none; }
+  .controls { inset: auto 8px 8px; padding: 8px; gap: 4px 3px; flex-wrap: wrap; justify-content: space-between; }
+  .controls button { padding-inline: 4px; }
+  .controls > .icon { flex: 1 0 24px; min-width: 0; max-width: 44px; }
+  .actions { width: 10.5rem; }
+  .actions svg, .open-plan svg { display: none; }
+  dialog.plan { width: 100%; height: min(60dvh, 100dvh - 190px); }
 }
 
 @media (width >= 800px) and (height < 500px) {

@@ -10,12 +10,10 @@ pub const controls_height: F32 = 120
 
 pub var window_size: Vec2 = vec2(1280, 800)
 
+pub live is_narrow = @window_size.x < narrow_width
+
 // The part of the window that the notes and the controls leave free.
-pub live free_corner: Vec2 = if @window_size.x < narrow_width {
-  vec2(0, notes_height)
-} else {
-  vec2(notes_width, 0)
-}
+pub live free_corner: Vec2 = if @is_narrow { vec2(0, notes_height) } else { vec2(notes_width, 0) }
 
 pub live free_size = (@window_size - @free_corner - vec2(0, controls_height)).max(vec2(100, 100))
 

@@ -3,7 +3,7 @@ import shading
 import ./picture/bough { Bough }
 import ./picture/portrait
 import ./picture/season
-import ./rules/plan { first_year, last_year }
+import ./rules/plan { Year, first_year, last_year }
 import ./rules/replay
 import ./rules/sawmill
 import ./rules/tending { Game, Tending }
@@ -32,6 +32,9 @@ pub live boards =
   sawmill.saw(@standing).sorted_by(it => (Int(it.grade()), -it.slot.length(), -it.price()))
 
 pub live worth = sawmill.value(@boards)
+
+// What the last change to the plan added to the tree's worth, until the year or the place changes.
+pub var gain: Int? = none
 
 // This is 0 while the tree stands.
 pub var seconds_since_felling: F32 = 0
@@ -63,6 +66,9 @@ pub var last_touched: Size = 0
 pub var is_paused = false
 pub var is_hurrying = false
 
+// The years stand still while the plan is open.
+pub var is_planning = false
+
 // This follows `is_hurrying` from 0 to 1. Hurried seasons would flicker, so it holds them at
 // summer.
 var haste: F32 = 0
@@ -72,6 +78,10 @@ pub live time_of_year = season.Season.at(@phase).calmed(if @prefers_calm { 1 } e
 pub fn toggle_pause() { @is_paused = not @is_paused }
 
 pub fn toggle_hurry() { (@is_hurrying, @is_paused) = (not @is_hurrying, false) }
+
+pub fn open_plan() { @is_planning = true }
+
+pub fn close_plan() { @is_planning = false }
 
 pub fn set_time(time: F32) { @time = time }
 
@@ -84,7 +94,7 @@ pub fn pass_time(seconds: F32) {
 
     // The boards include all of this year's wood, so the picture catches up.
     if @to_come > 0 { @phase = min(@phase + seconds, season.end_of_growth) }
-  } else if not @is_paused {
+  } else if not @is_paused and not @is_planning {
     pass_seasons(seconds)
   }
 }
@@ -102,6 +112,7 @@ fn pass_seasons(seconds: F32) {
 fn begin_year() {
   before = portrait.boughs_of(@standing, 0, @time)
   @tended.turn_to(@year + 1)
+  @gain = none
   drop_limbs(before)
 
   // A limb that came off in winter mustn't blossom where it lies.
@@ -124,49 +135,53 @@ pub fn prune(which: Size) {
   @last_touched = which
   before = copy @boughs
   @tended.prune(which)
+  @gain = none
   drop_limbs(before)
 }
 
-// Brings the picture up to date with a new plan. At the sawmill, the new boards hang at once.
-fn show_new_plan(before: [Bough]) {
+// Changes the plan, and shows what came of it. At the sawmill, the new boards hang at once.
+fn rework(change: fn(edit Tending)) {
+  (old_plan, old_worth, old_boughs) = (copy @plan, @worth, copy @boughs)
+  change(edit @tended)
+  if @plan == old_plan { return }
+  @gain = @worth - old_worth
   if @is_felled {
     (@seconds_since_felling, @falling) = (long_after, [])
   } else {
     stubs = @boughs.filter(it => it.is_stub()).map(it => it.number)
     @falling.retain(it => stubs.has(it.number))
-    drop_limbs(before)
+    drop_limbs(old_boughs)
   }
 }
 
+pub fn set_cut(which: Size, year: Year?) {
+  rework((edit it) => it.set_cut(which, year))
+  if which < @standing.limbs.size { @last_touched = which }
+}
+
 pub fn undo() {
-  step = copy @tended.steps.last() else return
-  before = copy @boughs
+  if @tended.steps.last() is not some(:replanted(_)) { return rework((edit it) => it.undo()) }
   @tended.undo()
-  match step {
-    :replanned(_) => show_new_plan(before)
-    :replanted(_) => {
-      (@phase, @falling, @is_paused, @is_hurrying) = (season.midsummer, [], true, false)
-      @seconds_since_felling = if @is_felled { long_after } else { 0 }
-    }
-  }
+  (@phase, @falling, @is_paused, @is_hurrying) = (season.midsummer, [], true, false)
+  (@seconds_since_felling, @gain) = (if @is_felled { long_after } else { 0 }, none)
 }
 
 // Goes to the summer of another year, and waits there.
 pub fn turn_to(wanted: Int) {
   @tended.turn_to(wanted.clamp(first_year, last_year))
   (@phase, @is_paused, @falling) = (season.midsummer, true, [])
-  @seconds_since_felling = 0
+  (@seconds_since_felling, @gain) = (0, none)
 }
 
 pub fn fell() {
   if @is_felled { return }
   @falling.extend(@boughs.filter(it => not it.is_stub()))
   @tended.fell()
-  @is_hurrying = false
+  (@is_hurrying, @gain) = (false, none)
 }
 
 pub fn plant(seed: u32) {
   @tended.plant(seed)
   (@phase, @falling, @last_touched, @is_paused) = (first_phase, [], 0, false)
-  @seconds_since_felling = 0
+  (@seconds_since_felling, @gain) = (0, none)
 }

@@ -60,6 +60,13 @@ pub fn figures(tab: BrowserTab) -> List<Text> { tab.texts(css(".figures dd")) }
 
 pub fn caption(tab: BrowserTab) -> Text { tab.texts(css(".caption")).join("") }
 
+pub fn news(tab: BrowserTab) -> Text { tab.texts(css(".news")).join("") }
+
+// These take a limb's number, which starts at 1.
+pub fn cut_of(tab: BrowserTab, limb: Int) -> Text { tab.value("Year to cut limb {limb}") }
+
+pub fn set_cut(tab: BrowserTab, limb: Int, year: Str) { tab.type("Year to cut limb {limb}", year) }
+
 // Prunes the lowest limb in each year from 8 to 24, and harvests at this age.
 pub fn tend_and_harvest(tab: BrowserTab, at: Int = 40) {
   for year in 8..=24 {

@@ -8,9 +8,10 @@ import ../pointer
 import ../session
 import ../viewpoint
 import ../zoom
+import ./planner { Planner }
 import ./timeline { Timeline }
 
-type Command = pause | hurry | prune | next | previous | tap | harvest | undo | help
+type Command = pause | hurry | prune | next | previous | tap | harvest | plan | undo | help
 
 var listener = shortcuts.Listener()
 pub var shows_help = false
@@ -33,6 +34,7 @@ live mill_commands: List<shortcuts.Command<Command>> = [
 
 // Only the commands that apply now, so that no key acts unseen.
 live commands = (if session.is_felled { @mill_commands } else { @meadow_commands }) + [
+  shortcuts.Command { id: Command.plan, label: "Open the plan", keys: "l" },
   shortcuts.Command { id: Command.undo, label: "Undo", keys: "u" },
   shortcuts.Command { id: Command.help, label: "How to play", keys: "?" },
 ]
@@ -48,6 +50,7 @@ fn run(command: Command) {
     :previous => pointer.choose(-1)
     :tap => pointer.tap_choice()
     :harvest => session.fell()
+    :plan => session.open_plan()
     :undo => session.undo()
     :help => @shows_help = true
   }
@@ -68,6 +71,9 @@ pub view Controls() {
       disabled={not session.can_undo}
       on.click={run(:undo)}
     />
+    <button class="open-plan" aria-label="Plan" on.click={run(:plan)}>
+      <Icon name={icons.clipboard_list}/><span>"Plan"</span>
+    </button>
     <div class="actions">
       if session.is_felled { <MillButtons/> } else { <MeadowButtons/> }
     </div>
@@ -80,6 +86,7 @@ pub view Controls() {
       on.zoom={zoom.scale_by(value)}
     />
   </div>
+  if session.is_planning { <Planner/> }
   if @shows_help { <Help/> }
   <tooltips.Tooltips/>
 }
@@ -146,7 +153,10 @@ view Help() {
       "Clear boards pay best. Prune too soon and the trunk stays thin. Prune too late and the knots are already in it."
     </p>
     <p>
-      "Slide the years back to try another timing. Scroll or pinch to look closer, and at the sawmill, tap a board. With the focus on the picture, + and - zoom, and the arrows move it."
+      "Your cuts are kept in the plan, where you can move any of them. A limb with a blue ribbon awaits its cut."
+    </p>
+    <p>
+      "Slide the years to see the tree at any age. Scroll or pinch to look closer, and at the sawmill, tap a board. With the focus on the picture, + and - zoom, and the arrows move it."
     </p>
     <shortcuts.Sheet commands={@commands}/>
     <button class="primary" on.click={@shows_help = false}>"Close"</button>

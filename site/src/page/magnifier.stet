@@ -7,6 +7,7 @@ import ../pointer
 import ../rules/limb { Limb }
 import ../rules/tree
 import ../session
+import ./cuts
 
 live which = pointer.hovered_limb else min(session.last_touched, session.standing.limbs.size - 1)
 live subject = session.standing.limbs[@which]
@@ -34,22 +35,13 @@ pub fn follow_subject(seconds: F32) {
   }
 }
 
-// A year is settled in its spring, so a cut takes nothing from this year's ring.
-pub fn cost_of_fresh_cut(branch: Limb) -> Text {
-  if branch.died_in is none {
-    "It costs wood from next year."
-  } else {
-    "It was dead, so it costs no wood."
-  }
-}
-
 fn describe(branch: Limb, all_leaves: Int, this_year: Size) -> (Text, Text) {
   origin = if branch.pruned_in is some(year) { "Sawn in year {year}" } else { "Snapped off" }
   match branch.life {
     :living =>
       ("Living, with {100 * branch.leaves / all_leaves}% of the leaves", "Its knot is tight.")
     :dead(_) => ("Dead in the shade", "Its knot is growing loose.")
-    :stub(_) if branch.pruned_in == this_year => (origin, cost_of_fresh_cut(branch))
+    :stub(_) if branch.pruned_in == this_year => (origin, cuts.cost_of_fresh_cut(branch))
     :stub(_) if branch.is_healed() => (origin, "Clear wood has closed over it.")
     :stub(_) => (origin, "The stub's knot is growing loose.")
   }

@@ -32,7 +32,7 @@ pub view Timeline() {
     <input
       type="range"
       aria-label="Year"
-      data-tip="Drag back to prune differently"
+      data-tip="Drag to see another year"
       min={first_year}
       max={last_year}
       value={session.year}

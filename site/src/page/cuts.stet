@@ -1,0 +1,65 @@
+// One limb's cut: the field that changes it, what comes of it, and what the last change earned.
+import ../rules/limb { Limb }
+import ../rules/plan { Year, first_year, last_year }
+import ../session
+
+// A year is settled in its spring, so a cut takes nothing from this year's ring.
+pub fn cost_of_fresh_cut(branch: Limb) -> Text {
+  if branch.died_in is not none { return "It was dead, so it costs no wood." }
+  "It costs wood from next year."
+}
+
+// `branch` is the limb as the plan would leave it at forty, if it ever sprouts.
+fn outlook(branch: read Limb?, cut: Year?, this_year: Year) -> Text {
+  it = branch else return if cut is none { "Never sprouts." } else { "Waits, but never sprouts." }
+  if it.pruned_in is some(year) {
+    if year > this_year {
+      return if year == cut { "Awaits its cut." } else { "Waits to sprout, in year {year}." }
+    }
+
+    sawn = if year == cut { "Sawn in year {year}." } else { "Sawn as it sprouted, in year {year}." }
+    return if year == this_year { "{sawn} {cost_of_fresh_cut(it)}" } else { sawn }
+  }
+
+  if it.snapped_in is some(year) {
+    tense = if year <= this_year { "snapped" } else { "snaps" }
+    if cut is not none { return "Too late: it {tense} in year {year}." }
+    if year <= this_year { return "Snapped in year {year}." }
+  }
+
+  if it.died_in is some(year) and year <= this_year { return "Died in year {year}." }
+  if it.sprouted_in <= this_year { "Living." } else { "Hasn't sprouted." }
+}
+
+pub view Outlook(which: Size) {
+  branch: read Limb? = session.whole_life.limbs.get(which)
+  cut = session.plan.year_of(which)
+
+  <small class="outlook" class.too-late={cut is not none and branch?.snapped_in is not none}>
+    {outlook(branch, cut, session.year)}
+  </small>
+}
+
+pub view YearField(which: Size) {
+  chosen: Text = if session.plan.year_of(which) is some(year) { "{year}" } else { "" }
+
+  <select
+    aria-label="Year to cut limb {which + 1}"
+    value={chosen}
+    on.change={session.set_cut(which, if value.to_int() is some(year) { Year(year) } else { none })}
+  >
+    <option value="">"No cut"</option>
+    for year in first_year..=last_year { <option value="{year}">"{year}"</option> }
+  </select>
+}
+
+fn news(gain: Int, year: Year) -> Text {
+  if gain == 0 { return "No gain or loss in year {year}." }
+  "That {if gain > 0 { "gained" } else { "lost" }} £{gain.abs().with_commas()}."
+}
+
+pub view News() {
+  <p class="news" role="status">
+    if session.gain is some(gain) { {news(gain, session.year)} }
+  </p>
+}

@@ -1,0 +1,137 @@
+import test_tabs { BrowserTab, css, open_blank_tab, wait }
+import ../visitor { caption, cut_of, figures, heading, news, open_page, set_cut, tend_and_harvest }
+
+with test_tabs
+
+fn worth(tab: BrowserTab) -> Text { tab.texts(css(".plan .worth b")).join("") }
+
+fn listed(tab: BrowserTab) -> List<Text> { tab.texts(css(".plan td b")) }
+
+fn outlook(tab: BrowserTab, limb: Int) -> Text {
+  row = listed(tab).find("Limb {limb}") else panic("limb {limb} isn't listed")
+  tab.texts(css(".plan .outlook"))[row]
+}
+
+fn open_plan_in(tab: BrowserTab, year: Int) {
+  if tab.count(css(".plan")) > 0 { tab.click("Close") }
+  tab.type("Year", "{year}")
+  tab.click("Plan")
+}
+
+test "the years stand still while the plan is open, and then go on" {
+  tab = open_page()
+  tab.click("Plan")
+  wait(20s)
+  expect heading(tab) == "Year 6 of 40"
+  tab.press("escape")
+  wait(6s)
+  expect heading(tab) == "Year 7 of 40"
+}
+
+test "the plan lists each limb that has sprouted or has a cut" {
+  tab = open_page()
+  open_plan_in(tab, 40)
+  expect listed(tab).size == 29 and cut_of(tab, 29) == ""
+  expect [1, 18, 29].map(limb => outlook(tab, limb))
+    == ["Snapped in year 20.", "Died in year 36.", "Living."]
+  set_cut(tab, 20, "30")
+  set_cut(tab, 13, "7")
+  open_plan_in(tab, 6)
+  expect listed(tab) == [1, 2, 3, 4, 5, 6, 7, 13, 20].map(limb => "Limb {limb}")
+  expect outlook(tab, 13) == "Waits to sprout, in year 11."
+    and outlook(tab, 20) == "Awaits its cut."
+  set_cut(tab, 13, "No cut")
+  expect listed(tab)[7..] == ["Limb 20"] and news(tab) == "No gain or loss in year 6."
+}
+
+test "pruning early moves one entry of the plan, and keeps the other sixteen" {
+  tab = open_page()
+  tend_and_harvest(tab)
+  tab.type("Year", "10")
+  tab.click("Prune lowest")
+  tab.click("Plan")
+  expect tab.texts(css(".plan h2")) == ["The plan 17 cuts"]
+  for limb in 1..=17 {
+    expect cut_of(tab, limb) == "{if limb == 4 { 10 } else { limb + 7 }}"
+  }
+
+  expect outlook(tab, 4) == "Sawn in year 10. It costs wood from next year."
+}
+
+test "a cut that comes before its limb is made as the limb sprouts, and Undo moves it back" {
+  tab = open_page()
+  open_plan_in(tab, 40)
+  set_cut(tab, 13, "11")
+  expect outlook(tab, 13) == "Sawn in year 11." and worth(tab) == "£954"
+  for limb in 1..=7 { set_cut(tab, limb, "6") }
+  expect outlook(tab, 13) == "Sawn as it sprouted, in year 13."
+  expect cut_of(tab, 13) == "11" and worth(tab) == "£1,514"
+  for _ in 0..7 { tab.click(css(".plan button", text: "Undo")) }
+  expect outlook(tab, 13) == "Sawn in year 11." and worth(tab) == "£954"
+  expect heading(tab) == "Year 40 of 40" and cut_of(tab, 1) == ""
+}
+
+test "a cut in the year that its limb snaps is too late, and is shown so beforehand" {
+  tab = open_page()
+  open_plan_in(tab, 40)
+  set_cut(tab, 1, "19")
+  expect worth(tab) == "£998" and news(tab) == "That gained £50."
+  set_cut(tab, 1, "20")
+  expect worth(tab) == "£948" and news(tab) == "That lost £50."
+  expect outlook(tab, 1) == "Too late: it snapped in year 20." and cut_of(tab, 1) == "20"
+  open_plan_in(tab, 12)
+  expect outlook(tab, 1) == "Too late: it snaps in year 20." and news(tab) == ""
+}
+
+test "a change at the sawmill hangs the new boards at once, even during the felling" {
+  tab = open_page()
+  tend_and_harvest(tab)
+  wait(3s)
+  tab.click("Plan")
+  set_cut(tab, 17, "No cut")
+  expect heading(tab) == "£1,826 in 40 years" and news(tab) == "That gained £71."
+  expect tab.texts(css(".tag")).sum(tag => tag.strip_prefix("£")?.to_int() else 0) == 1826
+}
+
+test "the keys alone can set a cut and take it back, and the meadow's keys wait for the plan" {
+  set_time_limit(4m)
+  tab = open_page()
+  for key in ["l", "tab", "tab"] { tab.press(key) }
+  expect tab.is_focused(css(".plan .entries"))
+  for _ in 0..2 { tab.press("tab") }
+  expect tab.is_focused("Year to cut limb 2")
+  tab.press("down")
+  expect caption(tab).starts_with("Limb 2. Sawn in year 6.")
+  tab.press("u")
+  expect cut_of(tab, 2) == "" and figures(tab)[0] == "425"
+
+  // The button loses the focus as it's disabled.
+  tab.press("down")
+  tab.press_in(css(".plan button", text: "Undo"), "enter")
+  wait(1s)
+  for key in ["x", "h", "escape"] { tab.press(key) }
+  expect tab.count(css(".plan")) == 0 and figures(tab)[0] == "425"
+}
+
+test "on a phone, the bar has two rows, and the plan leaves the tree's worth in sight" {
+  set_time_limit(8m)
+  tab = open_blank_tab()
+  tab.add_gpu()
+  tab.add_touch_screen()
+  tab.resize(390, 800)
+  tab.set_frame_rate(4)
+  tab.visit("/")
+  tab.set_gpu_drawing(false)
+  tab.type("Year", "40")
+  wait(500ms)
+  expect tab.bounding_box(css(".controls")).y > 680.0
+  expect not tab.overflows_horizontally(css(".actions"))
+  tab.tap("Plan")
+  wait(1s)
+  expect not tab.bounding_box(css(".plan")).overlaps(tab.bounding_box(css(".notes")))
+  expect not tab.overflows_horizontally(css(".plan .entries"))
+  set_cut(tab, 29, "30")
+  expect 0.0 < tab.bounding_box(css(".plan .worth")).y < tab.bounding_box("Year to cut limb 29").y
+  tab.tap("Close")
+  expect tab.count(css(".timeline .cut")) == 1
+}

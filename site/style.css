@@ -45,7 +45,7 @@ dialog p { color: inherit; font: 16px/1.4 var(--font-heading); }
 .outlook { display: block; font: 12px/1.25 var(--font-sans); color: var(--faded-ink); }
 .outlook.too-late { font-weight: 600; color: #a5301c; }
 
-dialog.plan { --background: var(--paper); --secondary: #eee1c6; --accent: #e6d5b4; display: flex; flex-direction: column; gap: 4px; width: 330px; padding: 12px 14px; }
+dialog.plan { --background: var(--paper); --secondary: #eee1c6; --accent: #e6d5b4; display: flex; flex-direction: column; gap: 4px; width: 350px; padding: 12px 14px; }
 dialog.plan::backdrop { background: none; backdrop-filter: none; }
 .plan > * { flex: none; margin: 0; }
 .plan header, .plan footer { display: flex; flex-direction: row; align-items: center; justify-content: space-between; gap: 8px; }
@@ -54,6 +54,7 @@ dialog.plan::backdrop { background: none; backdrop-filter: none; }
 .plan .news { min-height: 1.3em; }
 .plan .entries { flex: 1; min-height: 0; margin-bottom: 6px; padding: 0; overflow: auto; }
 .plan :is(th, td) { padding: 4px 6px; }
+.plan td:last-child { color: var(--faded-ink); }
 .plan select { width: 5.5rem; }
 
 .figures { display: grid; grid-template-columns: 1fr 1fr; gap: 8px; padding: 10px 0; border-block: 1px solid #33241a22; }

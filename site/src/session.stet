@@ -3,7 +3,7 @@ import shading
 import ./picture/bough { Bough }
 import ./picture/portrait
 import ./picture/season
-import ./rules/plan { Year, first_year, last_year }
+import ./rules/plan { Plan, Year, first_year, last_year }
 import ./rules/replay
 import ./rules/sawmill
 import ./rules/tending { Game, Tending }
@@ -158,6 +158,8 @@ pub fn set_cut(which: Size, year: Year?) {
   rework((edit it) => it.set_cut(which, year))
   if which < @standing.limbs.size { @last_touched = which }
 }
+
+pub fn replan(plan: Plan) { rework((edit it) => it.replan(plan)) }
 
 pub fn undo() {
   if @tended.steps.last() is not some(:replanted(_)) { return rework((edit it) => it.undo()) }

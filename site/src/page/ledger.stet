@@ -1,9 +1,7 @@
 // What the harvest earned.
 import ../rules/board { Grade }
 import ../rules/forester
-import ../rules/plan
 import ../rules/sawmill
-import ../rules/tree { Tree }
 import ../session
 
 fn verdict(earned: Int, if_unpruned: Int) -> Text {
@@ -36,7 +34,7 @@ expect challenge(101, 100) == "You beat the old forester's £100!"
 expect challenge(100, 100) == "The old forester gets £100 for it."
 
 pub view Ledger() {
-  live to_beat = forester.earnings(Tree.wild(session.standing.seed, plan.first_year), session.year)
+  live to_beat = forester.earnings(session.seed, session.year)
 
   <h2>"£{session.worth.with_commas()}" <small>" in {session.year} years"</small></h2>
   <ul class="grades">

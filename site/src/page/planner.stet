@@ -5,6 +5,7 @@ import extra/data_table { Query }
 import widgets/dialog
 import widgets/shortcuts
 import ../layout
+import ../rules/forester
 import ../session
 import ./cuts
 
@@ -17,9 +18,12 @@ live entries = {
   List.filled_by(sprouted, which => Entry { which }) + waiting.map(which => Entry { which })
 }
 
+live foresters_plan = forester.plan_for(session.seed)
+
 live columns = [
   data_table.column("limb", "Limb", cell_class: "wrap", has_data: false),
   data_table.column("mine", "My year", has_data: false),
+  data_table.column("his", "Forester", has_data: false),
 ]
 
 // A key never leaves a dialog, so the sheet has to hear this one itself.
@@ -55,7 +59,12 @@ pub view Planner() {
             <b>"Limb {entry.which + 1} "</b>
             <cuts.Outlook which={entry.which}/>
           }
-          else => <cuts.YearField which={entry.which}/>
+          "mine" => <cuts.YearField which={entry.which}/>
+          else => if @foresters_plan.year_of(entry.which) is some(year) {
+            "{year}"
+          } else {
+            "No cut"
+          }
         }
       }
     </data_table.Table>
@@ -63,6 +72,7 @@ pub view Planner() {
       <button disabled={not session.can_undo} on.click={session.undo()}>
         <Icon name={icons.undo_2}/>"Undo"
       </button>
+      <button on.click={session.replan(@foresters_plan)}>"Take the forester's plan"</button>
     </footer>
   </dialog.Sheet>
 }

@@ -93,6 +93,33 @@ test "a change at the sawmill hangs the new boards at once, even during the fell
   expect tab.texts(css(".tag")).sum(tag => tag.strip_prefix("£")?.to_int() else 0) == 1826
 }
 
+test "the forester's years are beside mine, and his whole plan can be taken in one step" {
+  tab = open_page()
+  tend_and_harvest(tab, at: 22)
+  expect heading(tab) == "£390 in 22 years"
+  tab.click("Plan")
+  his = [6, 8, 8, 9, 10, 11, 11, 13, 13, 14, 15, 16, 17].map(year => "{year}")
+  uncut = listed(tab).size - 13
+  expect tab.texts(css(".plan td:last-child")) == his + List.filled(uncut, Text("No cut"))
+
+  for _ in 0..2 { tab.click("Take the forester's plan") }
+  expect List.filled_by(13 + uncut, k => cut_of(tab, k + 1)) == his + List.filled(uncut, Text(""))
+  expect heading(tab) == "£336 in 22 years" and news(tab) == "That lost £54."
+  expect tab.texts(css(".rival")) == ["The old forester gets £336 for it."]
+
+  tab.click("Close")
+  tab.type("Year", "40")
+  expect figures(tab)[2] == "£2,121"
+  tab.click("Undo")
+  expect figures(tab)[2] == "£1,755" and tab.count(css(".timeline .cut")) == 17
+}
+
+test "taken in the sapling's year, the forester's plan has his cuts of later years too" {
+  tab = open_page()
+  for label in ["Plan", "Take the forester's plan"] { tab.click(label) }
+  expect listed(tab).size == 13 and cut_of(tab, 13) == "17"
+}
+
 test "the keys alone can set a cut and take it back, and the meadow's keys wait for the plan" {
   set_time_limit(4m)
   tab = open_page()

@@ -71,6 +71,16 @@ dialog.plan::backdrop { background: none; backdrop-filter: none; }
 .grades small { display: block; font: 12px/1.2 var(--font-sans); color: var(--faded-ink); }
 .grades .absent { opacity: 0.55; }
 
+.board-card { display: grid; gap: 6px; padding: 8px 0; border-block: 1px solid #33241a22; }
+.board-card > * { margin: 0; }
+.board-card header { display: flex; align-items: center; justify-content: space-between; padding-left: 9px; border-left: 7px solid var(--grade); }
+.board-card h3 { margin: 0; font: 600 17px/1.15 var(--font-heading); }
+.board-card p { font: italic 15px/1.35 var(--font-heading); }
+.knots { display: grid; gap: 4px; padding: 0; list-style: none; }
+.knots li { margin: 0; }
+.knots b { font: 600 15px/1.2 var(--font-heading); }
+.knots small { display: block; font: 12px/1.25 var(--font-sans); color: var(--faded-ink); }
+
 .tag { position: fixed; translate: -50% 3px; padding: 1px 3px; border-radius: 2px; font: 600 11px/1.2 var(--font-heading); color: var(--ink); background: var(--grade); pointer-events: none; }
 
 .caption { translate: -50%; width: min(250px, 25vw); padding: 7px 10px; text-align: center; font: 14px/1.3 var(--font-heading); touch-action: none; }

@@ -2,6 +2,7 @@
 import shading { Vec2, vec2 }
 import extra/gestures
 import ./layout
+import ./page/inspector
 import ./page/showroom
 import ./picture/cutting_plan
 import ./picture/lens
@@ -118,6 +119,6 @@ fn tap(on_limb: Size?, on_board: Size?) {
   } else if session.is_felled and zoom.can_zoom_out {
     zoom.reset()
   } else if on_board is some(which) {
-    zoom.close_in_on(showroom.shelving.places[which], viewpoint.unzoomed())
+    inspector.close_in_on(which)
   }
 }

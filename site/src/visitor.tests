@@ -67,6 +67,12 @@ pub fn cut_of(tab: BrowserTab, limb: Int) -> Text { tab.value("Year to cut limb 
 
 pub fn set_cut(tab: BrowserTab, limb: Int, year: Str) { tab.type("Year to cut limb {limb}", year) }
 
+// Goes by the keys to the board that's this far along the wall, counting from 1, and closes in.
+pub fn look_closely(tab: BrowserTab, number: Int) {
+  for _ in 0..number { tab.press("k") }
+  tab.press("s")
+}
+
 // Prunes the lowest limb in each year from 8 to 24, and harvests at this age.
 pub fn tend_and_harvest(tab: BrowserTab, at: Int = 40) {
   for year in 8..=24 {

@@ -3,6 +3,7 @@ import ../rules/board { Grade }
 import ../rules/forester
 import ../rules/sawmill
 import ../session
+import ./inspector
 
 fn verdict(earned: Int, if_unpruned: Int) -> Text {
   gap = (earned - if_unpruned).abs().with_commas()
@@ -33,10 +34,18 @@ fn challenge(earned: Int, to_beat: Int) -> Text {
 expect challenge(101, 100) == "You beat the old forester's £100!"
 expect challenge(100, 100) == "The old forester gets £100 for it."
 
-pub view Ledger() {
-  live to_beat = forester.earnings(session.seed, session.year)
+live to_beat = forester.earnings(session.seed, session.year)
 
+pub view Ledger() {
   <h2>"£{session.worth.with_commas()}" <small>" in {session.year} years"</small></h2>
+  if inspector.close_board is some(which) {
+    <inspector.BoardCard sawn={session.boards[which]}/>
+  } else {
+    <Takings/>
+  }
+}
+
+view Takings() {
   <ul class="grades">
     for grade in Grade.all {
       graded = session.boards.filter(it => it.grade() == grade)

@@ -20,8 +20,8 @@ pub table Grade | title: Str | meaning: Str          | rate: Int {
 // A better grade always pays more.
 claim Grade.clear.rate > Grade.sound.rate > Grade.rustic.rate > Grade.crate.rate > 0
 
-// `height` is from the ground.
-pub data Knot { height: Int, radius: Size, grip: Grip }
+// `limb` is its limb's place in the tree's list, and `height` is from the ground.
+pub data Knot { limb: Size, height: Int, radius: Size, grip: Grip }
 
 // `left` is the distance to the right of the pith, and is negative on the other side. The board
 // takes up the levels `bottom..top`.
@@ -123,6 +123,22 @@ pub spec fn has_true_knots(board: Board, limbs: [Limb]) -> Bool {
     }
 }
 
+// Whether the board's knots name just the limbs that have wood in it, each once and from the ground
+// up, and call loose just those that have loose wood in it.
+pub spec fn names_its_limbs(board: Board, limbs: [Limb]) -> Bool {
+  (every knot in board.knots {
+    knot.limb < limbs.size
+      and enters(limbs[knot.limb], board.slot)
+      and (knot.grip == :loose) == enters_loose(limbs[knot.limb], board.slot)
+  })
+    and (every which, branch in limbs {
+      if enters(branch, board.slot) {
+        any knot in board.knots { knot.limb == which }
+      }
+    })
+    and every at in 1..board.knots.size { board.knots[at - 1].limb < board.knots[at].limb }
+}
+
 // Whether a limb is on the other side of the pith from a slot, or sprouts above it, or is a stub
 // that ends short of it or below it.
 pub spec fn stays_clear_of(branch: Limb, slot: Slot) -> Bool {
@@ -150,6 +166,7 @@ pub fn cut(slot: Slot, radii: [Size], limbs: [Limb]) -> Board? {
   claim if result is some(board) { board.slot == slot and is_solid(board, radii) }
   claim if result is some(board) { hides_no_knot(board, limbs) }
   claim if result is some(board) { has_true_knots(board, limbs) }
+  claim if result is some(board) { names_its_limbs(board, limbs) }
 
   // No slot that would hold a board is refused, and no board could be two millimeters wider.
   claim (result is none) == not is_solid(Board { slot, width: narrowest, knots: [] }, radii)
@@ -171,25 +188,27 @@ fn knots_in(slot: Slot, limbs: [Limb]) -> List<Knot> {
   proved require slot.bottom < slot.top
   claim hides_no_knot(Board { slot, width: 0, knots: result }, limbs)
   claim has_true_knots(Board { slot, width: 0, knots: result }, limbs)
+  claim names_its_limbs(Board { slot, width: 0, knots: result }, limbs)
 
   var knots = List<Knot>()
   for at, branch in limbs {
     invariant has_true_knots(Board { slot, width: 0, knots }, limbs[..at])
     invariant hides_no_knot(Board { slot, width: 0, knots }, limbs[..at])
+    invariant names_its_limbs(Board { slot, width: 0, knots }, limbs[..at])
 
-    if knot_in(slot, branch) is some(knot) { knots.push(knot) }
+    if knot_in(slot, branch, at) is some(knot) { knots.push(knot) }
   }
 
   knots
 }
 
 // The knot that a limb makes in a slot. It's loose if any of its wood there is.
-fn knot_in(slot: Slot, branch: Limb) -> Knot? {
+fn knot_in(slot: Slot, branch: Limb, which: Size) -> Knot? {
   proved require slot.bottom < slot.top
   claim (result is not none) == enters(branch, slot)
   claim (result?.grip == :loose) == enters_loose(branch, slot)
   claim if result is some(knot) {
-    slot.bottom * level_height <= knot.height <= slot.top * level_height
+    knot.limb == which and slot.bottom * level_height <= knot.height <= slot.top * level_height
   }
 
   claim every collar in branch.collars {
@@ -209,6 +228,7 @@ fn knot_in(slot: Slot, branch: Limb) -> Knot? {
   (first, last) = (try inside.first(), try inside.last())
   middle = branch.height_at((max(first.from, near) + min(last.to, far)) / 2)
   Knot {
+    limb: which,
     height: middle.clamp(slot.bottom * level_height, slot.top * level_height),
     radius: last.radius,
     grip: if inside.any(collar => collar.grip == :loose) { :loose } else { :tight },

@@ -16,10 +16,10 @@ fn knots_of(left: Int, bottom: Size = 0, top: Size = 20) -> List<Knot> {
 }
 
 test "one limb gives a tight knot near the pith, a loose one further out, and none beyond" {
-  expect knots_of(0) == [Knot { height: 1032, radius: 20, grip: :tight }]
-  expect knots_of(36) == [Knot { height: 1068, radius: 20, grip: :tight }]
-  expect knots_of(37) == [Knot { height: 1069, radius: 20, grip: :loose }]
-  expect knots_of(119) == [Knot { height: 1119, radius: 20, grip: :loose }]
+  expect knots_of(0) == [Knot { limb: 0, height: 1032, radius: 20, grip: :tight }]
+  expect knots_of(36) == [Knot { limb: 0, height: 1068, radius: 20, grip: :tight }]
+  expect knots_of(37) == [Knot { limb: 0, height: 1069, radius: 20, grip: :loose }]
+  expect knots_of(119) == [Knot { limb: 0, height: 1119, radius: 20, grip: :loose }]
   expect knots_of(120) == []
 }
 
@@ -45,7 +45,7 @@ test "boards get narrower toward the bark, until there's none" {
 }
 
 fn square_meter(grips: [Grip]) -> Board {
-  knots = grips.map(grip => Knot { height: 500, radius: 20, grip })
+  knots = grips.map(grip => Knot { limb: 0, height: 500, radius: 20, grip })
   Board { slot: Slot { left: 0, bottom: 0, top: 20 }, width: 500, knots }
 }
 
@@ -64,7 +64,7 @@ test "a steep, thin limb that only clips a board's corner still makes a knot in 
   var steep = Limb(limb.Bud { height: 1160, side: :right, rise: 200 })
   steep.wrap(100, 300)
   sawn = cut(Slot { left: 0, bottom: 0, top: 12 }, round_trunk, [steep]) else panic("no board")
-  expect sawn.knots == [Knot { height: 1200, radius: 10, grip: :tight }]
+  expect sawn.knots == [Knot { limb: 0, height: 1200, radius: 10, grip: :tight }]
 }
 
 test "a thick limb makes a knot in a board that only its edge gets into" {
@@ -72,7 +72,7 @@ test "a thick limb makes a knot in a board that only its edge gets into" {
   var thick = Limb(limb.Bud { height: 1000, side: :right })
   thick.wrap(1600, 300)
   sawn = cut(Slot { left: 0, bottom: 11, top: 23 }, round_trunk, [thick]) else panic("no board")
-  expect sawn.knots == [Knot { height: 1100, radius: 40, grip: :tight }]
+  expect sawn.knots == [Knot { limb: 0, height: 1100, radius: 40, grip: :tight }]
 }
 
 test "a knot isn't loose in a board that its dead wood passes over" {

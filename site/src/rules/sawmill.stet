@@ -28,6 +28,7 @@ pub fn saw(felled: Tree) -> List<Board> {
   claim every sawn in result { board.is_solid(sawn, felled.radii()) }
   claim every sawn in result { board.hides_no_knot(sawn, felled.limbs) }
   claim every sawn in result { board.has_true_knots(sawn, felled.limbs) }
+  claim every sawn in result { board.names_its_limbs(sawn, felled.limbs) }
 
   radii = felled.radii()
   lanes_each_side = (radii.max() else 0) / thickness
@@ -47,6 +48,7 @@ fn crosscut(left: Int, radii: [Size], limbs: [Limb]) -> List<Board> {
   claim every sawn in result { sawn.slot.left == left and board.is_solid(sawn, radii) }
   claim every sawn in result { board.hides_no_knot(sawn, limbs) }
   claim every sawn in result { board.has_true_knots(sawn, limbs) }
+  claim every sawn in result { board.names_its_limbs(sawn, limbs) }
 
   plan = best_lengths(left, radii, limbs)
   var boards = List<Board>(), bottom = 0

@@ -123,13 +123,17 @@ test "every board's grade follows from how its limbs stood when its wood grew" (
   limbs = List.filled_by(springs[40].limbs.size, which => slivers(springs, which))
   for sawn in saw(springs[40]) {
     Slot { left, bottom, top } = sawn.slot
-    knots = limbs
-      .map(all => all.filter(it => {
-        left <= it.x < left + 64 and it.high >= bottom * 100 and it.low < top * 100
-      }))
-      .filter(knot => not knot.is_empty())
+    inside = limbs.map(all => all.filter(it => {
+      left <= it.x < left + 64 and it.high >= bottom * 100 and it.low < top * 100
+    }))
 
+    knots = inside.filter(knot => not knot.is_empty())
     expect sawn.knots.size == knots.size
+    for which, wood in inside {
+      grips = sawn.knots.filter(knot => knot.limb == which).map(knot => knot.grip)
+      expect grips.size == min(wood.size, 1) and grips.has(:loose) == wood.any(it => it.is_loose)
+    }
+
     expect sawn.grade() == match knots.count(knot => knot.any(it => it.is_loose)) {
       0 => if knots.is_empty() { :clear } else { :sound }
       1 => :rustic

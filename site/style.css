@@ -30,7 +30,7 @@ dialog p { color: inherit; font: 16px/1.4 var(--font-heading); }
 
 .apology { inset: 45% auto auto 50%; translate: -50%; padding: 1rem 1.5rem; }
 
-.notes { top: 20px; left: 20px; width: 250px; padding: 16px 18px; display: grid; gap: 10px; }
+.notes { top: 20px; left: 20px; width: 250px; max-height: calc(100dvh - 110px); overflow: auto; padding: 16px 18px; display: grid; gap: 10px; }
 .notes > * { margin: 0; }
 .notes h1 { font: italic 17px/1.2 var(--font-heading); letter-spacing: 0; color: #8c411c; }
 .notes h2 { font: 600 34px/1 var(--font-heading); }
@@ -55,7 +55,7 @@ dialog.plan::backdrop { background: none; backdrop-filter: none; }
 .plan .entries { flex: 1; min-height: 0; margin-bottom: 6px; padding: 0; overflow: auto; }
 .plan :is(th, td) { padding: 4px 6px; }
 .plan td:last-child { color: var(--faded-ink); }
-.plan select { width: 5.5rem; }
+.plan select { width: 6rem; }
 
 .figures { display: grid; grid-template-columns: 1fr 1fr; gap: 8px; padding: 10px 0; border-block: 1px solid #33241a22; }
 .figures dt { font-size: 12px; color: var(--faded-ink); }
@@ -76,10 +76,17 @@ dialog.plan::backdrop { background: none; backdrop-filter: none; }
 .board-card header { display: flex; align-items: center; justify-content: space-between; padding-left: 9px; border-left: 7px solid var(--grade); }
 .board-card h3 { margin: 0; font: 600 17px/1.15 var(--font-heading); }
 .board-card p { font: italic 15px/1.35 var(--font-heading); }
-.knots { display: grid; gap: 4px; padding: 0; list-style: none; }
+.knots { display: grid; gap: 4px; max-height: max(100dvh - 450px, 90px); overflow: auto; padding: 0; list-style: none; }
 .knots li { margin: 0; }
+.knots button { display: block; width: 100%; padding: 4px 8px; border-radius: 6px; text-align: start; background: var(--secondary); outline-offset: -2px; }
+.knots [aria-pressed="true"] { background: #dbe5fb; box-shadow: inset 0 0 0 2px #1f5cff; }
 .knots b { font: 600 15px/1.2 var(--font-heading); }
 .knots small { display: block; font: 12px/1.25 var(--font-sans); color: var(--faded-ink); }
+
+.chosen-limb { display: grid; grid-template-columns: 1fr 6rem 28px; align-items: center; gap: 2px 4px; padding-left: 9px; border-left: 7px solid #1f5cff; }
+.chosen-limb b { font: 600 16px/1.15 var(--font-heading); white-space: nowrap; }
+.chosen-limb button { justify-self: center; }
+.chosen-limb .outlook { grid-column: 1 / -1; }
 
 .tag { position: fixed; translate: -50% 3px; padding: 1px 3px; border-radius: 2px; font: 600 11px/1.2 var(--font-heading); color: var(--ink); background: var(--grade); pointer-events: none; }
 
@@ -116,6 +123,11 @@ dialog.plan::backdrop { background: none; backdrop-filter: none; }
 .timeline input::-moz-range-track { background: none; }
 .timeline input::-moz-range-thumb { box-sizing: border-box; width: calc(100% / 35); height: 100%; border: 2px solid var(--ink); border-radius: 3px; background: none; }
 
+/* The chosen limb needs the verdict's room. */
+@media (width < 800px) or (height < 700px) {
+  .notes:has(.chosen-limb) :is(.advice, .rival) { display: none; }
+}
+
 @media (800px <= width < 1000px) {
   .open-plan span { display: none; }
 }
@@ -128,8 +140,13 @@ dialog.plan::backdrop { background: none; backdrop-filter: none; }
   /* The news takes the title's place, so that the notes don't grow over the picture. */
   .notes > :is(h1, .news) { grid-area: 1 / 1; }
   .notes:has(.news:not(:empty)) h1 { opacity: 0; }
-  .advice { font-size: 14px; }
+  .advice, .notes .news { font-size: 14px; }
   .zoom { display: none; }
+  .notes:has(.board-card) { max-height: calc(43dvh - 8px); }
+  .board-card { gap: 2px; padding: 2px 0 6px; }
+  .knots { max-height: max(43dvh - 172px, 60px); }
+  .chosen-limb { grid-template-columns: auto 1fr 6rem auto; }
+  .chosen-limb .outlook { grid-area: 1 / 2; }
   .grades { grid-template-columns: 1fr 1fr; gap: 4px 16px; padding: 5px 0; }
   .grades li { font-size: 15px; }
   .grades small { display: none; }

@@ -6,6 +6,7 @@ import shading
 import ./layout
 import ./page/controls { Controls }
 import ./page/cuts
+import ./page/inspector
 import ./page/ledger { Ledger }
 import ./page/magnifier
 import ./page/notebook { Notebook }
@@ -92,7 +93,10 @@ view Page() {
     <section class="notes paper">
       <h1>"The Plank and Its Knots"</h1>
       if session.is_felled { <Ledger/> } else { <Notebook/> }
-      if not session.is_planning { <cuts.News/> }
+      if not session.is_planning {
+        <inspector.ChosenLimb/>
+        <cuts.News/>
+      }
     </section>
     <Controls/>
     if @has_gpu == false { <p class="apology paper">"This page needs WebGPU."</p> }

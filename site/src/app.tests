@@ -108,10 +108,10 @@ test "the sawmill marks the trunk, then hangs the boards and oils them, and a cl
   expect is_tight_knot(color(tab, 578, 208))
 
   click_at(tab, 645, 400)
-  tab.point_at(css("canvas"), 540.0, 240.0)
+  tab.point_at(css("canvas"), 659.0, 240.0)
   skip_ahead(tab, 2s)
-  expect [488, 489, 490].any(x => color(tab, x, 240).b > 230)
-  expect is_bark(color(tab, 552, 85)) and is_oiled(color(tab, 520, 85))
+  expect [607, 608, 609].any(x => color(tab, x, 240).b > 230)
+  expect is_bark(color(tab, 671, 85)) and is_oiled(color(tab, 639, 85))
 }
 
 test "every board on the wall has its own grade and price on its tag, and its own knots" {

@@ -1,6 +1,7 @@
 // How the window is shared out, in the page's pixels. These sizes go with those in style.css.
 import shading { Vec2, vec2 }
 import ./picture/lens { Circle }
+import ./picture/paint { Rect }
 
 // In a window that's narrower than this, the notes run along the top instead of down the side.
 const narrow_width: F32 = 800
@@ -25,6 +26,21 @@ fn place_lens(window: Vec2) -> Circle {
   // On a phone the lens has to cover something, so it keeps clear of the limbs that get pruned.
   y = if window.x < window.y { notes_height + radius - 20 } else { window.y - radius - 190 }
   Circle { center: vec2(window.x - radius * 1.25, y), radius }
+}
+
+// A board's knots make the notes taller. What they leave is shared by a lens, at the left, and the
+// board that's seen close up.
+live close_corner = if @is_narrow { vec2(0, @window_size.y * 0.43) } else { @free_corner }
+live close_size = (@window_size - @close_corner - vec2(0, controls_height)).max(vec2(100, 100))
+
+pub live mill_glass = {
+  radius = min(@close_size.x * 0.19, @close_size.y * 0.22)
+  Circle { center: @close_corner + vec2(radius * 1.2, @close_size.y / 2), radius }
+}
+
+pub live close_view = {
+  beside = vec2(@mill_glass.radius * 2.4, 0)
+  Rect { center: @close_corner + (@close_size + beside) / 2, size: @close_size - beside }
 }
 
 pub fn resize(size: Vec2) { @window_size = size.max(vec2(1, 1)) }

@@ -3,11 +3,12 @@ import browser
 import graphics { Frame, RenderPass, Texture }
 import shading
 import ./layout
+import ./page/inspector
 import ./page/magnifier
 import ./page/showroom
 import ./picture/bough { Bough }
 import ./picture/cutting_plan
-import ./picture/lens
+import ./picture/lens { Circle }
 import ./picture/marks
 import ./picture/meadow
 import ./picture/paint { Scene }
@@ -30,21 +31,35 @@ pub fn draw(canvas: HTMLCanvasElement) {
   if pointer.hovered_limb is some(which) { subject.threaten(which) }
   subject.add_falling(session.falling)
 
-  magnified: Texture? = if session.is_felled { none } else { magnify(edit frame, scene, subject) }
+  (seen, glass): (Circle?, Circle) = if session.is_felled {
+    (inspector.under_lens(), layout.mill_glass)
+  } else {
+    (magnifier.seen, layout.lens_glass)
+  }
+
+  magnified = seen.map(part => magnify(edit frame, scene, subject, part, glass))
   frame.render_to_screen(shading.black, (edit pass) => {
     draw_tree(edit pass, scene, subject)
     if session.is_felled { draw_harvest(edit pass, scene, subject) }
-    if magnified is some(texture) {
-      lens.draw(edit pass, scene, magnifier.seen, layout.lens_glass, texture)
+    if seen is some(part) and magnified is some(texture) {
+      lens.draw(edit pass, scene, part, glass, texture)
     }
   })
 }
 
-fn magnify(edit frame: Frame, scene: Scene, subject: Portrait) -> Texture {
-  size = (layout.lens_glass.radius * 2.2 * scene.camera.pixel / scene.pixel).to_int_clamped(1, 2048)
-  camera = lens.close_up(magnifier.seen, F32(size))
+fn magnify(
+  edit frame: Frame,
+  scene: Scene,
+  subject: Portrait,
+  seen: Circle,
+  glass: Circle,
+) -> Texture {
+  size = (glass.radius * 2.2 * scene.camera.pixel / scene.pixel).to_int_clamped(1, 2048)
+  camera = lens.close_up(seen, F32(size))
+  close_up = Scene { ..scene, camera, pixel: camera.pixel }
   frame.render_to_texture(size, size, shading.transparent, (edit pass) => {
-    draw_tree(edit pass, Scene { ..scene, camera, pixel: camera.pixel }, subject)
+    draw_tree(edit pass, close_up, subject)
+    if session.is_felled { draw_harvest(edit pass, close_up, subject) }
   })
 }
 
@@ -75,8 +90,11 @@ fn draw_harvest(edit pass: RenderPass, scene: Scene, subject: Portrait) {
   cutting_plan.draw(edit pass, scene, session.boards, showroom.saw_height)
   workshop.draw_shelves(edit pass, showroom.shelving.shelves, viewpoint.indoors.powi(12))
   showroom.planks().draw(edit pass, scene, subject.rings)
-  if pointer.hovered_board is some(which) {
+  for shown in [inspector.close_board, pointer.hovered_board] {
+    which = shown else continue
     slot = cutting_plan.place_in_section(session.boards[which].slot)
     cutting_plan.highlight(edit pass, scene, [slot, showroom.shelving.places[which]])
   }
+
+  marks.draw_outlines(edit pass, scene, inspector.all_marks(scene.camera.pixel))
 }

@@ -14,6 +14,18 @@ pub fn open_with_gpu(is_motion_reduced: Bool = false) -> BrowserTab {
   tab
 }
 
+// The page only measures its window if it has a GPU. This one draws nothing.
+pub fn open_on_phone() -> BrowserTab {
+  tab = open_blank_tab()
+  tab.add_gpu()
+  tab.add_touch_screen()
+  tab.resize(390, 800)
+  tab.set_frame_rate(4)
+  tab.visit("/")
+  tab.set_gpu_drawing(false)
+  tab
+}
+
 // Drawing is slow without a real GPU, so this draws only the last frame.
 pub fn skip_ahead(tab: BrowserTab, time: Duration) {
   tab.set_gpu_drawing(false)

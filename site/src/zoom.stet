@@ -35,11 +35,11 @@ pub fn scale_by(scale: F64) {
   follow(Motion { x: middle.x, y: middle.y, scale })
 }
 
-// Fills the free part of the window with this part of the world.
+// Fills the close view with this part of the world.
 pub fn close_in_on(place: Rect, unzoomed: Camera) {
-  room = layout.free_size * unzoomed.pixel * 0.9 / place.size
+  room = layout.close_view.size * unzoomed.pixel * 0.9 / place.size
   scale = min(room.x, room.y).clamp(1.1, closest)
-  corner = layout.free_corner + layout.free_size / 2 - unzoomed.to_screen(place.center) * scale
+  corner = layout.close_view.center - unzoomed.to_screen(place.center) * scale
   @asked_for = Placement { x: corner.x, y: corner.y, scale }
 }
 

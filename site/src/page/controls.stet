@@ -8,6 +8,7 @@ import ../pointer
 import ../session
 import ../viewpoint
 import ../zoom
+import ./cuts
 import ./planner { Planner }
 import ./timeline { Timeline }
 
@@ -35,7 +36,7 @@ live mill_commands: List<shortcuts.Command<Command>> = [
 // Only the commands that apply now, so that no key acts unseen.
 live commands = (if session.is_felled { @mill_commands } else { @meadow_commands }) + [
   shortcuts.Command { id: Command.plan, label: "Open the plan", keys: "l" },
-  shortcuts.Command { id: Command.undo, label: "Undo", keys: "u" },
+  shortcuts.Command { id: Command.undo, label: "Undo", keys: cuts.undo_key },
   shortcuts.Command { id: Command.help, label: "How to play", keys: "?" },
 ]
 
@@ -156,7 +157,7 @@ view Help() {
       "Your cuts are kept in the plan, where you can move any of them. A limb with a blue ribbon awaits its cut."
     </p>
     <p>
-      "Slide the years to see the tree at any age. Scroll or pinch to look closer, and at the sawmill, tap a board. With the focus on the picture, + and - zoom, and the arrows move it."
+      "Slide the years to see the tree at any age. Scroll or pinch to look closer, and at the sawmill, tap a board and choose a knot to change its limb's cut. With the focus on the picture, + and - zoom, and the arrows move it."
     </p>
     <shortcuts.Sheet commands={@commands}/>
     <button class="primary" on.click={@shows_help = false}>"Close"</button>

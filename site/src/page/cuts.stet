@@ -1,4 +1,5 @@
 // One limb's cut: the field that changes it, what comes of it, and what the last change earned.
+import widgets/shortcuts
 import ../rules/limb { Limb }
 import ../rules/plan { Year, first_year, last_year }
 import ../session
@@ -40,12 +41,22 @@ pub view Outlook(which: Size) {
   </small>
 }
 
+pub const undo_key = "u"
+
+// The page's shortcuts don't reach into a dialog or a field, where Undo is wanted most.
+pub fn hear_undo(event: KeyEvent) {
+  if shortcuts.keys_of(event) != undo_key { return }
+  event.stop_propagation()
+  session.undo()
+}
+
 pub view YearField(which: Size) {
   chosen: Text = if session.plan.year_of(which) is some(year) { "{year}" } else { "" }
 
   <select
     aria-label="Year to cut limb {which + 1}"
     value={chosen}
+    on.keydown={hear_undo(event)}
     on.change={session.set_cut(which, if value.to_int() is some(year) { Year(year) } else { none })}
   >
     <option value="">"No cut"</option>
@@ -55,7 +66,7 @@ pub view YearField(which: Size) {
 
 fn news(gain: Int, year: Year) -> Text {
   if gain == 0 { return "No gain or loss in year {year}." }
-  "That {if gain > 0 { "gained" } else { "lost" }} £{gain.abs().with_commas()}."
+  "The last change {if gain > 0 { "gained" } else { "lost" }} £{gain.abs().with_commas()}."
 }
 
 pub view News() {

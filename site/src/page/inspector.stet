@@ -1,10 +1,13 @@
-// The board that's seen close up, and the knots in it.
+// The board that's seen close up, and the limb that has been chosen by one of its knots.
 import icons { Icon }
+import ../picture/lens { Circle }
+import ../picture/marks { Mark }
 import ../rules/board { Board }
 import ../rules/limb { Limb }
 import ../session
 import ../viewpoint
 import ../zoom
+import ./cuts
 import ./showroom
 
 var tapped: Size? = none
@@ -27,6 +30,39 @@ task back_out {
   if not zoom.can_zoom_out { @tapped = none }
 }
 
+// This outlasts the close view, so that one year after another can be tried for its cut.
+pub var chosen_limb: Size? = none
+
+task forget_limb {
+  restart on session.is_felled, session.seed
+
+  @chosen_limb = none
+}
+
+// Outlines the chosen limb in the trunk, unless a new plan has kept it from sprouting.
+pub fn mark_in_trunk(pixel: F32) -> Mark? {
+  marks.around_limb(try session.boughs.get(try @chosen_limb), pixel)
+}
+
+// Outlines the chosen limb in the trunk, and its knot on each board that has one.
+pub fn all_marks(pixel: F32) -> List<Mark> {
+  var found = List<Mark>()
+  if mark_in_trunk(pixel) is some(mark) { found.push(mark) }
+  for which, sawn in session.boards[..showroom.hanging_count] {
+    knot = sawn.knots.first_where(it => it.limb == @chosen_limb) else continue
+    found.push(marks.around_knot(knot, sawn, showroom.shelving.places[which], pixel))
+  }
+
+  found
+}
+
+// A close view leaves the trunk out of sight, so the lens shows this part of it.
+pub fn under_lens() -> Circle? {
+  if @close_board is none { return none }
+  mark = try mark_in_trunk(0)
+  Circle { center: (mark.from + mark.to) / 2, radius: (mark.to - mark.from).length() / 2 + 0.4 }
+}
+
 fn history(branch: Limb) -> Text {
   var told: Text = "Sprouted in year {branch.sprouted_in}"
   if branch.died_in is some(year) { told.add(", died in year {year}") }
@@ -47,10 +83,29 @@ pub view BoardCard(sawn: Board) {
     <ul class="knots">
       for knot in sawn.knots key knot.limb {
         <li>
-          <b>"Limb {knot.limb + 1}, {knot.grip.name}. "</b>
-          <small>{history(session.standing.limbs[knot.limb])}</small>
+          <button
+            class="plain"
+            aria-pressed={@chosen_limb == knot.limb}
+            on.click={@chosen_limb = knot.limb}
+          >
+            <b>"Limb {knot.limb + 1}, {knot.grip.name}. "</b>
+            <small>{history(session.standing.limbs[knot.limb])}</small>
+          </button>
         </li>
       }
     </ul>
+  </section>
+}
+
+pub view ChosenLimb() {
+  which = @chosen_limb else return
+
+  <section class="chosen-limb" aria-label="The chosen limb">
+    <b>"Limb {which + 1}"</b>
+    <cuts.YearField which={which}/>
+    <button class="ghost icon" aria-label="Leave this limb" on.click={@chosen_limb = none}>
+      <Icon name={icons.x}/>
+    </button>
+    <cuts.Outlook which={which}/>
   </section>
 }

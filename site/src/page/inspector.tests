@@ -3,11 +3,18 @@ import ../rules/grower { usual_plan }
 import ../rules/plan
 import ../rules/replay
 import ../rules/sawmill
-import ../visitor { heading, look_closely, open_page, tend_and_harvest }
+import ../visitor {
+  color, cut_of, heading, is_bark, is_ribbon, look_closely, news, open_on_phone, open_page,
+  open_with_gpu, set_cut, skip_ahead, tend_and_harvest,
+}
 
 with test_tabs
 
 fn card(tab: BrowserTab) -> List<Text> { tab.texts(css(".board-card :is(h3, p, li)")) }
+
+fn has_outline(tab: BrowserTab, x: Int, near_y: Int) -> Bool {
+  List.filled_by(9, k => color(tab, x, near_y + k - 4)).any(it => is_ribbon(it))
+}
 
 fn usual_harvest(at: Int = 40) -> BrowserTab {
   tab = open_page()
@@ -56,4 +63,78 @@ test "every board lists the knots that it was graded by, and only the years so f
 test "a limb that was left alone tells when it died and when it snapped" {
   expect history(replay.tree_in(40, 1, plan.Plan()).limbs[0])
     == "Sprouted in year 2, died in year 9, snapped in year 20."
+}
+
+const first_knot = ".knots li:first-child button"
+
+test "moving a knot's cut backs out to the new boards, tells the loss, and keeps the limb" {
+  tab = usual_harvest()
+  look_closely(tab, 26)
+  tab.click(css(first_knot))
+  expect cut_of(tab, 2) == "9" and tab.attribute(css(first_knot), "aria-pressed") == "true"
+  set_cut(tab, 2, "18")
+  expect heading(tab) == "£1,575 in 40 years" and news(tab) == "The last change lost £180."
+  expect card(tab) == [] and tab.is_disabled("Zoom out") and cut_of(tab, 2) == "18"
+
+  tab.click("Undo")
+  expect heading(tab) == "£1,755 in 40 years" and cut_of(tab, 2) == "9"
+  tab.click("Plan")
+  set_cut(tab, 17, "No cut")
+  expect heading(tab) == "£1,826 in 40 years" and news(tab) == "The last change gained £71."
+  tab.click("Close")
+  expect cut_of(tab, 2) == "9"
+  tab.type("Year", "30")
+  expect tab.count(css(".chosen-limb")) == 0
+}
+
+test "the keys alone can choose a knot, and try one year after another" {
+  tab = usual_harvest()
+  look_closely(tab, 26)
+  tab.focus(css("canvas"))
+  for key in ["tab", "tab", "enter", "tab"] { tab.press(key) }
+  for _ in 9..18 { tab.press("down") }
+  expect heading(tab) == "£1,575 in 40 years" and tab.is_focused("Year to cut limb 2")
+  for _ in 9..18 { tab.press("u") }
+  expect heading(tab) == "£1,755 in 40 years"
+}
+
+test "a chosen knot is ringed on its board, and its limb in the trunk and under the lens" {
+  set_time_limit(8m)
+  tab = open_with_gpu()
+  tab.set_gpu_drawing(false)
+  tend_and_harvest(tab)
+  wait(15s)
+  look_closely(tab, 26)
+  skip_ahead(tab, 2s)
+  expect not has_outline(tab, 653, 161) and not has_outline(tab, 399, 226)
+  tab.set_gpu_drawing(false)
+  tab.click(css(first_knot))
+  skip_ahead(tab, 500ms)
+  expect has_outline(tab, 653, 161) and has_outline(tab, 399, 226) and is_bark(color(tab, 653, 181))
+  tab.set_gpu_drawing(false)
+  tab.click("Back to the wall")
+  skip_ahead(tab, 2s)
+  expect has_outline(tab, 356, 418) and not has_outline(tab, 375, 350)
+}
+
+test "on a phone, a finger can go from a board to its last knot, with the worth in sight" {
+  set_time_limit(8m)
+  tab = open_on_phone()
+  tend_and_harvest(tab)
+  wait(15s)
+  tag = tab.bounding_box(css(".tag.grade-crate", text: "£13"))
+  tab.finger_down(css("canvas"), tag.x + tag.width / 2.0, tag.y - 30.0)
+  tab.finger_up()
+  wait(2s)
+  expect card(tab)[0] == "Crate board, £13" and tab.count(css(".knots li")) == 6
+  tab.tap(css(".knots li:last-child button"))
+  notes = tab.bounding_box(css(".notes"))
+  for part in [".notes h2", ".chosen-limb"] {
+    box = tab.bounding_box(css(part))
+    expect notes.y < box.y and box.y + box.height < notes.y + notes.height < 345.0
+  }
+
+  tab.type(css(".chosen-limb select"), "30")
+  notes_after = tab.bounding_box(css(".notes"))
+  expect notes_after.y + notes_after.height < 190.0 and news(tab).starts_with("The last change")
 }

@@ -3,7 +3,6 @@ import fields
 import icons { Icon }
 import extra/data_table { Query }
 import widgets/dialog
-import widgets/shortcuts
 import ../layout
 import ../rules/forester
 import ../session
@@ -26,11 +25,6 @@ live columns = [
   data_table.column("his", "Forester", has_data: false),
 ]
 
-// A key never leaves a dialog, so the sheet has to hear this one itself.
-fn press(event: KeyEvent) {
-  if shortcuts.keys_of(event) == "u" { session.undo() }
-}
-
 pub view Planner() {
   // No tree has this many limbs, so they're all on one page.
   live table = data_table.table(@entries, it => "{it.which}", @columns, Query { page_size: 100 })
@@ -40,7 +34,7 @@ pub view Planner() {
     class="plan"
     aria-label="The plan"
     on.close={session.close_plan()}
-    on.keydown={press(event)}
+    on.keydown={cuts.hear_undo(event)}
   >
     <header>
       <h2 tabindex="-1" autofocus>

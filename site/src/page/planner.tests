@@ -1,5 +1,7 @@
-import test_tabs { BrowserTab, css, open_blank_tab, wait }
-import ../visitor { caption, cut_of, figures, heading, news, open_page, set_cut, tend_and_harvest }
+import test_tabs { BrowserTab, css, wait }
+import ../visitor {
+  caption, cut_of, figures, heading, news, open_on_phone, open_page, set_cut, tend_and_harvest,
+}
 
 with test_tabs
 
@@ -75,9 +77,9 @@ test "a cut in the year that its limb snaps is too late, and is shown so beforeh
   tab = open_page()
   open_plan_in(tab, 40)
   set_cut(tab, 1, "19")
-  expect worth(tab) == "£998" and news(tab) == "That gained £50."
+  expect worth(tab) == "£998" and news(tab) == "The last change gained £50."
   set_cut(tab, 1, "20")
-  expect worth(tab) == "£948" and news(tab) == "That lost £50."
+  expect worth(tab) == "£948" and news(tab) == "The last change lost £50."
   expect outlook(tab, 1) == "Too late: it snapped in year 20." and cut_of(tab, 1) == "20"
   open_plan_in(tab, 12)
   expect outlook(tab, 1) == "Too late: it snaps in year 20." and news(tab) == ""
@@ -89,7 +91,7 @@ test "a change at the sawmill hangs the new boards at once, even during the fell
   wait(3s)
   tab.click("Plan")
   set_cut(tab, 17, "No cut")
-  expect heading(tab) == "£1,826 in 40 years" and news(tab) == "That gained £71."
+  expect heading(tab) == "£1,826 in 40 years" and news(tab) == "The last change gained £71."
   expect tab.texts(css(".tag")).sum(tag => tag.strip_prefix("£")?.to_int() else 0) == 1826
 }
 
@@ -104,7 +106,7 @@ test "the forester's years are beside mine, and his whole plan can be taken in o
 
   for _ in 0..2 { tab.click("Take the forester's plan") }
   expect List.filled_by(13 + uncut, k => cut_of(tab, k + 1)) == his + List.filled(uncut, Text(""))
-  expect heading(tab) == "£336 in 22 years" and news(tab) == "That lost £54."
+  expect heading(tab) == "£336 in 22 years" and news(tab) == "The last change lost £54."
   expect tab.texts(css(".rival")) == ["The old forester gets £336 for it."]
 
   tab.click("Close")
@@ -142,13 +144,7 @@ test "the keys alone can set a cut and take it back, and the meadow's keys wait 
 
 test "on a phone, the bar has two rows, and the plan leaves the tree's worth in sight" {
   set_time_limit(8m)
-  tab = open_blank_tab()
-  tab.add_gpu()
-  tab.add_touch_screen()
-  tab.resize(390, 800)
-  tab.set_frame_rate(4)
-  tab.visit("/")
-  tab.set_gpu_drawing(false)
+  tab = open_on_phone()
   tab.type("Year", "40")
   wait(500ms)
   expect tab.bounding_box(css(".controls")).y > 680.0

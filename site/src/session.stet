@@ -1,5 +1,6 @@
 // The tree that's being tended, and its calendar.
 import shading
+import storage
 import ./picture/bough { Bough }
 import ./picture/portrait
 import ./picture/season
@@ -9,6 +10,7 @@ import ./rules/sawmill
 import ./rules/tending { Game, Tending }
 import ./rules/tree { Tree }
 
+const first_seed = 1
 const first_phase: F32 = 0.3
 const seconds_a_year: F32 = 6
 const hurried_seconds_a_year: F32 = 1
@@ -16,7 +18,19 @@ const hurried_seconds_a_year: F32 = 1
 // By this many seconds after a felling, every board has been hung and oiled.
 const long_after: F32 = 60
 
-var tended: Tending = Tending(Game(1))
+// A browser that can't save plays as any other does, so it gets no notice.
+live saved = storage.slot("game", Game(first_seed), shows_notice: false)
+
+// The game that was left at the last visit. It waits in its summer, as after a slide.
+var restored: Game? = if @saved.found is some(it) and it.has_only_real_limbs() { it } else { none }
+
+task save {
+  restart on @game
+
+  @saved.set(@game)
+}
+
+var tended: Tending = Tending(@restored else Game(first_seed))
 pub live game = @tended.game
 pub live standing = @game.tree()
 pub live seed = @game.seed
@@ -37,14 +51,14 @@ pub live worth = sawmill.value(@boards)
 pub var gain: Int? = none
 
 // This is 0 while the tree stands.
-pub var seconds_since_felling: F32 = 0
+pub var seconds_since_felling: F32 = if @is_felled { long_after } else { 0 }
 
 // The same tree in the same weather, as it would be if it had been left alone.
 pub live wild = Tree.wild(@seed, @year)
 pub live wild_worth = sawmill.value(sawmill.saw(@wild))
 
 // The rules grow a whole year at once, as it begins. This is how much of it the picture has shown.
-pub var phase = first_phase
+pub var phase: F32 = if @restored is none { first_phase } else { season.midsummer }
 
 pub live to_come = season.growth_to_come(@phase)
 
@@ -63,7 +77,7 @@ pub fn awaits_cut(which: Size) -> Bool {
 pub var falling: List<Bough> = []
 
 pub var last_touched: Size = 0
-pub var is_paused = false
+pub var is_paused: Bool = @restored is not none
 pub var is_hurrying = false
 
 // The years stand still while the plan is open.

@@ -12,7 +12,7 @@ import ./zoom
 pub var room: F32 = room_needed()
 
 // This goes from 0 in the meadow to 1 in the sawmill.
-var journey: F32 = 0
+var journey: F32 = if session.is_felled { 1 } else { 0 }
 pub live indoors = shading.smoothstep(0, 1, @journey)
 
 fn room_needed() -> F32 {

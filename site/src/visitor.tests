@@ -66,6 +66,15 @@ pub fn open_page() -> BrowserTab {
   tab
 }
 
+// Opens the page with this text as its saved game.
+pub fn open_saved(text: Str) -> BrowserTab {
+  tab = open_blank_tab()
+  tab.set_frame_rate(4)
+  tab.store(:local, "game", text)
+  tab.visit("/")
+  tab
+}
+
 pub fn heading(tab: BrowserTab) -> Text { tab.texts(css(".notes h2")).join("") }
 
 pub fn figures(tab: BrowserTab) -> List<Text> { tab.texts(css(".figures dd")) }

@@ -1,11 +1,13 @@
+import json
 import test_tabs { BrowserTab, css, wait }
 import ../rules/grower { usual_plan }
 import ../rules/plan
 import ../rules/replay
 import ../rules/sawmill
+import ../rules/tending { Game }
 import ../visitor {
   color, cut_of, heading, is_bark, is_ribbon, look_closely, news, open_on_phone, open_page,
-  open_with_gpu, set_cut, skip_ahead, tend_and_harvest,
+  open_saved, open_with_gpu, set_cut, skip_ahead, tend_and_harvest,
 }
 
 with test_tabs
@@ -137,4 +139,20 @@ test "on a phone, a finger can go from a board to its last knot, with the worth 
   tab.type(css(".chosen-limb select"), "30")
   notes_after = tab.bounding_box(css(".notes"))
   expect notes_after.y + notes_after.height < 190.0 and news(tab).starts_with("The last change")
+}
+
+test "a limb stays chosen under a plan that keeps it from sprouting" {
+  var stripped = Game { ..Game(1), year: 40, is_felled: true }
+  for which in 0..29 { stripped.plan.set(which, 6) }
+  tab = open_saved(json.encode(stripped))
+  for label in ["Plan", "Take the forester's plan", "Close"] { tab.click(label) }
+  while tab.count(css(".knots b", text: "Limb 23, tight.")) == 0 {
+    if card(tab) != [] { tab.press("s") }
+    look_closely(tab, 1)
+  }
+
+  tab.click(css(".knots button", showing: "Limb 23,"))
+  tab.click("Undo")
+  wait(1s)
+  expect cut_of(tab, 23) == "6" and tab.texts(css(".outlook")) == ["Waits, but never sprouts."]
 }

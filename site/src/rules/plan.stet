@@ -1,5 +1,6 @@
 // The pruning plan, which gives each limb one year or no cut. A limb is known here by its place in
 // the tree's list, which starts at 0.
+import json { Json }
 
 pub const first_year = 6
 pub const last_year = 40
@@ -7,6 +8,7 @@ pub const last_year = 40
 pub type Year = Size where first_year <= it <= last_year
 
 pub type Plan { pub readonly cuts: Map<Size, Year> }
+pub Plan is Json
 
 pub fn Plan.new() -> Plan {
   claim every which: Size { result.year_of(which) is none }

@@ -1,16 +1,24 @@
 // A game in progress, and the moves that a player can make in it.
+import json { Json }
 import ./plan { Plan, Year, first_year, last_year }
 import ./replay
 import ./tree { Tree }
 
 // The player is at the sawmill if the tree `is_felled`, and otherwise in the meadow.
 pub data Game { seed: u32, plan: Plan, year: Year, is_felled: Bool }
+pub Game is Json
 
 pub fn Game.new(seed: u32) -> Game {
   Game { seed, plan: Plan(), year: first_year, is_felled: false }
 }
 
 pub fn Game.tree(self) -> Tree { replay.tree_in(@year, @seed, @plan) }
+
+// A saved game that fails this is damaged.
+pub fn Game.has_only_real_limbs(self) -> Bool {
+  bud_count = Tree(@seed).buds.size
+  @plan.cuts.all((which, _) => which < bud_count)
+}
 
 // What Undo would bring back.
 pub type Step = replanned(Plan) | replanted(Game)

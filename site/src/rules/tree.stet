@@ -19,7 +19,7 @@ pub data Ring { leaves: Size, height: Size, radii: List<Size> }
 // `trunk` has the wood in each level. It runs from the ground up, as `buds` and `limbs` do.
 pub type Tree {
   pub readonly seed: u32,
-  buds: List<Bud>,
+  pub readonly buds: List<Bud>,
   pub readonly height: Size = 0,
   trunk: List<Size>,
   pub readonly limbs: List<Limb> = [],

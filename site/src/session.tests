@@ -1,0 +1,91 @@
+import test_tabs { BrowserTab, css, open_blank_tab, open_tab, wait }
+import ./visitor { cut_of, figures, heading, open_page, open_saved, tend_and_harvest }
+
+with test_tabs
+
+test "a reload brings back the harvest that Undo brought back, with the cuts of later years" {
+  tab = open_page()
+  tend_and_harvest(tab, at: 22)
+  wait(3s)
+  tab.click("New tree")
+  tab.click("Undo")
+  tab.reload()
+  expect heading(tab) == "£390 in 22 years" and tab.is_disabled("Undo")
+  expect tab.texts(css(".tag")).sum(tag => tag.strip_prefix("£")?.to_int() else 0) == 390
+  tab.click("Plan")
+  for limb in 1..=17 { expect cut_of(tab, limb) == "{limb + 7}" }
+  tab.click("Close")
+  tab.type("Year", "40")
+  expect figures(tab)[2] == "£1,755"
+}
+
+test "a reload in the meadow brings back a new tree in the year that it had reached, paused" {
+  tab = open_page()
+  tab.press("h")
+  wait(3s)
+  tab.click("New tree")
+  tab.press("x")
+  wait(12s)
+  left = figures(tab)
+  tab.reload()
+  wait(12s)
+  expect heading(tab) == "Year 8 of 40" and figures(tab) == left
+  tab.click("Go on")
+  wait(6s)
+  expect heading(tab) == "Year 9 of 40"
+}
+
+// This is how games have been saved, so it has to go on opening.
+const sound_game = `{"seed":1,"plan":{"cuts":[[0,19]]},"year":40,"is_felled":true}`
+
+test "a saved game opens" { expect heading(open_saved(sound_game)) == "£998 in 40 years" }
+
+// `unused` names a browser that hasn't seen the page.
+fn plays_as_a_first_visit(tab: BrowserTab, unused: Str) {
+  newcomer = open_tab("/", browser: unused)
+  expect tab.screen() == newcomer.screen()
+  newcomer.close()
+  expect heading(tab) == "Year 6 of 40" and tab.count(css(".timeline .cut")) == 0
+  tab.press("x")
+  wait(6s)
+  expect heading(tab) == "Year 7 of 40" and tab.count(css(".timeline .cut")) == 1
+}
+
+test "a damaged game opens as on a first visit" {
+  (sound, damaged) = each(
+    (sound_game, "nonsense"),
+    (sound_game, ""),
+    (sound_game, "null"),
+    (sound_game, `{}`),
+    (`"year":40`, `"year":900`),
+    (`"year":40`, `"year":5`),
+    (`"seed":1`, `"seed":-1`),
+    ("[0,19]", "[0,41]"),
+    ("[0,19]", "[-1,19]"),
+    ("[0,19]", "[50,19]"),
+    (`"cuts":[[0,19]]`, ""),
+    ("true}", "tr"),
+  )
+
+  plays_as_a_first_visit(open_saved(sound_game.replace(sound, damaged)), "another")
+}
+
+test "a browser that can't save plays normally, and starts afresh each time" {
+  tab = open_blank_tab()
+  tab.set_frame_rate(4)
+  tab.set_storage_full(true)
+  for unused in ["another", "a third"] {
+    tab.visit("/")
+    plays_as_a_first_visit(tab, unused)
+  }
+}
+
+test "two tabs keep their own games, and the one that changed last is saved" {
+  (first, second) = (open_page(), open_page())
+  first.type("Year", "20")
+  second.type("Year", "30")
+  first.press("x")
+  expect heading(second) == "Year 30 of 40" and second.count(css(".timeline .cut")) == 0
+  second.reload()
+  expect heading(second) == "Year 20 of 40" and second.count(css(".timeline .cut")) == 1
+}

@@ -45,7 +45,7 @@ dialog p { color: inherit; font: 16px/1.4 var(--font-heading); }
 .outlook { display: block; font: 12px/1.25 var(--font-sans); color: var(--faded-ink); }
 .outlook.too-late { font-weight: 600; color: #a5301c; }
 
-dialog.plan { --background: var(--paper); --secondary: #eee1c6; --accent: #e6d5b4; display: flex; flex-direction: column; gap: 4px; width: 350px; padding: 12px 14px; }
+dialog.plan { --secondary: #eee1c6; --accent: #e6d5b4; display: flex; flex-direction: column; gap: 4px; width: 350px; padding: 12px 14px; }
 dialog.plan::backdrop { background: none; backdrop-filter: none; }
 .plan > * { flex: none; margin: 0; }
 .plan header, .plan footer { display: flex; flex-direction: row; align-items: center; justify-content: space-between; gap: 8px; }
@@ -53,6 +53,7 @@ dialog.plan::backdrop { background: none; backdrop-filter: none; }
 .plan h2 small { font-size: 15px; font-weight: 400; color: var(--faded-ink); }
 .plan .news { min-height: 1.3em; }
 .plan .entries { flex: 1; min-height: 0; margin-bottom: 6px; padding: 0; overflow: auto; }
+.plan .entries, .plan :is(th, td) { background: var(--paper); }
 .plan :is(th, td) { padding: 4px 6px; }
 .plan td:last-child { color: var(--faded-ink); }
 .plan select { width: 6rem; }
@@ -88,7 +89,7 @@ dialog.plan::backdrop { background: none; backdrop-filter: none; }
 .chosen-limb button { justify-self: center; }
 .chosen-limb .outlook { grid-column: 1 / -1; }
 
-.tag { position: fixed; translate: -50% 3px; padding: 1px 3px; border-radius: 2px; font: 600 11px/1.2 var(--font-heading); color: var(--ink); background: var(--grade); pointer-events: none; }
+.tag { position: fixed; translate: -50% 3px; padding: 1px 0; text-align: center; white-space: nowrap; border-radius: 2px; font: 600 11px/1.2 var(--font-heading); color: var(--ink); background: var(--grade); pointer-events: none; }
 
 .caption { translate: -50%; width: min(250px, 25vw); padding: 7px 10px; text-align: center; font: 14px/1.3 var(--font-heading); touch-action: none; }
 .caption strong { display: block; }

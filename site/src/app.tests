@@ -105,7 +105,7 @@ test "the sawmill marks the trunk, then hangs the boards and oils them, and a cl
   expect is_wood(color(tab, 474, 140)) and not is_oiled(color(tab, 474, 140))
   skip_ahead(tab, 9s)
   expect is_oiled(color(tab, 474, 140)) and is_oiled(color(tab, 745, 445))
-  expect is_tight_knot(color(tab, 578, 208))
+  expect is_tight_knot(color(tab, 574, 208))
 
   click_at(tab, 645, 400)
   tab.point_at(css("canvas"), 659.0, 240.0)
@@ -160,8 +160,8 @@ test "on a phone, the caption and the price tags keep clear of the notes and the
   expect notes.y + notes.height < label.y < 400.0 and label.x + label.width <= 390.0
   tend_and_harvest(tab)
   wait(15s)
-  cheapest = tab.bounding_box(css(".tag", text: "£6"))
-  expect cheapest.y + cheapest.height < tab.bounding_box(css(".controls")).y
+  bar = tab.bounding_box(css(".controls"))
+  expect tab.bounding_boxes(css(".tag")).all(tag => tag.y + tag.height < bar.y)
 }
 
 test "it stays summer for someone who prefers less motion" {

@@ -58,7 +58,10 @@ fn board_at(on_screen: Vec2) -> Size? {
   at = viewpoint.current().to_world(on_screen)
   for which in 0..showroom.hanging_count {
     slot = cutting_plan.place_in_section(session.boards[which].slot)
-    place = showroom.shelving.places[which]
+
+    // A narrow board is easier to hit if it takes in all the width that its tag has.
+    var place = copy showroom.shelving.places[which]
+    place.size.x = showroom.shelving.tag_rooms[which].size.x - rack.gap * 2
     if slot.depth_at(at) >= 0 or place.depth_at(at) >= -rack.gap { return which }
   }
 

@@ -39,7 +39,7 @@ fn in_meadow() -> Camera {
 live trunk_room = meters(session.standing.radii()[0]) * widening + 0.35
 
 // The trunk stands at the left of the free part of the window.
-live in_sawmill = {
+pub live in_sawmill = {
   height = max(meters(session.standing.height), 4) + 0.3
   pixel = max(height / layout.free_size.y, @trunk_room * 6 / layout.free_size.x)
   origin = vec2(layout.free_corner.x + @trunk_room / pixel, layout.controls_height)

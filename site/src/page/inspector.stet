@@ -56,9 +56,11 @@ pub fn all_marks(pixel: F32) -> List<Mark> {
   found
 }
 
-// A close view leaves the trunk out of sight, so the lens shows this part of it.
+// A close view leaves the trunk out of sight, so a lens shows the chosen limb in it.
+pub live shows_lens = @close_board is not none and @chosen_limb is not none
+
 pub fn under_lens() -> Circle? {
-  if @close_board is none { return none }
+  if not @shows_lens { return none }
   mark = try mark_in_trunk(0)
   Circle { center: (mark.from + mark.to) / 2, radius: (mark.to - mark.from).length() / 2 + 0.4 }
 }

@@ -1,23 +1,35 @@
 // The harvest's timetable, where its boards hang, and their price tags.
 import shading { vec2 }
+import ../layout
 import ../picture/plank { Planks }
 import ../picture/rack
 import ../picture/rings { meters }
+import ../rules/board { Board }
 import ../session
 import ../viewpoint
+import ./inspector
 
 // These are in seconds since the tree was felled.
 const sawing_starts: F32 = 2
 const sawing_ends: F32 = 4.5
 const between_boards: F32 = 0.16
 
-// A price tag needs a board that's this many pixels wide.
-const narrowest_tag: F32 = 17
+// These are in pixels. A tag's height includes the space above and below it, and goes with
+// style.css.
+const tag_height: F32 = 22
+const between_tags: F32 = 2
+
+fn tag_width(sawn: Board) -> F32 { 10 + 6.5 * F32("{sawn.price()}".size) }
 
 live seconds = session.seconds_since_felling
 live sizes = session.boards.map(it => vec2(meters(it.width), meters(it.slot.length())))
 
-pub live shelving = rack.arrange(@sizes, viewpoint.free_wall)
+live tags = rack.Tags {
+  widths: session.boards.map(it => (tag_width(it) + between_tags) * viewpoint.in_sawmill.pixel),
+  height: tag_height * viewpoint.in_sawmill.pixel,
+}
+
+pub live shelving = rack.arrange(@sizes, @tags, viewpoint.free_wall)
 
 pub live saw_height =
   meters(session.standing.height) * (sawing_ends - @seconds) / (sawing_ends - sawing_starts)
@@ -38,13 +50,22 @@ pub fn planks() -> Planks {
 }
 
 pub view PriceTags() {
-  camera = viewpoint.current()
+  // On its way here, the camera may be too far off for the tags to fit between the rows.
+  if viewpoint.indoors < 1 { return }
+
+  (camera, glass) = (viewpoint.current(), layout.mill_glass)
 
   for which, sawn in session.boards[..@hanging_count] key which {
-    place = @shelving.places[which]
-    if place.size.x < narrowest_tag * camera.pixel { continue }
+    (place, width) = (@shelving.places[which], tag_width(sawn))
+    if @shelving.tag_rooms[which].size.x < (width + between_tags / 2) * camera.pixel { continue }
     at = camera.to_screen(vec2(place.center.x, place.bottom()))
-    <span class="tag grade-{sawn.grade().name}" style.left="{at.x}px" style.top="{at.y}px">
+    if inspector.shows_lens and (at - glass.center).length() < glass.radius + width { continue }
+    <span
+      class="tag grade-{sawn.grade().name}"
+      style.left="{at.x}px"
+      style.top="{at.y}px"
+      style.width="{width}px"
+    >
       "£{sawn.price()}"
     </span>
   }

@@ -159,6 +159,18 @@ pub proof fn pruning_pays(board: Board, limbs: [Limb]) {
   claim if every branch in limbs { branch.life is :living or stays_clear_of(branch, board.slot) } {
     board.grade() is :clear | :sound
   }
+
+  prove every branch in limbs {
+    branch.life is not :living or not enters_loose(branch, board.slot)
+  }
+
+  prove every branch in limbs {
+    not stays_clear_of(branch, board.slot) or not enters(branch, board.slot)
+  }
+
+  prove every branch in limbs {
+    enters(branch, board.slot) or not enters_loose(branch, board.slot)
+  }
 }
 
 // The widest board that a trunk yields from this slot, unless that's too narrow to sell.

@@ -13,17 +13,133 @@ pub spec fn is_as_planned(branch: Limb, cut: Year?, year: Int) -> Bool {
   branch.pruned_in == max(asked, branch.sprouted_in)
 }
 
+// Whether the tree's limbs are all as planned, and none has a date that's still to come.
+spec fn follows(grown: Tree, plan: Plan) -> Bool {
+  every which, branch in grown.limbs {
+    is_as_planned(branch, plan.year_of(which), grown.age())
+      and branch.sprouted_in <= grown.age()
+      and (branch.snapped_in else 0) <= grown.age()
+  }
+}
+
 pub fn tree_in(year: Size, seed: u32, plan: Plan) -> Tree {
   claim result.seed == seed and result.age() == year
   claim every which, branch in result.limbs { is_as_planned(branch, plan.year_of(which), year) }
+  claim year_by_year(year, seed, plan) == result
 
   var grown = Tree(seed)
-  for _ in 0..year {
-    grown.grow()
-    for which in 0..grown.limbs.size {
-      if plan.is_due(which, grown.age()) { _ = grown.prune(which) }
-    }
+  for age in 0..year {
+    invariant grown.seed == seed and grown.age() == age and follows(grown, plan)
+    invariant year_by_year(age, seed, plan) == grown
+
+    grown = a_year_on(grown, plan)
   }
 
   grown
+}
+
+// Whether `after` is the same tree a year later, with all of its rings and its cuts.
+spec fn goes_on_from(before: Tree, after: Tree) -> Bool {
+  ring = after.rings.last() else return false
+  after.rings == before.rings + [ring]
+    and after.limbs.size >= before.limbs.size
+    and every which, branch in before.limbs {
+      branch.pruned_in is none or after.limbs[which].pruned_in == branch.pruned_in
+    }
+}
+
+fn a_year_on(take grown: Tree, plan: Plan) -> Tree {
+  claim result.seed == (old grown).seed and result.age() == (old grown).age() + 1
+  claim goes_on_from(old grown, result)
+  claim if follows(old grown, plan) { follows(result, plan) }
+
+  grown.grow()
+  with_cuts(grown, due_in(grown, plan))
+}
+
+// For each limb, whether its cut is due.
+fn due_in(grown: Tree, plan: Plan) -> List<Bool> {
+  List.filled_by(grown.limbs.size, which => plan.is_due(which, grown.age()))
+}
+
+spec fn is_cut(before: Limb, after: Limb, is_due: Bool, year: Int) -> Bool {
+  if not is_due or before.life is :stub(_) { return after == before }
+  after.pruned_in == year and limb.has_same_dates(before, after)
+}
+
+fn with_cuts(uncut: Tree, due: [Bool]) -> Tree {
+  require due.size == uncut.limbs.size
+  claim result.seed == uncut.seed and result.rings == uncut.rings and result.limbs.size == due.size
+  claim every which, before in uncut.limbs {
+    is_cut(before, result.limbs[which], due[which], uncut.age())
+  }
+
+  var grown = copy uncut
+  for which, is_due in due {
+    invariant grown.seed == uncut.seed and grown.rings == uncut.rings
+    invariant grown.limbs.size == due.size
+    invariant every at, before in uncut.limbs {
+      is_cut(before, grown.limbs[at], at < which and due[at], uncut.age())
+    }
+
+    if is_due { _ = grown.prune(which) }
+  }
+
+  grown
+}
+
+// The replay as a recursion, for the lemmas below. To a proof, it's none if a call never returns.
+spec fn year_by_year(year: Size, seed: u32, plan: Plan) -> Tree? {
+  claim if result is some(grown) { grown.age() == year }
+
+  if year == 0 { seedling(seed) } else { next(try year_by_year(year - 1, seed, plan), plan) }
+}
+
+fn seedling(seed: u32) -> Tree? { Tree(seed) }
+
+fn next(grown: Tree, plan: Plan) -> Tree? { a_year_on(grown, plan) }
+
+pub proof fn the_same_tree_goes_on(year: Year, seed: u32, plan: Plan) {
+  claim if tree_in(year, seed, plan) returns before
+      and tree_in(year + 1, seed, plan) returns after {
+    goes_on_from(before, after)
+  }
+}
+
+// Setting, moving or removing one limb's cut alters no ring up to the earlier of its two years.
+pub proof fn earlier_rings_stay(year: Size, seed: u32, before: Plan, after: Plan, which: Size) {
+  require every other: Size {
+    other == which or after.year_of(other) == before.year_of(other)
+  }
+
+  spec earlier = min(before.year_of(which) else year, after.year_of(which) else year)
+  claim if tree_in(year, seed, before) returns was and tree_in(year, seed, after) returns now {
+    every at in 0..min(earlier, year) { now.rings[at] == was.rings[at] }
+  }
+
+  grow_alike(year, seed, before, after, earlier)
+}
+
+// Two plans that agree until some year give the same tree before it, and the same ring in it.
+proof fn grow_alike(year: Size, seed: u32, a: Plan, b: Plan, until: Int) {
+  require every which: Size {
+    every age in 0..until { a.is_due(which, age) == b.is_due(which, age) }
+  }
+
+  claim if year_by_year(year, seed, a) is some(x) and year_by_year(year, seed, b) is some(y) {
+    (year >= until or x == y) and every at in 0..min(until, year) { x.rings[at] == y.rings[at] }
+  }
+
+  if year > 0 {
+    grow_alike(year - 1, seed, a, b, until)
+    if year_by_year(year - 1, seed, a) is some(grown) { step_alike(grown, a, b) }
+  }
+}
+
+// A year's ring is laid before its cuts are made, and only the cuts that are due matter.
+proof fn step_alike(grown: Tree, a: Plan, b: Plan) {
+  claim if next(grown, a) is some(x) and next(grown, b) is some(y) {
+    x.rings == y.rings
+      and if every which: Size { a.is_due(which, x.age()) == b.is_due(which, x.age()) } { x == y }
+  }
 }

@@ -76,6 +76,8 @@ fn wood_of(branch: Limb) -> Int { branch.wood }
 fn leaves_on(limbs: [Limb]) -> Int { leader_leaves + limbs.sum(branch => branch.leaves) }
 
 pub fn Tree.new(seed: u32) -> Tree {
+  claim result.seed == seed and result.rings.is_empty() and result.limbs.is_empty()
+
   Tree { seed, buds: fortune.buds(seed, greatest_height), trunk: List.filled(level_count, 0) }
 }
 
@@ -114,6 +116,8 @@ fn bark_around(branch: Limb, radii: [Size]) -> Size {
 
   var reach = branch.buried()
   while radii.get(branch.height_at(reach) / level_height) is some(radius) and reach < radius {
+    decreases (1 << 56) - reach
+
     reach += 1
   }
 
@@ -175,6 +179,10 @@ pub fn Tree.grow(edit self) {
   @height += shoot_length(@height, @leaves())
   open_buds(edit @limbs, @buds, @height, year)
   leaf_out(edit @limbs, @height, year, fortune.weather(@seed, year))
+  prove every at in old @limbs.size..@limbs.size {
+    @limbs[at].sprouted_in == year and @limbs[at].snapped_in is none
+  }
+
   leaves = leaves_on(@limbs)
   portions = shares.split(leaves * wood_per_leaf, appetites(@limbs, @height))
   prove every at, branch in @limbs { branch.life is :living or portions[level_count + at] == 0 }
@@ -190,6 +198,8 @@ pub fn Tree.grow(edit self) {
   prove every at in 0..old @limbs.size { is_covered(@limbs[at], radii) }
 
   // A new limb is below the tip, so there's wood around it.
+  prove every at in old @limbs.size..@limbs.size { @limbs[at].bud.height < @height }
+  prove every level in 0..level_count { level * level_height >= @height or @trunk[level] > 0 }
   prove every at in old @limbs.size..@limbs.size {
     @trunk[@limbs[at].bud.height / level_height] > 0
   }

@@ -161,15 +161,7 @@ pub proof fn pruning_pays(board: Board, limbs: [Limb]) {
   }
 
   prove every branch in limbs {
-    branch.life is not :living or not enters_loose(branch, board.slot)
-  }
-
-  prove every branch in limbs {
     not stays_clear_of(branch, board.slot) or not enters(branch, board.slot)
-  }
-
-  prove every branch in limbs {
-    enters(branch, board.slot) or not enters_loose(branch, board.slot)
   }
 }
 

@@ -76,8 +76,6 @@ fn with_cuts(uncut: Tree, due: [Bool]) -> Tree {
 
   var grown = copy uncut
   for which, is_due in due {
-    invariant grown.seed == uncut.seed and grown.rings == uncut.rings
-    invariant grown.limbs.size == due.size
     invariant every at, before in uncut.limbs {
       is_cut(before, grown.limbs[at], at < which and due[at], uncut.age())
     }

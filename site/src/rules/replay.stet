@@ -54,7 +54,8 @@ fn a_year_on(take grown: Tree, plan: Plan) -> Tree {
   claim if follows(old grown, plan) { follows(result, plan) }
 
   grown.grow()
-  with_cuts(grown, due_in(grown, plan))
+  make_cuts(edit grown, due_in(grown, plan))
+  grown
 }
 
 // For each limb, whether its cut is due.
@@ -67,23 +68,21 @@ spec fn is_cut(before: Limb, after: Limb, is_due: Bool, year: Int) -> Bool {
   after.pruned_in == year and limb.has_same_dates(before, after)
 }
 
-fn with_cuts(uncut: Tree, due: [Bool]) -> Tree {
-  require due.size == uncut.limbs.size
-  claim result.seed == uncut.seed and result.rings == uncut.rings and result.limbs.size == due.size
-  claim every which, before in uncut.limbs {
-    is_cut(before, result.limbs[which], due[which], uncut.age())
+fn make_cuts(edit grown: Tree, due: [Bool]) {
+  require due.size == grown.limbs.size
+  claim grown.seed == old grown.seed and grown.rings == old grown.rings
+  claim grown.limbs.size == due.size
+  claim every which, before in old grown.limbs {
+    is_cut(before, grown.limbs[which], due[which], grown.age())
   }
 
-  var grown = copy uncut
   for which, is_due in due {
-    invariant every at, before in uncut.limbs {
-      is_cut(before, grown.limbs[at], at < which and due[at], uncut.age())
+    invariant every at, before in old grown.limbs {
+      is_cut(before, grown.limbs[at], at < which and due[at], grown.age())
     }
 
     if is_due { _ = grown.prune(which) }
   }
-
-  grown
 }
 
 // The replay as a recursion, for the lemmas below. To a proof, it's none if a call never returns.

@@ -3,7 +3,7 @@ import ../rules/grower { Grower }
 test "the notes don't say that a limb will soon die when it outlives the game" {
   var tended = Tree.wild(1, 35)
   for which in 0..19 { _ = tended.prune(which) }
-  said = advice(tended, Tree.wild(1, 35))
+  said = advice(tended, Tree.wild(1, 35), Plan())
   while tended.age() < 40 { tended.grow() }
   expect tended.limbs[19..].all(branch => branch.life is :living)
   expect not said.contains("soon die")
@@ -18,8 +18,17 @@ test "the notes say that a fading limb will soon die just when one dies within t
     if branch.life is :dead(_) { _ = tended.prune(which) }
   }
 
-  said = advice(tended, Tree.wild(tended.seed, tended.age()))
+  said = advice(tended, Tree.wild(tended.seed, tended.age()), Plan())
   for _ in 0..2 { tended.grow() }
   dies = tended.limbs.any(branch => branch.life is :dead(_))
   expect said.contains("soon die") == (dies and said.contains("fading"))
+}
+
+test "the notes don't foretell the death of a limb that the plan will saw off first" {
+  var cuts = Plan()
+  cuts.set(0, 8)
+  (young, wild) = (replay.tree_in(9, 1, cuts), Tree.wild(1, 9))
+  expect advice(young, wild, cuts) == "A low limb is fading in the shade, and will soon die."
+  for which in [1, 2] { cuts.set(which, 10) }
+  expect advice(young, wild, cuts) == "A low limb is fading in the shade."
 }

@@ -48,7 +48,7 @@ spec fn goes_on_from(before: Tree, after: Tree) -> Bool {
     }
 }
 
-fn a_year_on(take grown: Tree, plan: Plan) -> Tree {
+pub fn a_year_on(take grown: Tree, plan: Plan) -> Tree {
   claim result.seed == (old grown).seed and result.age() == (old grown).age() + 1
   claim goes_on_from(old grown, result)
   claim if follows(old grown, plan) { follows(result, plan) }

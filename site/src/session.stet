@@ -144,15 +144,6 @@ fn drop_limbs(before: [Bough]) {
   }
 }
 
-pub fn prune(which: Size) {
-  if @is_felled { return }
-  @last_touched = which
-  before = copy @boughs
-  @tended.prune(which)
-  @gain = none
-  drop_limbs(before)
-}
-
 // Changes the plan, and shows what came of it. At the sawmill, the new boards hang at once.
 fn rework(change: fn(edit Tending)) {
   (old_plan, old_worth, old_boughs) = (copy @plan, @worth, copy @boughs)
@@ -166,6 +157,12 @@ fn rework(change: fn(edit Tending)) {
     @falling.retain(it => stubs.has(it.number))
     drop_limbs(old_boughs)
   }
+}
+
+pub fn prune(which: Size) {
+  if @is_felled { return }
+  @last_touched = which
+  rework((edit it) => it.prune(which))
 }
 
 pub fn set_cut(which: Size, year: Year?) {

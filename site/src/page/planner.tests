@@ -51,6 +51,7 @@ test "pruning early moves one entry of the plan, and keeps the other sixteen" {
   tend_and_harvest(tab)
   tab.type("Year", "10")
   tab.click("Prune lowest")
+  expect news(tab) == "No gain or loss in year 10."
   tab.click("Plan")
   expect tab.texts(css(".plan h2")) == ["The plan 17 cuts"]
   for limb in 1..=17 {

@@ -171,6 +171,17 @@ pub fn Limb.wrap(edit self, wood: Size, bark: Size) {
   @collars.push(Collar { from: @buried(), to, radius: @radius(), grip })
 }
 
+// Whether `after` is `before`, sawn off in this year and otherwise just the same.
+pub spec fn is_sawn(before: Limb, after: Limb, year: Int) -> Bool {
+  after.life is :stub(end)
+    and end == before.buried() + 10 + before.radius() / 2
+    and after.pruned_in == year
+    and has_same_dates(before, after)
+    and (after.bud, after.age, after.light) == (before.bud, before.age, before.light)
+    and after.wood == before.wood
+    and after.collars == before.collars
+}
+
 // Saws the limb off, and returns false if it's a stub already. The saw has to clear the swelling at
 // the limb's base, so a thicker limb leaves a longer stub.
 pub fn Limb.prune(edit self, year: Size) -> Bool {
@@ -179,7 +190,7 @@ pub fn Limb.prune(edit self, year: Size) -> Bool {
   claim @wood == old @wood and @collars == old @collars
   claim @bud == old @bud and (not result or @pruned_in == year)
   claim result or identical(self, old self)
-  claim has_same_dates(old self, self)
+  claim not result or is_sawn(old self, self, year)
 
   // Even a sawn limb leaves a stub, which stands out by a centimeter and at most half its radius.
   claim if result and @life is :stub(end) { 10 <= end - @buried() <= 10 + @radius() / 2 }

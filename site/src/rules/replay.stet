@@ -65,7 +65,7 @@ fn due_in(grown: Tree, plan: Plan) -> List<Bool> {
 
 spec fn is_cut(before: Limb, after: Limb, is_due: Bool, year: Int) -> Bool {
   if not is_due or before.life is :stub(_) { return after == before }
-  after.pruned_in == year and limb.has_same_dates(before, after)
+  limb.is_sawn(before, after, year)
 }
 
 fn make_cuts(edit grown: Tree, due: [Bool]) {
@@ -115,6 +115,40 @@ pub proof fn earlier_rings_stay(year: Size, seed: u32, before: Plan, after: Plan
   }
 
   grow_alike(year, seed, before, after, earlier)
+}
+
+// Giving a limb that's still on the tree this year's cut saws it off, and leaves the rings and the
+// other limbs as they were.
+pub proof fn sawing_takes_one_limb(year: Year, seed: u32, before: Plan, after: Plan, which: Size) {
+  require every other: Size {
+    other == which or after.year_of(other) == before.year_of(other)
+  }
+
+  require after.year_of(which) == year
+  claim if tree_in(year, seed, before) returns was and tree_in(year, seed, after) returns now {
+    if which < was.limbs.size and was.limbs[which].life is not :stub(_) {
+      now.rings == was.rings
+        and now.limbs.size == was.limbs.size
+        and now.limbs[which].pruned_in == year
+        and every at, branch in was.limbs { at == which or now.limbs[at] == branch }
+    }
+  }
+
+  if not before.is_due(which, year) {
+    grow_alike(year - 1, seed, before, after, year)
+    if year_by_year(year - 1, seed, before) is some(grown) { step_apart(grown, before, after) }
+  }
+}
+
+// Under two plans, a limb comes out of a year the same if it's due in both or in neither.
+proof fn step_apart(grown: Tree, a: Plan, b: Plan) {
+  claim if next(grown, a) is some(x) and next(grown, b) is some(y) {
+    x.limbs.size == y.limbs.size and every which, branch in x.limbs {
+      (a.is_due(which, x.age()) != b.is_due(which, x.age()) or y.limbs[which] == branch)
+        and (branch.life is :stub(_) or y.limbs[which].snapped_in is none)
+        and y.limbs[which].sprouted_in == branch.sprouted_in
+    }
+  }
 }
 
 // Two plans that agree until some year give the same tree before it, and the same ring in it.

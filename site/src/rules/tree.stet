@@ -227,7 +227,7 @@ pub fn Tree.prune(edit self, which: Size) -> Bool {
   // The cut is dated. Sawing at a stub changes nothing.
   claim result == ((old @limbs)[which].life is not :stub(_))
   claim if result { @limbs[which].pruned_in == @age() } else { self == old self }
-  claim limb.has_same_dates((old @limbs)[which], @limbs[which])
+  claim not result or limb.is_sawn((old @limbs)[which], @limbs[which], @age())
 
   @limbs[which].prune(@rings.size)
 }

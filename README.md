@@ -2,11 +2,12 @@
 
 A cherry tree grows for forty years, cut open down the middle. Each year wraps it in a new sleeve of wood, and the grain flows around every limb. At harvest the trunk is sawn into boards, which turn face on, hang on the wall and are oiled. Their flames are slices through the rings that you grew.
 
-- **Tap a limb** to saw it off. You lose its leaves, but the wood that closes over the stub is clear. The lens shows the knot that you point at, or the last that you touched.
+- **Tap a limb** to saw it off. You lose its leaves, but the wood that closes over the stub is clear. The lens names the limb that you point at, or the last that was touched or sawn, and shows its knot.
 - **Harvest** when you like, or wait for year 40. The ledger compares your price with the same tree's unpruned, and with an old forester's.
-- **Tap a board** to see it close up, or point at it to see where it lay in the trunk.
-- **Slide the years** back to try another timing. Scroll or pinch to zoom.
-- **With a keyboard,** `k` and `j` choose a limb or a board, and `s` taps it. Press `?` for the other keys.
+- **Tap a board** to see it close up, with its grade, its price and its knots. **Choose a knot** to see its limb in the trunk, and to move that limb's cut.
+- **Open the plan** to set, move or remove any cut, or to take the forester's. A limb that awaits a cut wears a blue ribbon. **Undo** takes a change back.
+- **Slide the years** to see the tree at any age. Scroll or pinch to zoom.
+- **With a keyboard,** `k` and `j` choose a limb or a board, and `s` taps it. Tab reaches a board's knots, `l` opens the plan, and `u` undoes. Press `?` for the other keys.
 
 It's written in Stet, and needs a browser that has WebGPU.
 
@@ -37,9 +38,13 @@ These are **proved**, for every seed and any pruning:
 - Wood grown around a living limb makes a tight knot, and around a dead limb or a stub a loose one.
 - Even a sawn limb leaves a stub, which stands out by a centimeter and at most half its radius more. No stub heals without a loose knot.
 - Sawn boards never overlap, and each lies wholly inside the round trunk.
-- A board has one knot for each limb that has buried wood in it, and no others, and as many loose knots as there are limbs with loose wood in it. With no knot it's Clear, with only tight ones Sound, with one loose knot Rustic, and with more Crate. A better grade has a higher rate.
+- A board has one knot for each limb that has buried wood in it, and no others. Each knot names its limb, and is loose just if that limb has loose wood in the board. With no knot it's Clear, with only tight ones Sound, with one loose knot Rustic, and with more Crate. A better grade has a higher rate.
 - So wood beyond a healed stub is Clear. A board is graded Clear if each limb is a stub that ends short of it or below it, or sprouts above it, or is across the pith. If the only other limbs are living, it's at least Sound.
-- Sliding the years forgets no cut. A new year or a new cut forgets those that were undone, and keeps the others. The tree that you slide to is of that age, and every limb that you sawed before that year is a stub. It has no cut from that year on, nor any that you didn't make.
+- The tree is grown afresh from the seed, the plan and the year, and from nothing else. Each cut that's due was made in its year, or in the year that its limb sprouted if that's later, unless the limb had snapped by then. No other cut was made.
+- A limb is dated in the year that it dies or snaps, and a new one in the year that it sprouts.
+- From one year to the next, the tree keeps all of its rings and its cuts. Sliding and harvesting change neither the plan nor what Undo will do.
+- Changing one limb's cut alters no other entry, nor the seed, the year or the place, nor any ring up to the earlier of its two years. Sawing a limb sets its cut to this year, and leaves the rings and the other limbs as they were. Sawing at a stub does nothing.
+- A change to the plan is one step for Undo, and so is planting a tree, unless it changes nothing. Undo brings back just the plan from the first, and the whole game from the second.
 
 The proofs stop at site/src/rules. They say nothing of a call that panics or never ends, or of what the page passes to the rules and draws from them. These are **only tested**:
 
@@ -47,13 +52,21 @@ The proofs stop at site/src/rules. They say nothing of a call that panics or nev
 - That the mill finds boards at all. It's proved to accept any slot that it tries if a board fits there. But that it tries every lane, leaves no room for another board and crosscuts for the best price is tested, as are the prices themselves.
 - That no limb passes back into a board after it has left the bark. On generated games, every board's grade is compared with a plain model that goes by how the tree stood each year.
 - That pruning in good time pays better than pruning too early, too late or never, on a few seeds.
-- That sliding the years replays the tree exactly, with all its earlier cuts. Generated games compare each of the forty years, and both the rules and the page are played against a plain list of cuts.
-- All that the page shows. On generated games, and without a GPU, tests check that each ring is drawn where the trunk stood, that the boards are marked apart with their corners on wood, that a limb can be picked across its whole width, that the notes foretell only deaths that come, and that the knots on every board's face agree with its grade. On seed 1, they read the page's text, point along the limbs in the breeze, play by the keys alone, and look in its picture for rings, leaves, blossom, a falling limb, the lens, the grade marks, and every board's tag and knots. It hasn't been run on a real GPU.
+- That the replay gives the very tree that pruning by hand would have grown. Generated games compare each of the forty years, and both the rules and the page are played against a plain list of cuts, with Undo.
+- The forester's plan, and that it earns what he would by pruning as he went.
+- Saving and reloading, with a dozen kinds of damage, a full browser and two tabs.
+- All that the page shows. On generated games, and without a GPU, tests check that each ring is drawn where the trunk stood, that the boards are marked apart with their corners on wood, that a limb can be picked across its whole width, that the notes foretell only deaths that come, that each tag's room is clear of the boards and the other tags, and that the knots on every board's face agree with its grade. On seed 1, they read the page's text, including the plan, each gain or loss and every board's list of knots. They also point along the limbs in the breeze, play by the keys alone and by touch at 390 by 800, and look in its picture for rings, leaves, blossom, a falling limb, a ribbon, the lens, the grade marks, a chosen knot's marks, and every board's tag and knots. It hasn't been run on a real GPU.
 
 ## Choices
 
-- A whole year is settled in its spring, so a cut costs wood from the next year on, and the lens says so beside a fresh one. The leading shoot can't be cut, so the tree can't be killed.
+- A whole year is settled in its spring, so a cut costs wood from the next year on, and the lens and the plan say so beside a fresh one. If the limb was dead, they say that it costs none. The leading shoot can't be cut, so the tree can't be killed.
 - Even a sawn limb leaves a short stub, and so a short loose knot. A dead limb that's left hangs on for eleven years, and then snaps to a long stub, which can't be sawn.
+- A gain or a loss is in the tree's worth in the year that you're in, so a cut of this year or a later one shows neither.
+- The plan looks ahead to year 40. So a cut is shown as too late even before its limb has snapped, and that limb gets no ribbon.
+- A close view leaves the trunk out of sight, so a lens shows the chosen limb in it. That limb stays chosen until you leave it, the sawmill or the tree.
+- Undo has no limit, and there's no Redo.
+- Each tab plays its own game, and the one that changed last is saved. If saving stops working partway, a reload brings back the last game that could be saved.
+- Boards are moved apart to make room for their tags, as far as the wall allows. While they're first being hung, one may fly behind another's tag.
 - Any of a limb's wood in a board counts as a knot, even its edge in a corner. A knot that a crosscut runs through counts against both boards, and is loose only in one that has some of its loose wood.
 - At the sawmill, Try again and New tree wait until the camera has arrived, as do Prune lowest and Harvest on the way back, since a click may have been meant for the button that was there before.
 - The mill rips at fixed distances from the pith, and only chooses where to cut across.
@@ -61,10 +74,10 @@ The proofs stop at site/src/rules. They say nothing of a call that panics or nev
 
 ## The code
 
-It's in site/src. rules/ has the tree and the mill, in whole numbers, and tree.stet is the place to start. picture/ has the shaders, and page/ has the views. session.stet holds the game in progress, and stage.stet draws a frame. rules/grower.tests generates the games that the tests play.
+It's in site/src. rules/ has the tree and the mill, in whole numbers, and tree.stet is the place to start. replay.stet grows a tree by a plan, and tending.stet has the player's moves and Undo. picture/ has the shaders, and page/ has the views. session.stet holds and saves the game in progress, and stage.stet draws a frame. rules/grower.tests generates the games that the tests play.
 
-The page uses Stet's look, icons, dialog, tooltips, shortcuts, gestures and zoom buttons. It leaves three parts that might have fitted:
+The page uses Stet's look, icons, dialog, data table, storage, tooltips, shortcuts, gestures and zoom buttons. It leaves three parts that might have fitted:
 
 - extra/zoomable's frame enlarges markup, and this has to move a camera so that the grain stays sharp.
-- extra/data_table isn't needed, since the ledger is a color key of four grades and not a table.
-- Toasts go away, and the advice in the notes should stay for as long as it's true.
+- extra/undo restores one whole value, and here most steps have to leave the year and the place alone.
+- Toasts go away, and the advice in the notes, like a gain or a loss, should stay for as long as it's true.

@@ -41,7 +41,7 @@ These are **proved**, for every seed and any pruning:
 - A board has one knot for each limb that has buried wood in it, and no others. Each knot names its limb, and is loose just if that limb has loose wood in the board. With no knot it's Clear, with only tight ones Sound, with one loose knot Rustic, and with more Crate. A better grade has a higher rate.
 - So wood beyond a healed stub is Clear. A board is graded Clear if each limb is a stub that ends short of it or below it, or sprouts above it, or is across the pith. If the only other limbs are living, it's at least Sound.
 - The tree is grown afresh from the seed, the plan and the year, and from nothing else. Each cut that's due was made in its year, or in the year that its limb sprouted if that's later, unless the limb had snapped by then. No other cut was made.
-- A limb is dated in the year that it dies or snaps, and a new one in the year that it sprouts.
+- A limb is dated in the year that it sprouts, and in any later year in which it dies or snaps.
 - From one year to the next, the tree keeps all of its rings and its cuts. Sliding and harvesting change neither the plan nor what Undo will do.
 - Changing one limb's cut alters no other entry, nor the seed, the year or the place, nor any ring up to the earlier of its two years. Sawing a limb sets its cut to this year, and leaves the rings and the other limbs as they were. Sawing at a stub does nothing.
 - A change to the plan is one step for Undo, and so is planting a tree, unless it changes nothing. Undo brings back just the plan from the first, and the whole game from the second.

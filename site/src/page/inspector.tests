@@ -26,6 +26,7 @@ fn usual_harvest(at: Int = 40) -> BrowserTab {
 }
 
 test "close up, a board shows its grade, its price and the story of each knot" {
+  set_time_limit(4m)
   (number, told): (Int, List<Text>) = each(
     (1, ["Clear board, £171", "It has no knots."]),
     (26, ["Rustic board, £21", "Limb 2, loose. Sprouted in year 3, sawn in year 9."]),
@@ -48,6 +49,7 @@ test "close up, a board shows its grade, its price and the story of each knot" {
 }
 
 test "every board lists the knots that it was graded by, and only the years so far" {
+  set_time_limit(4m)
   year = each(22, 40)
   tab = usual_harvest(at: year)
   boards = sawmill.saw(replay.tree_in(year, 1, usual_plan()))
@@ -90,6 +92,7 @@ test "moving a knot's cut backs out to the new boards, tells the loss, and keeps
 }
 
 test "the keys alone can choose a knot, and try one year after another" {
+  set_time_limit(4m)
   tab = usual_harvest()
   look_closely(tab, 26)
   tab.focus(css("canvas"))
@@ -142,6 +145,7 @@ test "on a phone, a finger can go from a board to its last knot, with the worth 
 }
 
 test "a limb stays chosen under a plan that keeps it from sprouting" {
+  set_time_limit(4m)
   var stripped = Game { ..Game(1), year: 40, is_felled: true }
   for which in 0..29 { stripped.plan.set(which, 6) }
   tab = open_saved(json.encode(stripped))

@@ -2,7 +2,7 @@
 
 A cherry tree grows for forty years, cut open down the middle. Each year wraps it in a new sleeve of wood, and the grain flows around every limb. At harvest the trunk is sawn into boards, which turn face on, hang on the wall and are oiled. Their flames are slices through the rings that you grew.
 
-- **Tap a limb** to saw it off. You lose its leaves, but the wood that closes over the stub is clear. The lens names the limb that you point at, or the last that was touched or sawn, and shows its knot.
+- **Tap a limb** to saw it off, or a snapped stub to saw it back. You lose any leaves that it has, but the wood that closes over the stub is clear. The lens names the limb that you point at, or the last that was touched or sawn, and shows its knot.
 - **Harvest** when you like, or wait for year 40. The ledger compares your price with the same tree's unpruned, and with an old forester's.
 - **Tap a board** to see it close up, with its grade, its price and its knots. **Choose a knot** to see its limb in the trunk, and to move that limb's cut.
 - **Open the plan** to set, move or remove any cut, or to take the forester's. A limb that awaits a cut wears a blue ribbon. **Undo** takes a change back.
@@ -20,7 +20,10 @@ It's written in Stet, and needs a browser that has WebGPU.
 Limbs are numbered from 1 at the ground. The plan gives each limb one year from 6 to 40, or no cut.
 
 - The tree and its boards depend only on the seed, the plan and the year. In any year, the cuts of that year and earlier have been made.
-- A cut whose limb hasn't sprouted is made in the year that it sprouts. One whose limb has already snapped does nothing. Both keep the year that you asked for.
+- A cut whose limb hasn't sprouted is made in the year that it sprouts. One whose limb has snapped saws back the stub, in the year that you asked for.
+- The saw never lengthens a stub. Once the trunk has buried so much of a snapped one that less stands out than the saw would leave, it's too short to saw. A tap does nothing, Prune lowest passes over it, and a cut is too late. A cut that waits or is too late keeps the year that you asked for.
+- A limb has one cut, so a sawn stub can't be sawn again. A limb that snapped and was then sawn keeps both years.
+- Sawing a snapped stub changes no year's leaves, and no other limb. A plan whose cuts all come before their limbs snap gives the tree and the boards that it gave before stubs could be sawn.
 - Changing one limb's cut alters no other entry, and no ring up to the earlier of its old and new years. It leaves you in the same year and place.
 - The knots listed for a board are exactly those that set its grade.
 - Undo takes back a change to the plan, and leaves the year alone. After Try again or New tree, it brings back the tree, plan, year and place. Whatever changes nothing isn't a step.
@@ -60,9 +63,10 @@ The proofs stop at site/src/rules. They say nothing of a call that panics or nev
 ## Choices
 
 - A whole year is settled in its spring, so a cut costs wood from the next year on, and the lens and the plan say so beside a fresh one. If the limb was dead, they say that it costs none. The leading shoot can't be cut, so the tree can't be killed.
-- Even a sawn limb leaves a short stub, and so a short loose knot. A dead limb that's left hangs on for eleven years, and then snaps to a long stub, which can't be sawn.
+- Even a sawn limb leaves a short stub, and so a short loose knot. A dead limb that's left hangs on for eleven years, and then snaps to a long stub, which the saw takes back to the usual short one.
+- The ticket has every cut of a snapped stub made in its year, however late. But the saw's usual stub would be longer than one that's nearly buried, and would put a knot into the clear wood over one that has healed. So those cuts are still too late. On seed 1, left alone, limb 1 snaps in year 20 and can be sawn until year 25.
 - A gain or a loss is in the tree's worth in the year that you're in, so a cut of this year or a later one shows neither.
-- The plan looks ahead to year 40. So a cut is shown as too late even before its limb has snapped, and that limb gets no ribbon.
+- The plan looks ahead to year 40. So a cut that will find its stub too short is shown as too late beforehand, and that limb gets no ribbon.
 - A close view leaves the trunk out of sight, so a lens shows the chosen limb in it. That limb stays chosen until you leave it, the sawmill or the tree.
 - Undo has no limit, and there's no Redo.
 - Each tab plays its own game, and the one that changed last is saved. If saving stops working partway, a reload brings back the last game that could be saved.

@@ -40,6 +40,10 @@ const sound_game = `{"seed":1,"plan":{"cuts":[[0,19]]},"year":40,"is_felled":tru
 
 test "a saved game opens" { expect heading(open_saved(sound_game)) == "£998 in 40 years" }
 
+test "a saved cut that used to be too late now saws back its stub" {
+  expect heading(open_saved(sound_game.replace("[0,19]", "[0,20]"))) == "£998 in 40 years"
+}
+
 // `unused` names a browser that hasn't seen the page.
 fn plays_as_a_first_visit(tab: BrowserTab, unused: Str) {
   newcomer = open_tab("/", browser: unused)

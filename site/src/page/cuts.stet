@@ -23,8 +23,7 @@ fn outlook(branch: read Limb?, cut: Year?, this_year: Year) -> Text {
   }
 
   if it.snapped_in is some(year) {
-    tense = if year <= this_year { "snapped" } else { "snaps" }
-    if cut is not none { return "Too late: it {tense} in year {year}." }
+    if cut is some(asked) { return "Too late: by year {asked} its stub is too short to saw." }
     if year <= this_year { return "Snapped in year {year}." }
   }
 
@@ -35,8 +34,9 @@ fn outlook(branch: read Limb?, cut: Year?, this_year: Year) -> Text {
 pub view Outlook(which: Size) {
   branch: read Limb? = session.whole_life.limbs.get(which)
   cut = session.plan.year_of(which)
+  is_too_late = cut is not none and branch?.snapped_in is not none and branch?.pruned_in is none
 
-  <small class="outlook" class.too-late={cut is not none and branch?.snapped_in is not none}>
+  <small class="outlook" class.too-late={is_too_late}>
     {outlook(branch, cut, session.year)}
   </small>
 }

@@ -69,6 +69,22 @@ test "a limb that was left alone tells when it died and when it snapped" {
     == "Sprouted in year 2, died in year 9, snapped in year 20."
 }
 
+test "the boards that a sawn-back stub runs through tell when it snapped and when it was sawn" {
+  set_time_limit(4m)
+  var game = Game { ..Game(1), year: 40, is_felled: true }
+  game.plan.set(0, 21)
+  tab = open_saved(json.encode(game))
+  story = "Limb 1, loose. Sprouted in year 2, died in year 9, snapped in year 20, sawn in year 21."
+  var listing = List<Text>()
+  for _ in sawmill.saw(game.tree()) {
+    look_closely(tab, 1)
+    if card(tab).has(story) { listing.push(card(tab)[0]) }
+    tab.press("s")
+  }
+
+  expect listing == List.filled(3, Text("Rustic board, £16"))
+}
+
 const first_knot = ".knots li:first-child button"
 
 test "moving a knot's cut backs out to the new boards, tells the loss, and keeps the limb" {

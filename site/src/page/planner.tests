@@ -74,16 +74,38 @@ test "a cut that comes before its limb is made as the limb sprouts, and Undo mov
   expect heading(tab) == "Year 40 of 40" and cut_of(tab, 1) == ""
 }
 
-test "a cut in the year that its limb snaps is too late, and is shown so beforehand" {
+test "a cut in the year that its limb snaps is made, and so is a later one" {
   tab = open_page()
   open_plan_in(tab, 40)
   set_cut(tab, 1, "19")
   expect worth(tab) == "£998" and news(tab) == "The last change gained £50."
-  set_cut(tab, 1, "20")
+  for year in ["20", "21"] {
+    set_cut(tab, 1, year)
+    expect worth(tab) == "£998" and outlook(tab, 1) == "Sawn in year {year}."
+  }
+
+  set_cut(tab, 1, "22")
   expect worth(tab) == "£948" and news(tab) == "The last change lost £50."
-  expect outlook(tab, 1) == "Too late: it snapped in year 20." and cut_of(tab, 1) == "20"
+  expect outlook(tab, 1) == "Sawn in year 22." and tab.count(css(".too-late")) == 0
+  for year in [19, 21] {
+    open_plan_in(tab, year)
+    expect outlook(tab, 1) == "Awaits its cut." and tab.count(css(".too-late")) == 0
+  }
+
+  open_plan_in(tab, 22)
+  expect outlook(tab, 1) == "Sawn in year 22. It was dead, so it costs no wood."
+}
+
+test "a cut that finds its stub too short is too late, and is shown so beforehand" {
+  tab = open_page()
+  open_plan_in(tab, 40)
+  year = each("26", "35")
+  set_cut(tab, 1, year)
+  expect worth(tab) == "£948" and cut_of(tab, 1) == year
+  too_late = "Too late: by year {year} its stub is too short to saw."
+  expect tab.texts(css(".too-late")) == [too_late]
   open_plan_in(tab, 12)
-  expect outlook(tab, 1) == "Too late: it snaps in year 20." and news(tab) == ""
+  expect tab.texts(css(".too-late")) == [too_late] and news(tab) == ""
 }
 
 test "a change at the sawmill hangs the new boards at once, even during the felling" {

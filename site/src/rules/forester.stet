@@ -40,7 +40,8 @@ test "his plan earns just what he would by pruning as he went" (seed: u32, age: 
   var tended = Tree.wild(seed, 6)
   while tended.age() < age {
     for which, branch in copy tended.limbs {
-      if branch.light < 55 and branch.bud.height < 3800 { _ = tended.prune(which) }
+      is_standing = branch.life is not :stub(_)
+      if is_standing and branch.light < 55 and branch.bud.height < 3800 { _ = tended.prune(which) }
     }
 
     tended.grow()

@@ -1,5 +1,6 @@
 // Generated games, for the tests that need a whole life of pruning.
 import random
+import ./limb { Limb }
 import ./plan { Plan }
 import ./tree { Tree }
 
@@ -69,6 +70,15 @@ pub fn Diary.set(edit self, which: Size, year: Int?) {
   @cuts.sort_by(cut => cut.which)
 }
 
+// Whether the saw takes this limb. It takes a snapped stub too, if it can leave its usual stub.
+pub fn is_for_the_saw(branch: Limb) -> Bool {
+  match branch.life {
+    :living | :dead(_) => true
+    :stub(_) if branch.pruned_in is not none => false
+    :stub(end) => end - branch.buried() >= 10 + branch.radius() / 2
+  }
+}
+
 // Grows the tree from its seed. A cut is tried once, and is put off only if its limb isn't there.
 pub fn Diary.tree(self) -> Tree {
   var grown = Tree(@seed), waiting = List<Cut>()
@@ -76,7 +86,9 @@ pub fn Diary.tree(self) -> Tree {
     grown.grow()
     waiting.extend(@cuts.filter(cut => cut.year == year))
     for cut in waiting {
-      if cut.which < grown.limbs.size { _ = grown.prune(cut.which) }
+      if cut.which < grown.limbs.size and is_for_the_saw(grown.limbs[cut.which]) {
+        expect grown.prune(cut.which)
+      }
     }
 
     waiting.retain(cut => cut.which >= grown.limbs.size)

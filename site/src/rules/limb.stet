@@ -63,9 +63,8 @@ pub type Limb {
       collar.to < end or (collar.to == end and collar.grip == :loose)
     }
   }
-  // A stub was either sawn or snapped, and no other limb has been.
+  // A stub was sawn, or snapped, or both, and no other limb has been.
   claim (@life is :stub(_)) == (@pruned_in is not none or @snapped_in is not none)
-  claim @pruned_in is none or @snapped_in is none
 
 pub fn Limb.new(bud: Bud, sprouted_in: Size = 1) -> Limb { Limb { bud, sprouted_in } }
 
@@ -182,10 +181,24 @@ pub spec fn is_sawn(before: Limb, after: Limb, year: Int) -> Bool {
     and after.collars == before.collars
 }
 
-// Saws the limb off, and returns false if it's a stub already. The saw has to clear the swelling at
-// the limb's base, so a thicker limb leaves a longer stub.
+// The reach at which the saw would cut. It has to clear the swelling at the limb's base, so a
+// thicker limb leaves a longer stub.
+fn Limb.saw_line(self) -> Int { @buried() + 10 + @radius() / 2 }
+
+// A limb has one cut, and the saw misses a snapped stub that the trunk has all but buried.
+pub fn Limb.can_be_sawn(self) -> Bool {
+  claim if @life is not :stub(_) { result }
+  claim if @life is :stub(end) {
+    result == (@pruned_in is none and end - @buried() >= 10 + @radius() / 2)
+  }
+
+  :stub(end) = @life else return true
+  @pruned_in is none and @saw_line() <= end
+}
+
+// Saws the limb off, or its snapped stub back, and returns false if it can't be sawn.
 pub fn Limb.prune(edit self, year: Size) -> Bool {
-  claim result == (old @life is not :stub(_))
+  claim result == (old self).can_be_sawn()
   claim @life is :stub(_) and @leaves == 0
   claim @wood == old @wood and @collars == old @collars
   claim @bud == old @bud and (not result or @pruned_in == year)
@@ -195,8 +208,11 @@ pub fn Limb.prune(edit self, year: Size) -> Bool {
   // Even a sawn limb leaves a stub, which stands out by a centimeter and at most half its radius.
   claim if result and @life is :stub(end) { 10 <= end - @buried() <= 10 + @radius() / 2 }
 
-  if @life is :stub(_) { return false }
-  end = @buried() + 10 + @radius() / 2
-  (@life, @leaves, @pruned_in) = (:stub(end), 0, year)
+  // The saw never lengthens a stub, nor opens one that has healed.
+  claim if old @life is :stub(before) and @life is :stub(after) { after <= before }
+  claim if (old self).is_healed() { identical(self, old self) }
+
+  if not @can_be_sawn() { return false }
+  (@life, @leaves, @pruned_in) = (:stub(@saw_line()), 0, year)
   true
 }

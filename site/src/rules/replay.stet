@@ -5,12 +5,13 @@ import ./plan { Plan, Year }
 import ./tree { Tree }
 
 // Whether the plan has been carried out on this limb, up to the end of this year. A cut that's due
-// was made in its year, or as soon as the limb sprouted, unless the limb had snapped by then.
+// was made in its year, or as soon as the limb sprouted, unless the limb had snapped by then and
+// its stub is too short to saw.
 pub spec fn is_as_planned(branch: Limb, cut: Year?, year: Int) -> Bool {
   asked = cut else return branch.pruned_in is none
   if asked > year { return branch.pruned_in is none }
-  if branch.snapped_in is some(snapped) { return snapped <= asked }
-  branch.pruned_in == max(asked, branch.sprouted_in)
+  if branch.pruned_in is some(sawn) { return sawn == max(asked, branch.sprouted_in) }
+  branch.snapped_in is some(snapped) and snapped <= asked and not branch.can_be_sawn()
 }
 
 // Whether the tree's limbs are all as planned, and none has a date that's still to come.
@@ -64,7 +65,7 @@ fn due_in(grown: Tree, plan: Plan) -> List<Bool> {
 }
 
 spec fn is_cut(before: Limb, after: Limb, is_due: Bool, year: Int) -> Bool {
-  if not is_due or before.life is :stub(_) { return after == before }
+  if not is_due or not before.can_be_sawn() { return after == before }
   limb.is_sawn(before, after, year)
 }
 
@@ -117,8 +118,8 @@ pub proof fn earlier_rings_stay(year: Size, seed: u32, before: Plan, after: Plan
   grow_alike(year, seed, before, after, earlier)
 }
 
-// Giving a limb that's still on the tree this year's cut saws it off, and leaves the rings and the
-// other limbs as they were.
+// Giving this year's cut to a limb that can be sawn saws it off, and leaves the rings and the other
+// limbs as they were.
 pub proof fn sawing_takes_one_limb(year: Year, seed: u32, before: Plan, after: Plan, which: Size) {
   require every other: Size {
     other == which or after.year_of(other) == before.year_of(other)
@@ -126,7 +127,7 @@ pub proof fn sawing_takes_one_limb(year: Year, seed: u32, before: Plan, after: P
 
   require after.year_of(which) == year
   claim if tree_in(year, seed, before) returns was and tree_in(year, seed, after) returns now {
-    if which < was.limbs.size and was.limbs[which].life is not :stub(_) {
+    if which < was.limbs.size and was.limbs[which].can_be_sawn() {
       now.rings == was.rings
         and now.limbs.size == was.limbs.size
         and now.limbs[which].pruned_in == year

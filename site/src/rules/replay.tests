@@ -49,14 +49,66 @@ test "a cut waits for its limb to sprout, and keeps the year that was asked for"
   expect cuts.year_of(12) == 11 and worth(cuts) == 1514
 }
 
-test "a cut does nothing once its limb has snapped" {
-  wild = Tree.wild(1, 40)
-  expect wild.limbs[0].died_in == 9 and wild.limbs[0].snapped_in == 20
+fn only_limb_1(year: Year) -> Plan {
   var cuts = Plan()
-  cuts.set(0, 19)
-  expect worth(cuts) == 998
-  cuts.set(0, 20)
-  expect tree_in(40, 1, cuts) == wild and worth(cuts) == 948
+  cuts.set(0, year)
+  cuts
+}
+
+test "a cut in the year that its limb snaps, or a later one, is made in that year" {
+  wild = Tree.wild(1, 40)
+  expect wild.limbs[0].died_in == 9 and worth(Plan()) == 948
+  expect wild.limbs[..3].filter_map(branch => branch.snapped_in) == [20, 22, 22]
+  (year, earned) = each((19, 998), (20, 998), (21, 998), (22, 948), (25, 948))
+  sawn = tree_in(40, 1, only_limb_1(year)).limbs[0]
+  expect sawn.pruned_in == year and worth(only_limb_1(year)) == earned
+  expect sawn.snapped_in == (if year >= 20 { some(20) } else { none })
+}
+
+test "a cut does nothing once its stub is too short to saw, or has healed" {
+  expect tree_in(40, 1, only_limb_1(each(26..=40))) == Tree.wild(1, 40)
+}
+
+test "sawing limb 1's stub in year 21 turns one Rustic board Clear, and changes no other" {
+  (before, after) = (sawmill.saw(Tree.wild(1, 40)), sawmill.saw(tree_in(40, 1, only_limb_1(21))))
+  (was, now) =
+    (before.map(it => (it.grade(), it.price())), after.map(it => (it.grade(), it.price())))
+  expect was.size == now.size
+  changes = List.filled_by(was.size, k => (was[k], now[k])).filter(((a, b)) => a != b)
+  expect changes == [((:rustic, 11), (:clear, 61))]
+}
+
+test "sawing a snapped stub changes no ring and no other limb, and never adds to its knot" (
+  grower: Grower,
+  delay: u8,
+) {
+  before = tree_in(40, grower.seed, grower.plan())
+  for which, branch in before.limbs {
+    snapped = branch.snapped_in else continue
+    if branch.pruned_in is not none { continue }
+    var cuts = grower.plan()
+    cuts.set(which, min(snapped + delay % 12, 40))
+    after = tree_in(40, grower.seed, cuts)
+    expect after.rings == before.rings and after.limbs.size == before.limbs.size
+    for at, other in before.limbs { expect at == which or after.limbs[at] == other }
+    expect after.limbs[which].snapped_in == snapped
+    expect after.limbs[which].buried() <= branch.buried()
+  }
+}
+
+test "cuts that come before their limbs snap give the tree that they did when no stub was sawn" (
+  grower: Grower,
+) {
+  var cuts = grower.plan(), grown = Tree(grower.seed)
+  for year in 1..=40 {
+    grown.grow()
+    for which, branch in copy grown.limbs {
+      if branch.snapped_in is not none { cuts.set(which, none) }
+      if cuts.is_due(which, year) and branch.life is not :stub(_) { _ = grown.prune(which) }
+    }
+  }
+
+  expect tree_in(40, grower.seed, cuts) == grown
 }
 
 test "moving a cut changes no ring up to the earlier of its years" (

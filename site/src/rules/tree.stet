@@ -209,7 +209,7 @@ pub fn Tree.grow(edit self) {
   @rings.push(Ring { leaves, height: @height, radii })
 }
 
-// Saws off a limb, and returns false if it was a stub already.
+// Saws off a limb or a snapped stub, and returns false if it can't be sawn.
 pub fn Tree.prune(edit self, which: Size) -> Bool {
   require which < @limbs.size
 
@@ -224,8 +224,8 @@ pub fn Tree.prune(edit self, which: Size) -> Bool {
     10 <= end - @limbs[which].buried() <= 10 + @limbs[which].radius() / 2
   }
 
-  // The cut is dated. Sawing at a stub changes nothing.
-  claim result == ((old @limbs)[which].life is not :stub(_))
+  // The cut is dated. Sawing at a stub that's sawn already, or is too short, changes nothing.
+  claim result == (old @limbs)[which].can_be_sawn()
   claim if result { @limbs[which].pruned_in == @age() } else { self == old self }
   claim not result or limb.is_sawn((old @limbs)[which], @limbs[which], @age())
 

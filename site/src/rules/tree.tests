@@ -99,6 +99,9 @@ test "a limb's dates are the years in which it was first seen, first dead and fi
     expect branch.sprouted_in == lives.find_where(life => life is not none)
     expect branch.died_in == lives.find_where(life => life is some(:dead(_)))
     first_stub = lives.find_where(life => life is some(:stub(_)))
-    expect branch.snapped_in == (if branch.pruned_in is none { first_stub } else { none })
+
+    // A year's cuts come after its spring, so a limb that's sawn is first a stub in the next.
+    was_sawn_first = branch.pruned_in is some(year) and first_stub == year + 1
+    expect branch.snapped_in == (if was_sawn_first { none } else { first_stub })
   }
 }

@@ -3,7 +3,7 @@ import test_tabs { css, open_tab, wait }
 import ./picture/face_knot { FaceKnot }
 import ./picture/rack
 import ./picture/rings { meters }
-import ./rules/grower { Diary }
+import ./rules/grower { Diary, is_for_the_saw }
 import ./rules/sawmill
 import ./rules/tree { Tree }
 import ./visitor {
@@ -294,7 +294,7 @@ test "after each move, the page shows the tree and the cuts that a plain list gi
       }
       :prune => {
         tab.press("x")
-        lowest = diary.tree().limbs.find_where(branch => branch.life is not :stub(_))
+        lowest = diary.tree().limbs.find_where(is_for_the_saw)
         if not diary.is_felled and lowest is some(which) {
           history.push((diary, false))
           diary.set(which, diary.year)
@@ -356,6 +356,24 @@ test "the lens's caption follows a limb through its life" {
   expect caption(tab) == "Limb 1. Sawn in year 11. The stub's knot is growing loose."
   tab.type("Year", "15")
   expect caption(tab) == "Limb 1. Sawn in year 11. Clear wood has closed over it."
+}
+
+test "the lens follows a snapped stub until it has healed, sawn back or left alone" {
+  tab = open_page()
+  (loose, clear) = ("The stub's knot is growing loose.", "Clear wood has closed over it.")
+  for (year, told) in [(25, loose), (26, "{loose} It's too short to saw."), (30, clear)] {
+    tab.type("Year", "{year}")
+    expect caption(tab) == "Limb 1. Snapped off. {told}"
+  }
+
+  tab.type("Year", "29")
+  expect caption(tab).contains(loose)
+  tab.type("Year", "22")
+  tab.press("x")
+  for (year, told) in [(24, loose), (25, clear)] {
+    tab.type("Year", "{year}")
+    expect caption(tab) == "Limb 1. Sawn in year 22. {told}"
+  }
 }
 
 test "a tree that's left alone is harvested at forty, and the ledger adds up" {

@@ -1,9 +1,9 @@
-import test_tabs { css, wait }
+import test_tabs { BrowserTab, css, wait }
 import ./picture/branches
 import ./picture/portrait
 import ./picture/season
 import ./rules/tree { Tree }
-import ./visitor { caption, click_at, figures, open_page, open_with_gpu }
+import ./visitor { caption, click_at, cut_of, figures, news, open_page, open_with_gpu }
 
 with test_tabs
 
@@ -84,6 +84,47 @@ test "the keys can look at any limb, and saw off just that one" {
   tab.press("s")
   expect figures(tab)[0] == (grown.leaves() - leaves).with_commas()
   expect caption(tab).starts_with("Limb {which + 1}. Sawn in year {year}.")
+}
+
+// Clicks near the tip of limb 1's stub, as it stands out in the summer of year 21.
+fn click_stub(tab: BrowserTab) {
+  (grown, to_come) = (Tree.wild(1, 21), season.growth_to_come(season.midsummer))
+  pixel = (portrait.height_of(grown, to_come) * 1.13 + 0.45) / 680
+  at = portrait.boughs_of(grown, to_come, 0)[0].point(0.8)
+  tab.point_at(css("canvas"), F64(640 + at.x / pixel), F64(680 - at.y / pixel))
+  tab.pointer_down()
+  tab.pointer_up()
+}
+
+test "a click or the saw's key saws back a snapped stub, once, and one Undo takes it back" {
+  by_keys = each(false, true)
+  tab = open_page()
+  tab.type("Year", "21")
+  wait(3s)
+  before = figures(tab)
+  expect before[0] == "2,110" and before[2] == "£283"
+  if by_keys { tab.press("k") }
+  for _ in 0..2 {
+    if by_keys { tab.press("s") } else { click_stub(tab) }
+    expect caption(tab) == "Limb 1. Sawn in year 21. It was dead, so it costs no wood."
+    expect figures(tab) == before and news(tab) == "No gain or loss in year 21."
+  }
+
+  tab.click("Plan")
+  expect tab.texts(css(".plan h2")) == ["The plan 1 cut"] and cut_of(tab, 1) == "21"
+  tab.click("Close")
+  tab.type("Year", "40")
+  expect figures(tab)[2] == "£998"
+  tab.click("Undo")
+  expect figures(tab)[2] == "£948" and tab.count(css(".timeline .cut")) == 0
+  expect tab.is_disabled("Undo")
+}
+
+test "the saw does nothing to a stub that's too short, or has healed" {
+  tab = open_page()
+  tab.type("Year", each("26", "29", "30", "40"))
+  for key in ["k", "s"] { tab.press(key) }
+  expect caption(tab).starts_with("Limb 1. Snapped off.") and tab.is_disabled("Undo")
 }
 
 test "the key for the saw cuts nothing until a limb of this tree has been chosen" {

@@ -40,7 +40,7 @@ live commands = (if session.is_felled { @mill_commands } else { @meadow_commands
   shortcuts.Command { id: Command.help, label: "How to play", keys: "?" },
 ]
 
-live lowest_limb = session.standing.limbs.find_where(branch => branch.life is not :stub(_))
+live lowest_limb = session.standing.limbs.find_where(branch => branch.can_be_sawn())
 
 fn run(command: Command) {
   match command {

@@ -1,5 +1,5 @@
 import test_tabs { BrowserTab, css, wait }
-import ../visitor { heading, open_page }
+import ../visitor { caption, cut_of, figures, heading, open_page }
 
 with test_tabs
 
@@ -13,6 +13,30 @@ test "a click on Prune lowest that comes just after the fortieth autumn doesn't 
   tab.pointer_down()
   tab.pointer_up()
   expect heading(tab).ends_with("in 40 years") and tab.count(css(".timeline .cut")) == 1
+}
+
+test "Prune lowest takes the snapped stubs and then a dead limb, and a reload keeps the cuts" {
+  tab = open_page()
+  tab.type("Year", "22")
+  for limb in 1..=4 {
+    tab.click("Prune lowest")
+    expect caption(tab) == "Limb {limb}. Sawn in year 22. It was dead, so it costs no wood."
+  }
+
+  tab.reload()
+  tab.type("Year", "40")
+  expect figures(tab)[0] == "3,367" and figures(tab)[2] == "£952"
+  tab.click("Plan")
+  expect tab.texts(css(".plan h2")) == ["The plan 4 cuts"]
+  for limb in 1..=4 { expect cut_of(tab, limb) == "22" }
+}
+
+test "Prune lowest passes over the stubs that are too short to saw, or have healed" {
+  (year, limb) = each((25, 1), (26, 2), (40, 14))
+  tab = open_page()
+  tab.type("Year", "{year}")
+  tab.click("Prune lowest")
+  expect caption(tab).starts_with("Limb {limb}. Sawn in year {year}.")
 }
 
 // Clicks a button, and after a moment clicks whatever has taken its place.

@@ -43,6 +43,8 @@ fn describe(branch: Limb, all_leaves: Int, this_year: Size) -> (Text, Text) {
     :dead(_) => ("Dead in the shade", "Its knot is growing loose.")
     :stub(_) if branch.pruned_in == this_year => (origin, cuts.cost_of_fresh_cut(branch))
     :stub(_) if branch.is_healed() => (origin, "Clear wood has closed over it.")
+    :stub(_) if branch.pruned_in is none and not branch.can_be_sawn() =>
+      (origin, "The stub's knot is growing loose. It's too short to saw.")
     :stub(_) => (origin, "The stub's knot is growing loose.")
   }
 }

@@ -71,17 +71,17 @@ pub fn Tending.set_cut(edit self, which: Size, year: Year?) {
   @replan(changed)
 }
 
-// Saws off a limb this year, unless it's a stub already.
+// Saws off a limb or a snapped stub this year, if it can be sawn.
 pub fn Tending.prune(edit self, which: Size) {
   require which < @game.tree().limbs.size
-  spec is_stub = (old @game).tree().limbs[which].life is :stub(_)
-  claim if is_stub { self == old self } else { @game.plan.year_of(which) == @game.year }
+  spec can_be_sawn = (old @game).tree().limbs[which].can_be_sawn()
+  claim if can_be_sawn { @game.plan.year_of(which) == @game.year } else { self == old self }
   claim is_replanned(old self, self)
   claim every other: Size {
     other == which or @game.plan.year_of(other) == (old @game).plan.year_of(other)
   }
 
-  if @game.tree().limbs[which].life is not :stub(_) { @set_cut(which, @game.year) }
+  if @game.tree().limbs[which].can_be_sawn() { @set_cut(which, @game.year) }
 }
 
 pub fn Tending.plant(edit self, seed: u32) {

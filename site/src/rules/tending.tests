@@ -1,4 +1,4 @@
-import ./grower { Diary }
+import ./grower { Diary, is_for_the_saw }
 
 type Move = prune(u8) | set_cut(u8, Year?) | turn_to(Year) | fell | plant(Bool) | undo
 type Moves = List<Move> where it.size <= 30
@@ -15,7 +15,7 @@ test "any moves give the plan and the tree that a plain list does" (seed: u32, m
         limbs = diary.tree().limbs
         which = pick % limbs.size
         tending.prune(which)
-        if limbs[which].life is not :stub(_) { diary.set(which, diary.year) }
+        if is_for_the_saw(limbs[which]) { diary.set(which, diary.year) }
       }
       :set_cut(pick, year) => {
         tending.set_cut(pick % 30, year)

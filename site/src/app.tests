@@ -9,7 +9,7 @@ import ./rules/tree { Tree }
 import ./visitor {
   caption, click_at, color, count_in_crown, figures, go_to_year, has_bark, heading, is_bark,
   is_blossom, is_green, is_oiled, is_ribbon, is_sawdust, is_sky, is_tight_knot, is_wall, is_wood,
-  oiled_knot, open_page, open_with_gpu, skip_ahead, tend_and_harvest,
+  oiled_knot, open_page, open_with_gpu, set_cut, skip_ahead, tend_and_harvest,
 }
 
 with test_tabs
@@ -70,6 +70,24 @@ test "a limb that awaits a cut wears a ribbon, and falls when it's due" {
   tab.click("Go on")
   skip_ahead(tab, 4s)
   expect has_bark(tab, 495, 455) and not is_ribbon(color(tab, 442, 372))
+}
+
+test "a limb wears its ribbon before it snaps and after, until the saw makes dust of its stub" {
+  set_time_limit(8m)
+  tab = open_with_gpu()
+  tab.set_gpu_drawing(false)
+  tab.type("Year", "22")
+  tab.press("x")
+  go_to_year(tab, 19)
+  expect is_ribbon(color(tab, 448, 419))
+  go_to_year(tab, 21)
+  expect is_ribbon(color(tab, 444, 423)) and is_ribbon(color(tab, 706, 309))
+  expect is_bark(color(tab, 722, 302)) and not is_sawdust(color(tab, 745, 340))
+  tab.set_gpu_drawing(false)
+  tab.press("x")
+  skip_ahead(tab, 500ms)
+  expect not is_ribbon(color(tab, 444, 423)) and not is_ribbon(color(tab, 706, 309))
+  expect not is_bark(color(tab, 722, 302)) and is_sawdust(color(tab, 745, 340))
 }
 
 test "the lens shows a tight knot, then a loose one, then clear wood and bark" {
@@ -268,6 +286,18 @@ test "pruning early moves that limb's cut, and the others are made as the years 
   tab.click("Hurry")
   wait(32s)
   expect heading(tab) == "£1,790 in 40 years"
+}
+
+test "as the years run, the lens follows the saw to a snapped stub" {
+  tab = open_page()
+  tab.type("Year", "22")
+  tab.click("Plan")
+  set_cut(tab, 2, "23")
+  set_cut(tab, 9, "30")
+  tab.click("Close")
+  tab.click("Go on")
+  wait(6s)
+  expect caption(tab) == "Limb 2. Sawn in year 23. It was dead, so it costs no wood."
 }
 
 type Move = slide | prune | wait_a_year | harvest | try_again | undo

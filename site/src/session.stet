@@ -4,6 +4,7 @@ import storage
 import ./picture/bough { Bough }
 import ./picture/portrait
 import ./picture/season
+import ./rules/limb { Limb }
 import ./rules/plan { Plan, Year, first_year, last_year }
 import ./rules/replay
 import ./rules/sawmill
@@ -68,7 +69,7 @@ pub var time: F32 = 0
 // The limbs as they look now. What's drawn, what's picked and what falls all come from here.
 pub live boughs = portrait.boughs_of(@standing, @to_come, @time)
 
-// Whether a limb is still on the tree, and the saw will get to it before it snaps.
+// Whether the saw has yet to come to a limb or its snapped stub, and won't be too late.
 pub fn awaits_cut(which: Size) -> Bool {
   @whole_life.limbs.get(which)?.pruned_in is some(sawn_in) and sawn_in > @year
 }
@@ -124,29 +125,31 @@ fn pass_seasons(seconds: F32) {
 }
 
 fn begin_year() {
-  before = portrait.boughs_of(@standing, 0, @time)
+  (old_limbs, old_boughs) = (copy @standing.limbs, portrait.boughs_of(@standing, 0, @time))
   @tended.turn_to(@year + 1)
   @gain = none
-  drop_limbs(before)
+  drop_limbs(old_limbs, old_boughs)
 
   // A limb that came off in winter mustn't blossom where it lies.
   for edit it in @falling { it.leaves = 0 }
 }
 
-// Lets fall each of these limbs that has just been sawn or has just snapped. The lens follows the
-// saw.
-fn drop_limbs(before: [Bough]) {
+// Lets fall each of these limbs that has just been sawn or has just snapped. Only sawdust falls
+// from a stub. The lens follows the saw.
+fn drop_limbs(old_limbs: [Limb], old_boughs: [Bough]) {
   for which, branch in @standing.limbs {
-    it = before.get(which) else break
-    if it.is_stub() { continue }
-    if branch.pruned_in == @year { @last_touched = which }
-    if branch.pruned_in == @year or branch.snapped_in == @year { @falling.push(it) }
+    it = old_boughs.get(which) else break
+    is_sawn = branch.pruned_in == @year and old_limbs[which].can_be_sawn()
+    has_snapped = branch.snapped_in == @year and not it.is_stub()
+    if is_sawn { @last_touched = which }
+    if is_sawn or has_snapped { @falling.push(it) }
   }
 }
 
 // Changes the plan, and shows what came of it. At the sawmill, the new boards hang at once.
 fn rework(change: fn(edit Tending)) {
-  (old_plan, old_worth, old_boughs) = (copy @plan, @worth, copy @boughs)
+  (old_plan, old_worth) = (copy @plan, @worth)
+  (old_limbs, old_boughs) = (copy @standing.limbs, copy @boughs)
   change(edit @tended)
   if @plan == old_plan { return }
   @gain = @worth - old_worth
@@ -155,7 +158,7 @@ fn rework(change: fn(edit Tending)) {
   } else {
     stubs = @boughs.filter(it => it.is_stub()).map(it => it.number)
     @falling.retain(it => stubs.has(it.number))
-    drop_limbs(old_boughs)
+    drop_limbs(old_limbs, old_boughs)
   }
 }
 

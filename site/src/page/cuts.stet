@@ -23,7 +23,10 @@ fn outlook(branch: read Limb?, cut: Year?, this_year: Year) -> Text {
   }
 
   if it.snapped_in is some(year) {
-    if cut is some(asked) { return "Too late: by year {asked} its stub is too short to saw." }
+    if cut is some(asked) {
+      return "Too late: by year {asked} its stub is too short to saw."
+    }
+
     if year <= this_year { return "Snapped in year {year}." }
   }
 
@@ -36,9 +39,7 @@ pub view Outlook(which: Size) {
   cut = session.plan.year_of(which)
   is_too_late = cut is not none and branch?.snapped_in is not none and branch?.pruned_in is none
 
-  <small class="outlook" class.too-late={is_too_late}>
-    {outlook(branch, cut, session.year)}
-  </small>
+  <small class="outlook" class.too-late={is_too_late}>{outlook(branch, cut, session.year)}</small>
 }
 
 pub const undo_key = "u"

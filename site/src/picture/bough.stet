@@ -100,8 +100,9 @@ pub fn Bough.center_at(self, out: F32) -> Vec2 {
 // `along` runs from 0 at the bark to 1 at the tip.
 pub fn Bough.point(self, along: F32) -> Vec2 { @carried(@center_at(mix(@bark, @end, along))) }
 
-// The limb's radius there, with its bark.
+// The limb's radius there, with its bark. A stub doesn't taper.
 pub fn Bough.girth(self, along: F32) -> F32 {
+  if @is_stub() { return @radius + bark_thickness }
   mix(@radius + bark_thickness, 0.004 + (1 - @vitality) * @radius * 0.25, along)
 }
 

@@ -71,7 +71,7 @@ spec fn is_cut(before: Limb, after: Limb, is_due: Bool, year: Int) -> Bool {
 
 fn make_cuts(edit grown: Tree, due: [Bool]) {
   require due.size == grown.limbs.size
-  claim grown.seed == old grown.seed and grown.rings == old grown.rings
+  claim tree.is_same_but_for_limbs(old grown, grown)
   claim grown.limbs.size == due.size
   claim every which, before in old grown.limbs {
     is_cut(before, grown.limbs[which], due[which], grown.age())
@@ -138,6 +138,95 @@ pub proof fn sawing_takes_one_limb(year: Year, seed: u32, before: Plan, after: P
   if not before.is_due(which, year) {
     grow_alike(year - 1, seed, before, after, year)
     if year_by_year(year - 1, seed, before) is some(grown) { step_apart(grown, before, after) }
+  }
+}
+
+// However a limb's stub is cut once it has snapped, or if it's left alone, the rings and the other
+// limbs are the same in every year. A ring has its year's leaves.
+pub proof fn sawing_a_stub_costs_nothing(
+  year: Size,
+  seed: u32,
+  before: Plan,
+  after: Plan,
+  which: Size,
+  snap: Size,
+) {
+  require every other: Size {
+    other == which or after.year_of(other) == before.year_of(other)
+  }
+
+  require not before.is_due(which, snap - 1) and not after.is_due(which, snap - 1)
+  claim if tree_in(year, seed, before) returns was and tree_in(year, seed, after) returns now {
+    if year < snap or was.limbs.get(which)?.snapped_in == snap {
+      now.rings == was.rings
+        and now.leaves() == was.leaves()
+        and now.limbs.size == was.limbs.size
+        and every at, branch in was.limbs { at == which or now.limbs[at] == branch }
+    }
+  }
+
+  grow_alike(year, seed, before, after, snap)
+  grow_past_a_snap(year, seed, before, after, which, snap)
+}
+
+proof fn grow_past_a_snap(year: Size, seed: u32, a: Plan, b: Plan, which: Size, snap: Size) {
+  require every other: Size { other == which or a.year_of(other) == b.year_of(other) }
+  require not a.is_due(which, snap - 1) and not b.is_due(which, snap - 1)
+  claim if year_by_year(year, seed, a) is some(x) and year_by_year(year, seed, b) is some(y) {
+    x.limbs.get(which)?.snapped_in != snap or tree.is_same_but_for_stub(x, y, which)
+  }
+
+  if year > 0 {
+    grow_alike(year - 1, seed, a, b, snap)
+    grow_past_a_snap(year - 1, seed, a, b, which, snap)
+    if year_by_year(year - 1, seed, a) is some(x) and year_by_year(year - 1, seed, b) is some(y) {
+      step_past_a_snap(x, y, a, b, which)
+    }
+  }
+}
+
+// Two trees that differ only in a stub, or not at all as it snaps, still do so a year later.
+proof fn step_past_a_snap(was: Tree, other: Tree, a: Plan, b: Plan, which: Size) {
+  require every at: Size { at == which or a.year_of(at) == b.year_of(at) }
+  claim if next(was, a) is some(x) and next(other, b) is some(y) {
+    has_snapped = x.limbs.get(which)?.snapped_in != was.limbs.get(which)?.snapped_in
+    (not has_snapped or x.limbs[which].snapped_in == x.age())
+      and if tree.is_same_but_for_stub(was, other, which) or (was == other and has_snapped) {
+        tree.is_same_but_for_stub(x, y, which)
+      }
+  }
+
+  if tree.is_same_but_for_stub(was, other, which) { tree.a_stub_feeds_nothing(was, other, which) }
+  cut_after_growing(was, a)
+  cut_after_growing(other, b)
+  if tree.a_year_older(was) is some(p)
+      and tree.a_year_older(other) is some(q)
+      and next(was, a) is some(x)
+      and next(other, b) is some(y) {
+    if tree.is_same_but_for_stub(p, q, which) {
+      prove every at, branch in p.limbs { at == which or y.limbs[at] == x.limbs[at] } by {
+        if at != which {
+          cut_alike(branch, x.limbs[at], y.limbs[at], a.is_due(at, x.age()), x.age())
+        }
+      }
+    }
+  }
+}
+
+proof fn cut_alike(before: Limb, a: Limb, b: Limb, is_due: Bool, year: Int) {
+  require is_cut(before, a, is_due, year) and is_cut(before, b, is_due, year)
+  claim a == b
+}
+
+// A year is its growth, and then its cuts.
+proof fn cut_after_growing(was: Tree, plan: Plan) {
+  claim if next(was, plan) is some(now) {
+    tree.a_year_older(was) is some(grown)
+      and tree.is_same_but_for_limbs(grown, now)
+      and now.limbs.size == grown.limbs.size
+      and every which, branch in grown.limbs {
+        is_cut(branch, now.limbs[which], plan.is_due(which, now.age()), now.age())
+      }
   }
 }
 

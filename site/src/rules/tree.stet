@@ -4,6 +4,8 @@ import ./fortune
 import ./limb { Bud, Limb }
 import ./shares
 
+part proofs/tree
+
 pub const level_height = 100
 pub const level_count = 96
 pub const wood_per_leaf = 110
@@ -175,6 +177,8 @@ pub fn Tree.grow(edit self) {
     @limbs[at].sprouted_in == @age() and @limbs[at].snapped_in is none
   }
 
+  claim is_grown_from(old self, self)
+
   year = @rings.size + 1
   @height += shoot_length(@height, @leaves())
   open_buds(edit @limbs, @buds, @height, year)
@@ -248,6 +252,12 @@ fn open_buds(edit limbs: List<Limb>, buds: [Bud], height: Size, year: Size) {
     limbs[at] == Limb(limbs[at].bud, sprouted_in: year) and limbs[at].bud.height < height
   }
 
+  claim every at in old limbs.size..limbs.size {
+    buds.get(at) == limbs[at].bud and buds[at].height + 250 <= height
+  }
+
+  claim if buds.get(limbs.size) is some(bud) { bud.height + 250 > height }
+
   while buds.get(limbs.size) is some(bud) and bud.height + 250 <= height {
     limbs.push(Limb(bud, sprouted_in: year))
   }
@@ -273,10 +283,20 @@ fn leaf_out(edit limbs: List<Limb>, height: Size, year: Size, weather: Size) {
       and (before.life is not :stub(_) or limbs[at].life == before.life)
   }
 
+  claim every at, before in old limbs { is_lit(before, limbs, at, height, year, weather) }
+
   var above = 0
   for at in reverse 0..limbs.size {
+    invariant above == limbs[at..].sum(branch => branch.leaves)
+    invariant every done in at..limbs.size {
+      is_lit((old limbs)[done], limbs, done, height, year, weather)
+    }
+
+    spec earlier = limbs
     light = light_on(limbs[at].bud, height, above)
     limbs[at].leaf_out(year, light, weather)
+    prove every done in at..limbs.size { limbs[done + 1..] == earlier[done + 1..] }
+    prove is_lit(earlier[at], limbs, at, height, year, weather)
     above += limbs[at].leaves
   }
 }
@@ -329,6 +349,8 @@ fn wrap(edit limbs: List<Limb>, portions: [Size], radii: [Size]) {
       and limbs[at].leaves == before.leaves
       and limbs[at].wood == before.wood + portions[at]
   }
+
+  claim every at, before in old limbs { buried_in(before, portions[at], radii) == limbs[at] }
 
   for at, portion in portions {
     bark = bark_around(limbs[at], radii)

@@ -264,3 +264,54 @@ proof fn step_alike(grown: Tree, a: Plan, b: Plan) {
       and if every which: Size { a.is_due(which, x.age()) == b.is_due(which, x.age()) } { x == y }
   }
 }
+
+// A year as it went before a snapped stub could be sawn.
+fn next_sparing_stubs(take grown: Tree, plan: Plan) -> Tree? {
+  grown.grow()
+  due = List.filled_by(grown.limbs.size, which => {
+    plan.is_due(which, grown.age()) and grown.limbs[which].life is not :stub(_)
+  })
+
+  make_cuts(edit grown, due)
+  grown
+}
+
+spec fn sparing_stubs(year: Size, seed: u32, plan: Plan) -> Tree? {
+  if year == 0 { return seedling(seed) }
+  next_sparing_stubs(try sparing_stubs(year - 1, seed, plan), plan)
+}
+
+// Whether no limb whose cut is due has snapped.
+spec fn was_cut_in_time(grown: Tree, plan: Plan) -> Bool {
+  every which, branch in grown.limbs {
+    branch.snapped_in is none or not plan.is_due(which, grown.age())
+  }
+}
+
+// A plan whose cuts all come before their limbs snap gives the tree that it always did. The boards
+// are sawn from the tree alone.
+pub proof fn timely_cuts_are_as_before(year: Size, seed: u32, plan: Plan) {
+  claim if sparing_stubs(year, seed, plan) is some(was) and tree_in(year, seed, plan) returns now {
+    not was_cut_in_time(was, plan) or now == was
+  }
+
+  grow_as_before(year, seed, plan)
+}
+
+proof fn grow_as_before(year: Size, seed: u32, plan: Plan) {
+  claim if sparing_stubs(year, seed, plan) is some(was)
+      and year_by_year(year, seed, plan) is some(now) {
+    not was_cut_in_time(was, plan) or now == was
+  }
+
+  if year > 0 {
+    grow_as_before(year - 1, seed, plan)
+    if sparing_stubs(year - 1, seed, plan) is some(grown) { step_as_before(grown, plan) }
+  }
+}
+
+proof fn step_as_before(grown: Tree, plan: Plan) {
+  claim if next_sparing_stubs(grown, plan) is some(was) and was_cut_in_time(was, plan) {
+    was_cut_in_time(grown, plan) and if next(grown, plan) is some(now) { now == was }
+  }
+}

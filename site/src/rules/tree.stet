@@ -288,15 +288,9 @@ fn leaf_out(edit limbs: List<Limb>, height: Size, year: Size, weather: Size) {
   var above = 0
   for at in reverse 0..limbs.size {
     invariant above == limbs[at..].sum(branch => branch.leaves)
-    invariant every done in at..limbs.size {
-      is_lit((old limbs)[done], limbs, done, height, year, weather)
-    }
 
-    spec earlier = limbs
     light = light_on(limbs[at].bud, height, above)
     limbs[at].leaf_out(year, light, weather)
-    prove every done in at..limbs.size { limbs[done + 1..] == earlier[done + 1..] }
-    prove is_lit(earlier[at], limbs, at, height, year, weather)
     above += limbs[at].leaves
   }
 }

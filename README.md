@@ -40,13 +40,16 @@ These are **proved**, for every seed and any pruning:
 - From its first year, a limb's knot runs from the pith to just where its center line comes out of the bark, or to its stub's end. What's already buried never changes.
 - Wood grown around a living limb makes a tight knot, and around a dead limb or a stub a loose one.
 - Even a sawn limb leaves a stub, which stands out by a centimeter and at most half its radius more. No stub heals without a loose knot.
+- The saw takes any limb that's still on the tree, and any snapped stub that isn't sawn already or too short. It leaves the same stub on both, and keeps the year of the snap. It never lengthens a stub, or opens one that has healed.
+- Once a limb has snapped, sawing its stub in any year, or never, gives the same leaves and rings in every year, and the same other limbs.
+- A plan whose cuts all come before their limbs snap gives the very tree that it would if no stub could be sawn.
 - Sawn boards never overlap, and each lies wholly inside the round trunk.
 - A board has one knot for each limb that has buried wood in it, and no others. Each knot names its limb, and is loose just if that limb has loose wood in the board. With no knot it's Clear, with only tight ones Sound, with one loose knot Rustic, and with more Crate. A better grade has a higher rate.
 - So wood beyond a healed stub is Clear. A board is graded Clear if each limb is a stub that ends short of it or below it, or sprouts above it, or is across the pith. If the only other limbs are living, it's at least Sound.
-- The tree is grown afresh from the seed, the plan and the year, and from nothing else. Each cut that's due was made in its year, or in the year that its limb sprouted if that's later, unless the limb had snapped by then. No other cut was made.
+- The tree is grown afresh from the seed, the plan and the year, and from nothing else. Each cut that's due was made in its year, or in the year that its limb sprouted if that's later, unless the limb had snapped by then and its stub is too short to saw. No other cut was made.
 - A limb is dated in the year that it sprouts, and in any later year in which it dies or snaps.
 - From one year to the next, the tree keeps all of its rings and its cuts. Sliding and harvesting change neither the plan nor what Undo will do.
-- Changing one limb's cut alters no other entry, nor the seed, the year or the place, nor any ring up to the earlier of its two years. Sawing a limb sets its cut to this year, and leaves the rings and the other limbs as they were. Sawing at a stub does nothing.
+- Changing one limb's cut alters no other entry, nor the seed, the year or the place, nor any ring up to the earlier of its two years. Sawing a limb or a snapped stub sets its cut to this year, and leaves the rings and the other limbs as they were. Sawing at a stub that's sawn already, or too short, does nothing.
 - A change to the plan is one step for Undo, and so is planting a tree, unless it changes nothing. Undo brings back just the plan from the first, and the whole game from the second.
 
 The proofs stop at site/src/rules. They say nothing of a call that panics or never ends, or of what the page passes to the rules and draws from them. These are **only tested**:
@@ -58,7 +61,7 @@ The proofs stop at site/src/rules. They say nothing of a call that panics or nev
 - That the replay gives the very tree that pruning by hand would have grown. Generated games compare each of the forty years, and both the rules and the page are played against a plain list of cuts, with Undo.
 - The forester's plan, and that it earns what he would by pruning as he went.
 - Saving and reloading, with a dozen kinds of damage, a full browser and two tabs.
-- All that the page shows. On generated games, and without a GPU, tests check that each ring is drawn where the trunk stood, that the boards are marked apart with their corners on wood, that a limb can be picked across its whole width, that the notes foretell only deaths that come, that each tag's room is clear of the boards and the other tags, and that the knots on every board's face agree with its grade. On seed 1, they read the page's text, including the plan, each gain or loss and every board's list of knots. They also point along the limbs in the breeze, play by the keys alone and by touch at 390 by 800, and look in its picture for rings, leaves, blossom, a falling limb, a ribbon, the lens, the grade marks, a chosen knot's marks, and every board's tag and knots. It hasn't been run on a real GPU.
+- All that the page shows. On generated games, and without a GPU, tests check that each ring is drawn where the trunk stood, that the boards are marked apart with their corners on wood, that a limb can be picked across its whole width, that the notes foretell only deaths that come, that each tag's room is clear of the boards and the other tags, and that the knots on every board's face agree with its grade. On seed 1, they read the page's text, including the plan, each gain or loss, what Prune lowest takes and every board's list of knots. They also point along the limbs in the breeze and across the snapped stubs, play by the keys alone and by touch at 390 by 800, and look in its picture for rings, leaves, blossom, a falling limb, a ribbon on a limb and on a stub, sawdust, the lens, the grade marks, a chosen knot's marks, and every board's tag and knots. It hasn't been run on a real GPU.
 
 ## Choices
 
@@ -78,7 +81,7 @@ The proofs stop at site/src/rules. They say nothing of a call that panics or nev
 
 ## The code
 
-It's in site/src. rules/ has the tree and the mill, in whole numbers, and tree.stet is the place to start. replay.stet grows a tree by a plan, and tending.stet has the player's moves and Undo. picture/ has the shaders, and page/ has the views. session.stet holds and saves the game in progress, and stage.stet draws a frame. rules/grower.tests generates the games that the tests play.
+It's in site/src. rules/ has the tree and the mill, in whole numbers, and tree.stet is the place to start. replay.stet grows a tree by a plan, and tending.stet has the player's moves and Undo. rules/proofs/ shows that a stub's length makes no difference to the rest of the tree. picture/ has the shaders, and page/ has the views. session.stet holds and saves the game in progress, and stage.stet draws a frame. rules/grower.tests generates the games that the tests play.
 
 The page uses Stet's look, icons, dialog, data table, storage, tooltips, shortcuts, gestures and zoom buttons. It leaves three parts that might have fitted:
 

@@ -32,33 +32,50 @@ Limbs are numbered from 1 at the ground. The plan gives each limb one year from 
 
 ## The rules that it keeps
 
-These are **proved**, for every seed and any pruning:
+These are **proved**, for every seed and any pruning.
+
+Growing:
 
 - A year's wood is a fixed amount for each leaf that the tree opens that spring, and all of it goes into the trunk and the limbs. Every part of the trunk gets some, and none is laid above the tip, or on a dead limb or a stub.
-- Each year adds one ring around the last, and the older rings never change. The newest ring is the outside of the very trunk that's sawn.
-- Every living limb has leaves and no other does, and a dead or sawn one never comes back. A cut takes that limb's leaves, and changes neither the trunk, the buried knot nor any other limb.
-- From its first year, a limb's knot runs from the pith to just where its center line comes out of the bark, or to its stub's end. What's already buried never changes.
+- Each year adds one ring around the last, and the older rings never change. The mill saws the same trunk that the rings show.
+- Every living limb has leaves and no other does, and a dead or sawn one never comes back.
+- Every limb has a knot from its first year. It runs from the pith to where the middle of the limb leaves the bark, or to the end of a healed stub. What's already buried never changes.
 - Wood grown around a living limb makes a tight knot, and around a dead limb or a stub a loose one.
-- Even a sawn limb leaves a stub, which stands out by a centimeter and at most half its radius more. No stub heals without a loose knot.
-- The saw takes any limb that's still on the tree, and any snapped stub that isn't sawn already or too short. It leaves the same stub on both, and keeps the year of the snap. It never lengthens a stub, or opens one that has healed.
-- Once a limb has snapped, sawing its stub in any year, or never, gives the same leaves and rings in every year, and the same other limbs.
-- A plan whose cuts all come before their limbs snap gives the very tree that it would if no stub could be sawn.
+- A limb records the year that it sprouted, and any later year in which it died or snapped.
+
+Pruning:
+
+- The saw takes any limb that's still on the tree, and any snapped stub that isn't sawn already or too short. On any other stub it does nothing, so it never lengthens one, or opens one that has healed.
+- The saw always leaves a stub, which stands out by a centimeter and at most half the limb's radius more. No stub heals without a loose knot.
+- A cut takes that limb's leaves. In the year of the cut, it changes neither the trunk, the buried knot nor any other limb.
+- Sawing a snapped stub changes no year's leaves or ring, and no other limb. The limb keeps the year in which it snapped.
+- Being able to saw stubs makes no difference to a plan whose cuts all come before their limbs snap.
+
+Boards:
+
 - Sawn boards never overlap, and each lies wholly inside the round trunk.
-- A board has one knot for each limb that has buried wood in it, and no others. Each knot names its limb, and is loose just if that limb has loose wood in the board. With no knot it's Clear, with only tight ones Sound, with one loose knot Rustic, and with more Crate. A better grade has a higher rate.
-- So wood beyond a healed stub is Clear. A board is graded Clear if each limb is a stub that ends short of it or below it, or sprouts above it, or is across the pith. If the only other limbs are living, it's at least Sound.
-- The tree is grown afresh from the seed, the plan and the year, and from nothing else. Each cut that's due was made in its year, or in the year that its limb sprouted if that's later, unless the limb had snapped by then and its stub is too short to saw. No other cut was made.
-- A limb is dated in the year that it sprouts, and in any later year in which it dies or snaps.
-- From one year to the next, the tree keeps all of its rings and its cuts. Sliding and harvesting change neither the plan nor what Undo will do.
-- Changing one limb's cut alters no other entry, nor the seed, the year or the place, nor any ring up to the earlier of its two years. Sawing a limb or a snapped stub sets its cut to this year, and leaves the rings and the other limbs as they were. Sawing at a stub that's sawn already, or too short, does nothing.
-- A change to the plan is one step for Undo, and so is planting a tree, unless it changes nothing. Undo brings back just the plan from the first, and the whole game from the second.
+- A board has one knot for each limb that has buried wood in it, and no others. Each knot names its limb, and is loose if any of that limb's wood in the board is loose, and otherwise tight.
+- With no knot a board is Clear, with only tight ones Sound, with one loose knot Rustic, and with more Crate. A better grade has a higher rate for each square meter.
+- So a stub makes no knot in the wood beyond its end. A board that no limb reaches is Clear, and one that only living limbs reach is at least Sound.
 
-The proofs stop at site/src/rules. They say nothing of a call that panics or never ends, or of what the page passes to the rules and draws from them. These are **only tested**:
+The plan and Undo:
 
+- The same seed, plan and year always give the same tree. From one year to the next, it keeps all of its rings and its cuts.
+- Each cut that's due has been made in its year, or in the year that its limb sprouted if that's later. The only exception is a snapped stub that's too short to saw. No other cut is made.
+- Sawing a limb or a snapped stub sets its cut to this year.
+- Changing one limb's cut alters no other cut, nor the seed, the year or whether the tree is felled. It alters no ring up to the earlier of the cut's old and new years.
+- A change to the plan is one step for Undo, which brings back just the old plan. Try again or New tree is one step too, and Undo brings back the whole game. Whatever changes nothing isn't a step.
+- Sliding and harvesting change neither the plan nor what Undo will do.
+
+The proofs cover only the rules in site/src/rules, and say nothing of a call that crashes or never ends. They don't cover what the page passes to the rules, or what it draws from them. These are **only tested**:
+
+- That the tree you see, prune and harvest is the one for your game's seed, plan and year.
 - How light and weather set the number of leaves, when buds open and limbs die, and how a year's wood is shared among the levels and the limbs, which sets how thick a knot is.
-- That the mill finds boards at all. It's proved to accept any slot that it tries if a board fits there. But that it tries every lane, leaves no room for another board and crosscuts for the best price is tested, as are the prices themselves.
+- That the mill finds boards at all, leaves no room for another, and cuts them to the lengths that pay best.
+- Every price and total, including that a board is paid at its own grade's rate.
 - That no limb passes back into a board after it has left the bark. On generated games, every board's grade is compared with a plain model that goes by how the tree stood each year.
 - That pruning in good time pays better than pruning too early, too late or never, on a few seeds.
-- That the replay gives the very tree that pruning by hand would have grown. Generated games compare each of the forty years, and both the rules and the page are played against a plain list of cuts, with Undo.
+- That a plan gives the very tree that pruning by hand would have grown. Generated games compare each of the forty years, and both the rules and the page are played against a plain list of cuts, with Undo.
 - The forester's plan, and that it earns what he would by pruning as he went.
 - Saving and reloading, with a dozen kinds of damage, a full browser and two tabs.
 - All that the page shows. On generated games, and without a GPU, tests check that each ring is drawn where the trunk stood, that the boards are marked apart with their corners on wood, that a limb can be picked across its whole width, that the notes foretell only deaths that come, that each tag's room is clear of the boards and the other tags, and that the knots on every board's face agree with its grade. On seed 1, they read the page's text, including the plan, each gain or loss, what Prune lowest takes and every board's list of knots. They also point along the limbs in the breeze and across the snapped stubs, play by the keys alone and by touch at 390 by 800, and look in its picture for rings, leaves, blossom, a falling limb, a ribbon on a limb and on a stub, sawdust, the lens, the grade marks, a chosen knot's marks, and every board's tag and knots. It hasn't been run on a real GPU.

@@ -40,3 +40,33 @@ Each of these does what README.md or an earlier closing note says, but could hur
 - **Some cuts after a snap are still too late.** The ticket has every one made in its year. With limb 1 planned for year 26, the plan says "Too late: by year 26 its stub is too short to saw", and the saw's key does nothing, while the lens says that its knot is still growing loose. README.md gives the reason under Choices.
 - **"It costs wood from next year" is said of cuts that cost none.** Saw limb 1 in year 8, the usual plan's first cut. It would have died next spring, so the tree has just as much wood at year 40. The same goes for each of limbs 1 to 19 in its last living year.
 - **The notes overlook snapped stubs.** Cut limbs 4 to 17 in year 22, and slide to year 26. They say "Every limb that's left is earning its knot", though limb 1's stub is making a loose knot, and can be sawn.
+
+## 2027-01-08, again, at 4e658bd
+
+Three more bugs, all in the page, and the last of them small. I found none in the rules. The code hasn't changed since the review above, and I haven't repeated what it lists.
+
+**What I tried.** For the rules, I tried plans that spare a few low limbs and cut the rest. On 150 seeds, sawing a dead limb never lowered the price. On 100, a tree's worth never fell from one year to the next. On 450 harvests, no knot hid another on a board's face. For the page, I used Chromium with a software GPU. I tried typing in the year fields, held keys, lost focus, double clicks on dialogs, pinches, a drag that ends on a button, a tablet, short phones, a dense screen, and dark and forced colors. I also tried blocked storage, saving over a damaged game, the Back button, three whole games with an eye on the heap, and a clock that was a week on. Touch was emulated, and I had no real GPU or other browser.
+
+### Bugs, worst first
+
+1. **Typing a cut's year tells the wrong gain or loss, and Undo then gives a year that was never asked for.** Typing 22 or 33 also sets the wrong year.
+   - Input: seed 1, with the usual plan harvested at year 40, for £1,755. Look closely at the £21 Rustic board, choose limb 2's knot, Tab to its year, and type `18`. Then press `u`.
+   - Right: "The last change lost £180", and Undo brings back year 9 and £1,755. That's case 3 of the plan's ticket (4da91f1), which has all of it work by the keys alone. README.md has a change to the plan as one step for Undo.
+   - Seen: the worth falls to £1,575, but the news says "The last change lost £76." Undo leaves the cut in year 10, and £1,651.
+   - The plan's fields do the same. With no cuts at year 40, typing `12` for limb 1 takes the worth from £948 to £1,073, and the news says "No gain or loss in year 40." Typing `22` sets year 21, and `33` sets year 31.
+
+2. **On a phone, a double tap on the plan's Close button saws off a limb.**
+   - Input: seed 1 with no cuts, in a 390 by 800 window with touch. Slide to year 30, tap Plan, and tap its Close button, at (366, 349), twice, a fifth of a second apart.
+   - Right: the plan closes, and there are still no cuts. The player never aimed at the tree, and the bar's buttons are guarded against just such a second click (README.md, under Choices).
+   - Seen: limb 17, which is living, is sawn, and the leaves fall from 3,032 to 2,873. The news says "No gain or loss in year 30." A limb was sawn in 10 of 13 tries, in years 21, 30 and 40, and not always the same one.
+   - Likewise, a double click on the help's Close button moves the slider beneath it. On that phone, year 21 became year 12.
+
+3. **In year 40, the notes foretell a death that never comes.**
+   - Input: open the saved game of seed 4 with limbs 1 to 20 cut in year 25, standing in year 40. I found such a plan for six of the seeds from 1 to 11, but not for seed 1.
+   - Right: "A low limb is fading in the shade", and no more. README.md says that "the notes foretell only deaths that come".
+   - Seen: they add "and will soon die". The tree is felled that autumn, with all ten of its remaining limbs living.
+
+### For the owner to decide
+
+- **After any zoom at the sawmill, tapping a board doesn't show it close up.** Harvest seed 1 at year 40, in a 390 by 800 window. Pinch to enlarge the narrow boards, and tap one. The view backs out, and no card opens. One notch of a mouse's wheel does the same, though the board still gets the pointing hand. It looks deliberate, but the help says "Scroll or pinch to look closer, and at the sawmill, tap a board".
+- **Turning Hurry off ends a pause.** Press Hurry, and slide to any year, which pauses the game with Hurry still on. Press Hurry to turn it off, and the years start to run.

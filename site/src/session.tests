@@ -93,3 +93,52 @@ test "two tabs keep their own games, and the one that changed last is saved" {
   second.reload()
   expect heading(second) == "Year 20 of 40" and second.count(css(".timeline .cut")) == 1
 }
+
+// The heading and the number of cuts that a new visit opens with.
+fn next_visit() -> (Text, Int) {
+  tab = open_page()
+  found = (heading(tab), tab.count(css(".timeline .cut")))
+  tab.close()
+  found
+}
+
+// Hides a first visit's tab, and shows it again once the usual plan has been played in another.
+fn forgotten_tab() -> BrowserTab {
+  forgotten = open_page()
+  forgotten.hide()
+  played = open_page()
+  tend_and_harvest(played)
+  played.close()
+  forgotten.show()
+  wait(6s)
+  expect heading(forgotten) == "Year 7 of 40"
+  forgotten
+}
+
+test "neither a forgotten tab's years nor its harvest replace the game that was played since" {
+  set_time_limit(4m)
+  tab = forgotten_tab()
+  expect next_visit() == ("£1,755 in 40 years", 17)
+  tab.click("Hurry")
+  wait(40s)
+  expect heading(tab) == "£948 in 40 years" and next_visit() == ("£1,755 in 40 years", 17)
+}
+
+test "once a forgotten tab is played in, its game is saved again, passing years and all" {
+  set_time_limit(4m)
+  tab = forgotten_tab()
+  tab.click("Prune lowest")
+  wait(6s)
+  tab.close()
+  later = open_page()
+  expect heading(later) == "Year 8 of 40"
+  later.click("Plan")
+  expect later.texts(css(".plan h2")) == ["The plan 1 cut"] and cut_of(later, 1) == "7"
+}
+
+test "a lone tab's years are saved, though it's only watched" {
+  tab = open_page()
+  wait(18s)
+  tab.reload()
+  expect heading(tab) == "Year 9 of 40"
+}

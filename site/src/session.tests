@@ -1,3 +1,4 @@
+import random
 import test_tabs { BrowserTab, css, open_blank_tab, open_tab, wait }
 import ./visitor { cut_of, figures, heading, open_page, open_saved, tend_and_harvest }
 
@@ -94,10 +95,12 @@ test "two tabs keep their own games, and the one that changed last is saved" {
   expect heading(second) == "Year 20 of 40" and second.count(css(".timeline .cut")) == 1
 }
 
-// The heading and the number of cuts that a new visit opens with.
+// The heading, and the number of years that have a cut.
+fn summary(tab: BrowserTab) -> (Text, Int) { (heading(tab), tab.count(css(".timeline .cut"))) }
+
 fn next_visit() -> (Text, Int) {
   tab = open_page()
-  found = (heading(tab), tab.count(css(".timeline .cut")))
+  found = summary(tab)
   tab.close()
   found
 }
@@ -141,4 +144,74 @@ test "a lone tab's years are saved, though it's only watched" {
   wait(18s)
   tab.reload()
   expect heading(tab) == "Year 9 of 40"
+}
+
+type Move = watch | reload | slide | prune | harvest | try_again | undo
+
+// A tab is outdated once a game that has been played in another has moved on.
+data Seat { tab: BrowserTab, has_played: Bool = false, is_outdated: Bool = false }
+
+test "whatever three tabs do, a played game is never replaced by one that was only watched" {
+  set_time_limit(8m)
+  var rng = random.new(each(0..4))
+  var seats = List.filled_by(3, _ => Seat { tab: open_page() })
+  for seat in seats { seat.tab.hide() }
+  var kept = next_visit()
+  for _ in 0..30 {
+    at = rng.below(3)
+    move = if rng.below(2) == 0 { Move.watch } else { Move.all[rng.below(Move.all.size)] }
+    tab = copy seats[at].tab
+    tab.show()
+    (before, is_at_mill) = (summary(tab), tab.is_disabled("Hurry"))
+    is_played = match move {
+      :watch => {
+        if not is_at_mill and tab.is_visible("Go on") { tab.click("Go on") }
+        wait(6s)
+        false
+      }
+      :reload => {
+        tab.reload()
+        seats[at] = Seat { tab }
+        expect summary(tab) == kept
+        false
+      }
+      :slide => {
+        tab.type("Year", ["8", "12", "39", "40"][rng.below(4)])
+        summary(tab) != before
+      }
+      :prune => {
+        can_prune = not is_at_mill and not tab.is_disabled("Prune lowest")
+        if can_prune or is_at_mill { tab.press("x") }
+        can_prune
+      }
+      :harvest => {
+        tab.press("h")
+        not is_at_mill
+      }
+      :try_again => {
+        if is_at_mill {
+          wait(3s)
+          tab.click("Try again")
+        }
+
+        is_at_mill
+      }
+      :undo => {
+        has_step = not tab.is_disabled("Undo")
+        tab.press("u")
+        has_step
+      }
+    }
+
+    if is_played { seats[at] = Seat { tab, has_played: true } }
+    if (is_played or summary(tab) != before) and not seats[at].is_outdated {
+      kept = summary(tab)
+      if seats[at].has_played {
+        for other in 0..3 { seats[other].is_outdated = other != at }
+      }
+    }
+
+    tab.hide()
+    expect next_visit() == kept
+  }
 }

@@ -28,6 +28,7 @@ Limbs are numbered from 1 at the ground. The plan gives each limb one year from 
 - The knots listed for a board are exactly those that set its grade.
 - Undo takes back a change to the plan, and leaves the year alone. After Try again or New tree, it brings back the tree, plan, year and place. Whatever changes nothing isn't a step.
 - A reload brings back the tree, plan, year and place, paused. If the saved game is damaged, or the browser can't save, you get a first visit's game.
+- Each tab has its own game, and the one that you last changed yourself is saved, passing years and all. Years that pass by themselves, and the harvest that ends them, never replace a game that you've since played in another tab.
 - No price tag overlaps another or a board. A board that has no room for one shows its price close up.
 
 ## The rules that it keeps
@@ -67,6 +68,11 @@ The plan and Undo:
 - A change to the plan is one step for Undo, which brings back just the old plan. Try again or New tree is one step too, and Undo brings back the whole game. Whatever changes nothing isn't a step.
 - Sliding and harvesting change neither the plan nor what Undo will do.
 
+Saving:
+
+- A game that you change is saved, and every tab that has only seen earlier saves is then behind, even if the clock has been put back.
+- A tab that's behind saves none of its passing years, and any other tab saves them all. Only watching a tab puts no other behind.
+
 The proofs cover only the rules in site/src/rules, and say nothing of a call that crashes or never ends. They don't cover what the page passes to the rules, or what it draws from them. These are **only tested**:
 
 - That the tree you see, prune and harvest is the one for your game's seed, plan and year.
@@ -77,7 +83,7 @@ The proofs cover only the rules in site/src/rules, and say nothing of a call tha
 - That pruning in good time pays better than pruning too early, too late or never, on a few seeds.
 - That a plan gives the very tree that pruning by hand would have grown. Generated games compare each of the forty years, and both the rules and the page are played against a plain list of cuts, with Undo.
 - The forester's plan, and that it earns what he would by pruning as he went.
-- Saving and reloading, with a dozen kinds of damage, a full browser and two tabs.
+- Saving and reloading, with a dozen kinds of damage, a full browser and three tabs at once. That includes telling your changes from the years' own. A browser has no lock on its storage, so of two saves within a few milliseconds, either may win.
 - All that the page shows. On generated games, and without a GPU, tests check that each ring is drawn where the trunk stood, that the boards are marked apart with their corners on wood, that a limb can be picked across its whole width, that the notes foretell only deaths that come, that each tag's room is clear of the boards and the other tags, and that the knots on every board's face agree with its grade. On seed 1, they read the page's text, including the plan, each gain or loss, what Prune lowest takes and every board's list of knots. They also point along the limbs in the breeze and across the snapped stubs, play by the keys alone and by touch at 390 by 800, and look in its picture for rings, leaves, blossom, a falling limb, a ribbon on a limb and on a stub, sawdust, the lens, the grade marks, a chosen knot's marks, and every board's tag and knots. It hasn't been run on a real GPU.
 
 ## Choices
@@ -89,7 +95,7 @@ The proofs cover only the rules in site/src/rules, and say nothing of a call tha
 - The plan looks ahead to year 40. So a cut that will find its stub too short is shown as too late beforehand, and that limb gets no ribbon.
 - A close view leaves the trunk out of sight, so a lens shows the chosen limb in it. That limb stays chosen until you leave it, the sawmill or the tree.
 - Undo has no limit, and there's no Redo.
-- Each tab plays its own game, and the one that changed last is saved. If saving stops working partway, a reload brings back the last game that could be saved.
+- Playing is changing the plan, the tree, the year or the place. Opening a tab, pausing and hurrying aren't playing. A tab that you only watch is saved too, until one that you've played in moves on. If saving stops working partway, a reload brings back the last game that could be saved.
 - Boards are moved apart to make room for their tags, as far as the wall allows. While they're first being hung, one may fly behind another's tag.
 - Any of a limb's wood in a board counts as a knot, even its edge in a corner. A knot that a crosscut runs through counts against both boards, and is loose only in one that has some of its loose wood.
 - At the sawmill, Try again and New tree wait until the camera has arrived, as do Prune lowest and Harvest on the way back, since a click may have been meant for the button that was there before.
@@ -98,7 +104,7 @@ The proofs cover only the rules in site/src/rules, and say nothing of a call tha
 
 ## The code
 
-It's in site/src. rules/ has the tree and the mill, in whole numbers, and tree.stet is the place to start. replay.stet grows a tree by a plan, and tending.stet has the player's moves and Undo. rules/proofs/ shows that a stub's length makes no difference to the rest of the tree. picture/ has the shaders, and page/ has the views. session.stet holds and saves the game in progress, and stage.stet draws a frame. rules/grower.tests generates the games that the tests play.
+It's in site/src. rules/ has the tree and the mill, in whole numbers, and tree.stet is the place to start. replay.stet grows a tree by a plan, tending.stet has the player's moves and Undo, and keeping.stet says which tab may save. rules/proofs/ shows that a stub's length makes no difference to the rest of the tree. picture/ has the shaders, and page/ has the views. session.stet holds and saves the game in progress, and stage.stet draws a frame. rules/grower.tests generates the games that the tests play.
 
 The page uses Stet's look, icons, dialog, data table, storage, tooltips, shortcuts, gestures and zoom buttons. It leaves three parts that might have fitted:
 

@@ -4,6 +4,7 @@ import storage
 import ./picture/bough { Bough }
 import ./picture/portrait
 import ./picture/season
+import ./rules/keeping { Keeper, Saved }
 import ./rules/limb { Limb }
 import ./rules/plan { Plan, Year, first_year, last_year }
 import ./rules/replay
@@ -20,15 +21,32 @@ const hurried_seconds_a_year: F32 = 1
 const long_after: F32 = 60
 
 // A browser that can't save plays as any other does, so it gets no notice.
-live saved = storage.slot("game", Game(first_seed), shows_notice: false)
+live saved = storage.slot("game", Saved.unplayed(Game(first_seed)), shows_notice: false)
+var keeper: Keeper = Keeper(@saved.value)
 
 // The game that was left at the last visit. It waits in its summer, as after a slide.
-var restored: Game? = if @saved.found is some(it) and it.has_only_real_limbs() { it } else { none }
+var restored: Game? = if @saved.found?.game.value is some(it) and it.has_only_real_limbs() {
+  it
+} else {
+  none
+}
 
-task save {
-  restart on @game
+task save_first_visit {
+  if @restored is none { save(is_played: false) }
+}
 
-  @saved.set(@game)
+fn save(is_played: Bool) {
+  (before, latest, now) = (copy @keeper, copy @game, Clock.now())
+  @keeper = @saved.change((edit it) => {
+    var after = before
+    if is_played {
+      after.save_played(edit it, latest, now)
+    } else {
+      after.save_watched(edit it, latest, now)
+    }
+
+    after
+  })
 }
 
 var tended: Tending = Tending(@restored else Game(first_seed))
@@ -117,16 +135,25 @@ pub fn pass_time(seconds: F32) {
 fn pass_seasons(seconds: F32) {
   @phase += seconds / shading.mix(seconds_a_year, hurried_seconds_a_year, @haste)
   if @year == last_year {
-    if @phase >= season.end_of_growth { fell() }
+    if @phase >= season.end_of_growth { fell(is_played: false) }
   } else if @phase >= 1 {
     @phase -= 1
     begin_year()
   }
 }
 
+// Every change to the game comes through here. It `is_played` unless the years made it by
+// themselves.
+fn tend(change: fn(edit Tending), is_played: Bool = true) {
+  before = copy @game
+  change(edit @tended)
+  if @game != before { save(is_played) }
+}
+
 fn begin_year() {
   (old_limbs, old_boughs) = (copy @standing.limbs, portrait.boughs_of(@standing, 0, @time))
-  @tended.turn_to(@year + 1)
+  next_year = @year + 1
+  tend((edit it) => it.turn_to(next_year), is_played: false)
   @gain = none
   drop_limbs(old_limbs, old_boughs)
 
@@ -150,7 +177,7 @@ fn drop_limbs(old_limbs: [Limb], old_boughs: [Bough]) {
 fn rework(change: fn(edit Tending)) {
   (old_plan, old_worth) = (copy @plan, @worth)
   (old_limbs, old_boughs) = (copy @standing.limbs, copy @boughs)
-  change(edit @tended)
+  tend(change)
   if @plan == old_plan { return }
   @gain = @worth - old_worth
   if @is_felled {
@@ -177,27 +204,27 @@ pub fn replan(plan: Plan) { rework((edit it) => it.replan(plan)) }
 
 pub fn undo() {
   if @tended.steps.last() is not some(:replanted(_)) { return rework((edit it) => it.undo()) }
-  @tended.undo()
+  tend((edit it) => it.undo())
   (@phase, @falling, @is_paused, @is_hurrying) = (season.midsummer, [], true, false)
   (@seconds_since_felling, @gain) = (if @is_felled { long_after } else { 0 }, none)
 }
 
 // Goes to the summer of another year, and waits there.
 pub fn turn_to(wanted: Int) {
-  @tended.turn_to(wanted.clamp(first_year, last_year))
+  tend((edit it) => it.turn_to(wanted.clamp(first_year, last_year)))
   (@phase, @is_paused, @falling) = (season.midsummer, true, [])
   (@seconds_since_felling, @gain) = (0, none)
 }
 
-pub fn fell() {
+pub fn fell(is_played: Bool = true) {
   if @is_felled { return }
   @falling.extend(@boughs.filter(it => not it.is_stub()))
-  @tended.fell()
+  tend((edit it) => it.fell(), is_played: is_played)
   (@is_hurrying, @gain) = (false, none)
 }
 
 pub fn plant(seed: u32) {
-  @tended.plant(seed)
+  tend((edit it) => it.plant(seed))
   (@phase, @falling, @last_touched, @is_paused) = (first_phase, [], 0, false)
   (@seconds_since_felling, @gain) = (0, none)
 }

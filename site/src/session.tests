@@ -146,6 +146,35 @@ test "a lone tab's years are saved, though it's only watched" {
   expect heading(tab) == "Year 9 of 40"
 }
 
+test "a tab that's opened beside a played one, and even watched, doesn't stop its years being saved" {
+  played = open_page()
+  played.press("x")
+  onlooker = open_page()
+  onlooker.click("Go on")
+  onlooker.hide()
+  wait(18s)
+  played.close()
+  onlooker.show()
+  wait(6s)
+  expect heading(onlooker) == "Year 7 of 40" and next_visit() == ("Year 9 of 40", 1)
+}
+
+test "watching spares a game that an older page has saved, or one whose clock was years ahead" {
+  stamp = each("", `,"played_at":"2099-01-01T00:00:00.000Z"`)
+  tab = open_page()
+  tab.store(
+    :local,
+    "game",
+    sound_game.replace("true}", "true{stamp}}"),
+    is_heard: each(true, false),
+  )
+  wait(6s)
+  expect next_visit() == ("£998 in 40 years", 1)
+  tab.press("x")
+  wait(6s)
+  expect next_visit() == ("Year 8 of 40", 1)
+}
+
 type Move = watch | reload | slide | prune | harvest | try_again | undo
 
 // A tab is outdated once a game that has been played in another has moved on.

@@ -1,0 +1,61 @@
+import test_tabs { BrowserTab, css, wait }
+import ../visitor { cut_of, heading, look_closely, open_page, tend_and_harvest }
+
+with test_tabs
+
+const first_field = "Year to cut limb 1"
+
+// Presses a key for each digit. A test's `type` would pick the option, as a mouse does.
+fn type_digits(tab: BrowserTab, digits: Str) {
+  for digit in digits.chars { tab.press("{digit}") }
+}
+
+// Opens the plan of a tree that was harvested with no cuts, at limb 1's year.
+fn open_at_first_field() -> BrowserTab {
+  tab = open_page()
+  tab.type("Year", "40")
+  for key in ["h", "l"] { tab.press(key) }
+  tab.focus(first_field)
+  tab
+}
+
+fn undo_to(tab: BrowserTab, cuts: [Str]) {
+  for cut in cuts {
+    tab.press("u")
+    expect cut_of(tab, 1) == cut
+  }
+
+  expect tab.is_disabled(css(".plan button", text: "Undo"))
+}
+
+test "a year that's typed beside a chosen knot is one change, and one step for Undo" {
+  set_time_limit(4m)
+  tab = open_page()
+  tend_and_harvest(tab)
+  wait(15s)
+  look_closely(tab, 26)
+  tab.click(css(".knots li:first-child button"))
+  tab.press("tab")
+  type_digits(tab, "18")
+  expect heading(tab) == "£1,575 in 40 years" and visitor.news(tab) == "The last change lost £180."
+  tab.press("u")
+  expect heading(tab) == "£1,755 in 40 years" and cut_of(tab, 2) == "9"
+}
+
+test "in the plan, each typed year is set, and digits that make no year change nothing" {
+  set_time_limit(4m)
+  tab = open_at_first_field()
+  type_digits(tab, "12")
+  expect heading(tab) == "£1,073 in 40 years"
+    and visitor.news(tab) == "The last change gained £125."
+  type_digits(tab, "22")
+  expect heading(tab) == "£948 in 40 years" and visitor.news(tab) == "The last change lost £125."
+  expect cut_of(tab, 1) == "22"
+  type_digits(tab, "33")
+  expect tab.texts(css(".too-late")) == ["Too late: by year 33 its stub is too short to saw."]
+  type_digits(tab, "41")
+  type_digits(tab, "5")
+  tab.press("tab")
+  expect cut_of(tab, 1) == "33" and cut_of(tab, 2) == ""
+  undo_to(tab, ["22", "12", ""])
+}

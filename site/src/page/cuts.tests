@@ -59,3 +59,38 @@ test "in the plan, each typed year is set, and digits that make no year change n
   expect cut_of(tab, 1) == "33" and cut_of(tab, 2) == ""
   undo_to(tab, ["22", "12", ""])
 }
+
+// A click opens the field's list, and Enter closes it. Measuring takes the test to a real browser.
+fn type_in_open_list(tab: BrowserTab, digits: Str) {
+  box = tab.bounding_box(first_field)
+  tab.point_at(first_field, box.width / 2.0, box.height / 2.0)
+  tab.pointer_down()
+  tab.pointer_up()
+  type_digits(tab, digits)
+  tab.press("enter")
+}
+
+fn pounds(tab: BrowserTab) -> Int {
+  tab.texts(css(".plan .worth b"))[0].replace("£", "").replace(",", "").to_int()
+    else panic("no price")
+}
+
+test "any number from 0 to 59 sets just that year in one step, or else changes nothing" {
+  set_time_limit(8m)
+  is_list_open = each(false, true)
+  tab = open_at_first_field()
+  visitor.set_cut(tab, 1, "19")
+  for number in 0..60 {
+    tab.focus(first_field)
+    if is_list_open { type_in_open_list(tab, "{number}") } else { type_digits(tab, "{number}") }
+    if 6 <= number <= 40 and number != 19 {
+      expect cut_of(tab, 1) == "{number}" and visitor.news(tab) == news(pounds(tab) - 998, 40)
+      tab.press("u")
+    }
+
+    tab.press("tab")
+    expect cut_of(tab, 1) == "19"
+  }
+
+  undo_to(tab, [""])
+}

@@ -25,6 +25,7 @@ Limbs are numbered from 1 at the ground. The plan gives each limb one year from 
 - A limb has one cut, so a sawn stub can't be sawn again. A limb that snapped and was then sawn keeps both years.
 - Sawing a snapped stub changes no year's leaves, and no other limb. A plan whose cuts all come before their limbs snap gives the tree and the boards that it gave before stubs could be sawn.
 - Changing one limb's cut alters no other entry, and no ring up to the earlier of its old and new years. It leaves you in the same year and place.
+- Typing a year from 6 to 40 sets just that year, with its last digit, as one change. Digits that make no such year change nothing.
 - The knots listed for a board are exactly those that set its grade.
 - Undo takes back a change to the plan, and leaves the year alone. After Try again or New tree, it brings back the tree, plan, year and place. Whatever changes nothing isn't a step.
 - A reload brings back the tree, plan, year and place, paused. If the saved game is damaged, or the browser can't save, you get a first visit's game.
@@ -66,6 +67,7 @@ The plan and Undo:
 - Sawing a limb or a snapped stub sets its cut to this year.
 - Changing one limb's cut alters no other cut, nor the seed, the year or whether the tree is felled. It alters no ring up to the earlier of the cut's old and new years.
 - A change to the plan is one step for Undo, which brings back just the old plan. Try again or New tree is one step too, and Undo brings back the whole game. Whatever changes nothing isn't a step.
+- A typed digit gives a year just when it makes one from 6 to 40, with the digit that was waiting if there's one, and then it gives that year.
 - Sliding and harvesting change neither the plan nor what Undo will do.
 
 Saving:
@@ -83,6 +85,7 @@ The proofs cover only the rules in site/src/rules, and say nothing of a call tha
 - That pruning in good time pays better than pruning too early, too late or never, on a few seeds.
 - That a plan gives the very tree that pruning by hand would have grown. Generated games compare each of the forty years, and both the rules and the page are played against a plain list of cuts, with Undo.
 - The forester's plan, and that it earns what he would by pruning as he went.
+- That a year's field passes on your digits, and sets their year in one step. Each number from 0 to 59 is typed, with the list shut and open.
 - Saving and reloading, with a dozen kinds of damage, a full browser and three tabs at once. That includes telling your changes from the years' own. A browser has no lock on its storage, so of two saves within a few milliseconds, either may win.
 - All that the page shows. On generated games, and without a GPU, tests check that each ring is drawn where the trunk stood, that the boards are marked apart with their corners on wood, that a limb can be picked across its whole width, that the notes foretell only deaths that come, that each tag's room is clear of the boards and the other tags, and that the knots on every board's face agree with its grade. On seed 1, they read the page's text, including the plan, each gain or loss, what Prune lowest takes and every board's list of knots. They also point along the limbs in the breeze and across the snapped stubs, play by the keys alone and by touch at 390 by 800, and look in its picture for rings, leaves, blossom, a falling limb, a ribbon on a limb and on a stub, sawdust, the lens, the grade marks, a chosen knot's marks, and every board's tag and knots. It hasn't been run on a real GPU.
 
@@ -94,6 +97,8 @@ The proofs cover only the rules in site/src/rules, and say nothing of a call tha
 - A gain or a loss is in the tree's worth in the year that you're in, so a cut of this year or a later one shows neither.
 - The plan looks ahead to year 40. So a cut that will find its stub too short is shown as too late beforehand, and that limb gets no ribbon.
 - A close view leaves the trunk out of sight, so a lens shows the chosen limb in it. That limb stays chosen until you leave it, the sawmill or the tree.
+- A first digit from 6 to 9 is a whole year, and is set at once. Any other shows in the field, and waits for a second until you press another key or leave. A 0 or a 5 waits only a second. After two digits, the next starts a new year.
+- A year can be typed while its list is open, too, where the page draws that list. On a phone, or in a browser that has no `base-select`, the list is the browser's own, and keeps its keys from the page until it's closed.
 - Undo has no limit, and there's no Redo.
 - Playing is changing the plan, the tree, the year or the place. Opening a tab, pausing and hurrying aren't playing. A tab that you only watch is saved too, until one that you've played in moves on. If saving stops working partway, a reload brings back the last game that could be saved.
 - Boards are moved apart to make room for their tags, as far as the wall allows. While they're first being hung, one may fly behind another's tag.
@@ -106,8 +111,9 @@ The proofs cover only the rules in site/src/rules, and say nothing of a call tha
 
 It's in site/src. rules/ has the tree and the mill, in whole numbers, and tree.stet is the place to start. replay.stet grows a tree by a plan, tending.stet has the player's moves and Undo, and keeping.stet says which tab may save. rules/proofs/ shows that a stub's length makes no difference to the rest of the tree. picture/ has the shaders, and page/ has the views. session.stet holds and saves the game in progress, and stage.stet draws a frame. rules/grower.tests generates the games that the tests play.
 
-The page uses Stet's look, icons, dialog, data table, storage, tooltips, shortcuts, gestures and zoom buttons. It leaves three parts that might have fitted:
+The page uses Stet's look, icons, dialog, data table, storage, tooltips, shortcuts, gestures and zoom buttons. It leaves four parts that might have fitted:
 
 - extra/zoomable's frame enlarges markup, and this has to move a camera so that the grain stays sharp.
 - extra/undo restores one whole value, and here most steps have to leave the year and the place alone.
+- A combobox for a cut's year would raise a phone's keyboard over the plan, and the menus' Select finds a year by its first digits, so it's a plain select.
 - Toasts go away, and the advice in the notes, like a gain or a loss, should stay for as long as it's true.

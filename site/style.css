@@ -45,6 +45,18 @@ dialog p { color: inherit; font: 16px/1.4 var(--font-heading); }
 .outlook { display: block; font: 12px/1.25 var(--font-sans); color: var(--faded-ink); }
 .outlook.too-late { font-weight: 600; color: #a5301c; }
 
+/* The browser's own list keeps its keys from the page, which has to read a year that's typed. */
+@media not (pointer: coarse) {
+  @supports (appearance: base-select) {
+    select, ::picker(select) { appearance: base-select; }
+    select::picker-icon, option::checkmark { display: none; }
+    select { align-items: center; }
+    ::picker(select) { max-height: min(21rem, 48dvh); border: 1px solid var(--faded-ink); border-radius: 6px; color: var(--ink); background: white; }
+    option { padding-inline: 10px; outline-offset: -2px; }
+    option:checked { background: #dbe5fb; }
+  }
+}
+
 dialog.plan { --secondary: #eee1c6; --accent: #e6d5b4; display: flex; flex-direction: column; gap: 4px; width: 350px; padding: 12px 14px; }
 dialog.plan::backdrop { background: none; backdrop-filter: none; }
 .plan > * { flex: none; margin: 0; }

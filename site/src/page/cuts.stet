@@ -2,6 +2,7 @@
 import widgets/shortcuts
 import ../rules/limb { Limb }
 import ../rules/plan { Year, first_year, last_year }
+import ../rules/typing { Digit, Typing }
 import ../session
 
 // A year is settled in its spring, so a cut takes nothing from this year's ring.
@@ -51,17 +52,79 @@ pub fn hear_undo(event: KeyEvent) {
   session.undo()
 }
 
+fn digit_of(event: KeyEvent) -> Digit? {
+  if event.ctrl or event.meta or event.alt { return none }
+  Digit.of(try event.key.parse_digits(10))
+}
+
+// How far down the list of years each key moves. "No cut" is at its top.
+table rows_moved(keys: Str) -> Int? {
+  "up" or "left"    => -1
+  "down" or "right" => 1
+  "pageup"          => -3
+  "pagedown"        => 3
+  "home"            => -last_year
+  "end"             => last_year
+  else              => none
+}
+
+// A select's own typing would take each digit as a choice, so this reads the keys itself.
 pub view YearField(which: Size) {
-  chosen: Text = if session.plan.year_of(which) is some(year) { "{year}" } else { "" }
+  var typing = Typing()
+  live cut = session.plan.year_of(which)
+
+  // A stray digit mustn't spoil the next year that's typed.
+  task forget_stray_digit {
+    run while @typing.is_stray()
+
+    await sleep(1s)
+    @typing = Typing()
+  }
+
+  fn press(event: KeyEvent) {
+    if digit_of(event) is some(digit) {
+      event.prevent_default()
+      if not event.repeat and @typing.add(digit) is some(year) {
+        session.set_cut(which, year)
+
+        // If the list is open, Enter picks the option that has the focus.
+        if not event.target_is_self { Window.focus_match("select:open option[value='{year}']", 0) }
+      }
+
+      return
+    }
+
+    keys = shortcuts.keys_of(event) else return
+    @typing = Typing()
+    hear_undo(event)
+    if not event.target_is_self {
+      // An open list keeps its keys from the page's shortcuts.
+      event.stop_propagation()
+    } else if rows_moved(keys) is some(rows) {
+      event.prevent_default()
+      session.set_cut(which, Year.of(min((@cut else first_year - 1) + rows, last_year)))
+    }
+  }
+
+  // A first digit shows in the field while it waits for the second.
+  waiting: Text? = @typing.tens.map(digit => "{digit}…")
 
   <select
     aria-label="Year to cut limb {which + 1}"
-    value={chosen}
-    on.keydown={hear_undo(event)}
+    value={if @cut is some(year) { "{year}" } else { "" }}
+    on.keydown={press(event)}
+    on.pointerdown={@typing = Typing()}
+    on.focusout={@typing = Typing()}
     on.change={session.set_cut(which, if value.to_int() is some(year) { Year(year) } else { none })}
   >
-    <option value="">"No cut"</option>
-    for year in first_year..=last_year { <option value="{year}">"{year}"</option> }
+    <option value="">
+      if @cut is none and waiting is some(text) { {text} } else { "No cut" }
+    </option>
+    for year in first_year..=last_year {
+      <option value="{year}">
+        if @cut == year and waiting is some(text) { {text} } else { "{year}" }
+      </option>
+    }
   </select>
 }
 

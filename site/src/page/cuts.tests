@@ -60,14 +60,13 @@ test "in the plan, each typed year is set, and digits that make no year change n
   undo_to(tab, ["22", "12", ""])
 }
 
-// A click opens the field's list, and Enter closes it. Measuring takes the test to a real browser.
-fn type_in_open_list(tab: BrowserTab, digits: Str) {
+// Measuring takes the test to a real browser, where a click opens the field's list.
+fn open_list(tab: BrowserTab) {
   box = tab.bounding_box(first_field)
   tab.point_at(first_field, box.width / 2.0, box.height / 2.0)
   tab.pointer_down()
   tab.pointer_up()
-  type_digits(tab, digits)
-  tab.press("enter")
+  expect tab.count(css("select:open")) == 1
 }
 
 fn pounds(tab: BrowserTab) -> Int {
@@ -82,7 +81,9 @@ test "any number from 0 to 59 sets just that year in one step, or else changes n
   visitor.set_cut(tab, 1, "19")
   for number in 0..60 {
     tab.focus(first_field)
-    if is_list_open { type_in_open_list(tab, "{number}") } else { type_digits(tab, "{number}") }
+    if is_list_open { open_list(tab) }
+    type_digits(tab, "{number}")
+    if is_list_open { tab.press("enter") }
     if 6 <= number <= 40 and number != 19 {
       expect cut_of(tab, 1) == "{number}" and visitor.news(tab) == news(pounds(tab) - 998, 40)
       tab.press("u")
@@ -93,4 +94,58 @@ test "any number from 0 to 59 sets just that year in one step, or else changes n
   }
 
   undo_to(tab, [""])
+}
+
+test "a first digit shows while it waits, however long, unless it's a stray one or is taken back" {
+  set_time_limit(4m)
+  tab = open_at_first_field()
+  tab.press("1")
+  wait(10s)
+  expect tab.count(css("option:checked"), showing: "1…") == 1 and cut_of(tab, 1) == ""
+  for key in ["shift", "8"] { tab.press(key) }
+  expect tab.count(css("option:checked"), showing: "…") == 0 and cut_of(tab, 1) == "18"
+
+  tab.press("5")
+  wait(1500ms)
+  type_digits(tab, "17")
+  for key in ["2", "backspace", "9"] { tab.press(key) }
+
+  // A key that's held down types one digit.
+  tab.key_down("2")
+  tab.key_repeat("2")
+  tab.key_up("2")
+  tab.press("4")
+  undo_to(tab, ["9", "17", "18", ""])
+}
+
+test "the arrows and their like step through the years, and stop at the ends" {
+  set_time_limit(4m)
+  tab = open_at_first_field()
+  steps = [
+    ("up", ""), ("down", "6"), ("right", "7"), ("pagedown", "10"), ("left", "9"), ("end", "40"),
+    ("down", "40"), ("pageup", "37"), ("home", ""),
+  ]
+
+  for (key, cut) in steps {
+    tab.press(key)
+    expect cut_of(tab, 1) == cut
+  }
+
+  undo_to(tab, ["37", "40", "9", "10", "7", "6", ""])
+}
+
+test "in the open list, the mouse or the arrows choose a year, and Escape keeps one that was typed" {
+  set_time_limit(4m)
+  tab = open_at_first_field()
+  open_list(tab)
+  tab.click(css("select:open option[value='8']"))
+  wait(1s)
+  open_list(tab)
+  for key in ["down", "down", "enter"] { tab.press(key) }
+  open_list(tab)
+  type_digits(tab, "22")
+  expect visitor.news(tab).starts_with("The last change lost")
+  tab.press("escape")
+  expect cut_of(tab, 1) == "22" and tab.count(css("select:open")) == 0
+  undo_to(tab, ["10", "8", ""])
 }

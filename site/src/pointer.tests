@@ -3,7 +3,10 @@ import ./picture/branches
 import ./picture/portrait
 import ./picture/season
 import ./rules/tree { Tree }
-import ./visitor { caption, click_at, cut_of, figures, news, open_page, open_with_gpu }
+import ./visitor {
+  caption, click_at, cut_of, figures, heading, news, open_in_window, open_on_phone, open_page,
+  open_with_gpu, poke,
+}
 
 with test_tabs
 
@@ -141,4 +144,45 @@ test "the key for the saw cuts nothing until a limb of this tree has been chosen
   tab.click("Try again")
   tab.press("s")
   expect tab.count(css(".timeline .cut")) == 0
+}
+
+// ## Double clicks
+
+fn slide_to(tab: BrowserTab, year: Int) {
+  tab.type("Year", "{year}")
+  wait(3s)
+}
+
+fn poke_twice(tab: BrowserTab, x: F64, y: F64, by_touch: Bool) {
+  poke(tab, x, y, by_touch)
+  wait(200ms)
+  poke(tab, x, y, by_touch)
+}
+
+test "a double click saws off one limb, and a later click there saws off its neighbor" {
+  set_time_limit(8m)
+  tab = open_in_window(1280, 720, false)
+  slide_to(tab, 21)
+  poke_twice(tab, 740.0, 160.0, false)
+  expect figures(tab)[0] == "1,846"
+  wait(2s)
+  poke(tab, 740.0, 160.0, false)
+  expect figures(tab)[0] == "1,656"
+
+  for _ in 0..2 { tab.click("Undo") }
+  poke_twice(tab, 730.0, 365.0, false)
+  tab.press("l")
+  expect tab.texts(css(".plan h2")) == ["The plan 1 cut"] and cut_of(tab, 8) == "21"
+  tab.press("u")
+  expect tab.texts(css(".plan h2")) == ["The plan 0 cuts"]
+}
+
+test "a double tap on the plan's Close button closes the plan, and no more" {
+  set_time_limit(8m)
+  tab = open_on_phone()
+  slide_to(tab, 30)
+  tab.tap("Plan")
+  wait(1s)
+  poke_twice(tab, 366.0, 349.0, true)
+  expect tab.count(css(".plan")) == 0 and tab.is_disabled("Undo") and figures(tab)[0] == "3,032"
 }

@@ -15,16 +15,18 @@ pub fn open_with_gpu(is_motion_reduced: Bool = false) -> BrowserTab {
 }
 
 // The page only measures its window if it has a GPU. This one draws nothing.
-pub fn open_on_phone() -> BrowserTab {
+pub fn open_in_window(width: Int, height: Int, has_touch: Bool) -> BrowserTab {
   tab = open_blank_tab()
   tab.add_gpu()
-  tab.add_touch_screen()
-  tab.resize(390, 800)
+  if has_touch { tab.add_touch_screen() }
+  tab.resize(width, height)
   tab.set_frame_rate(4)
   tab.visit("/")
   tab.set_gpu_drawing(false)
   tab
 }
+
+pub fn open_on_phone() -> BrowserTab { open_in_window(390, 800, true) }
 
 // Drawing is slow without a real GPU, so this draws only the last frame.
 pub fn skip_ahead(tab: BrowserTab, time: Duration) {
@@ -53,6 +55,20 @@ pub fn click_at(tab: BrowserTab, x: Int, y: Int) {
   tab.point_at(css("canvas"), F64(x), F64(y))
   tab.pointer_down()
   tab.pointer_up()
+}
+
+// Clicks or taps whatever is at this place in the window.
+pub fn poke(tab: BrowserTab, x: F64, y: F64, by_touch: Bool) {
+  front = css(if tab.count(css("dialog")) > 0 { "dialog" } else { "html" })
+  box = tab.bounding_box(front)
+  if by_touch {
+    tab.finger_down(front, x - box.x, y - box.y)
+    tab.finger_up()
+  } else {
+    tab.point_at(front, x - box.x, y - box.y)
+    tab.pointer_down()
+    tab.pointer_up()
+  }
 }
 
 pub fn has_bark(tab: BrowserTab, x: Int, near_y: Int) -> Bool {

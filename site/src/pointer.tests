@@ -1,11 +1,12 @@
-import test_tabs { BrowserTab, css, wait }
+import random
+import test_tabs { BoundingBox, BrowserTab, css, wait }
 import ./picture/branches
 import ./picture/portrait
 import ./picture/season
 import ./rules/tree { Tree }
 import ./visitor {
   caption, click_at, cut_of, figures, heading, news, open_in_window, open_on_phone, open_page,
-  open_with_gpu, poke,
+  open_with_gpu, poke, tend_and_harvest,
 }
 
 with test_tabs
@@ -185,4 +186,119 @@ test "a double tap on the plan's Close button closes the plan, and no more" {
   wait(1s)
   poke_twice(tab, 366.0, 349.0, true)
   expect tab.count(css(".plan")) == 0 and tab.is_disabled("Undo") and figures(tab)[0] == "3,032"
+}
+
+// All that a click could change.
+fn state_of(tab: BrowserTab) -> (Text?, Int, Int) {
+  (tab.stored(:local, "game"), tab.count(css("dialog")), tab.count(css(".board-card")))
+}
+
+// Pokes here, and if that changes anything, expects that quick pokes close by change nothing.
+fn only_first_poke_counts(
+  tab: BrowserTab,
+  x: F64,
+  y: F64,
+  by_touch: Bool,
+  edit rng: random.Rng,
+) -> Bool {
+  wait(750ms)
+  before = state_of(tab)
+  poke(tab, x, y, by_touch)
+  after = state_of(tab)
+  if after == before { return false }
+  shake = if by_touch { 20.0 } else { 8.0 }
+  gaps: List<List<Duration>> = [[50ms], [200ms], [450ms], [150ms, 150ms]]
+  for gap in gaps[rng.below(gaps.size)] {
+    wait(gap)
+    poke(tab, x + (rng.float() - 0.5) * shake, y + (rng.float() - 0.5) * shake, by_touch)
+    expect state_of(tab) == after
+  }
+
+  true
+}
+
+test "wherever a click or a tap saws a limb, quick ones after it saw nothing more" {
+  set_time_limit(8m)
+  (width, by_touch) = each((1280, false), (390, true))
+  tab = open_in_window(width, 800, by_touch)
+  var rng = random.new(width), sawn = 0
+  for year in [15, 27, 40] {
+    slide_to(tab, year)
+    for _ in 0..6 {
+      (x, y) = (F64(width / 2 - 90 + rng.below(180)), F64(250 + rng.below(300)))
+      if only_first_poke_counts(tab, x, y, by_touch, edit rng) { sawn += 1 }
+    }
+  }
+
+  expect sawn >= 9
+}
+
+test "wherever a click or a tap closes a dialog, quick ones after it leave what was behind alone" {
+  set_time_limit(8m)
+  (width, by_touch) = each((1280, false), (390, true))
+  tab = open_in_window(width, 800, by_touch)
+  slide_to(tab, 30)
+  var rng = random.new(width), closed = 0
+  behind = ["Year", "Prune lowest", "Harvest"].map(label => tab.bounding_box(label))
+  for key in ["l", "?"] {
+    for at in 0..6 {
+      if tab.count(css("dialog")) == 0 { tab.press(key) }
+      wait(500ms)
+      dialog = tab.bounding_box(css("dialog"))
+      if at == 0 { tab.focus("Close") }
+      box = match at {
+        0 => tab.bounding_box("Close")
+        1..=3 => behind[at - 1]
+        else => BoundingBox {
+          x: F64(width / 2 - 60 + rng.below(120)),
+          y: 270.0,
+          width: 1.0,
+          height: 1.0,
+        }
+      }
+
+      if at > 0 and box.overlaps(dialog) { continue }
+      expect only_first_poke_counts(
+        tab,
+        box.x + box.width / 2.0,
+        box.y + box.height / 2.0,
+        by_touch,
+        edit rng,
+      )
+      closed += 1
+    }
+
+    if tab.count(css("dialog")) > 0 { tab.press("escape") }
+  }
+
+  expect closed >= 4 and tab.is_disabled("Undo") and heading(tab) == "Year 30 of 40"
+}
+
+test "a double click on a board shows it close up, and doesn't back out again" {
+  set_time_limit(4m)
+  tab = open_page()
+  tend_and_harvest(tab)
+  wait(15s)
+  tag = tab.bounding_box(css(".tag:nth-of-type(1)"))
+  var rng = random.new(1)
+  expect only_first_poke_counts(tab, tag.x + tag.width / 2.0, tag.y - 30.0, false, edit rng)
+}
+
+test "quick clicks count on a limb elsewhere, after a miss, and on Prune lowest and Undo" {
+  set_time_limit(8m)
+  by_touch = each(false, true)
+  tab = open_in_window(1280, 720, by_touch)
+  slide_to(tab, 21)
+  for (x, y) in [(798.0, 428.0), (786.0, 428.0), (560.0, 410.0), (730.0, 365.0)] {
+    poke(tab, x, y, by_touch)
+    wait(100ms)
+  }
+
+  for label in ["Prune lowest", "Prune lowest", "Prune lowest", "Undo", "Undo"] {
+    if by_touch { tab.tap(label) } else { tab.click(label) }
+    wait(100ms)
+  }
+
+  for key in ["x", "x", "u", "l"] { tab.press(key) }
+  expect tab.texts(css(".plan h2")) == ["The plan 5 cuts"]
 }

@@ -30,6 +30,7 @@ Limbs are numbered from 1 at the ground. The plan gives each limb one year from 
 - Undo takes back a change to the plan, and leaves the year alone. After Try again or New tree, it brings back the tree, plan, year and place. Whatever changes nothing isn't a step.
 - A reload brings back the tree, plan, year and place, paused. If the saved game is damaged, or the browser can't save, you get a first visit's game.
 - Each tab has its own game, and the one that you last changed yourself is saved, passing years and all. Years that pass by themselves, and the harvest that ends them, never replace a game that you've since played in another tab.
+- The second half of a double click or tap does nothing to a limb, a board, the slider or a button of the bar that the first half uncovered.
 - No price tag overlaps another or a board. A board that has no room for one shows its price close up.
 
 ## The rules that it keeps
@@ -86,6 +87,7 @@ The proofs cover only the rules in site/src/rules, and say nothing of a call tha
 - That a plan gives the very tree that pruning by hand would have grown. Generated games compare each of the forty years, and both the rules and the page are played against a plain list of cuts, with Undo.
 - The forester's plan, and that it earns what he would by pruning as he went.
 - That a year's field passes on your digits, and sets their year in one step. Each number from 0 to 59 is typed, with the list shut and open.
+- Double clicks and taps, on limbs, on a board and on whatever closes a dialog, at generated places and speeds.
 - Saving and reloading, with a dozen kinds of damage, a full browser and three tabs at once. That includes telling your changes from the years' own. A browser has no lock on its storage, so of two saves within a few milliseconds, either may win.
 - All that the page shows. On generated games, and without a GPU, tests check that each ring is drawn where the trunk stood, that the boards are marked apart with their corners on wood, that a limb can be picked across its whole width, that the notes foretell only deaths that come, that each tag's room is clear of the boards and the other tags, and that the knots on every board's face agree with its grade. On seed 1, they read the page's text, including the plan, each gain or loss, what Prune lowest takes and every board's list of knots. They also point along the limbs in the breeze and across the snapped stubs, play by the keys alone and by touch at 390 by 800, and look in its picture for rings, leaves, blossom, a falling limb, a ribbon on a limb and on a stub, sawdust, the lens, the grade marks, a chosen knot's marks, and every board's tag and knots. It hasn't been run on a real GPU.
 
@@ -99,6 +101,7 @@ The proofs cover only the rules in site/src/rules, and say nothing of a call tha
 - A close view leaves the trunk out of sight, so a lens shows the chosen limb in it. That limb stays chosen until you leave it, the sawmill or the tree.
 - A first digit from 6 to 9 is a whole year, and is set at once. Any other shows in the field, and waits for a second until you press another key or leave. A 0 or a 5 waits only a second. After two digits, the next starts a new year.
 - A year can be typed while its list is open, too, where the page draws that list. On a phone, or in a browser that has no `base-select`, the list is the browser's own, and keeps its keys from the page until it's closed.
+- A second half comes within half a second of the first, and within 16 pixels of it, or 32 for a finger. A click that changed nothing in the picture isn't a first half, so a miss can be put right at once.
 - Undo has no limit, and there's no Redo.
 - Playing is changing the plan, the tree, the year or the place. Opening a tab, pausing and hurrying aren't playing. A tab that you only watch is saved too, until one that you've played in moves on. If saving stops working partway, a reload brings back the last game that could be saved.
 - Boards are moved apart to make room for their tags, as far as the wall allows. While they're first being hung, one may fly behind another's tag.

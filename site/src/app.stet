@@ -3,6 +3,7 @@ import browser
 import gpu
 import graphics
 import shading
+import ./double_click
 import ./layout
 import ./page/controls { Controls }
 import ./page/cuts
@@ -90,7 +91,7 @@ view Page() {
       on.wheel={pointer.turn_wheel(event)}
     ></canvas>
     if session.is_felled { <showroom.PriceTags/> } else { <magnifier.Caption/> }
-    <section class="notes paper">
+    <section class="notes paper" on.pointerup={double_click.begin(event)}>
       <h1>"The Plank and Its Knots"</h1>
       if session.is_felled { <Ledger/> } else { <Notebook/> }
       if not session.is_planning {

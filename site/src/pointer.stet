@@ -1,6 +1,7 @@
 // What the mouse, a finger or the keys are doing on the picture.
 import shading { Vec2, vec2 }
 import extra/gestures
+import ./double_click
 import ./layout
 import ./page/inspector
 import ./page/showroom
@@ -19,6 +20,9 @@ type Aim = nowhere | at(Vec2) | chosen(Size)
 
 var pointers = gestures.Pointers()
 var aim = Aim.nowhere
+
+// The second half of a double click can still drag the picture, but it isn't a tap.
+var is_second_half = false
 
 // The limb that a click would saw off. The tree moves under a pointer that's still, so this is
 // live.
@@ -69,7 +73,9 @@ fn board_at(on_screen: Vec2) -> Size? {
 }
 
 pub fn press(event: PointerEvent) {
-  if event.button == 0 { @pointers.press(event) }
+  if event.button != 0 { return }
+  @pointers.press(event)
+  @is_second_half = not double_click.is_aimed(event)
 }
 
 pub fn move(event: PointerEvent) {
@@ -79,7 +85,8 @@ pub fn move(event: PointerEvent) {
 
 pub fn lift(event: PointerEvent) {
   at = place_of(event)
-  if @pointers.lift(event) { tap(limb_at(at), board_at(at)) }
+  if not @pointers.lift(event) or @is_second_half { return }
+  if tap(limb_at(at), board_at(at)) { double_click.begin(event) }
 }
 
 pub fn cancel(event: PointerEvent) { @pointers.cancel(event) }
@@ -114,14 +121,21 @@ pub fn forget_choice() {
   if @aim is :chosen(_) { @aim = :nowhere }
 }
 
-pub fn tap_choice() { tap(@hovered_limb, @hovered_board) }
+pub fn tap_choice() { _ = tap(@hovered_limb, @hovered_board) }
 
-fn tap(on_limb: Size?, on_board: Size?) {
+// Returns whether the picture changed.
+fn tap(on_limb: Size?, on_board: Size?) -> Bool {
   if on_limb is some(which) {
+    can_be_sawn = session.standing.limbs[which].can_be_sawn()
     session.prune(which)
-  } else if session.is_felled and zoom.can_zoom_out {
-    zoom.reset()
-  } else if on_board is some(which) {
-    inspector.close_in_on(which)
+    return can_be_sawn
   }
+
+  if session.is_felled and zoom.can_zoom_out {
+    zoom.reset()
+  } else {
+    inspector.close_in_on(on_board else return false)
+  }
+
+  true
 }

@@ -224,7 +224,7 @@ test "wherever a click or a tap saws a limb, quick ones after it saw nothing mor
   var rng = random.new(width), sawn = 0
   for year in [15, 27, 40] {
     slide_to(tab, year)
-    for _ in 0..6 {
+    for _ in 0..8 {
       (x, y) = (F64(width / 2 - 90 + rng.below(180)), F64(250 + rng.below(300)))
       if only_first_poke_counts(tab, x, y, by_touch, edit rng) { sawn += 1 }
     }

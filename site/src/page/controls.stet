@@ -4,6 +4,7 @@ import extra/zoomable/buttons
 import widgets/dialog
 import widgets/shortcuts
 import widgets/tooltips
+import ../double_click { is_aimed }
 import ../pointer
 import ../session
 import ../viewpoint
@@ -70,15 +71,15 @@ pub view Controls() {
       label="Undo"
       icon={icons.undo_2}
       disabled={not session.can_undo}
-      on.click={run(:undo)}
+      on.click={if is_aimed(event) { run(:undo) }}
     />
-    <button class="open-plan" aria-label="Plan" on.click={run(:plan)}>
+    <button class="open-plan" aria-label="Plan" on.click={if is_aimed(event) { run(:plan) }}>
       <Icon name={icons.clipboard_list}/><span>"Plan"</span>
     </button>
     <div class="actions">
       if session.is_felled { <MillButtons/> } else { <MeadowButtons/> }
     </div>
-    <IconButton label="How to play" icon={icons.info} on.click={run(:help)}/>
+    <IconButton label="How to play" icon={icons.info} on.click={if is_aimed(event) { run(:help) }}/>
   </footer>
   <div class="zoom">
     <buttons.Buttons
@@ -97,14 +98,14 @@ view ClockButtons() {
     label={if session.is_paused { "Go on" } else { "Pause" }}
     icon={if session.is_paused { icons.play } else { icons.pause }}
     disabled={session.is_felled}
-    on.click={run(:pause)}
+    on.click={if is_aimed(event) { run(:pause) }}
   />
   <IconButton
     label="Hurry"
     icon={icons.fast_forward}
     aria-pressed={session.is_hurrying}
     disabled={session.is_felled}
-    on.click={run(:hurry)}
+    on.click={if is_aimed(event) { run(:hurry) }}
   />
 }
 
@@ -113,10 +114,13 @@ view ClockButtons() {
 view MeadowButtons() {
   is_arriving = viewpoint.indoors > 0
 
-  <button disabled={is_arriving or @lowest_limb is none} on.click={run(:prune)}>
+  <button
+    disabled={is_arriving or @lowest_limb is none}
+    on.click={if is_aimed(event) { run(:prune) }}
+  >
     <Icon name={icons.scissors}/>"Prune lowest"
   </button>
-  <button class="primary" disabled={is_arriving} on.click={run(:harvest)}>
+  <button class="primary" disabled={is_arriving} on.click={if is_aimed(event) { run(:harvest) }}>
     <Icon name={icons.axe}/>"Harvest"
   </button>
 }
@@ -124,13 +128,13 @@ view MeadowButtons() {
 view MillButtons() {
   is_arriving = viewpoint.indoors < 1
 
-  <button disabled={is_arriving} on.click={session.plant(session.seed)}>
+  <button disabled={is_arriving} on.click={if is_aimed(event) { session.plant(session.seed) }}>
     <Icon name={icons.rotate_ccw}/>"Try again"
   </button>
   <button
     class="primary"
     disabled={is_arriving}
-    on.click={session.plant(u32(Random.below(1_000_000_000)))}
+    on.click={if is_aimed(event) { session.plant(u32(Random.below(1_000_000_000))) }}
   >
     <Icon name={icons.sprout}/>"New tree"
   </button>
@@ -141,7 +145,11 @@ view IconButton(label: Str, icon: icons.Drawing, ...button) {
 }
 
 view Help() {
-  <dialog.Dialog aria-label="How to play" on.close={@shows_help = false}>
+  <dialog.Dialog
+    aria-label="How to play"
+    on.close={@shows_help = false}
+    on.pointerup={double_click.begin(event)}
+  >
     // Otherwise Close would take the focus, and scroll a short window to the end.
     <h2 tabindex="-1" autofocus>"How to play"</h2>
     <p>

@@ -3,6 +3,7 @@ import fields
 import icons { Icon }
 import extra/data_table { Query }
 import widgets/dialog
+import ../double_click
 import ../layout
 import ../rules/forester
 import ../session
@@ -35,6 +36,7 @@ pub view Planner() {
     aria-label="The plan"
     on.close={session.close_plan()}
     on.keydown={cuts.hear_undo(event)}
+    on.pointerup={double_click.begin(event)}
   >
     <header>
       <h2 tabindex="-1" autofocus>

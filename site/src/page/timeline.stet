@@ -1,5 +1,6 @@
 // A slider through the years. Its bars show each year's wood, over what an unpruned tree would
 // make.
+import ../double_click
 import ../rules/plan { first_year, last_year }
 import ../rules/tree { Ring, Tree }
 import ../session
@@ -12,6 +13,8 @@ live wild_rings = Tree.wild(session.seed, last_year).rings
 live most_leaves = (@wild_rings + session.standing.rings).map(ring => ring.leaves).max() else 1
 
 pub view Timeline() {
+  var is_second_half = false
+
   <div class="timeline">
     <svg
       viewBox="0 0 {chart_width} {chart_height + 6}"
@@ -37,6 +40,9 @@ pub view Timeline() {
       max={last_year}
       value={session.year}
       on.input={session.turn_to(value)}
+      on.pointerdown={@is_second_half = not double_click.is_aimed(event)}
+      on.mousedown={if @is_second_half { event.prevent_default() }}
+      on.touchstart={if @is_second_half { event.prevent_default() }}
     />
   </div>
 }

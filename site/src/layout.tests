@@ -1,0 +1,70 @@
+import test_tabs { BoundingBox, BrowserTab, css, wait }
+import ./visitor { caption, cut_of, open_in_window, set_cut }
+
+with test_tabs
+
+fn encloses(outer: BoundingBox, inner: BoundingBox) -> Bool {
+  outer.x <= inner.x + 0.5
+    and outer.y <= inner.y + 0.5
+    and inner.x + inner.width <= outer.x + outer.width + 0.5
+    and inner.y + inner.height <= outer.y + outer.height + 0.5
+}
+
+// The square around the meadow's lens and its rim.
+fn lens_in(window: BoundingBox) -> BoundingBox {
+  glass = place_lens(vec2(F32(window.width), F32(window.height)))
+  reach = F64(glass.radius * lens.rim_radius)
+  (x, y) = (F64(glass.center.x), F64(glass.center.y))
+  BoundingBox { x: x - reach, y: y - reach, width: reach * 2.0, height: reach * 2.0 }
+}
+
+// The rows of the plan that can be seen whole, below its headings.
+fn whole_rows(tab: BrowserTab) -> Int {
+  (list, headings) =
+    (tab.bounding_box(css(".plan .entries")), tab.bounding_boxes(css(".plan thead th"))[0])
+  tab.bounding_boxes(css(".plan tbody tr"))
+    .count(row => encloses(list, row) and row.y >= headings.y + headings.height - 1.0)
+}
+
+fn in_year_21(width: Int, height: Int) -> BrowserTab {
+  tab = open_in_window(width, height, true)
+  tab.type("Year", "21")
+  wait(500ms)
+  tab
+}
+
+test "on a sideways phone, a finger can set a cut, scroll to the last limb, Undo and close the plan" {
+  set_time_limit(8m)
+  (width, height) = each((667, 375), (568, 320), (740, 360))
+  tab = in_year_21(width, height)
+  tab.tap("Plan")
+  wait(1s)
+  expect tab.texts(css(".plan .worth b")) == ["£283"] and whole_rows(tab) >= 2
+
+  // The phone's own list of years is out of a test's reach.
+  tab.tap("Year to cut limb 1")
+  set_cut(tab, 1, "12")
+  expect cut_of(tab, 1) == "12"
+  list = css(".plan .entries")
+  for _ in 0..14 {
+    tab.finger_down(list, 40.0, tab.bounding_box(list).height - 10.0)
+    tab.finger_move(list, 40.0, 10.0)
+    tab.finger_up()
+  }
+
+  expect encloses(tab.bounding_box(list), tab.bounding_box("Year to cut limb 22"))
+  tab.tap(css(".plan button", text: "Undo"))
+  expect cut_of(tab, 1) == ""
+  tab.tap("Close")
+  expect tab.count(css(".plan")) == 0
+}
+
+test "on a sideways phone, the lens is clear of the notes, and its caption is inside the window" {
+  set_time_limit(8m)
+  (width, height) = each((568, 320), (667, 375), (844, 340))
+  tab = in_year_21(width, height)
+  window = tab.bounding_box(css("canvas"))
+  expect not lens_in(window).overlaps(tab.bounding_box(css(".notes")))
+  expect caption(tab) == "Limb 1. Snapped off. The stub's knot is growing loose."
+  expect encloses(window, tab.bounding_box(css(".caption")))
+}

@@ -68,3 +68,48 @@ test "on a sideways phone, the lens is clear of the notes, and its caption is in
   expect caption(tab) == "Limb 1. Snapped off. The stub's knot is growing loose."
   expect encloses(window, tab.bounding_box(css(".caption")))
 }
+
+// These lie on both sides of each size at which the layout changes.
+const widths: List<Int> = [568, 667, 799, 800, 932, 1400]
+const heights: List<Int> = [320, 390, 499, 500, 599, 600]
+
+test "in any sideways window, nothing is cut off or covered, and the plan shows two whole limbs" {
+  set_time_limit(8m)
+  tab = open_in_window(568, 320, each(true, false))
+
+  // The caption, the news and the first two rows are all as wordy as they get.
+  tab.type("Year", "26")
+  tab.press("l")
+  for (limb, year) in [(12, "6"), (2, "40"), (1, "40")] { set_cut(tab, limb, year) }
+  tab.press("escape")
+  expect caption(tab).ends_with("It's too short to saw.")
+
+  for width in widths {
+    for height in heights.filter(it => it < width) {
+      tab.resize(width, height)
+      wait(250ms)
+      window = tab.bounding_box(css("canvas"))
+      parts =
+        [".notes", ".controls", ".caption"].map(it => tab.bounding_box(css(it))) + [lens_in(window)]
+      for at, part in parts {
+        expect encloses(window, part) and parts[..at].all(other => not other.overlaps(part))
+      }
+
+      expect not tab.overflows_horizontally(css(".notes, .controls, .actions"))
+      tab.press("l")
+      wait(500ms)
+      expect whole_rows(tab) >= 2
+      for part in tab.bounding_boxes(
+        css(".plan :is(.worth, .news, .entries, button, tr:first-child select)")
+      ) {
+        expect encloses(window, part)
+      }
+
+      expect encloses(
+        tab.bounding_box(css(".plan .entries")),
+        tab.bounding_box("Year to cut limb 1"),
+      )
+      tab.press("escape")
+    }
+  }
+}

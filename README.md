@@ -31,6 +31,7 @@ Limbs are numbered from 1 at the ground. The plan gives each limb one year from 
 - A reload brings back the tree, plan, year and place, paused. If the saved game is damaged, or the browser can't save, you get a first visit's game.
 - Each tab has its own game, and the one that you last changed yourself is saved, passing years and all. Years that pass by themselves, and the harvest that ends them, never replace a game that you've since played in another tab.
 - The second half of a double click or tap does nothing to a limb, a board, the slider or a button of the bar that the first half uncovered.
+- In a sideways window as small as 568 by 320, the plan shows the tree's worth and at least two whole limbs, the lens is clear of the notes, and its caption is inside the window.
 - No price tag overlaps another or a board. A board that has no room for one shows its price close up.
 
 ## The rules that it keeps
@@ -89,7 +90,7 @@ The proofs cover only the rules in site/src/rules, and say nothing of a call tha
 - That a year's field passes on your digits, and sets their year in one step. Each number from 0 to 59 is typed, with the list shut and open.
 - Double clicks and taps, on limbs, on a board and on whatever closes a dialog, at generated places and speeds.
 - Saving and reloading, with a dozen kinds of damage, a full browser and three tabs at once. That includes telling your changes from the years' own. A browser has no lock on its storage, so of two saves within a few milliseconds, either may win.
-- All that the page shows. On generated games, and without a GPU, tests check that each ring is drawn where the trunk stood, that the boards are marked apart with their corners on wood, that a limb can be picked across its whole width, that the notes foretell only deaths that come, that each tag's room is clear of the boards and the other tags, and that the knots on every board's face agree with its grade. On seed 1, they read the page's text, including the plan, each gain or loss, what Prune lowest takes and every board's list of knots. They also point along the limbs in the breeze and across the snapped stubs, play by the keys alone and by touch at 390 by 800, and look in its picture for rings, leaves, blossom, a falling limb, a ribbon on a limb and on a stub, sawdust, the lens, the grade marks, a chosen knot's marks, and every board's tag and knots. It hasn't been run on a real GPU.
+- All that the page shows. On generated games, and without a GPU, tests check that each ring is drawn where the trunk stood, that the boards are marked apart with their corners on wood, that a limb can be picked across its whole width, that the notes foretell only deaths that come, that each tag's room is clear of the boards and the other tags, and that the knots on every board's face agree with its grade. On seed 1, they read the page's text, including the plan, each gain or loss, what Prune lowest takes and every board's list of knots. They also point along the limbs in the breeze and across the snapped stubs, play by the keys alone and by touch on an upright phone and a sideways one, measure 34 sideways windows, and look in its picture for rings, leaves, blossom, a falling limb, a ribbon on a limb and on a stub, sawdust, the lens, the grade marks, a chosen knot's marks, and every board's tag and knots. It hasn't been run on a real GPU.
 
 ## Choices
 
@@ -104,6 +105,7 @@ The proofs cover only the rules in site/src/rules, and say nothing of a call tha
 - A second half comes within half a second of the first, and within 16 pixels of it, or 32 for a finger. A click that changed nothing in the picture isn't a first half, so a miss can be put right at once.
 - Undo has no limit, and there's no Redo.
 - Playing is changing the plan, the tree, the year or the place. Opening a tab, pausing and hurrying aren't playing. A tab that you only watch is saved too, until one that you've played in moves on. If saving stops working partway, a reload brings back the last game that could be saved.
+- A sideways window gets slim notes down its side and one row of controls if it's under 500 pixels tall, or under both 800 wide and 600 tall.
 - Boards are moved apart to make room for their tags, as far as the wall allows. While they're first being hung, one may fly behind another's tag.
 - Any of a limb's wood in a board counts as a knot, even its edge in a corner. A knot that a crosscut runs through counts against both boards, and is loose only in one that has some of its loose wood.
 - At the sawmill, Try again and New tree wait until the camera has arrived, as do Prune lowest and Harvest on the way back, since a click may have been meant for the button that was there before.

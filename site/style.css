@@ -103,7 +103,7 @@ dialog.plan::backdrop { background: none; backdrop-filter: none; }
 
 .tag { position: fixed; translate: -50% 3px; padding: 1px 0; text-align: center; white-space: nowrap; border-radius: 2px; font: 600 11px/1.2 var(--font-heading); color: var(--ink); background: var(--grade); pointer-events: none; }
 
-.caption { translate: -50%; width: min(250px, 25vw); padding: 7px 10px; text-align: center; font: 14px/1.3 var(--font-heading); touch-action: none; }
+.caption { translate: -50%; width: min(250px, 25vw, 46dvh); padding: 7px 10px; text-align: center; font: 14px/1.3 var(--font-heading); touch-action: none; }
 .caption strong { display: block; }
 
 .controls {
@@ -145,39 +145,65 @@ dialog.plan::backdrop { background: none; backdrop-filter: none; }
   .open-plan span { display: none; }
 }
 
-/* In a narrow window, the notes run along the top. viewpoint.stet leaves room for them. */
-@media (width < 800px) {
-  .notes { inset: 8px 8px auto; width: auto; padding: 10px 12px; gap: 6px; grid-template-columns: 1fr auto; align-items: baseline; }
-  .notes > :not(h1, h2, .news) { grid-column: 1 / -1; }
+/* A narrow window and a short one both need smaller parts. */
+@media (width < 800px) or (height < 500px) {
   .notes h2 { font-size: 22px; }
   /* The news takes the title's place, so that the notes don't grow over the picture. */
   .notes > :is(h1, .news) { grid-area: 1 / 1; }
   .notes:has(.news:not(:empty)) h1 { opacity: 0; }
   .advice, .notes .news { font-size: 14px; }
   .zoom { display: none; }
-  .notes:has(.board-card) { max-height: calc(43dvh - 8px); }
   .board-card { gap: 2px; padding: 2px 0 6px; }
-  .knots { max-height: max(43dvh - 172px, 60px); }
-  .chosen-limb { grid-template-columns: auto 1fr 6rem auto; }
-  .chosen-limb .outlook { grid-area: 1 / 2; }
-  .grades { grid-template-columns: 1fr 1fr; gap: 4px 16px; padding: 5px 0; }
+  .grades { gap: 4px 16px; padding: 5px 0; }
   .grades li { font-size: 15px; }
   .grades small { display: none; }
   .caption { width: 122px; padding: 4px; font-size: 11px; line-height: 1.15; margin-top: -10px; }
-  .timeline { flex-basis: 100%; order: -1; height: 34px; margin: 0 0 2px; }
-  .figures { grid-template-columns: repeat(4, 1fr); padding: 5px 0; }
+  .figures { padding: 5px 0; }
   .figures dd { font-size: 17px; }
-  .controls { inset: auto 8px 8px; padding: 8px; gap: 4px 3px; flex-wrap: wrap; justify-content: space-between; }
   .controls button { padding-inline: 4px; }
-  .controls > .icon { flex: 1 0 24px; min-width: 0; max-width: 44px; }
   .actions { width: 10.5rem; }
   .actions svg, .open-plan svg { display: none; }
+}
+
+/* In a narrow window, the notes run along the top. layout.stet leaves room for them. */
+@media (width < 800px) and ((orientation: portrait) or (height >= 600px)) {
+  .notes { inset: 8px 8px auto; width: auto; padding: 10px 12px; gap: 6px; grid-template-columns: 1fr auto; align-items: baseline; }
+  .notes > :not(h1, h2, .news) { grid-column: 1 / -1; }
+  .notes:has(.board-card) { max-height: calc(43dvh - 8px); }
+  .knots { max-height: max(43dvh - 172px, 60px); }
+  .chosen-limb { grid-template-columns: auto 1fr 6rem auto; }
+  .chosen-limb .outlook { grid-area: 1 / 2; }
+  .grades { grid-template-columns: 1fr 1fr; }
+  .timeline { flex-basis: 100%; order: -1; height: 34px; margin: 0 0 2px; }
+  .figures { grid-template-columns: repeat(4, 1fr); }
+  .controls { inset: auto 8px 8px; padding: 8px; gap: 4px 3px; flex-wrap: wrap; justify-content: space-between; }
+  .controls > .icon { flex: 1 0 24px; min-width: 0; max-width: 44px; }
   dialog.plan { width: 100%; height: min(60dvh, 100dvh - 190px); }
 }
 
-@media (width >= 800px) and (height < 500px) {
-  .notes { top: 8px; padding: 10px 14px; gap: 5px; }
-  .notes h2 { font-size: 22px; }
-  .advice { font-size: 14px; }
-  .grades small, .zoom { display: none; }
+/* In a short sideways window, the tree has all of the height above one row of controls. */
+@media (orientation: landscape) and ((height < 500px) or ((width < 800px) and (height < 600px))) {
+  .notes { top: 6px; left: 6px; width: 204px; max-height: calc(100dvh - 70px); padding: 8px 10px; gap: 5px; }
+  .notes h1 { font-size: 15px; }
+  .notes h2 small { font-size: 14px; }
+  .advice, .notes .news { font-size: 13px; line-height: 1.25; }
+  .figures { gap: 2px 8px; }
+  .notes:has(.board-card) h1 { position: absolute; opacity: 0; }
+  .board-card h3 { font-size: 15px; }
+  .knots { max-height: calc(100dvh - 170px); }
+  .notes:has(.chosen-limb) .knots { max-height: calc(100dvh - 260px); }
+  .chosen-limb { grid-template-columns: 1fr 5.5rem 24px; gap: 2px; padding-left: 4px; border-left-width: 4px; }
+  .chosen-limb b { font-size: 14px; }
+  .chosen-limb select { padding-left: 6px; }
+  .chosen-limb button { width: 24px; min-width: 0; }
+  .caption { width: min(24vw, 42dvh); font-size: 12px; }
+  .controls { inset: auto 6px 6px; padding: 4px 6px; gap: 3px; }
+  .controls > .icon { flex: none; width: clamp(32px, 5.5vw, 44px); min-width: 0; }
+  .timeline { margin-inline: 2px; }
+  .open-plan span { display: inline; }
+  dialog.plan { display: grid; grid-template: auto auto minmax(0, 1fr) auto / auto 1fr; gap: 2px 12px; width: 420px; max-width: 100%; padding: 6px 12px; }
+  .plan > :not(.worth, .news) { grid-column: 1 / -1; }
+  .plan .news { align-self: center; text-align: end; font-size: 14px; }
+  .plan .entries { margin-bottom: 2px; }
+  .plan th { height: auto; }
 }

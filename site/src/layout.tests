@@ -1,5 +1,8 @@
 import test_tabs { BoundingBox, BrowserTab, css, wait }
-import ./visitor { caption, cut_of, open_in_window, set_cut }
+import ./visitor {
+  caption, color, cut_of, has_bark, is_green, is_wood, look_closely, open_in_window, poke, set_cut,
+  skip_ahead, tend_and_harvest,
+}
 
 with test_tabs
 
@@ -67,6 +70,34 @@ test "on a sideways phone, the lens is clear of the notes, and its caption is in
   expect not lens_in(window).overlaps(tab.bounding_box(css(".notes")))
   expect caption(tab) == "Limb 1. Snapped off. The stub's knot is growing loose."
   expect encloses(window, tab.bounding_box(css(".caption")))
+}
+
+test "on a sideways phone, the tree has most of the height, and a tap saws the limb that's drawn" {
+  set_time_limit(8m)
+  tab = in_year_21(667, 375)
+  skip_ahead(tab, 3s)
+  expect is_wood(color(tab, 348, 300)) and [40, 45, 50].any(y => is_green(color(tab, 410, y)))
+  expect has_bark(tab, 392, 244)
+  tab.set_gpu_drawing(false)
+  poke(tab, 392.0, 244.0, true)
+  expect caption(tab).starts_with("Limb 3. Sawn in year 21.")
+}
+
+test "at the sawmill of the smallest sideways phone, the tags are clear and a knot's cut is in sight" {
+  set_time_limit(8m)
+  tab = open_in_window(568, 320, true)
+  tend_and_harvest(tab)
+  wait(15s)
+  (window, papers) = (tab.bounding_box(css("canvas")), tab.bounding_boxes(css(".notes, .controls")))
+  for tag in tab.bounding_boxes(css(".tag")) {
+    expect encloses(window, tag) and papers.all(it => not it.overlaps(tag))
+  }
+
+  look_closely(tab, 31)
+  tab.tap(css(".knots li:last-child button"))
+  for part in tab.bounding_boxes(css(".notes h2, .chosen-limb, .chosen-limb *:not(option)")) {
+    expect encloses(tab.bounding_box(css(".notes")), part)
+  }
 }
 
 // These lie on both sides of each size at which the layout changes.

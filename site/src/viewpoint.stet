@@ -31,7 +31,7 @@ pub fn unzoomed() -> Camera { in_meadow() * (1 - @indoors) + @in_sawmill * @indo
 
 fn in_meadow() -> Camera {
   pixel = @room / min(layout.free_size.y, layout.window_size.x * 1.25)
-  center = vec2(0, (layout.window_size.y / 2 - layout.controls_height) * pixel)
+  center = (layout.window_size / 2 - vec2(layout.tree_x, layout.controls_height)) * pixel
   Camera { center, pixel, window: layout.window_size }
 }
 

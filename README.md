@@ -74,8 +74,8 @@ The plan and Undo:
 
 Saving:
 
-- A game that you change is saved, and every tab that has only seen earlier saves is then behind, even if the clock has been put back.
-- A tab that's behind saves none of its passing years, and any other tab saves them all. Only watching a tab puts no other behind.
+- A game that you change is the one to be saved. Every tab that has only seen earlier saves is then *behind*, even if the clock has been put back.
+- A tab that's behind saves none of its passing years, and any other tab saves them all. A tab that has only been watched puts no other behind.
 
 The proofs cover only the rules in site/src/rules, and say nothing of a call that crashes or never ends. They don't cover what the page passes to the rules, or what it draws from them. These are **only tested**:
 
@@ -100,7 +100,7 @@ The proofs cover only the rules in site/src/rules, and say nothing of a call tha
 - A gain or a loss is in the tree's worth in the year that you're in, so a cut of this year or a later one shows neither.
 - The plan looks ahead to year 40. So a cut that will find its stub too short is shown as too late beforehand, and that limb gets no ribbon.
 - A close view leaves the trunk out of sight, so a lens shows the chosen limb in it. That limb stays chosen until you leave it, the sawmill or the tree.
-- A first digit from 6 to 9 is a whole year, and is set at once. Any other shows in the field, and waits for a second until you press another key or leave. A 0 or a 5 waits only a second. After two digits, the next starts a new year.
+- A first digit from 6 to 9 is a whole year, and is set at once. So `65` sets year 6. Any other shows in the field, and waits for the next digit until you press another key or leave, or for one second if it's a 0 or a 5. After two digits, the next starts a new year.
 - A year can be typed while its list is open, too, where the page draws that list. On a phone, or in a browser that has no `base-select`, the list is the browser's own, and keeps its keys from the page until it's closed.
 - A second half comes within half a second of the first, and within 16 pixels of it, or 32 for a finger. A click that changed nothing in the picture isn't a first half, so a miss can be put right at once.
 - Undo has no limit, and there's no Redo.

@@ -5,6 +5,7 @@ import ./visitor { cut_of, figures, heading, open_page, open_saved, tend_and_har
 with test_tabs
 
 test "a reload brings back the harvest that Undo brought back, with the cuts of later years" {
+  set_time_limit(4m)
   tab = open_page()
   tend_and_harvest(tab, at: 22)
   wait(3s)

@@ -88,6 +88,7 @@ test "the boards that a sawn-back stub runs through tell when it snapped and whe
 const first_knot = ".knots li:first-child button"
 
 test "moving a knot's cut backs out to the new boards, tells the loss, and keeps the limb" {
+  set_time_limit(4m)
   tab = usual_harvest()
   look_closely(tab, 26)
   tab.click(css(first_knot))

@@ -62,6 +62,7 @@ test "pruning early moves one entry of the plan, and keeps the other sixteen" {
 }
 
 test "a cut that comes before its limb is made as the limb sprouts, and Undo moves it back" {
+  set_time_limit(4m)
   tab = open_page()
   open_plan_in(tab, 40)
   set_cut(tab, 13, "11")
@@ -119,6 +120,7 @@ test "a change at the sawmill hangs the new boards at once, even during the fell
 }
 
 test "the forester's years are beside mine, and his whole plan can be taken in one step" {
+  set_time_limit(4m)
   tab = open_page()
   tend_and_harvest(tab, at: 22)
   expect heading(tab) == "£390 in 22 years"

@@ -7,9 +7,9 @@ import ./rules/grower { Diary, is_for_the_saw }
 import ./rules/sawmill
 import ./rules/tree { Tree }
 import ./visitor {
-  caption, click_at, color, count_in_crown, figures, go_to_year, has_bark, heading, is_bark,
-  is_blossom, is_green, is_oiled, is_ribbon, is_sawdust, is_sky, is_tight_knot, is_wall, is_wood,
-  oiled_knot, open_page, open_with_gpu, set_cut, skip_ahead, tend_and_harvest,
+  Device, caption, click_at, color, count_in_crown, figures, first_picture, has_bark, heading,
+  is_bark, is_blossom, is_green, is_oiled, is_ribbon, is_sawdust, is_sky, is_tight_knot, is_wall,
+  is_wood, oiled_knot, open_page, set_cut, skip_ahead, slide_to, small_screen, tend_and_harvest,
 }
 
 with test_tabs
@@ -18,23 +18,24 @@ with test_tabs
 
 test "there's blue sky above green grass" {
   set_time_limit(8m)
-  tab = open_with_gpu()
+  tab = first_picture()
   expect is_sky(color(tab, 780, 200))
   expect is_green(color(tab, 10, 500))
 }
 
 test "the trunk is shown in section, and thickens on both sides" {
   set_time_limit(8m)
-  tab = open_with_gpu()
+  tab = first_picture()
   expect is_wood(color(tab, 385, 455)) and is_wood(color(tab, 415, 455))
   expect is_green(color(tab, 355, 455)) and is_green(color(tab, 445, 455))
-  go_to_year(tab, 40)
+  slide_to(tab, 40)
+  skip_ahead(tab, 2s)
   expect is_wood(color(tab, 355, 455)) and is_wood(color(tab, 445, 455))
 }
 
 test "the leaves are green in summer and orange in autumn, and give way to blossom" {
   set_time_limit(8m)
-  tab = open_with_gpu()
+  tab = first_picture()
   expect count_in_crown(tab, is_green) >= 7 and count_in_crown(tab, is_blossom) == 0
   skip_ahead(tab, 2250ms)
   expect count_in_crown(tab, it => Int(it.r) > Int(it.g) + 40 and it.b < 90) >= 7
@@ -44,7 +45,7 @@ test "the leaves are green in summer and orange in autumn, and give way to bloss
 
 test "a click saws off that limb, which falls to the grass" {
   set_time_limit(8m)
-  tab = open_with_gpu()
+  tab = first_picture()
   expect has_bark(tab, 495, 343) and not has_bark(tab, 495, 455)
   expect not is_sawdust(color(tab, 733, 278))
   click_at(tab, 500, 350)
@@ -59,11 +60,12 @@ test "a click saws off that limb, which falls to the grass" {
 
 test "a limb that awaits a cut wears a ribbon, and falls when it's due" {
   set_time_limit(8m)
-  tab = open_with_gpu()
+  tab = first_picture()
   tab.set_gpu_drawing(false)
-  tab.type("Year", "7")
+  slide_to(tab, 7)
   tab.press("x")
-  go_to_year(tab, 6)
+  slide_to(tab, 6)
+  skip_ahead(tab, 2s)
   expect is_ribbon(color(tab, 438, 368)) and is_wood(color(tab, 362, 326))
   expect not has_bark(tab, 495, 455)
   tab.set_gpu_drawing(false)
@@ -74,13 +76,15 @@ test "a limb that awaits a cut wears a ribbon, and falls when it's due" {
 
 test "a limb wears its ribbon before it snaps and after, until the saw makes dust of its stub" {
   set_time_limit(8m)
-  tab = open_with_gpu()
+  tab = first_picture()
   tab.set_gpu_drawing(false)
-  tab.type("Year", "22")
+  slide_to(tab, 22)
   tab.press("x")
-  go_to_year(tab, 19)
+  slide_to(tab, 19)
+  skip_ahead(tab, 2s)
   expect is_ribbon(color(tab, 448, 419))
-  go_to_year(tab, 21)
+  slide_to(tab, 21)
+  skip_ahead(tab, 2s)
   expect is_ribbon(color(tab, 444, 423)) and is_ribbon(color(tab, 706, 309))
   expect is_bark(color(tab, 722, 302)) and not is_sawdust(color(tab, 745, 340))
   tab.set_gpu_drawing(false)
@@ -92,11 +96,12 @@ test "a limb wears its ribbon before it snaps and after, until the saw makes dus
 
 test "the lens shows a tight knot, then a loose one, then clear wood and bark" {
   set_time_limit(8m)
-  tab = open_with_gpu()
+  tab = first_picture()
   tab.set_gpu_drawing(false)
-  tab.type("Year", "11")
+  slide_to(tab, 11)
   tab.click("Prune lowest")
-  go_to_year(tab, 18)
+  slide_to(tab, 18)
+  skip_ahead(tab, 2s)
   expect is_tight_knot(color(tab, 622, 339))
   expect is_bark(color(tab, 658, 326))
   expect is_wood(color(tab, 700, 315))
@@ -110,7 +115,7 @@ test "the lens shows a tight knot, then a loose one, then clear wood and bark" {
 
 test "the sawmill marks the trunk, then hangs the boards and oils them, and a click shows one's knots" {
   set_time_limit(8m)
-  tab = open_with_gpu()
+  tab = first_picture()
   tab.set_gpu_drawing(false)
   tend_and_harvest(tab)
   skip_ahead(tab, 4750ms)
@@ -134,7 +139,7 @@ test "the sawmill marks the trunk, then hangs the boards and oils them, and a cl
 
 test "every board on the wall has its own grade and price on its tag, and its own knots" {
   set_time_limit(8m)
-  tab = open_with_gpu()
+  tab = first_picture()
   tab.set_gpu_drawing(false)
   tab.resize(1400, 1000)
   tend_and_harvest(tab)
@@ -170,7 +175,7 @@ test "every board on the wall has its own grade and price on its tag, and its ow
 
 test "on a phone, the caption and the price tags keep clear of the notes and the controls" {
   set_time_limit(8m)
-  tab = open_with_gpu()
+  tab = first_picture()
   tab.set_gpu_drawing(false)
   tab.resize(390, 800)
   wait(500ms)
@@ -184,16 +189,16 @@ test "on a phone, the caption and the price tags keep clear of the notes and the
 
 test "it stays summer for someone who prefers less motion" {
   set_time_limit(8m)
-  tab = open_with_gpu(is_motion_reduced: true)
+  tab = first_picture(on: Device { ..small_screen, is_motion_reduced: true })
   skip_ahead(tab, 2250ms)
   expect count_in_crown(tab, is_green) >= 7
 }
 
 test "the same tree is drawn again after the GPU has been lost" {
   set_time_limit(8m)
-  tab = open_with_gpu()
+  tab = first_picture()
   tab.set_gpu_drawing(false)
-  tab.type("Year", "40")
+  slide_to(tab, 40)
   tab.lose_gpu()
   skip_ahead(tab, 10s)
   expect is_wood(color(tab, 355, 455)) and is_wood(color(tab, 445, 455))
@@ -201,7 +206,7 @@ test "the same tree is drawn again after the GPU has been lost" {
 
 test "a limb fades under the pointer, and the caption tells of it" {
   set_time_limit(8m)
-  tab = open_with_gpu()
+  tab = first_picture()
   tab.click("Pause")
   expect has_bark(tab, 495, 343)
   tab.point_at(css("canvas"), 500.0, 350.0)
@@ -257,15 +262,15 @@ test "the notes point out dead limbs until they're pruned" {
 
 test "sliding back undoes a cut, which is made again whenever its year comes" {
   tab = open_page()
-  tab.type("Year", "9")
+  slide_to(tab, 9)
   tab.click("Prune lowest")
-  tab.type("Year", "7")
+  slide_to(tab, 7)
   expect tab.count(css(".timeline .grown")) == 2
-  tab.type("Year", "10")
+  slide_to(tab, 10)
   expect heading(tab) == "Year 10 of 40" and not tab.has_text(css(".advice"), "dead limb")
   expect tab.attribute(css(".timeline .cut"), "x") == "31"
 
-  tab.type("Year", "8")
+  slide_to(tab, 8)
   tab.click("Go on")
   wait(12s)
   expect heading(tab) == "Year 10 of 40" and not tab.has_text(css(".advice"), "dead limb")
@@ -275,7 +280,7 @@ test "sliding back undoes a cut, which is made again whenever its year comes" {
 test "pruning early moves that limb's cut, and the others are made as the years run" {
   tab = open_page()
   tend_and_harvest(tab)
-  tab.type("Year", "10")
+  slide_to(tab, 10)
   expect figures(tab)[0] == "738"
   tab.click("Prune lowest")
   expect caption(tab) == "Limb 4. Sawn in year 10. It costs wood from next year."
@@ -290,7 +295,7 @@ test "pruning early moves that limb's cut, and the others are made as the years 
 
 test "as the years run, the lens follows the saw to a snapped stub" {
   tab = open_page()
-  tab.type("Year", "22")
+  slide_to(tab, 22)
   tab.click("Plan")
   set_cut(tab, 2, "23")
   set_cut(tab, 9, "30")
@@ -317,7 +322,7 @@ test "after each move, the page shows the tree and the cuts that a plain list gi
     match usual_moves[rng.below(usual_moves.size)] {
       :slide => {
         year = 6 + rng.below(35)
-        tab.type("Year", "{year}")
+        slide_to(tab, year)
 
         // A slider that hasn't moved sends no event.
         if year != diary.year { (diary.year, diary.is_felled) = (year, false) }
@@ -376,15 +381,15 @@ test "after each move, the page shows the tree and the cuts that a plain list gi
 test "the lens's caption follows a limb through its life" {
   tab = open_page()
   expect caption(tab) == "Limb 1. Living, with 8% of the leaves. Its knot is tight."
-  tab.type("Year", "22")
+  slide_to(tab, 22)
   expect caption(tab) == "Limb 1. Snapped off. The stub's knot is growing loose."
-  tab.type("Year", "11")
+  slide_to(tab, 11)
   expect caption(tab) == "Limb 1. Dead in the shade. Its knot is growing loose."
   tab.click("Prune lowest")
   expect caption(tab) == "Limb 1. Sawn in year 11. It was dead, so it costs no wood."
-  tab.type("Year", "12")
+  slide_to(tab, 12)
   expect caption(tab) == "Limb 1. Sawn in year 11. The stub's knot is growing loose."
-  tab.type("Year", "15")
+  slide_to(tab, 15)
   expect caption(tab) == "Limb 1. Sawn in year 11. Clear wood has closed over it."
 }
 
@@ -392,16 +397,16 @@ test "the lens follows a snapped stub until it has healed, sawn back or left alo
   tab = open_page()
   (loose, clear) = ("The stub's knot is growing loose.", "Clear wood has closed over it.")
   for (year, told) in [(25, loose), (26, "{loose} It's too short to saw."), (30, clear)] {
-    tab.type("Year", "{year}")
+    slide_to(tab, year)
     expect caption(tab) == "Limb 1. Snapped off. {told}"
   }
 
-  tab.type("Year", "29")
+  slide_to(tab, 29)
   expect caption(tab).contains(loose)
-  tab.type("Year", "22")
+  slide_to(tab, 22)
   tab.press("x")
   for (year, told) in [(24, loose), (25, clear)] {
-    tab.type("Year", "{year}")
+    slide_to(tab, year)
     expect caption(tab) == "Limb 1. Sawn in year 22. {told}"
   }
 }
@@ -427,7 +432,7 @@ test "the ledger credits good timing, and the slider stands the tree up again" {
   expect heading(tab) == "£1,755 in 40 years"
   expect tab.texts(css(".advice"))
     == ["Unpruned, it would have made £948. Your timing earned £807."]
-  tab.type("Year", "30")
+  slide_to(tab, 30)
   expect heading(tab) == "Year 30 of 40" and tab.count(css(".timeline .cut")) == 17
 }
 
@@ -500,7 +505,7 @@ test "undoing Try again or New tree brings back the harvest that was left, with 
   expect heading(tab) == "£390 in 22 years" and tab.count(css(".timeline .cut")) == 17
   wait(2s)
   expect tab.texts(css(".tag")).sum(tag => tag.strip_prefix("£")?.to_int() else 0) == 390
-  tab.type("Year", "40")
+  slide_to(tab, 40)
   expect figures(tab)[2] == "£1,755"
 }
 

@@ -1,7 +1,7 @@
 import test_tabs { BoundingBox, BrowserTab, css, wait }
 import ./visitor {
-  caption, color, cut_of, has_bark, is_green, is_wood, look_closely, open_in_window, poke, set_cut,
-  skip_ahead, tend_and_harvest,
+  Device, caption, color, cut_of, has_bark, is_green, is_wood, look_closely, open_page, poke,
+  set_cut, skip_ahead, slide_to, tend_and_harvest,
 }
 
 with test_tabs
@@ -29,17 +29,12 @@ fn whole_rows(tab: BrowserTab) -> Int {
     .count(row => encloses(list, row) and row.y >= headings.y + headings.height - 1.0)
 }
 
-fn in_year_21(width: Int, height: Int) -> BrowserTab {
-  tab = open_in_window(width, height, true)
-  tab.type("Year", "21")
-  wait(500ms)
-  tab
-}
-
 test "on a sideways phone, a finger can set a cut, scroll to the last limb, Undo and close the plan" {
   set_time_limit(8m)
   (width, height) = each((667, 375), (568, 320), (740, 360))
-  tab = in_year_21(width, height)
+  tab = open_page(on: Device { width, height, has_touch: true })
+  slide_to(tab, 21)
+  wait(500ms)
   tab.tap("Plan")
   wait(1s)
   expect tab.texts(css(".plan .worth b")) == ["£283"] and whole_rows(tab) >= 2
@@ -65,7 +60,9 @@ test "on a sideways phone, a finger can set a cut, scroll to the last limb, Undo
 test "on a sideways phone, the lens is clear of the notes, and its caption is inside the window" {
   set_time_limit(8m)
   (width, height) = each((568, 320), (667, 375), (844, 340))
-  tab = in_year_21(width, height)
+  tab = open_page(on: Device { width, height, has_touch: true })
+  slide_to(tab, 21)
+  wait(500ms)
   window = tab.bounding_box(css("canvas"))
   expect not lens_in(window).overlaps(tab.bounding_box(css(".notes")))
   expect caption(tab) == "Limb 1. Snapped off. The stub's knot is growing loose."
@@ -74,7 +71,9 @@ test "on a sideways phone, the lens is clear of the notes, and its caption is in
 
 test "on a sideways phone, the tree has most of the height, and a tap saws the limb that's drawn" {
   set_time_limit(8m)
-  tab = in_year_21(667, 375)
+  tab = open_page(on: Device { width: 667, height: 375, has_touch: true })
+  slide_to(tab, 21)
+  wait(500ms)
   skip_ahead(tab, 3s)
   expect is_wood(color(tab, 348, 300)) and [40, 45, 50].any(y => is_green(color(tab, 410, y)))
   expect has_bark(tab, 392, 244)
@@ -85,7 +84,7 @@ test "on a sideways phone, the tree has most of the height, and a tap saws the l
 
 test "at the sawmill of the smallest sideways phone, the tags are clear and a knot's cut is in sight" {
   set_time_limit(8m)
-  tab = open_in_window(568, 320, true)
+  tab = open_page(on: Device { width: 568, height: 320, has_touch: true })
   tend_and_harvest(tab)
   wait(15s)
   (window, papers) = (tab.bounding_box(css("canvas")), tab.bounding_boxes(css(".notes, .controls")))
@@ -106,10 +105,10 @@ const heights: List<Int> = [320, 390, 499, 500, 599, 600]
 
 test "in any sideways window, nothing is cut off or covered, and the plan shows two whole limbs" {
   set_time_limit(8m)
-  tab = open_in_window(568, 320, each(true, false))
+  tab = open_page(on: Device { width: 568, height: 320, has_touch: each(true, false) })
 
   // The caption, the news and the first two rows are all as wordy as they get.
-  tab.type("Year", "26")
+  slide_to(tab, 26)
   tab.press("l")
   for (limb, year) in [(12, "6"), (2, "40"), (1, "40")] { set_cut(tab, limb, year) }
   tab.press("escape")

@@ -5,15 +5,15 @@ import ./picture/portrait
 import ./picture/season
 import ./rules/tree { Tree }
 import ./visitor {
-  caption, click_at, cut_of, figures, heading, news, open_in_window, open_on_phone, open_page,
-  open_with_gpu, poke, tend_and_harvest,
+  Device, caption, click_at, cut_of, figures, first_picture, heading, news, open_page, phone, poke,
+  slide_to, tend_and_harvest,
 }
 
 with test_tabs
 
 test "a click on a limb that the breeze has moved saws off that limb, and not its neighbor" {
   tab = open_page()
-  tab.type("Year", "36")
+  slide_to(tab, 36)
   wait(3s)
   click_at(tab, 822, 166)
   grown = Tree.wild(1, 36)
@@ -24,7 +24,7 @@ test "wherever the breeze has carried a limb, the pointer finds it there" {
   set_time_limit(8m)
   (year, seconds) = each((14, 4), (27, 3), (33, 8), (37, 3), (40, 4))
   tab = open_page()
-  tab.type("Year", "{year}")
+  slide_to(tab, year)
   wait(1s * seconds)
 
   (grown, to_come) = (Tree.wild(1, year), season.growth_to_come(season.midsummer))
@@ -51,10 +51,10 @@ test "wherever the breeze has carried a limb, the pointer finds it there" {
 
 test "on a phone, a tap on the lens, its rim or its caption saws nothing that's behind them" {
   set_time_limit(8m)
-  tab = open_with_gpu()
+  tab = first_picture()
   tab.set_gpu_drawing(false)
   tab.resize(390, 800)
-  tab.type("Year", "30")
+  slide_to(tab, 30)
   wait(3s)
   for (x, y) in [(325.0, 260.0), (325.0, 275.5), (300.0, 305.0)] {
     tab.point_at(css("main"), x, y)
@@ -76,7 +76,7 @@ test "the keys alone can saw off a limb and spare the one below it" {
 test "the keys can look at any limb, and saw off just that one" {
   (year, which) = each((6, 0), (6, 6), (15, 9), (15, 16), (40, 19), (40, 28))
   tab = open_page()
-  tab.type("Year", "{year}")
+  slide_to(tab, year)
   grown = Tree.wild(1, year)
 
   // The choice stops at the top, and comes down again.
@@ -103,7 +103,7 @@ fn click_stub(tab: BrowserTab) {
 test "a click or the saw's key saws back a snapped stub, once, and one Undo takes it back" {
   by_keys = each(false, true)
   tab = open_page()
-  tab.type("Year", "21")
+  slide_to(tab, 21)
   wait(3s)
   before = figures(tab)
   expect before[0] == "2,110" and before[2] == "£283"
@@ -117,7 +117,7 @@ test "a click or the saw's key saws back a snapped stub, once, and one Undo take
   tab.click("Plan")
   expect tab.texts(css(".plan h2")) == ["The plan 1 cut"] and cut_of(tab, 1) == "21"
   tab.click("Close")
-  tab.type("Year", "40")
+  slide_to(tab, 40)
   expect figures(tab)[2] == "£998"
   tab.click("Undo")
   expect figures(tab)[2] == "£948" and tab.count(css(".timeline .cut")) == 0
@@ -126,7 +126,7 @@ test "a click or the saw's key saws back a snapped stub, once, and one Undo take
 
 test "the saw does nothing to a stub that's too short, or has healed" {
   tab = open_page()
-  tab.type("Year", each("26", "29", "30", "40"))
+  slide_to(tab, each(26, 29, 30, 40))
   for key in ["k", "s"] { tab.press(key) }
   expect caption(tab).starts_with("Limb 1. Snapped off.") and tab.is_disabled("Undo")
 }
@@ -134,9 +134,9 @@ test "the saw does nothing to a stub that's too short, or has healed" {
 test "the key for the saw cuts nothing until a limb of this tree has been chosen" {
   tab = open_page()
   tab.press("s")
-  tab.type("Year", "30")
+  slide_to(tab, 30)
   for _ in 0..20 { tab.press("k") }
-  tab.type("Year", "6")
+  slide_to(tab, 6)
   tab.press("s")
   expect tab.count(css(".timeline .cut")) == 0
 
@@ -149,11 +149,6 @@ test "the key for the saw cuts nothing until a limb of this tree has been chosen
 
 // ## Double clicks
 
-fn slide_to(tab: BrowserTab, year: Int) {
-  tab.type("Year", "{year}")
-  wait(3s)
-}
-
 fn poke_twice(tab: BrowserTab, x: F64, y: F64, by_touch: Bool) {
   poke(tab, x, y, by_touch)
   wait(200ms)
@@ -162,8 +157,9 @@ fn poke_twice(tab: BrowserTab, x: F64, y: F64, by_touch: Bool) {
 
 test "a double click saws off one limb, and a later click there saws off its neighbor" {
   set_time_limit(8m)
-  tab = open_in_window(1280, 720, false)
+  tab = open_page(on: Device { width: 1280, height: 720 })
   slide_to(tab, 21)
+  wait(3s)
   poke_twice(tab, 740.0, 160.0, false)
   expect figures(tab)[0] == "1,846"
   wait(2s)
@@ -180,8 +176,9 @@ test "a double click saws off one limb, and a later click there saws off its nei
 
 test "a double tap on the plan's Close button closes the plan, and no more" {
   set_time_limit(8m)
-  tab = open_on_phone()
+  tab = open_page(on: phone)
   slide_to(tab, 30)
+  wait(3s)
   tab.tap("Plan")
   wait(1s)
   poke_twice(tab, 366.0, 349.0, true)
@@ -220,10 +217,11 @@ fn only_first_poke_counts(
 test "wherever a click or a tap saws a limb, quick ones after it saw nothing more" {
   set_time_limit(8m)
   (width, by_touch) = each((1280, false), (390, true))
-  tab = open_in_window(width, 800, by_touch)
+  tab = open_page(on: Device { width, height: 800, has_touch: by_touch })
   var rng = random.new(width), sawn = 0
   for year in [15, 27, 40] {
     slide_to(tab, year)
+    wait(3s)
     for _ in 0..8 {
       (x, y) = (F64(width / 2 - 90 + rng.below(180)), F64(250 + rng.below(300)))
       if only_first_poke_counts(tab, x, y, by_touch, edit rng) { sawn += 1 }
@@ -236,8 +234,9 @@ test "wherever a click or a tap saws a limb, quick ones after it saw nothing mor
 test "wherever a click or a tap closes a dialog, quick ones after it leave what was behind alone" {
   set_time_limit(8m)
   (width, by_touch) = each((1280, false), (390, true))
-  tab = open_in_window(width, 800, by_touch)
+  tab = open_page(on: Device { width, height: 800, has_touch: by_touch })
   slide_to(tab, 30)
+  wait(3s)
   var rng = random.new(width), closed = 0
   behind = ["Year", "Prune lowest", "Harvest"].map(label => tab.bounding_box(label))
   for key in ["l", "?"] {
@@ -287,8 +286,9 @@ test "a double click on a board shows it close up, and doesn't back out again" {
 test "quick clicks count on a limb elsewhere, after a miss, and on Prune lowest and Undo" {
   set_time_limit(8m)
   by_touch = each(false, true)
-  tab = open_in_window(1280, 720, by_touch)
+  tab = open_page(on: Device { width: 1280, height: 720, has_touch: by_touch })
   slide_to(tab, 21)
+  wait(3s)
   for (x, y) in [(798.0, 428.0), (786.0, 428.0), (560.0, 410.0), (730.0, 365.0)] {
     poke(tab, x, y, by_touch)
     wait(100ms)

@@ -1,6 +1,6 @@
 import random
 import test_tabs { BrowserTab, css, open_blank_tab, open_tab, wait }
-import ./visitor { cut_of, figures, heading, open_page, open_saved, tend_and_harvest }
+import ./visitor { cut_of, figures, heading, open_page, slide_to, tend_and_harvest }
 
 with test_tabs
 
@@ -17,7 +17,7 @@ test "a reload brings back the harvest that Undo brought back, with the cuts of 
   tab.click("Plan")
   for limb in 1..=17 { expect cut_of(tab, limb) == "{limb + 7}" }
   tab.click("Close")
-  tab.type("Year", "40")
+  slide_to(tab, 40)
   expect figures(tab)[2] == "£1,755"
 }
 
@@ -40,10 +40,12 @@ test "a reload in the meadow brings back a new tree in the year that it had reac
 // This is how games have been saved, so it has to go on opening.
 const sound_game = `{"seed":1,"plan":{"cuts":[[0,19]]},"year":40,"is_felled":true}`
 
-test "a saved game opens" { expect heading(open_saved(sound_game)) == "£998 in 40 years" }
+test "a saved game opens" {
+  expect heading(open_page(saved: sound_game)) == "£998 in 40 years"
+}
 
 test "a saved cut that used to be too late now saws back its stub" {
-  expect heading(open_saved(sound_game.replace("[0,19]", "[0,20]"))) == "£998 in 40 years"
+  expect heading(open_page(saved: sound_game.replace("[0,19]", "[0,20]"))) == "£998 in 40 years"
 }
 
 // `unused` names a browser that hasn't seen the page.
@@ -73,7 +75,7 @@ test "a damaged game opens as on a first visit" {
     ("true}", "tr"),
   )
 
-  plays_as_a_first_visit(open_saved(sound_game.replace(sound, damaged)), "another")
+  plays_as_a_first_visit(open_page(saved: sound_game.replace(sound, damaged)), "another")
 }
 
 test "a browser that can't save plays normally, and starts afresh each time" {
@@ -88,8 +90,8 @@ test "a browser that can't save plays normally, and starts afresh each time" {
 
 test "two tabs keep their own games, and the one that changed last is saved" {
   (first, second) = (open_page(), open_page())
-  first.type("Year", "20")
-  second.type("Year", "30")
+  slide_to(first, 20)
+  slide_to(second, 30)
   first.press("x")
   expect heading(second) == "Year 30 of 40" and second.count(css(".timeline .cut")) == 0
   second.reload()
@@ -206,7 +208,7 @@ test "whatever three tabs do, a played game is never replaced by one that was on
         false
       }
       :slide => {
-        tab.type("Year", ["8", "12", "39", "40"][rng.below(4)])
+        slide_to(tab, [8, 12, 39, 40][rng.below(4)])
         summary(tab) != before
       }
       :prune => {

@@ -2,31 +2,45 @@
 import test_tabs { BrowserTab, TestColor, css, open_blank_tab, wait }
 import ./rules/limb { Grip }
 
+// A window that has a GPU. The page only measures its window if it has one.
+pub data Device {
+  width: Int,
+  height: Int,
+  has_touch: Bool = false,
+  is_motion_reduced: Bool = false,
+}
+
+pub const phone = Device { width: 390, height: 800, has_touch: true }
+
 // In this window the pith is at x = 400, and the ground is at y = 480.
-pub fn open_with_gpu(is_motion_reduced: Bool = false) -> BrowserTab {
+pub const small_screen = Device { width: 800, height: 600 }
+
+// Without a device, the window is 1,280 by 800 and has no GPU, which is far quicker. With one,
+// nothing is drawn until `skip_ahead`. `saved` is the text of a saved game.
+pub fn open_page(on: Device? = none, saved: Str? = none) -> BrowserTab {
   tab = open_blank_tab()
-  tab.add_gpu()
-  tab.set_reduced_motion(is_motion_reduced)
-  tab.resize(800, 600)
+  if on is some(device) {
+    tab.add_gpu()
+    if device.has_touch { tab.add_touch_screen() }
+    tab.set_reduced_motion(device.is_motion_reduced)
+    tab.resize(device.width, device.height)
+  }
+
+  if saved is some(text) { tab.store(:local, "game", text) }
   tab.set_frame_rate(4)
   tab.visit("/")
+  if on is not none { tab.set_gpu_drawing(false) }
+  tab
+}
+
+// The page in its first summer, drawn and ready for its colors to be read.
+pub fn first_picture(on: Device = small_screen) -> BrowserTab {
+  tab = open_page(on: on)
   skip_ahead(tab, 750ms)
   tab
 }
 
-// The page only measures its window if it has a GPU. This one draws nothing.
-pub fn open_in_window(width: Int, height: Int, has_touch: Bool) -> BrowserTab {
-  tab = open_blank_tab()
-  tab.add_gpu()
-  if has_touch { tab.add_touch_screen() }
-  tab.resize(width, height)
-  tab.set_frame_rate(4)
-  tab.visit("/")
-  tab.set_gpu_drawing(false)
-  tab
-}
-
-pub fn open_on_phone() -> BrowserTab { open_in_window(390, 800, true) }
+pub fn slide_to(tab: BrowserTab, year: Int) { tab.type("Year", "{year}") }
 
 // Drawing is slow without a real GPU, so this draws only the last frame.
 pub fn skip_ahead(tab: BrowserTab, time: Duration) {
@@ -34,12 +48,6 @@ pub fn skip_ahead(tab: BrowserTab, time: Duration) {
   wait(time - 250ms)
   tab.set_gpu_drawing(true)
   wait(250ms)
-}
-
-pub fn go_to_year(tab: BrowserTab, year: Int) {
-  tab.set_gpu_drawing(false)
-  tab.type("Year", "{year}")
-  skip_ahead(tab, 2s)
 }
 
 pub fn color(tab: BrowserTab, x: Int, y: Int) -> TestColor {
@@ -75,22 +83,6 @@ pub fn has_bark(tab: BrowserTab, x: Int, near_y: Int) -> Bool {
   [-6, -3, 0, 3, 6].any(offset => is_bark(color(tab, x, near_y + offset)))
 }
 
-pub fn open_page() -> BrowserTab {
-  tab = open_blank_tab()
-  tab.set_frame_rate(4)
-  tab.visit("/")
-  tab
-}
-
-// Opens the page with this text as its saved game.
-pub fn open_saved(text: Str) -> BrowserTab {
-  tab = open_blank_tab()
-  tab.set_frame_rate(4)
-  tab.store(:local, "game", text)
-  tab.visit("/")
-  tab
-}
-
 pub fn heading(tab: BrowserTab) -> Text { tab.texts(css(".notes h2")).join("") }
 
 pub fn figures(tab: BrowserTab) -> List<Text> { tab.texts(css(".figures dd")) }
@@ -113,11 +105,11 @@ pub fn look_closely(tab: BrowserTab, number: Int) {
 // Prunes the lowest limb in each year from 8 to 24, and harvests at this age.
 pub fn tend_and_harvest(tab: BrowserTab, at: Int = 40) {
   for year in 8..=24 {
-    tab.type("Year", "{year}")
+    slide_to(tab, year)
     tab.press("x")
   }
 
-  tab.type("Year", "{at}")
+  slide_to(tab, at)
   tab.click("Harvest")
 }
 

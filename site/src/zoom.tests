@@ -1,5 +1,5 @@
 import test_tabs { BrowserTab, css, wait }
-import ./visitor { click_at, open_page, open_with_gpu, tend_and_harvest }
+import ./visitor { click_at, first_picture, open_page, tend_and_harvest }
 
 with test_tabs
 
@@ -37,7 +37,7 @@ test "the close view of the last board in a row doesn't jump when it's dragged" 
 
 test "a drag moves the picture no further than the pointer, after any close view or new window" {
   set_time_limit(8m)
-  tab = open_with_gpu()
+  tab = first_picture()
   tab.set_gpu_drawing(false)
   tab.resize(1280, 800)
   tend_and_harvest(tab)

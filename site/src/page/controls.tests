@@ -1,12 +1,12 @@
 import test_tabs { BrowserTab, css, wait }
-import ../visitor { caption, cut_of, figures, heading, open_page }
+import ../visitor { caption, cut_of, figures, heading, open_page, slide_to }
 
 with test_tabs
 
 test "a click on Prune lowest that comes just after the fortieth autumn doesn't wipe the game" {
   tab = open_page()
   tab.click("Prune lowest")
-  tab.type("Year", "40")
+  slide_to(tab, 40)
   tab.click("Go on")
   tab.hover("Prune lowest")
   wait(2s)
@@ -17,14 +17,14 @@ test "a click on Prune lowest that comes just after the fortieth autumn doesn't 
 
 test "Prune lowest takes the snapped stubs and then a dead limb, and a reload keeps the cuts" {
   tab = open_page()
-  tab.type("Year", "22")
+  slide_to(tab, 22)
   for limb in 1..=4 {
     tab.click("Prune lowest")
     expect caption(tab) == "Limb {limb}. Sawn in year 22. It was dead, so it costs no wood."
   }
 
   tab.reload()
-  tab.type("Year", "40")
+  slide_to(tab, 40)
   expect figures(tab)[0] == "3,367" and figures(tab)[2] == "£952"
   tab.click("Plan")
   expect tab.texts(css(".plan h2")) == ["The plan 4 cuts"]
@@ -34,7 +34,7 @@ test "Prune lowest takes the snapped stubs and then a dead limb, and a reload ke
 test "Prune lowest passes over the stubs that are too short to saw, or have healed" {
   (year, limb) = each((25, 1), (26, 2), (40, 14))
   tab = open_page()
-  tab.type("Year", "{year}")
+  slide_to(tab, year)
   tab.click("Prune lowest")
   expect caption(tab).starts_with("Limb {limb}. Sawn in year {year}.")
 }
@@ -79,7 +79,7 @@ test "for two seconds after a harvest, no button on the bar loses a cut" {
 
 test "a press on a year's bar at the sawmill goes to that year, even if the hand shakes" {
   tab = open_page()
-  tab.type("Year", "40")
+  slide_to(tab, 40)
   tab.click("Harvest")
   bar = tab.bounding_box(css(".timeline .unpruned rect[x='61']"))
   (x, y) = (bar.x + bar.width / 2.0, bar.y)

@@ -1,5 +1,5 @@
 import test_tabs { BrowserTab, css, wait }
-import ../visitor { cut_of, heading, look_closely, open_page, tend_and_harvest }
+import ../visitor { cut_of, heading, look_closely, open_page, slide_to, tend_and_harvest }
 
 with test_tabs
 
@@ -13,7 +13,7 @@ fn type_digits(tab: BrowserTab, digits: Str) {
 // Opens the plan of a tree that was harvested with no cuts, at limb 1's year.
 fn open_at_first_field() -> BrowserTab {
   tab = open_page()
-  tab.type("Year", "40")
+  slide_to(tab, 40)
   for key in ["h", "l"] { tab.press(key) }
   tab.focus(first_field)
   tab

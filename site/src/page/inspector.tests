@@ -6,8 +6,8 @@ import ../rules/replay
 import ../rules/sawmill
 import ../rules/tending { Game }
 import ../visitor {
-  color, cut_of, heading, is_bark, is_ribbon, look_closely, news, open_on_phone, open_page,
-  open_saved, open_with_gpu, set_cut, skip_ahead, tend_and_harvest,
+  color, cut_of, first_picture, heading, is_bark, is_ribbon, look_closely, news, open_page, phone,
+  set_cut, skip_ahead, slide_to, tend_and_harvest,
 }
 
 with test_tabs
@@ -73,7 +73,7 @@ test "the boards that a sawn-back stub runs through tell when it snapped and whe
   set_time_limit(4m)
   var game = Game { ..Game(1), year: 40, is_felled: true }
   game.plan.set(0, 21)
-  tab = open_saved(json.encode(game))
+  tab = open_page(saved: json.encode(game))
   story = "Limb 1, loose. Sprouted in year 2, died in year 9, snapped in year 20, sawn in year 21."
   var listing = List<Text>()
   for _ in sawmill.saw(game.tree()) {
@@ -104,7 +104,7 @@ test "moving a knot's cut backs out to the new boards, tells the loss, and keeps
   expect heading(tab) == "£1,826 in 40 years" and news(tab) == "The last change gained £71."
   tab.click("Close")
   expect cut_of(tab, 2) == "9"
-  tab.type("Year", "30")
+  slide_to(tab, 30)
   expect tab.count(css(".chosen-limb")) == 0
 }
 
@@ -122,7 +122,7 @@ test "the keys alone can choose a knot, and try one year after another" {
 
 test "a chosen knot is ringed on its board, and its limb in the trunk and under the lens" {
   set_time_limit(8m)
-  tab = open_with_gpu()
+  tab = first_picture()
   tab.set_gpu_drawing(false)
   tend_and_harvest(tab)
   wait(15s)
@@ -141,7 +141,7 @@ test "a chosen knot is ringed on its board, and its limb in the trunk and under 
 
 test "on a phone, a finger can go from a board to its last knot, with the worth in sight" {
   set_time_limit(8m)
-  tab = open_on_phone()
+  tab = open_page(on: phone)
   tend_and_harvest(tab)
   wait(15s)
   tag = tab.bounding_box(css(".tag.grade-crate", text: "£13"))
@@ -165,7 +165,7 @@ test "a limb stays chosen under a plan that keeps it from sprouting" {
   set_time_limit(4m)
   var stripped = Game { ..Game(1), year: 40, is_felled: true }
   for which in 0..29 { stripped.plan.set(which, 6) }
-  tab = open_saved(json.encode(stripped))
+  tab = open_page(saved: json.encode(stripped))
   for label in ["Plan", "Take the forester's plan", "Close"] { tab.click(label) }
   while tab.count(css(".knots b", text: "Limb 23, tight.")) == 0 {
     if card(tab) != [] { tab.press("s") }

@@ -1,6 +1,6 @@
 import test_tabs { BrowserTab, css, wait }
 import ../visitor {
-  caption, cut_of, figures, heading, news, open_on_phone, open_page, set_cut, tend_and_harvest,
+  caption, cut_of, figures, heading, news, open_page, phone, set_cut, slide_to, tend_and_harvest,
 }
 
 with test_tabs
@@ -16,7 +16,7 @@ fn outlook(tab: BrowserTab, limb: Int) -> Text {
 
 fn open_plan_in(tab: BrowserTab, year: Int) {
   if tab.count(css(".plan")) > 0 { tab.click("Close") }
-  tab.type("Year", "{year}")
+  slide_to(tab, year)
   tab.click("Plan")
 }
 
@@ -49,7 +49,7 @@ test "the plan lists each limb that has sprouted or has a cut" {
 test "pruning early moves one entry of the plan, and keeps the other sixteen" {
   tab = open_page()
   tend_and_harvest(tab)
-  tab.type("Year", "10")
+  slide_to(tab, 10)
   tab.click("Prune lowest")
   expect news(tab) == "No gain or loss in year 10."
   tab.click("Plan")
@@ -135,7 +135,7 @@ test "the forester's years are beside mine, and his whole plan can be taken in o
   expect tab.texts(css(".rival")) == ["The old forester gets £336 for it."]
 
   tab.click("Close")
-  tab.type("Year", "40")
+  slide_to(tab, 40)
   expect figures(tab)[2] == "£2,121"
   tab.click("Undo")
   expect figures(tab)[2] == "£1,755" and tab.count(css(".timeline .cut")) == 17
@@ -169,8 +169,8 @@ test "the keys alone can set a cut and take it back, and the meadow's keys wait 
 
 test "on a phone, the bar has two rows, and the plan leaves the tree's worth in sight" {
   set_time_limit(8m)
-  tab = open_on_phone()
-  tab.type("Year", "40")
+  tab = open_page(on: phone)
+  slide_to(tab, 40)
   wait(500ms)
   expect tab.bounding_box(css(".controls")).y > 680.0
   expect not tab.overflows_horizontally(css(".actions"))

@@ -1,5 +1,5 @@
 import test_tabs { BrowserTab, css, wait }
-import ../visitor { is_oiled, look_closely, open_on_phone, skip_ahead, tend_and_harvest }
+import ../visitor { is_oiled, look_closely, open_page, phone, skip_ahead, tend_and_harvest }
 
 with test_tabs
 
@@ -11,7 +11,7 @@ fn tags_are_apart(tab: BrowserTab) {
 
 test "on a phone, no tag touches another tag, a board or the bar" {
   set_time_limit(8m)
-  tab = open_on_phone()
+  tab = open_page(on: phone)
   tend_and_harvest(tab)
   skip_ahead(tab, 16s)
   tags_are_apart(tab)
@@ -29,7 +29,7 @@ test "on a phone, no tag touches another tag, a board or the bar" {
 
 test "tags stay apart in any window, and a board that has none shows its price close up" {
   set_time_limit(8m)
-  tab = open_on_phone()
+  tab = open_page(on: phone)
   tend_and_harvest(tab)
   wait(15s)
   for (width, height) in [(1280, 800), (800, 600), (844, 390), (320, 568)] {

@@ -7,9 +7,10 @@ import ./rules/grower { Diary, is_for_the_saw }
 import ./rules/sawmill
 import ./rules/tree { Tree }
 import ./visitor {
-  Device, caption, click_at, color, count_in_crown, figures, first_picture, has_bark, heading,
-  is_bark, is_blossom, is_green, is_oiled, is_ribbon, is_sawdust, is_sky, is_tight_knot, is_wall,
-  is_wood, oiled_knot, open_page, set_cut, skip_ahead, slide_to, small_screen, tend_and_harvest,
+  Device, boards_best_first, caption, click_at, color, count_in_crown, figures, first_picture,
+  has_bark, heading, is_bark, is_blossom, is_green, is_oiled, is_ribbon, is_sawdust, is_sky,
+  is_tight_knot, is_wall, is_wood, oiled_knot, open_page, set_cut, skip_ahead, slide_to,
+  small_screen, tag_prices, tend_and_harvest,
 }
 
 with test_tabs
@@ -48,7 +49,7 @@ test "a click saws off that limb, which falls to the grass" {
   tab = first_picture()
   expect has_bark(tab, 495, 343) and not has_bark(tab, 495, 455)
   expect not is_sawdust(color(tab, 733, 278))
-  click_at(tab, 500, 350)
+  click_at(tab, (500.0, 350.0))
   wait(250ms)
 
   // This is a speck of sawdust, under the lens.
@@ -130,7 +131,7 @@ test "the sawmill marks the trunk, then hangs the boards and oils them, and a cl
   expect is_oiled(color(tab, 474, 140)) and is_oiled(color(tab, 745, 445))
   expect is_tight_knot(color(tab, 574, 208))
 
-  click_at(tab, 645, 400)
+  click_at(tab, (645.0, 400.0))
   tab.point_at(css("canvas"), 659.0, 240.0)
   skip_ahead(tab, 2s)
   expect [607, 608, 609].any(x => color(tab, x, 240).b > 230)
@@ -147,8 +148,7 @@ test "every board on the wall has its own grade and price on its tag, and its ow
 
   var diary = Diary { seed: 1, year: 40 }
   for year in 8..=24 { diary.set(year - 8, year) }
-  boards =
-    sawmill.saw(diary.tree()).sorted_by(it => (Int(it.grade()), -it.slot.length(), -it.price()))
+  boards = boards_best_first(diary.tree())
   expect tab.texts(css(".tag")) == boards.map(it => "£{it.price()}")
 
   // Each tag hangs three pixels below the middle of its board's foot.
@@ -448,7 +448,7 @@ test "the boards hang best first, and their tags add up to the ledger's total" {
   tend_and_harvest(tab)
   expect tab.count(css(".tag")) == 0
   wait(15s)
-  prices = tab.texts(css(".tag")).filter_map(tag => tag.strip_prefix("£")?.to_int())
+  prices = tag_prices(tab)
   expect prices.size == 34 and prices.sum() == 1755 and prices[..12].sum() == 990
   expect tab.count(css(".tag.grade-clear")) == 12
 }
@@ -469,7 +469,7 @@ test "the zoom buttons and the wheel close in, a drag doesn't prune, and a harve
   tab.point_at(css("canvas"), 720.0, 510.0)
   tab.pointer_up()
   expect figures(tab)[0] == "425"
-  click_at(tab, 720, 510)
+  click_at(tab, (720.0, 510.0))
   expect figures(tab)[0] == "{425 - Tree.wild(1, 6).limbs[0].leaves}"
 
   tab.click("Zoom in")
@@ -504,7 +504,7 @@ test "undoing Try again or New tree brings back the harvest that was left, with 
   tab.click("Undo")
   expect heading(tab) == "£390 in 22 years" and tab.count(css(".timeline .cut")) == 17
   wait(2s)
-  expect tab.texts(css(".tag")).sum(tag => tag.strip_prefix("£")?.to_int() else 0) == 390
+  expect tag_prices(tab).sum() == 390
   slide_to(tab, 40)
   expect figures(tab)[2] == "£1,755"
 }

@@ -1,7 +1,7 @@
 import test_tabs { BoundingBox, BrowserTab, css, wait }
 import ./visitor {
-  Device, caption, color, cut_of, has_bark, is_green, is_wood, look_closely, open_page, poke,
-  set_cut, skip_ahead, slide_to, tend_and_harvest,
+  Device, caption, click_at, color, cut_of, has_bark, is_green, is_wood, look_closely, open_page,
+  set_cut, skip_ahead, slide_to, usual_harvest, worth_in_plan,
 }
 
 with test_tabs
@@ -37,7 +37,7 @@ test "on a sideways phone, a finger can set a cut, scroll to the last limb, Undo
   wait(500ms)
   tab.tap("Plan")
   wait(1s)
-  expect tab.texts(css(".plan .worth b")) == ["£283"] and whole_rows(tab) >= 2
+  expect worth_in_plan(tab) == "£283" and whole_rows(tab) >= 2
 
   // The phone's own list of years is out of a test's reach.
   tab.tap("Year to cut limb 1")
@@ -78,15 +78,13 @@ test "on a sideways phone, the tree has most of the height, and a tap saws the l
   expect is_wood(color(tab, 348, 300)) and [40, 45, 50].any(y => is_green(color(tab, 410, y)))
   expect has_bark(tab, 392, 244)
   tab.set_gpu_drawing(false)
-  poke(tab, 392.0, 244.0, true)
+  click_at(tab, (392.0, 244.0), by_touch: true)
   expect caption(tab).starts_with("Limb 3. Sawn in year 21.")
 }
 
 test "at the sawmill of the smallest sideways phone, the tags are clear and a knot's cut is in sight" {
   set_time_limit(8m)
-  tab = open_page(on: Device { width: 568, height: 320, has_touch: true })
-  tend_and_harvest(tab)
-  wait(15s)
+  tab = usual_harvest(on: Device { width: 568, height: 320, has_touch: true })
   (window, papers) = (tab.bounding_box(css("canvas")), tab.bounding_boxes(css(".notes, .controls")))
   for tag in tab.bounding_boxes(css(".tag")) {
     expect encloses(window, tag) and papers.all(it => not it.overlaps(tag))

@@ -5,17 +5,25 @@ import ./picture/portrait
 import ./picture/season
 import ./rules/tree { Tree }
 import ./visitor {
-  Device, caption, click_at, cut_of, figures, first_picture, heading, news, open_page, phone, poke,
-  slide_to, tend_and_harvest,
+  Device, Place, board_above, caption, click_at, click_twice, cut_of, figures, first_picture,
+  heading, middle_of, news, open_page, phone, slide_to, tag_box, usual_harvest,
 }
 
 with test_tabs
+
+// Where a point of this tree is drawn in summer. The window is 1,280 pixels wide, and the ground is
+// 680 pixels down.
+fn on_screen(grown: Tree, at: Vec2) -> Place {
+  height = portrait.height_of(grown, season.growth_to_come(season.midsummer))
+  pixel = (height * 1.13 + 0.45) / 680
+  (F64(640 + at.x / pixel), F64(680 - at.y / pixel))
+}
 
 test "a click on a limb that the breeze has moved saws off that limb, and not its neighbor" {
   tab = open_page()
   slide_to(tab, 36)
   wait(3s)
-  click_at(tab, 822, 166)
+  click_at(tab, (822.0, 166.0))
   grown = Tree.wild(1, 36)
   expect figures(tab)[0] == (grown.leaves() - grown.limbs[21].leaves).with_commas()
 }
@@ -29,9 +37,6 @@ test "wherever the breeze has carried a limb, the pointer finds it there" {
 
   (grown, to_come) = (Tree.wild(1, year), season.growth_to_come(season.midsummer))
   drawn = portrait.boughs_of(grown, to_come, F32(seconds))
-
-  // The window is 1,280 pixels wide, and the ground is 680 pixels down.
-  pixel = (portrait.height_of(grown, to_come) * 1.13 + 0.45) / 680
   var tried = 0
   for which, branch in grown.limbs {
     if branch.life is not :living { continue }
@@ -39,7 +44,8 @@ test "wherever the breeze has carried a limb, the pointer finds it there" {
     for tenths in 4..=10 {
       at = drawn[which].point(F32(tenths) / 10)
       if drawn.count(it => branches.is_painted(it, at)) > 1 { continue }
-      tab.point_at(css("canvas"), F64(640 + at.x / pixel), F64(680 - at.y / pixel))
+      (x, y) = on_screen(grown, at)
+      tab.point_at(css("canvas"), x, y)
       expect caption(tab)
         == "Limb {which + 1}. Living, with {share}% of the leaves. Its knot is tight."
       tried += 1
@@ -56,14 +62,12 @@ test "on a phone, a tap on the lens, its rim or its caption saws nothing that's 
   tab.resize(390, 800)
   slide_to(tab, 30)
   wait(3s)
-  for (x, y) in [(325.0, 260.0), (325.0, 275.5), (300.0, 305.0)] {
-    tab.point_at(css("main"), x, y)
-    tab.pointer_down()
-    tab.pointer_up()
+  for place in [(325.0, 260.0), (325.0, 275.5), (300.0, 305.0)] {
+    click_at(tab, place)
     expect figures(tab)[0] == "3,032"
   }
 
-  click_at(tab, 250, 305)
+  click_at(tab, (250.0, 305.0))
   expect figures(tab)[0] != "3,032"
 }
 
@@ -90,16 +94,6 @@ test "the keys can look at any limb, and saw off just that one" {
   expect caption(tab).starts_with("Limb {which + 1}. Sawn in year {year}.")
 }
 
-// Clicks near the tip of limb 1's stub, as it stands out in the summer of year 21.
-fn click_stub(tab: BrowserTab) {
-  (grown, to_come) = (Tree.wild(1, 21), season.growth_to_come(season.midsummer))
-  pixel = (portrait.height_of(grown, to_come) * 1.13 + 0.45) / 680
-  at = portrait.boughs_of(grown, to_come, 0)[0].point(0.8)
-  tab.point_at(css("canvas"), F64(640 + at.x / pixel), F64(680 - at.y / pixel))
-  tab.pointer_down()
-  tab.pointer_up()
-}
-
 test "a click or the saw's key saws back a snapped stub, once, and one Undo takes it back" {
   by_keys = each(false, true)
   tab = open_page()
@@ -107,9 +101,11 @@ test "a click or the saw's key saws back a snapped stub, once, and one Undo take
   wait(3s)
   before = figures(tab)
   expect before[0] == "2,110" and before[2] == "£283"
+  (grown, to_come) = (Tree.wild(1, 21), season.growth_to_come(season.midsummer))
+  near_tip = on_screen(grown, portrait.boughs_of(grown, to_come, 0)[0].point(0.8))
   if by_keys { tab.press("k") }
   for _ in 0..2 {
-    if by_keys { tab.press("s") } else { click_stub(tab) }
+    if by_keys { tab.press("s") } else { click_at(tab, near_tip) }
     expect caption(tab) == "Limb 1. Sawn in year 21. It was dead, so it costs no wood."
     expect figures(tab) == before and news(tab) == "No gain or loss in year 21."
   }
@@ -149,25 +145,19 @@ test "the key for the saw cuts nothing until a limb of this tree has been chosen
 
 // ## Double clicks
 
-fn poke_twice(tab: BrowserTab, x: F64, y: F64, by_touch: Bool) {
-  poke(tab, x, y, by_touch)
-  wait(200ms)
-  poke(tab, x, y, by_touch)
-}
-
 test "a double click saws off one limb, and a later click there saws off its neighbor" {
   set_time_limit(8m)
   tab = open_page(on: Device { width: 1280, height: 720 })
   slide_to(tab, 21)
   wait(3s)
-  poke_twice(tab, 740.0, 160.0, false)
+  click_twice(tab, (740.0, 160.0))
   expect figures(tab)[0] == "1,846"
   wait(2s)
-  poke(tab, 740.0, 160.0, false)
+  click_at(tab, (740.0, 160.0))
   expect figures(tab)[0] == "1,656"
 
   for _ in 0..2 { tab.click("Undo") }
-  poke_twice(tab, 730.0, 365.0, false)
+  click_twice(tab, (730.0, 365.0))
   tab.press("l")
   expect tab.texts(css(".plan h2")) == ["The plan 1 cut"] and cut_of(tab, 8) == "21"
   tab.press("u")
@@ -181,7 +171,7 @@ test "a double tap on the plan's Close button closes the plan, and no more" {
   wait(3s)
   tab.tap("Plan")
   wait(1s)
-  poke_twice(tab, 366.0, 349.0, true)
+  click_twice(tab, (366.0, 349.0), by_touch: true)
   expect tab.count(css(".plan")) == 0 and tab.is_disabled("Undo") and figures(tab)[0] == "3,032"
 }
 
@@ -190,24 +180,24 @@ fn state_of(tab: BrowserTab) -> (Text?, Int, Int) {
   (tab.stored(:local, "game"), tab.count(css("dialog")), tab.count(css(".board-card")))
 }
 
-// Pokes here, and if that changes anything, expects that quick pokes close by change nothing.
-fn only_first_poke_counts(
+// Clicks here, and if that changes anything, expects that quick clicks close by change nothing.
+fn only_first_click_counts(
   tab: BrowserTab,
-  x: F64,
-  y: F64,
+  place: Place,
   by_touch: Bool,
   edit rng: random.Rng,
 ) -> Bool {
   wait(750ms)
   before = state_of(tab)
-  poke(tab, x, y, by_touch)
+  click_at(tab, place, by_touch: by_touch)
   after = state_of(tab)
   if after == before { return false }
   shake = if by_touch { 20.0 } else { 8.0 }
   gaps: List<List<Duration>> = [[50ms], [200ms], [450ms], [150ms, 150ms]]
   for gap in gaps[rng.below(gaps.size)] {
     wait(gap)
-    poke(tab, x + (rng.float() - 0.5) * shake, y + (rng.float() - 0.5) * shake, by_touch)
+    close_by = (place.0 + (rng.float() - 0.5) * shake, place.1 + (rng.float() - 0.5) * shake)
+    click_at(tab, close_by, by_touch: by_touch)
     expect state_of(tab) == after
   }
 
@@ -223,8 +213,8 @@ test "wherever a click or a tap saws a limb, quick ones after it saw nothing mor
     slide_to(tab, year)
     wait(3s)
     for _ in 0..8 {
-      (x, y) = (F64(width / 2 - 90 + rng.below(180)), F64(250 + rng.below(300)))
-      if only_first_poke_counts(tab, x, y, by_touch, edit rng) { sawn += 1 }
+      place = (F64(width / 2 - 90 + rng.below(180)), F64(250 + rng.below(300)))
+      if only_first_click_counts(tab, place, by_touch, edit rng) { sawn += 1 }
     }
   }
 
@@ -257,13 +247,7 @@ test "wherever a click or a tap closes a dialog, quick ones after it leave what 
       }
 
       if at > 0 and box.overlaps(dialog) { continue }
-      expect only_first_poke_counts(
-        tab,
-        box.x + box.width / 2.0,
-        box.y + box.height / 2.0,
-        by_touch,
-        edit rng,
-      )
+      expect only_first_click_counts(tab, middle_of(box), by_touch, edit rng)
       closed += 1
     }
 
@@ -275,12 +259,9 @@ test "wherever a click or a tap closes a dialog, quick ones after it leave what 
 
 test "a double click on a board shows it close up, and doesn't back out again" {
   set_time_limit(4m)
-  tab = open_page()
-  tend_and_harvest(tab)
-  wait(15s)
-  tag = tab.bounding_box(css(".tag:nth-of-type(1)"))
+  tab = usual_harvest()
   var rng = random.new(1)
-  expect only_first_poke_counts(tab, tag.x + tag.width / 2.0, tag.y - 30.0, false, edit rng)
+  expect only_first_click_counts(tab, board_above(tag_box(tab, 1)), false, edit rng)
 }
 
 test "quick clicks count on a limb elsewhere, after a miss, and on Prune lowest and Undo" {
@@ -289,8 +270,8 @@ test "quick clicks count on a limb elsewhere, after a miss, and on Prune lowest 
   tab = open_page(on: Device { width: 1280, height: 720, has_touch: by_touch })
   slide_to(tab, 21)
   wait(3s)
-  for (x, y) in [(798.0, 428.0), (786.0, 428.0), (560.0, 410.0), (730.0, 365.0)] {
-    poke(tab, x, y, by_touch)
+  for place in [(798.0, 428.0), (786.0, 428.0), (560.0, 410.0), (730.0, 365.0)] {
+    click_at(tab, place, by_touch: by_touch)
     wait(100ms)
   }
 

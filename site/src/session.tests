@@ -1,6 +1,6 @@
 import random
 import test_tabs { BrowserTab, css, open_blank_tab, open_tab, wait }
-import ./visitor { cut_of, figures, heading, open_page, slide_to, tend_and_harvest }
+import ./visitor { cut_of, figures, heading, open_page, slide_to, tag_prices, tend_and_harvest }
 
 with test_tabs
 
@@ -13,7 +13,7 @@ test "a reload brings back the harvest that Undo brought back, with the cuts of 
   tab.click("Undo")
   tab.reload()
   expect heading(tab) == "£390 in 22 years" and tab.is_disabled("Undo")
-  expect tab.texts(css(".tag")).sum(tag => tag.strip_prefix("£")?.to_int() else 0) == 390
+  expect tag_prices(tab).sum() == 390
   tab.click("Plan")
   for limb in 1..=17 { expect cut_of(tab, limb) == "{limb + 7}" }
   tab.click("Close")

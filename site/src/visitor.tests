@@ -1,6 +1,9 @@
 // The steps that the page's tests share, and the colors that they look for.
-import test_tabs { BrowserTab, TestColor, css, open_blank_tab, wait }
+import test_tabs { BoundingBox, BrowserTab, TestColor, css, open_blank_tab, wait }
+import ./rules/board { Board }
 import ./rules/limb { Grip }
+import ./rules/sawmill
+import ./rules/tree { Tree }
 
 // A window that has a GPU. The page only measures its window if it has one.
 pub data Device {
@@ -59,24 +62,39 @@ pub fn count_in_crown(tab: BrowserTab, matches: fn(TestColor) -> Bool) -> Int {
   List.filled_by(12, k => color(tab, 450 + k % 4 * 12, 190 + k / 4 * 12)).count(it => matches(it))
 }
 
-pub fn click_at(tab: BrowserTab, x: Int, y: Int) {
-  tab.point_at(css("canvas"), F64(x), F64(y))
-  tab.pointer_down()
-  tab.pointer_up()
+// In pixels from the window's top left corner.
+pub type Place = (F64, F64)
+
+pub fn middle_of(box: BoundingBox) -> Place { (box.x + box.width / 2.0, box.y + box.height / 2.0) }
+
+// A place on the board that hangs over this price tag.
+pub fn board_above(tag: BoundingBox) -> Place { (tag.x + tag.width / 2.0, tag.y - 30.0) }
+
+// The tag of the board that's this far along the wall, counting from 1.
+pub fn tag_box(tab: BrowserTab, number: Int) -> BoundingBox {
+  tab.bounding_box(css(".tag:nth-of-type({number})"))
 }
 
-// Clicks or taps whatever is at this place in the window.
-pub fn poke(tab: BrowserTab, x: F64, y: F64, by_touch: Bool) {
+// Clicks or taps whatever is at this place.
+pub fn click_at(tab: BrowserTab, place: Place, by_touch: Bool = false) {
   front = css(if tab.count(css("dialog")) > 0 { "dialog" } else { "html" })
   box = tab.bounding_box(front)
+  (x, y) = (place.0 - box.x, place.1 - box.y)
   if by_touch {
-    tab.finger_down(front, x - box.x, y - box.y)
+    tab.finger_down(front, x, y)
     tab.finger_up()
   } else {
-    tab.point_at(front, x - box.x, y - box.y)
+    tab.point_at(front, x, y)
     tab.pointer_down()
     tab.pointer_up()
   }
+}
+
+// The second click falls on whatever the first has left there.
+pub fn click_twice(tab: BrowserTab, place: Place, by_touch: Bool = false, gap: Duration = 200ms) {
+  click_at(tab, place, by_touch: by_touch)
+  wait(gap)
+  click_at(tab, place, by_touch: by_touch)
 }
 
 pub fn has_bark(tab: BrowserTab, x: Int, near_y: Int) -> Bool {
@@ -90,6 +108,15 @@ pub fn figures(tab: BrowserTab) -> List<Text> { tab.texts(css(".figures dd")) }
 pub fn caption(tab: BrowserTab) -> Text { tab.texts(css(".caption")).join("") }
 
 pub fn news(tab: BrowserTab) -> Text { tab.texts(css(".news")).join("") }
+
+// Reads a price such as "£1,755".
+pub fn pounds(price: Str) -> Int {
+  price.strip_prefix("£")?.replace(",", "").to_int() else panic("{price} isn't a price")
+}
+
+pub fn tag_prices(tab: BrowserTab) -> List<Int> { tab.texts(css(".tag")).map(it => pounds(it)) }
+
+pub fn worth_in_plan(tab: BrowserTab) -> Text { tab.texts(css(".plan .worth b")).join("") }
 
 // These take a limb's number, which starts at 1.
 pub fn cut_of(tab: BrowserTab, limb: Int) -> Text { tab.value("Year to cut limb {limb}") }
@@ -111,6 +138,19 @@ pub fn tend_and_harvest(tab: BrowserTab, at: Int = 40) {
 
   slide_to(tab, at)
   tab.click("Harvest")
+}
+
+// That harvest, once all of its boards are on the wall.
+pub fn usual_harvest(on: Device? = none, at: Int = 40) -> BrowserTab {
+  tab = open_page(on: on)
+  tend_and_harvest(tab, at: at)
+  wait(15s)
+  tab
+}
+
+// A tree's boards in the order that they should hang. This is the tests' own, to check the page's.
+pub fn boards_best_first(felled: Tree) -> List<Board> {
+  sawmill.saw(felled).sorted_by(it => (Int(it.grade()), -it.slot.length(), -it.price()))
 }
 
 pub fn is_sky(it: TestColor) -> Bool { it.b > it.g > it.r }

@@ -1,5 +1,5 @@
-import test_tabs { BrowserTab, css, wait }
-import ../visitor { caption, cut_of, figures, heading, open_page, slide_to }
+import test_tabs { css, wait }
+import ../visitor { caption, click_twice, cut_of, figures, heading, middle_of, open_page, slide_to }
 
 with test_tabs
 
@@ -39,27 +39,19 @@ test "Prune lowest passes over the stubs that are too short to saw, or have heal
   expect caption(tab).starts_with("Limb {limb}. Sawn in year {year}.")
 }
 
-// Clicks a button, and after a moment clicks whatever has taken its place.
-fn click_twice(tab: BrowserTab, label: Str) {
-  tab.hover(label)
-  for _ in 0..2 {
-    tab.pointer_down()
-    tab.pointer_up()
-    wait(250ms)
-  }
-}
-
 test "a double click does no more than one click, whichever button takes the first one's place" {
   set_time_limit(4m)
   tab = open_page()
   tab.resize(each(1280, 700, 390), 800)
   tab.click("Prune lowest")
-  click_twice(tab, "Harvest")
+  click_twice(tab, middle_of(tab.bounding_box("Harvest")), gap: 250ms)
+  wait(250ms)
   expect heading(tab) == "£0 in 6 years" and tab.count(css(".timeline .cut")) == 1
 
   for label in ["Try again", "New tree"] {
     wait(3s)
-    click_twice(tab, label)
+    click_twice(tab, middle_of(tab.bounding_box(label)), gap: 250ms)
+    wait(250ms)
     expect heading(tab) == "Year 6 of 40" and tab.count(css(".timeline .cut")) == 0
     expect tab.is_visible("Pause") and tab.attribute("Hurry", "aria-pressed") == "false"
     tab.press("h")

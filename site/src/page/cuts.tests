@@ -1,5 +1,8 @@
 import test_tabs { BrowserTab, css, wait }
-import ../visitor { cut_of, heading, look_closely, open_page, slide_to, tend_and_harvest }
+import ../visitor {
+  click_at, cut_of, heading, look_closely, middle_of, open_page, pounds, slide_to, usual_harvest,
+  worth_in_plan,
+}
 
 with test_tabs
 
@@ -30,9 +33,7 @@ fn undo_to(tab: BrowserTab, cuts: [Str]) {
 
 test "a year that's typed beside a chosen knot is one change, and one step for Undo" {
   set_time_limit(4m)
-  tab = open_page()
-  tend_and_harvest(tab)
-  wait(15s)
+  tab = usual_harvest()
   look_closely(tab, 26)
   tab.click(css(".knots li:first-child button"))
   tab.press("tab")
@@ -62,16 +63,8 @@ test "in the plan, each typed year is set, and digits that make no year change n
 
 // Measuring takes the test to a real browser, where a click opens the field's list.
 fn open_list(tab: BrowserTab) {
-  box = tab.bounding_box(first_field)
-  tab.point_at(first_field, box.width / 2.0, box.height / 2.0)
-  tab.pointer_down()
-  tab.pointer_up()
+  click_at(tab, middle_of(tab.bounding_box(first_field)))
   expect tab.count(css("select:open")) == 1
-}
-
-fn pounds(tab: BrowserTab) -> Int {
-  tab.texts(css(".plan .worth b"))[0].replace("£", "").replace(",", "").to_int()
-    else panic("no price")
 }
 
 test "any number from 0 to 59 sets just that year in one step, or else changes nothing" {
@@ -85,7 +78,8 @@ test "any number from 0 to 59 sets just that year in one step, or else changes n
     type_digits(tab, "{number}")
     if is_list_open { tab.press("enter") }
     if 6 <= number <= 40 and number != 19 {
-      expect cut_of(tab, 1) == "{number}" and visitor.news(tab) == news(pounds(tab) - 998, 40)
+      expect cut_of(tab, 1) == "{number}"
+        and visitor.news(tab) == news(pounds(worth_in_plan(tab)) - 998, 40)
       tab.press("u")
     }
 

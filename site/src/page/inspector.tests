@@ -6,8 +6,8 @@ import ../rules/replay
 import ../rules/sawmill
 import ../rules/tending { Game }
 import ../visitor {
-  color, cut_of, first_picture, heading, is_bark, is_ribbon, look_closely, news, open_page, phone,
-  set_cut, skip_ahead, slide_to, tend_and_harvest,
+  board_above, boards_best_first, click_at, color, cut_of, heading, is_bark, is_ribbon,
+  look_closely, news, open_page, phone, set_cut, skip_ahead, slide_to, small_screen, usual_harvest,
 }
 
 with test_tabs
@@ -16,13 +16,6 @@ fn card(tab: BrowserTab) -> List<Text> { tab.texts(css(".board-card :is(h3, p, l
 
 fn has_outline(tab: BrowserTab, x: Int, near_y: Int) -> Bool {
   List.filled_by(9, k => color(tab, x, near_y + k - 4)).any(it => is_ribbon(it))
-}
-
-fn usual_harvest(at: Int = 40) -> BrowserTab {
-  tab = open_page()
-  tend_and_harvest(tab, at: at)
-  wait(15s)
-  tab
 }
 
 test "close up, a board shows its grade, its price and the story of each knot" {
@@ -52,9 +45,7 @@ test "every board lists the knots that it was graded by, and only the years so f
   set_time_limit(4m)
   year = each(22, 40)
   tab = usual_harvest(at: year)
-  boards = sawmill.saw(replay.tree_in(year, 1, usual_plan()))
-    .sorted_by(it => (Int(it.grade()), -it.slot.length(), -it.price()))
-  for sawn in boards {
+  for sawn in boards_best_first(replay.tree_in(year, 1, usual_plan())) {
     look_closely(tab, 1)
     expect card(tab)[0] == "{sawn.grade().title} board, £{sawn.price()}"
     expect tab.texts(css(".knots b"))
@@ -122,10 +113,7 @@ test "the keys alone can choose a knot, and try one year after another" {
 
 test "a chosen knot is ringed on its board, and its limb in the trunk and under the lens" {
   set_time_limit(8m)
-  tab = first_picture()
-  tab.set_gpu_drawing(false)
-  tend_and_harvest(tab)
-  wait(15s)
+  tab = usual_harvest(on: small_screen)
   look_closely(tab, 26)
   skip_ahead(tab, 2s)
   expect not has_outline(tab, 653, 161) and not has_outline(tab, 399, 226)
@@ -141,12 +129,9 @@ test "a chosen knot is ringed on its board, and its limb in the trunk and under 
 
 test "on a phone, a finger can go from a board to its last knot, with the worth in sight" {
   set_time_limit(8m)
-  tab = open_page(on: phone)
-  tend_and_harvest(tab)
-  wait(15s)
+  tab = usual_harvest(on: phone)
   tag = tab.bounding_box(css(".tag.grade-crate", text: "£13"))
-  tab.finger_down(css("canvas"), tag.x + tag.width / 2.0, tag.y - 30.0)
-  tab.finger_up()
+  click_at(tab, board_above(tag), by_touch: true)
   wait(2s)
   expect card(tab)[0] == "Crate board, £13" and tab.count(css(".knots li")) == 6
   tab.tap(css(".knots li:last-child button"))

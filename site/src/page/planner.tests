@@ -1,11 +1,10 @@
 import test_tabs { BrowserTab, css, wait }
 import ../visitor {
-  caption, cut_of, figures, heading, news, open_page, phone, set_cut, slide_to, tend_and_harvest,
+  caption, cut_of, figures, heading, news, open_page, phone, set_cut, slide_to, tag_prices,
+  tend_and_harvest, worth_in_plan,
 }
 
 with test_tabs
-
-fn worth(tab: BrowserTab) -> Text { tab.texts(css(".plan .worth b")).join("") }
 
 fn listed(tab: BrowserTab) -> List<Text> { tab.texts(css(".plan td b")) }
 
@@ -66,12 +65,12 @@ test "a cut that comes before its limb is made as the limb sprouts, and Undo mov
   tab = open_page()
   open_plan_in(tab, 40)
   set_cut(tab, 13, "11")
-  expect outlook(tab, 13) == "Sawn in year 11." and worth(tab) == "£954"
+  expect outlook(tab, 13) == "Sawn in year 11." and worth_in_plan(tab) == "£954"
   for limb in 1..=7 { set_cut(tab, limb, "6") }
   expect outlook(tab, 13) == "Sawn as it sprouted, in year 13."
-  expect cut_of(tab, 13) == "11" and worth(tab) == "£1,514"
+  expect cut_of(tab, 13) == "11" and worth_in_plan(tab) == "£1,514"
   for _ in 0..7 { tab.click(css(".plan button", text: "Undo")) }
-  expect outlook(tab, 13) == "Sawn in year 11." and worth(tab) == "£954"
+  expect outlook(tab, 13) == "Sawn in year 11." and worth_in_plan(tab) == "£954"
   expect heading(tab) == "Year 40 of 40" and cut_of(tab, 1) == ""
 }
 
@@ -79,14 +78,14 @@ test "a cut in the year that its limb snaps is made, and so is a later one" {
   tab = open_page()
   open_plan_in(tab, 40)
   set_cut(tab, 1, "19")
-  expect worth(tab) == "£998" and news(tab) == "The last change gained £50."
+  expect worth_in_plan(tab) == "£998" and news(tab) == "The last change gained £50."
   for year in ["20", "21"] {
     set_cut(tab, 1, year)
-    expect worth(tab) == "£998" and outlook(tab, 1) == "Sawn in year {year}."
+    expect worth_in_plan(tab) == "£998" and outlook(tab, 1) == "Sawn in year {year}."
   }
 
   set_cut(tab, 1, "22")
-  expect worth(tab) == "£948" and news(tab) == "The last change lost £50."
+  expect worth_in_plan(tab) == "£948" and news(tab) == "The last change lost £50."
   expect outlook(tab, 1) == "Sawn in year 22." and tab.count(css(".too-late")) == 0
   for year in [19, 21] {
     open_plan_in(tab, year)
@@ -102,7 +101,7 @@ test "a cut that finds its stub too short is too late, and is shown so beforehan
   open_plan_in(tab, 40)
   year = each("26", "35")
   set_cut(tab, 1, year)
-  expect worth(tab) == "£948" and cut_of(tab, 1) == year
+  expect worth_in_plan(tab) == "£948" and cut_of(tab, 1) == year
   too_late = "Too late: by year {year} its stub is too short to saw."
   expect tab.texts(css(".too-late")) == [too_late]
   open_plan_in(tab, 12)
@@ -116,7 +115,7 @@ test "a change at the sawmill hangs the new boards at once, even during the fell
   tab.click("Plan")
   set_cut(tab, 17, "No cut")
   expect heading(tab) == "£1,826 in 40 years" and news(tab) == "The last change gained £71."
-  expect tab.texts(css(".tag")).sum(tag => tag.strip_prefix("£")?.to_int() else 0) == 1826
+  expect tag_prices(tab).sum() == 1826
 }
 
 test "the forester's years are beside mine, and his whole plan can be taken in one step" {

@@ -1,5 +1,7 @@
 import test_tabs { BrowserTab, css, wait }
-import ../visitor { is_oiled, look_closely, open_page, phone, skip_ahead, tend_and_harvest }
+import ../visitor {
+  is_oiled, look_closely, open_page, phone, skip_ahead, tend_and_harvest, usual_harvest,
+}
 
 with test_tabs
 
@@ -29,9 +31,7 @@ test "on a phone, no tag touches another tag, a board or the bar" {
 
 test "tags stay apart in any window, and a board that has none shows its price close up" {
   set_time_limit(8m)
-  tab = open_page(on: phone)
-  tend_and_harvest(tab)
-  wait(15s)
+  tab = usual_harvest(on: phone)
   for (width, height) in [(1280, 800), (800, 600), (844, 390), (320, 568)] {
     tab.resize(width, height)
     wait(500ms)

@@ -1,7 +1,8 @@
 import test_tabs { BoundingBox, BrowserTab, css, wait }
 import ./visitor {
-  Device, caption, click_at, color, cut_of, has_bark, is_green, is_wood, look_closely, open_page,
-  set_cut, skip_ahead, slide_to, usual_harvest, worth_in_plan,
+  Device, caption, click_at, color, cut_of, first_picture, has_bark, is_green, is_wood,
+  look_closely, open_page, set_cut, skip_ahead, slide_to, tend_and_harvest, usual_harvest,
+  worth_in_plan,
 }
 
 with test_tabs
@@ -140,4 +141,18 @@ test "in any sideways window, nothing is cut off or covered, and the plan shows 
       tab.press("escape")
     }
   }
+}
+
+test "on a phone, the caption and the price tags keep clear of the notes and the controls" {
+  set_time_limit(8m)
+  tab = first_picture()
+  tab.set_gpu_drawing(false)
+  tab.resize(390, 800)
+  wait(500ms)
+  (notes, label) = (tab.bounding_box(css(".notes")), tab.bounding_box(css(".caption")))
+  expect notes.y + notes.height < label.y < 400.0 and label.x + label.width <= 390.0
+  tend_and_harvest(tab)
+  wait(15s)
+  bar = tab.bounding_box(css(".controls"))
+  expect tab.bounding_boxes(css(".tag")).all(tag => tag.y + tag.height < bar.y)
 }

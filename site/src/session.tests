@@ -1,6 +1,8 @@
 import random
 import test_tabs { BrowserTab, css, open_blank_tab, open_tab, wait }
-import ./visitor { cut_of, figures, heading, open_page, slide_to, tag_prices, tend_and_harvest }
+import ./visitor {
+  caption, cut_of, figures, heading, open_page, slide_to, tag_prices, tend_and_harvest,
+}
 
 with test_tabs
 
@@ -246,4 +248,52 @@ test "whatever three tabs do, a played game is never replaced by one that was on
     tab.hide()
     expect next_visit() == kept
   }
+}
+
+test "a year takes six seconds, or one in a hurry, and waits for a pause or the help" {
+  tab = open_page()
+  expect heading(tab) == "Year 6 of 40"
+  wait(12s)
+  expect heading(tab) == "Year 8 of 40"
+  tab.click("Pause")
+  wait(12s)
+  tab.click("Go on")
+  tab.press("?")
+  wait(12s)
+  tab.click("Close")
+  expect heading(tab) == "Year 8 of 40"
+  tab.click("Hurry")
+  wait(4500ms)
+  expect heading(tab) == "Year 12 of 40"
+}
+
+test "pruning early moves that limb's cut, and the others are made as the years run" {
+  tab = open_page()
+  tend_and_harvest(tab)
+  slide_to(tab, 10)
+  expect figures(tab)[0] == "738"
+  tab.click("Prune lowest")
+  expect caption(tab) == "Limb 4. Sawn in year 10. It costs wood from next year."
+  expect tab.count(css(".timeline .cut")) == 16 and tab.count(css(".timeline .cut[x='51']")) == 0
+  tab.click("Go on")
+  wait(12s)
+  expect caption(tab) == "Limb 5. Sawn in year 12. It costs wood from next year."
+  tab.click("Hurry")
+  wait(32s)
+  expect heading(tab) == "£1,790 in 40 years"
+}
+
+test "undoing Try again or New tree brings back the harvest that was left, with its boards" {
+  tab = open_page()
+  tend_and_harvest(tab, at: 22)
+  wait(3s)
+  tab.click(each("Try again", "New tree"))
+  wait(7s)
+  expect heading(tab) == "Year 7 of 40" and tab.count(css(".timeline .cut")) == 0
+  tab.click("Undo")
+  expect heading(tab) == "£390 in 22 years" and tab.count(css(".timeline .cut")) == 17
+  wait(2s)
+  expect tag_prices(tab).sum() == 390
+  slide_to(tab, 40)
+  expect figures(tab)[2] == "£1,755"
 }

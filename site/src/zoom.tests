@@ -1,5 +1,8 @@
 import test_tabs { BrowserTab, css, wait }
-import ./visitor { Device, board_above, click_at, look_closely, tag_box, usual_harvest }
+import ./rules/tree { Tree }
+import ./visitor {
+  Device, board_above, click_at, figures, look_closely, open_page, tag_box, usual_harvest,
+}
 
 with test_tabs
 
@@ -73,5 +76,29 @@ test "the keys zoom the picture and move it, once it has the focus" {
   wait(2s)
   expect 127.0 < before.x - tag_box(tab, 1).x < 129.0
   tab.press("0")
+  expect tab.is_disabled("Zoom out")
+}
+
+test "the zoom buttons and the wheel close in, a drag doesn't prune, and a harvest backs out" {
+  set_time_limit(8m)
+  tab = open_page()
+  expect tab.is_disabled("Zoom out")
+  tab.click("Zoom in")
+  tab.click("Show all")
+  expect tab.is_disabled("Zoom out")
+  tab.scroll_by(css("canvas"), 0.0, -30.0)
+  expect not tab.is_disabled("Zoom out")
+  tab.click("Show all")
+
+  tab.point_at(css("canvas"), 600.0, 300.0)
+  tab.pointer_down()
+  tab.point_at(css("canvas"), 720.0, 510.0)
+  tab.pointer_up()
+  expect figures(tab)[0] == "425"
+  click_at(tab, (720.0, 510.0))
+  expect figures(tab)[0] == "{425 - Tree.wild(1, 6).limbs[0].leaves}"
+
+  tab.click("Zoom in")
+  tab.click("Harvest")
   expect tab.is_disabled("Zoom out")
 }

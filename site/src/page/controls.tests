@@ -1,5 +1,7 @@
 import test_tabs { css, wait }
-import ../visitor { caption, click_twice, cut_of, figures, heading, middle_of, open_page, slide_to }
+import ../visitor {
+  caption, click_twice, cut_of, figures, heading, middle_of, open_page, slide_to, tend_and_harvest,
+}
 
 with test_tabs
 
@@ -69,19 +71,6 @@ test "for two seconds after a harvest, no button on the bar loses a cut" {
   }
 }
 
-test "a press on a year's bar at the sawmill goes to that year, even if the hand shakes" {
-  tab = open_page()
-  slide_to(tab, 40)
-  tab.click("Harvest")
-  bar = tab.bounding_box(css(".timeline .unpruned rect[x='61']"))
-  (x, y) = (bar.x + bar.width / 2.0, bar.y)
-  tab.point_at(css("main"), x, y)
-  tab.pointer_down()
-  tab.point_at(css("main"), x + 1.0, y)
-  tab.pointer_up()
-  expect heading(tab) == "Year 12 of 40"
-}
-
 test "the slider and the buttons beside it stay where they are when the tree is felled" {
   set_time_limit(4m)
   tab = open_page()
@@ -127,4 +116,21 @@ test "the help opens at its top in a short window" {
   tab.press("?")
   wait(500ms)
   expect tab.bounding_box(css("dialog h2")).y > tab.bounding_box(css("dialog")).y
+}
+
+test "after a harvest there's a price to beat, and the same sapling or a new one to plant" {
+  tab = open_page()
+  tend_and_harvest(tab)
+  expect tab.texts(css(".rival")) == ["The old forester gets £2,121 for it."]
+  wait(3s)
+  tab.click("Try again")
+  expect figures(tab) == ["425", "10 cm", "£0", "£0"] and tab.count(css(".timeline .cut")) == 0
+  wait(6s)
+  expect heading(tab) == "Year 7 of 40"
+
+  tab.click("Harvest")
+  expect tab.is_disabled("New tree")
+  wait(3s)
+  tab.click("New tree")
+  expect heading(tab) == "Year 6 of 40" and figures(tab)[0] != "425"
 }

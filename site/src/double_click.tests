@@ -1,0 +1,147 @@
+import random
+import test_tabs { BoundingBox, BrowserTab, css, wait }
+import ./visitor {
+  Device, Place, board_above, click_at, click_twice, cut_of, figures, heading, middle_of, open_page,
+  phone, slide_to, tag_box, usual_harvest,
+}
+
+with test_tabs
+
+test "a double click saws off one limb, and a later click there saws off its neighbor" {
+  set_time_limit(8m)
+  tab = open_page(on: Device { width: 1280, height: 720 })
+  slide_to(tab, 21)
+  wait(3s)
+  click_twice(tab, (740.0, 160.0))
+  expect figures(tab)[0] == "1,846"
+  wait(2s)
+  click_at(tab, (740.0, 160.0))
+  expect figures(tab)[0] == "1,656"
+
+  for _ in 0..2 { tab.click("Undo") }
+  click_twice(tab, (730.0, 365.0))
+  tab.press("l")
+  expect tab.texts(css(".plan h2")) == ["The plan 1 cut"] and cut_of(tab, 8) == "21"
+  tab.press("u")
+  expect tab.texts(css(".plan h2")) == ["The plan 0 cuts"]
+}
+
+test "a double tap on the plan's Close button closes the plan, and no more" {
+  set_time_limit(8m)
+  tab = open_page(on: phone)
+  slide_to(tab, 30)
+  wait(3s)
+  tab.tap("Plan")
+  wait(1s)
+  click_twice(tab, (366.0, 349.0), by_touch: true)
+  expect tab.count(css(".plan")) == 0 and tab.is_disabled("Undo") and figures(tab)[0] == "3,032"
+}
+
+// All that a click could change.
+fn state_of(tab: BrowserTab) -> (Text?, Int, Int) {
+  (tab.stored(:local, "game"), tab.count(css("dialog")), tab.count(css(".board-card")))
+}
+
+// Clicks here, and if that changes anything, expects that quick clicks close by change nothing.
+fn only_first_click_counts(
+  tab: BrowserTab,
+  place: Place,
+  by_touch: Bool,
+  edit rng: random.Rng,
+) -> Bool {
+  wait(750ms)
+  before = state_of(tab)
+  click_at(tab, place, by_touch: by_touch)
+  after = state_of(tab)
+  if after == before { return false }
+  shake = if by_touch { 20.0 } else { 8.0 }
+  gaps: List<List<Duration>> = [[50ms], [200ms], [450ms], [150ms, 150ms]]
+  for gap in gaps[rng.below(gaps.size)] {
+    wait(gap)
+    close_by = (place.0 + (rng.float() - 0.5) * shake, place.1 + (rng.float() - 0.5) * shake)
+    click_at(tab, close_by, by_touch: by_touch)
+    expect state_of(tab) == after
+  }
+
+  true
+}
+
+test "wherever a click or a tap saws a limb, quick ones after it saw nothing more" {
+  set_time_limit(8m)
+  (width, by_touch) = each((1280, false), (390, true))
+  tab = open_page(on: Device { width, height: 800, has_touch: by_touch })
+  var rng = random.new(width), sawn = 0
+  for year in [15, 27, 40] {
+    slide_to(tab, year)
+    wait(3s)
+    for _ in 0..8 {
+      place = (F64(width / 2 - 90 + rng.below(180)), F64(250 + rng.below(300)))
+      if only_first_click_counts(tab, place, by_touch, edit rng) { sawn += 1 }
+    }
+  }
+
+  expect sawn >= 9
+}
+
+test "wherever a click or a tap closes a dialog, quick ones after it leave what was behind alone" {
+  set_time_limit(8m)
+  (width, by_touch) = each((1280, false), (390, true))
+  tab = open_page(on: Device { width, height: 800, has_touch: by_touch })
+  slide_to(tab, 30)
+  wait(3s)
+  var rng = random.new(width), closed = 0
+  behind = ["Year", "Prune lowest", "Harvest"].map(label => tab.bounding_box(label))
+  for key in ["l", "?"] {
+    for at in 0..6 {
+      if tab.count(css("dialog")) == 0 { tab.press(key) }
+      wait(500ms)
+      dialog = tab.bounding_box(css("dialog"))
+      if at == 0 { tab.focus("Close") }
+      box = match at {
+        0 => tab.bounding_box("Close")
+        1..=3 => behind[at - 1]
+        else => BoundingBox {
+          x: F64(width / 2 - 60 + rng.below(120)),
+          y: 270.0,
+          width: 1.0,
+          height: 1.0,
+        }
+      }
+
+      if at > 0 and box.overlaps(dialog) { continue }
+      expect only_first_click_counts(tab, middle_of(box), by_touch, edit rng)
+      closed += 1
+    }
+
+    if tab.count(css("dialog")) > 0 { tab.press("escape") }
+  }
+
+  expect closed >= 4 and tab.is_disabled("Undo") and heading(tab) == "Year 30 of 40"
+}
+
+test "a double click on a board shows it close up, and doesn't back out again" {
+  set_time_limit(4m)
+  tab = usual_harvest()
+  var rng = random.new(1)
+  expect only_first_click_counts(tab, board_above(tag_box(tab, 1)), false, edit rng)
+}
+
+test "quick clicks count on a limb elsewhere, after a miss, and on Prune lowest and Undo" {
+  set_time_limit(8m)
+  by_touch = each(false, true)
+  tab = open_page(on: Device { width: 1280, height: 720, has_touch: by_touch })
+  slide_to(tab, 21)
+  wait(3s)
+  for place in [(798.0, 428.0), (786.0, 428.0), (560.0, 410.0), (730.0, 365.0)] {
+    click_at(tab, place, by_touch: by_touch)
+    wait(100ms)
+  }
+
+  for label in ["Prune lowest", "Prune lowest", "Prune lowest", "Undo", "Undo"] {
+    if by_touch { tab.tap(label) } else { tab.click(label) }
+    wait(100ms)
+  }
+
+  for key in ["x", "x", "u", "l"] { tab.press(key) }
+  expect tab.texts(css(".plan h2")) == ["The plan 5 cuts"]
+}

@@ -145,3 +145,19 @@ test "quick clicks count on a limb elsewhere, after a miss, and on Prune lowest 
   for key in ["x", "x", "u", "l"] { tab.press(key) }
   expect tab.texts(css(".plan h2")) == ["The plan 5 cuts"]
 }
+
+test "a second half is one within 16 pixels of the first, or 32 for a finger" {
+  set_time_limit(8m)
+  (by_touch, y, leaves) =
+    each((false, 184.0, "1,656"), (true, 184.0, "1,846"), (true, 200.0, "1,656"))
+  tab = open_page(on: Device { width: 1280, height: 720, has_touch: by_touch })
+  slide_to(tab, 21)
+  wait(3s)
+  click_at(tab, (740.0, 160.0), by_touch: by_touch)
+  expect figures(tab)[0] == "1,846"
+  wait(200ms)
+  click_at(tab, (740.0, y), by_touch: by_touch)
+  expect figures(tab)[0] == leaves
+  tab.press("l")
+  expect cut_of(tab, 17) == "21" and (cut_of(tab, 15) == "21") == (leaves == "1,656")
+}

@@ -1,8 +1,8 @@
 import test_tabs { BoundingBox, BrowserTab, css, wait }
 import ./visitor {
   Device, caption, click_at, color, cut_of, first_picture, has_bark, is_green, is_wood,
-  look_closely, open_page, set_cut, skip_ahead, slide_to, tend_and_harvest, usual_harvest,
-  worth_in_plan,
+  look_closely, open_page, set_cut, skip_ahead, slide_to, small_screen, tend_and_harvest,
+  usual_harvest, worth_in_plan,
 }
 
 with test_tabs
@@ -95,6 +95,43 @@ test "at the sawmill of the smallest sideways phone, the tags are clear and a kn
   tab.tap(css(".knots li:last-child button"))
   for part in tab.bounding_boxes(css(".notes h2, .chosen-limb, .chosen-limb *:not(option)")) {
     expect encloses(tab.bounding_box(css(".notes")), part)
+  }
+}
+
+test "the notes and the plan take the places that go with the window's shape" {
+  set_time_limit(8m)
+  tab = open_page(on: small_screen)
+
+  // Each has the window, the widths of the notes and the plan, and whether the plan is at the left.
+  shapes = [
+    (799, 599, 204.0, 420.0, true), (800, 499, 204.0, 420.0, true), (501, 500, 204.0, 420.0, true),
+    (799, 600, 783.0, 799.0, false), (500, 500, 484.0, 500.0, false),
+    (800, 500, 250.0, 350.0, true),
+  ]
+
+  for (width, height, of_notes, of_plan, is_at_left) in shapes {
+    tab.resize(width, height)
+    wait(250ms)
+    tab.press("l")
+    wait(1s)
+    (notes, plan) = (tab.bounding_box(css(".notes")), tab.bounding_box(css(".plan")))
+    expect notes.width == of_notes and notes.y <= 20.0
+    expect plan.width == of_plan and plan.x == 0.0 and (plan.y == 0.0) == is_at_left
+    expect (plan.y + plan.height).round() == F64(height)
+    tab.press("escape")
+  }
+}
+
+test "the lens is high in an upright window, however wide, and low in another that has room" {
+  set_time_limit(8m)
+  tab = open_page(on: small_screen)
+  slide_to(tab, 21)
+  for (width, height, top) in [
+    (799, 600, 418.0), (500, 500, 318.0), (390, 800, 282.0), (900, 1200, 386.0),
+  ] {
+    tab.resize(width, height)
+    wait(500ms)
+    expect tab.bounding_box(css(".caption")).y.round() == top
   }
 }
 

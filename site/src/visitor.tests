@@ -109,6 +109,8 @@ pub fn caption(tab: BrowserTab) -> Text { tab.texts(css(".caption")).join("") }
 
 pub fn news(tab: BrowserTab) -> Text { tab.texts(css(".news")).join("") }
 
+pub fn is_hurry_on(tab: BrowserTab) -> Bool { tab.attribute("Hurry", "aria-pressed") == "true" }
+
 // Reads a price such as "£1,755".
 pub fn pounds(price: Str) -> Int {
   price.strip_prefix("£")?.replace(",", "").to_int() else panic("{price} isn't a price")

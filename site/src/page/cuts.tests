@@ -143,3 +143,19 @@ test "in the open list, the mouse or the arrows choose a year, and Escape keeps 
   expect cut_of(tab, 1) == "22" and tab.count(css("select:open")) == 0
   undo_to(tab, ["10", "8", ""])
 }
+
+test "a first digit from 6 to 9 is a whole year, and a leading 0 or an arrow spoils none" {
+  set_time_limit(4m)
+  tab = open_at_first_field()
+  type_digits(tab, "07")
+  expect cut_of(tab, 1) == "7" and worth_in_plan(tab) == "£1,148"
+  expect visitor.news(tab) == "The last change gained £200."
+  type_digits(tab, "65")
+  expect cut_of(tab, 1) == "6" and visitor.news(tab) == "No gain or loss in year 40."
+  wait(2s)
+  for key in ["1", "down"] { tab.press(key) }
+  expect cut_of(tab, 1) == "7"
+  tab.press("9")
+  expect cut_of(tab, 1) == "9"
+  undo_to(tab, ["7", "6", "7", ""])
+}

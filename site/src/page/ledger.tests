@@ -1,5 +1,5 @@
 import test_tabs { css, wait }
-import ../visitor { heading, open_page, slide_to, tend_and_harvest }
+import ../visitor { figures, heading, news, open_page, set_cut, slide_to, tend_and_harvest }
 
 with test_tabs
 
@@ -33,4 +33,34 @@ test "the ledger says when a trunk is too thin" {
   tab.press("h")
   wait(12s)
   expect heading(tab) == "£0 in 6 years" and tab.has_text(css(".advice"), "too thin")
+}
+
+test "one more cut than the forester's beats him, and matching him doesn't" {
+  set_time_limit(4m)
+  tab = open_page()
+  slide_to(tab, 40)
+  for label in ["Harvest", "Plan", "Take the forester's plan"] { tab.click(label) }
+  set_cut(tab, 14, "16")
+  expect heading(tab) == "£2,146 in 40 years" and news(tab) == "The last change gained £25."
+  expect tab.texts(css(".rival")) == ["You beat the old forester's £2,121!"]
+  tab.press("u")
+  expect heading(tab) == "£2,121 in 40 years"
+  expect tab.texts(css(".rival")) == ["The old forester gets £2,121 for it."]
+}
+
+test "the ledger adds up for the largest seed" {
+  set_time_limit(4m)
+  tab = open_page(saved: `{"seed":4294967295,"plan":{"cuts":[]},"year":40,"is_felled":false}`)
+  expect figures(tab)[2] == "£898"
+  tab.click("Plan")
+  for limb in 1..=17 { set_cut(tab, limb, "{limb + 7}") }
+  for label in ["Close", "Harvest"] { tab.click(label) }
+  expect heading(tab) == "£1,548 in 40 years"
+  expect tab.texts(css(".grades li")) == [
+    "10 Clear no knots £780",
+    "14 Sound tight knots only £678",
+    "4 Rustic one loose knot £56",
+    "4 Crate several loose knots £34",
+  ]
+  expect tab.texts(css(".rival")) == ["The old forester gets £1,798 for it."]
 }

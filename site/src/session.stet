@@ -1,18 +1,16 @@
 // The tree that's being tended, and its calendar.
 import shading
-import storage
 import ./picture/bough { Bough }
 import ./picture/portrait
 import ./picture/season
-import ./rules/keeping { Keeper, Saved }
 import ./rules/limb { Limb }
 import ./rules/plan { Plan, Year, first_year, last_year }
 import ./rules/replay
 import ./rules/sawmill
-import ./rules/tending { Game, Tending }
+import ./rules/tending { Tending }
 import ./rules/tree { Tree }
+import ./saving
 
-const first_seed = 1
 const first_phase: F32 = 0.3
 const seconds_a_year: F32 = 6
 const hurried_seconds_a_year: F32 = 1
@@ -20,36 +18,7 @@ const hurried_seconds_a_year: F32 = 1
 // By this many seconds after a felling, every board has been hung and oiled.
 const long_after: F32 = 60
 
-// A browser that can't save plays as any other does, so it gets no notice.
-live saved = storage.slot("game", Saved.unplayed(Game(first_seed)), shows_notice: false)
-var keeper: Keeper = Keeper(@saved.value)
-
-// The game that was left at the last visit. It waits in its summer, as after a slide.
-var restored: Game? = if @saved.found?.game.value is some(it) and it.has_only_real_limbs() {
-  it
-} else {
-  none
-}
-
-task save_first_visit {
-  if @restored is none { save(is_played: false) }
-}
-
-fn save(is_played: Bool) {
-  (before, latest, now) = (copy @keeper, copy @game, Clock.now())
-  @keeper = @saved.change((edit it) => {
-    var after = before
-    if is_played {
-      after.save_played(edit it, latest, now)
-    } else {
-      after.save_watched(edit it, latest, now)
-    }
-
-    after
-  })
-}
-
-var tended: Tending = Tending(@restored else Game(first_seed))
+var tended: Tending = Tending(saving.opening_game)
 pub live game = @tended.game
 pub live standing = @game.tree()
 pub live seed = @game.seed
@@ -77,7 +46,7 @@ pub live wild = Tree.wild(@seed, @year)
 pub live wild_worth = sawmill.value(sawmill.saw(@wild))
 
 // The rules grow a whole year at once, as it begins. This is how much of it the picture has shown.
-pub var phase: F32 = if @restored is none { first_phase } else { season.midsummer }
+pub var phase: F32 = if saving.is_first_visit { first_phase } else { season.midsummer }
 
 pub live to_come = season.growth_to_come(@phase)
 
@@ -96,7 +65,7 @@ pub fn awaits_cut(which: Size) -> Bool {
 pub var falling: List<Bough> = []
 
 pub var last_touched: Size = 0
-pub var is_paused: Bool = @restored is not none
+pub var is_paused: Bool = not saving.is_first_visit
 pub var is_hurrying = false
 
 // The years stand still while the plan is open.
@@ -135,25 +104,28 @@ pub fn pass_time(seconds: F32) {
 fn pass_seasons(seconds: F32) {
   @phase += seconds / shading.mix(seconds_a_year, hurried_seconds_a_year, @haste)
   if @year == last_year {
-    if @phase >= season.end_of_growth { fell(is_played: false) }
+    if @phase >= season.end_of_growth {
+      fell()
+      saving.save_watched(@game)
+    }
   } else if @phase >= 1 {
     @phase -= 1
     begin_year()
+    saving.save_watched(@game)
   }
 }
 
-// Every change to the game comes through here. It `is_played` unless the years made it by
-// themselves.
-fn tend(change: fn(edit Tending), is_played: Bool = true) {
+// Makes one of the player's moves, and saves the game if that changed it.
+fn play(move: fn(edit Tending)) {
   before = copy @game
-  change(edit @tended)
-  if @game != before { save(is_played) }
+  move(edit @tended)
+  if @game != before { saving.save_played(@game) }
 }
 
 fn begin_year() {
   (old_limbs, old_boughs) = (copy @standing.limbs, portrait.boughs_of(@standing, 0, @time))
   next_year = @year + 1
-  tend((edit it) => it.turn_to(next_year), is_played: false)
+  @tended.turn_to(next_year)
   @gain = none
   drop_limbs(old_limbs, old_boughs)
 
@@ -177,7 +149,7 @@ fn drop_limbs(old_limbs: [Limb], old_boughs: [Bough]) {
 fn rework(change: fn(edit Tending)) {
   (old_plan, old_worth) = (copy @plan, @worth)
   (old_limbs, old_boughs) = (copy @standing.limbs, copy @boughs)
-  tend(change)
+  play(change)
   if @plan == old_plan { return }
   @gain = @worth - old_worth
   if @is_felled {
@@ -204,27 +176,32 @@ pub fn replan(plan: Plan) { rework((edit it) => it.replan(plan)) }
 
 pub fn undo() {
   if @tended.steps.last() is not some(:replanted(_)) { return rework((edit it) => it.undo()) }
-  tend((edit it) => it.undo())
+  play((edit it) => it.undo())
   (@phase, @falling, @is_paused, @is_hurrying) = (season.midsummer, [], true, false)
   (@seconds_since_felling, @gain) = (if @is_felled { long_after } else { 0 }, none)
 }
 
 // Goes to the summer of another year, and waits there.
 pub fn turn_to(wanted: Int) {
-  tend((edit it) => it.turn_to(wanted.clamp(first_year, last_year)))
+  play((edit it) => it.turn_to(wanted.clamp(first_year, last_year)))
   (@phase, @is_paused, @falling) = (season.midsummer, true, [])
   (@seconds_since_felling, @gain) = (0, none)
 }
 
-pub fn fell(is_played: Bool = true) {
+pub fn harvest() {
   if @is_felled { return }
+  fell()
+  saving.save_played(@game)
+}
+
+fn fell() {
   @falling.extend(@boughs.filter(it => not it.is_stub()))
-  tend((edit it) => it.fell(), is_played: is_played)
+  @tended.fell()
   (@is_hurrying, @gain) = (false, none)
 }
 
 pub fn plant(seed: u32) {
-  tend((edit it) => it.plant(seed))
+  play((edit it) => it.plant(seed))
   (@phase, @falling, @last_touched, @is_paused) = (first_phase, [], 0, false)
   (@seconds_since_felling, @gain) = (0, none)
 }

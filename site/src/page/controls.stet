@@ -51,7 +51,7 @@ fn run(command: Command) {
     :next => pointer.choose(1)
     :previous => pointer.choose(-1)
     :tap => pointer.tap_choice()
-    :harvest => session.fell()
+    :harvest => session.harvest()
     :plan => session.open_plan()
     :undo => session.undo()
     :help => @shows_help = true

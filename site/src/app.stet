@@ -3,6 +3,7 @@ import browser
 import gpu
 import graphics
 import shading
+import ./calendar
 import ./double_click
 import ./layout
 import ./page/controls { Controls }
@@ -59,7 +60,7 @@ task play {
     // A hidden tab gets no frames, so the gap is limited.
     seconds = F32(min(now - last_frame, 250.0) / 1000.0)
     last_frame = now
-    session.set_time(F32(now / 1000.0))
+    calendar.set_time(F32(now / 1000.0))
     if not controls.shows_help { session.pass_time(seconds) }
     viewpoint.follow_tree(seconds)
     zoom.glide(seconds)

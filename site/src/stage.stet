@@ -2,6 +2,8 @@
 import browser
 import graphics { Frame, RenderPass, Texture }
 import shading
+import ./calendar
+import ./falling
 import ./layout
 import ./page/inspector
 import ./page/magnifier
@@ -25,11 +27,11 @@ pub fn draw(canvas: HTMLCanvasElement) {
   var frame = Frame.new(canvas)
   camera = viewpoint.current()
   pixel = camera.pixel * camera.window.y / F32(frame.height)
-  scene = Scene { camera, season: session.time_of_year, time: session.time, pixel }
+  scene = Scene { camera, season: calendar.time_of_year, time: calendar.time, pixel }
   var subject =
-    Portrait(session.standing, @history, session.boughs, session.to_come, session.is_felled)
+    Portrait(session.standing, @history, session.boughs, calendar.to_come, session.is_felled)
   if pointer.hovered_limb is some(which) { subject.threaten(which) }
-  subject.add_falling(session.falling)
+  subject.add_falling(falling.boughs)
 
   (seen, glass): (Circle?, Circle) = if session.is_felled {
     (inspector.under_lens(), layout.mill_glass)
@@ -73,7 +75,7 @@ fn draw_tree(edit pass: RenderPass, scene: Scene, subject: Portrait) {
   subject.draw_crown(edit pass, scene)
   subject.draw_section(edit pass, scene)
   if not session.is_felled { marks.draw_ribbons(edit pass, scene, awaiting_cuts()) }
-  sawdust.draw(edit pass, session.falling)
+  sawdust.draw(edit pass, falling.boughs)
   if viewpoint.indoors < 1 { meadow.draw_grass(edit pass, scene, 1 - viewpoint.indoors) }
 }
 

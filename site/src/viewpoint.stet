@@ -1,5 +1,6 @@
 // Where the camera is. It backs away as the tree grows, and follows it to the sawmill.
 import shading { exp, vec2 }
+import ./calendar
 import ./layout
 import ./picture/camera { Camera }
 import ./picture/paint { Rect }
@@ -16,7 +17,7 @@ var journey: F32 = if session.is_felled { 1 } else { 0 }
 pub live indoors = shading.smoothstep(0, 1, @journey)
 
 fn room_needed() -> F32 {
-  portrait.height_of(session.standing, session.to_come) * 1.13 + 0.45
+  portrait.height_of(session.standing, calendar.to_come) * 1.13 + 0.45
 }
 
 pub fn follow_tree(seconds: F32) {

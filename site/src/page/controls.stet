@@ -4,6 +4,7 @@ import extra/zoomable/buttons
 import widgets/dialog
 import widgets/shortcuts
 import widgets/tooltips
+import ../calendar
 import ../double_click { is_aimed }
 import ../pointer
 import ../session
@@ -45,8 +46,8 @@ live lowest_limb = session.standing.limbs.find_where(branch => branch.can_be_saw
 
 fn run(command: Command) {
   match command {
-    :pause => session.toggle_pause()
-    :hurry => session.toggle_hurry()
+    :pause => calendar.toggle_pause()
+    :hurry => calendar.toggle_hurry()
     :prune => if @lowest_limb is some(which) { session.prune(which) }
     :next => pointer.choose(1)
     :previous => pointer.choose(-1)
@@ -95,15 +96,15 @@ pub view Controls() {
 
 view ClockButtons() {
   <IconButton
-    label={if session.is_paused { "Go on" } else { "Pause" }}
-    icon={if session.is_paused { icons.play } else { icons.pause }}
+    label={if calendar.is_paused { "Go on" } else { "Pause" }}
+    icon={if calendar.is_paused { icons.play } else { icons.pause }}
     disabled={session.is_felled}
     on.click={if is_aimed(event) { run(:pause) }}
   />
   <IconButton
     label="Hurry"
     icon={icons.fast_forward}
-    aria-pressed={session.is_hurrying}
+    aria-pressed={calendar.is_hurrying}
     disabled={session.is_felled}
     on.click={if is_aimed(event) { run(:hurry) }}
   />

@@ -1,8 +1,8 @@
 import random
 import test_tabs { BoundingBox, BrowserTab, css, wait }
 import ./visitor {
-  Device, Place, board_above, click_at, click_twice, cut_of, figures, heading, middle_of, open_page,
-  phone, slide_to, tag_box, usual_harvest,
+  Device, Place, board_above, click_at, click_twice, cut_of, figures, heading, is_hurry_on,
+  middle_of, open_page, phone, slide_to, tag_box, usual_harvest,
 }
 
 with test_tabs
@@ -38,8 +38,10 @@ test "a double tap on the plan's Close button closes the plan, and no more" {
 }
 
 // All that a click could change.
-fn state_of(tab: BrowserTab) -> (Text?, Int, Int) {
-  (tab.stored(:local, "game"), tab.count(css("dialog")), tab.count(css(".board-card")))
+fn state_of(tab: BrowserTab) -> (Text?, Int, Int, Bool, Bool) {
+  (dialogs, cards) = (tab.count(css("dialog")), tab.count(css(".board-card")))
+  is_paused = tab.count(css("[aria-label='Go on']")) == 1
+  (tab.stored(:local, "game"), dialogs, cards, is_paused, is_hurry_on(tab))
 }
 
 // Clicks here, and if that changes anything, expects that quick clicks close by change nothing.
@@ -117,6 +119,57 @@ test "wherever a click or a tap closes a dialog, quick ones after it leave what 
   }
 
   expect closed >= 4 and tab.is_disabled("Undo") and heading(tab) == "Year 30 of 40"
+}
+
+// A paused game with a cut to undo, in a window so tall that the help leaves the whole bar clear.
+fn open_with_cut(is_felled: Bool) -> BrowserTab {
+  tab = open_page(saved: `{"seed":1,"plan":{"cuts":[]},"year":9,"is_felled":false}`)
+  tab.resize(1280, 1400)
+  tab.press("x")
+  if is_felled { tab.press("h") }
+  wait(3s)
+  tab
+}
+
+// This finds the buttons on the page, so it covers any that's added later.
+test "every button on the bar drops a second half, and takes a later click" {
+  set_time_limit(8m)
+  is_felled = each(false, true)
+  sample = open_with_cut(is_felled)
+  buttons = sample.bounding_boxes(css(".controls button:enabled"))
+  sample.close()
+  expect buttons.size >= 5
+  for button in buttons {
+    (tab, (x, y)) = (open_with_cut(is_felled), middle_of(button))
+    before = state_of(tab)
+    tab.press("?")
+    wait(750ms)
+
+    // These are too far apart for Stet to drop the second itself.
+    click_at(tab, (x - 7.0, y))
+    wait(200ms)
+    click_at(tab, (x + 7.0, y))
+    expect state_of(tab) == before
+    wait(1s)
+    click_at(tab, (x, y))
+    expect state_of(tab) != before
+    tab.close()
+  }
+}
+
+test "a second half on the picture saws nothing, though another finger takes the slider meanwhile" {
+  set_time_limit(8m)
+  tab = open_page(on: Device { width: 1280, height: 720, has_touch: true })
+  slide_to(tab, 21)
+  wait(3s)
+  click_at(tab, (740.0, 160.0), by_touch: true)
+  wait(200ms)
+  tab.finger_down(css("canvas"), 740.0, 160.0)
+  slider = tab.bounding_box("Year")
+  tab.finger_down("Year", slider.width * 15.5 / 35.0, slider.height / 2.0, finger: 2)
+  tab.finger_up()
+  tab.finger_up(finger: 2)
+  expect heading(tab) == "Year 21 of 40" and figures(tab)[0] == "1,846"
 }
 
 test "a double click on a board shows it close up, and doesn't back out again" {

@@ -26,3 +26,19 @@ pub fn is_aimed(event: PointerEvent) -> Bool {
   event.time_stamp - earlier.time_ms > longest_gap_ms
     or (place_of(event) - earlier.at).length() > shake
 }
+
+// A button can ask as it's clicked. On these, a press is judged as it begins and acted on later.
+pub type Surface = picture | slider
+
+// The surfaces whose latest press was a second half. Each may have a finger on it at once.
+var pressed_unaimed = Set<Surface>()
+
+pub fn judge_press(surface: Surface, event: PointerEvent) {
+  if is_aimed(event) {
+    @pressed_unaimed.swap_remove(surface)
+  } else {
+    @pressed_unaimed.add(surface)
+  }
+}
+
+pub fn is_second_half_on(surface: Surface) -> Bool { @pressed_unaimed.has(surface) }

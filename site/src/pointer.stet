@@ -21,9 +21,6 @@ type Aim = nowhere | at(Vec2) | chosen(Size)
 var pointers = gestures.Pointers()
 var aim = Aim.nowhere
 
-// The second half of a double click can still drag the picture, but it isn't a tap.
-var is_second_half = false
-
 // The limb that a click would saw off. The tree moves under a pointer that's still, so this is
 // live.
 pub live hovered_limb: Size? = match @aim {
@@ -75,7 +72,7 @@ fn board_at(on_screen: Vec2) -> Size? {
 pub fn press(event: PointerEvent) {
   if event.button != 0 { return }
   @pointers.press(event)
-  @is_second_half = not double_click.is_aimed(event)
+  double_click.judge_press(:picture, event)
 }
 
 pub fn move(event: PointerEvent) {
@@ -85,7 +82,9 @@ pub fn move(event: PointerEvent) {
 
 pub fn lift(event: PointerEvent) {
   at = place_of(event)
-  if not @pointers.lift(event) or @is_second_half { return }
+
+  // The second half of a double click can still drag the picture, but it isn't a tap.
+  if not @pointers.lift(event) or double_click.is_second_half_on(:picture) { return }
   if tap(limb_at(at), board_at(at)) { double_click.begin(event) }
 }
 

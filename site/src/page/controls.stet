@@ -5,7 +5,7 @@ import widgets/dialog
 import widgets/shortcuts
 import widgets/tooltips
 import ../calendar
-import ../double_click { is_aimed }
+import ../double_click
 import ../pointer
 import ../session
 import ../viewpoint
@@ -14,7 +14,19 @@ import ./cuts
 import ./planner { Planner }
 import ./timeline { Timeline }
 
-type Command = pause | hurry | prune | next | previous | tap | harvest | plan | undo | help
+type Command =
+  | pause
+  | hurry
+  | prune
+  | next
+  | previous
+  | tap
+  | harvest
+  | try_again
+  | new_tree
+  | plan
+  | undo
+  | help
 
 var listener = shortcuts.Listener()
 pub var shows_help = false
@@ -53,6 +65,8 @@ fn run(command: Command) {
     :previous => pointer.choose(-1)
     :tap => pointer.tap_choice()
     :harvest => session.harvest()
+    :try_again => session.plant(session.seed)
+    :new_tree => session.plant(u32(Random.below(1_000_000_000)))
     :plan => session.open_plan()
     :undo => session.undo()
     :help => @shows_help = true
@@ -68,19 +82,16 @@ pub view Controls() {
   <footer class="controls paper">
     <ClockButtons/>
     <Timeline/>
-    <IconButton
-      label="Undo"
-      icon={icons.undo_2}
-      disabled={not session.can_undo}
-      on.click={if is_aimed(event) { run(:undo) }}
-    />
-    <button class="open-plan" aria-label="Plan" on.click={if is_aimed(event) { run(:plan) }}>
+    <IconButton command={:undo} label="Undo" disabled={not session.can_undo}>
+      <Icon name={icons.undo_2}/>
+    </IconButton>
+    <Button command={:plan} class="open-plan" aria-label="Plan">
       <Icon name={icons.clipboard_list}/><span>"Plan"</span>
-    </button>
+    </Button>
     <div class="actions">
       if session.is_felled { <MillButtons/> } else { <MeadowButtons/> }
     </div>
-    <IconButton label="How to play" icon={icons.info} on.click={if is_aimed(event) { run(:help) }}/>
+    <IconButton command={:help} label="How to play"><Icon name={icons.info}/></IconButton>
   </footer>
   <div class="zoom">
     <buttons.Buttons
@@ -96,18 +107,20 @@ pub view Controls() {
 
 view ClockButtons() {
   <IconButton
+    command={:pause}
     label={if calendar.is_paused { "Go on" } else { "Pause" }}
-    icon={if calendar.is_paused { icons.play } else { icons.pause }}
     disabled={session.is_felled}
-    on.click={if is_aimed(event) { run(:pause) }}
-  />
+  >
+    <Icon name={if calendar.is_paused { icons.play } else { icons.pause }}/>
+  </IconButton>
   <IconButton
+    command={:hurry}
     label="Hurry"
-    icon={icons.fast_forward}
     aria-pressed={calendar.is_hurrying}
     disabled={session.is_felled}
-    on.click={if is_aimed(event) { run(:hurry) }}
-  />
+  >
+    <Icon name={icons.fast_forward}/>
+  </IconButton>
 }
 
 // These and the mill's buttons take each other's place, and the fortieth autumn swaps them unasked.
@@ -115,34 +128,36 @@ view ClockButtons() {
 view MeadowButtons() {
   is_arriving = viewpoint.indoors > 0
 
-  <button
-    disabled={is_arriving or @lowest_limb is none}
-    on.click={if is_aimed(event) { run(:prune) }}
-  >
+  <Button command={:prune} disabled={is_arriving or @lowest_limb is none}>
     <Icon name={icons.scissors}/>"Prune lowest"
-  </button>
-  <button class="primary" disabled={is_arriving} on.click={if is_aimed(event) { run(:harvest) }}>
+  </Button>
+  <Button command={:harvest} class="primary" disabled={is_arriving}>
     <Icon name={icons.axe}/>"Harvest"
-  </button>
+  </Button>
 }
 
 view MillButtons() {
   is_arriving = viewpoint.indoors < 1
 
-  <button disabled={is_arriving} on.click={if is_aimed(event) { session.plant(session.seed) }}>
+  <Button command={:try_again} disabled={is_arriving}>
     <Icon name={icons.rotate_ccw}/>"Try again"
-  </button>
-  <button
-    class="primary"
-    disabled={is_arriving}
-    on.click={if is_aimed(event) { session.plant(u32(Random.below(1_000_000_000))) }}
-  >
+  </Button>
+  <Button command={:new_tree} class="primary" disabled={is_arriving}>
     <Icon name={icons.sprout}/>"New tree"
+  </Button>
+}
+
+// Every button on the bar is one of these, since a dialog that has just closed may have covered it.
+view Button(command: Command, children: view(), ...button) {
+  <button on.click={if double_click.is_aimed(event) { run(command) }} ...>
+    children()
   </button>
 }
 
-view IconButton(label: Str, icon: icons.Drawing, ...button) {
-  <button class="ghost icon" aria-label={label} data-tip={label} ...><Icon name={icon}/></button>
+view IconButton(command: Command, label: Str, children: view(), ...Button) {
+  <Button command={command} class="ghost icon" aria-label={label} data-tip={label} ...>
+    children()
+  </Button>
 }
 
 view Help() {

@@ -13,8 +13,6 @@ live wild_rings = Tree.wild(session.seed, last_year).rings
 live most_leaves = (@wild_rings + session.standing.rings).map(ring => ring.leaves).max() else 1
 
 pub view Timeline() {
-  var is_second_half = false
-
   <div class="timeline">
     <svg
       viewBox="0 0 {chart_width} {chart_height + 6}"
@@ -40,9 +38,9 @@ pub view Timeline() {
       max={last_year}
       value={session.year}
       on.input={session.turn_to(value)}
-      on.pointerdown={@is_second_half = not double_click.is_aimed(event)}
-      on.mousedown={if @is_second_half { event.prevent_default() }}
-      on.touchstart={if @is_second_half { event.prevent_default() }}
+      on.pointerdown={double_click.judge_press(:slider, event)}
+      on.mousedown={if double_click.is_second_half_on(:slider) { event.prevent_default() }}
+      on.touchstart={if double_click.is_second_half_on(:slider) { event.prevent_default() }}
     />
   </div>
 }

@@ -44,7 +44,7 @@ test "a saved game opens" {
   expect heading(open_page(saved: sound_game)) == "£998 in 40 years"
 }
 
-test "a saved cut that used to be too late now saws back its stub" {
+test "a saved cut in the year that its limb snaps saws back the stub" {
   expect heading(open_page(saved: sound_game.replace("[0,19]", "[0,20]"))) == "£998 in 40 years"
 }
 
@@ -162,7 +162,7 @@ test "a tab that's opened beside a played one, and even watched, doesn't stop it
   expect heading(onlooker) == "Year 7 of 40" and next_visit() == ("Year 9 of 40", 1)
 }
 
-test "watching spares a game that an older page has saved, or one whose clock was years ahead" {
+test "watching spares a game that was saved with no time, or one whose clock was years ahead" {
   stamp = each("", `,"played_at":"2099-01-01T00:00:00.000Z"`)
   tab = open_page()
   tab.store(

@@ -96,7 +96,7 @@ test "sawing a snapped stub changes no ring and no other limb, and never adds to
   }
 }
 
-test "cuts that come before their limbs snap give the tree that they did when no stub was sawn" (
+test "cuts that come before their limbs snap give the tree of a saw that spares every stub" (
   grower: Grower,
 ) {
   var cuts = grower.plan(), grown = Tree(grower.seed)

@@ -4,6 +4,8 @@
 import ./limb { Bud, Collar, Grip, Limb }
 import ./tree { level_height }
 
+part proofs/board
+
 pub const thickness = 64
 
 const narrowest = 200
@@ -64,27 +66,6 @@ pub spec fn is_solid(board: Board, radii: [Size]) -> Bool {
     }
 }
 
-// Whether the line along the middle of a limb is inside the slot at this reach.
-spec fn passes_through(branch: Limb, reach: Int, slot: Slot) -> Bool {
-  x = if branch.bud.side == :right { reach } else { -reach }
-  height = branch.bud.height + reach * branch.bud.rise / 100
-  slot.left < x < slot.left + thickness
-    and slot.bottom * level_height <= height < slot.top * level_height
-}
-
-// Whether the board has a knot if a limb runs through it, and a loose one if that wood is loose.
-pub spec fn hides_no_knot(board: Board, limbs: [Limb]) -> Bool {
-  every branch in limbs {
-    every collar in branch.collars {
-      every reach in collar.from..collar.to {
-        if passes_through(branch, reach, board.slot) {
-          any knot in board.knots { collar.grip == :tight or knot.grip == :loose }
-        }
-      }
-    }
-  }
-}
-
 // Whether the millimeter of a collar that begins at this reach has any wood in the slot.
 spec fn has_wood_at(reach: Int, collar: Collar, bud: Bud, slot: Slot) -> Bool {
   x = if bud.side == :right { reach } else { -reach - 1 }
@@ -112,24 +93,14 @@ spec fn enters_loose(branch: Limb, slot: Slot) -> Bool {
   }
 }
 
-// Whether the board has just one knot for each limb that has wood in it, and a loose one for each
-// that has loose wood in it.
-pub spec fn has_true_knots(board: Board, limbs: [Limb]) -> Bool {
-  board.knots.size == limbs.count(branch => enters(branch, board.slot))
-    and board.knots.count(knot => knot.grip == :loose)
-      == limbs.count(branch => enters_loose(branch, board.slot))
-    and every knot in board.knots {
-      board.slot.bottom * level_height <= knot.height <= board.slot.top * level_height
-    }
-}
-
 // Whether the board's knots name just the limbs that have wood in it, each once and from the ground
-// up, and call loose just those that have loose wood in it.
-pub spec fn names_its_limbs(board: Board, limbs: [Limb]) -> Bool {
+// up, call loose just those that have loose wood in it, and lie within its length.
+pub spec fn has_true_knots(board: Board, limbs: [Limb]) -> Bool {
   (every knot in board.knots {
     knot.limb < limbs.size
       and enters(limbs[knot.limb], board.slot)
       and (knot.grip == :loose) == enters_loose(limbs[knot.limb], board.slot)
+      and board.slot.bottom * level_height <= knot.height <= board.slot.top * level_height
   })
     and (every which, branch in limbs {
       if enters(branch, board.slot) {
@@ -139,38 +110,10 @@ pub spec fn names_its_limbs(board: Board, limbs: [Limb]) -> Bool {
     and every at in 1..board.knots.size { board.knots[at - 1].limb < board.knots[at].limb }
 }
 
-// Whether a limb is on the other side of the pith from a slot, or sprouts above it, or is a stub
-// that ends short of it or below it.
-pub spec fn stays_clear_of(branch: Limb, slot: Slot) -> Bool {
-  near = if branch.bud.side == :right { slot.left } else { -slot.left - thickness }
-  if near + thickness <= 0 { return true }
-  if branch.bud.height - branch.radius() >= slot.top * level_height { return true }
-  :stub(end) = branch.life else return false
-  end <= near
-    or branch.bud.height + end * branch.bud.rise / 100 + branch.radius()
-      < slot.bottom * level_height
-}
-
-// What pruning is for: the wood beyond healed stubs is Clear. And a board is never worse than Sound
-// for the living limbs that run through it.
-pub proof fn pruning_pays(board: Board, limbs: [Limb]) {
-  require has_true_knots(board, limbs)
-  claim if every branch in limbs { stays_clear_of(branch, board.slot) } { board.grade() == :clear }
-  claim if every branch in limbs { branch.life is :living or stays_clear_of(branch, board.slot) } {
-    board.grade() is :clear | :sound
-  }
-
-  prove every branch in limbs {
-    not stays_clear_of(branch, board.slot) or not enters(branch, board.slot)
-  }
-}
-
 // The widest board that a trunk yields from this slot, unless that's too narrow to sell.
 pub fn cut(slot: Slot, radii: [Size], limbs: [Limb]) -> Board? {
   claim if result is some(board) { board.slot == slot and is_solid(board, radii) }
-  claim if result is some(board) { hides_no_knot(board, limbs) }
   claim if result is some(board) { has_true_knots(board, limbs) }
-  claim if result is some(board) { names_its_limbs(board, limbs) }
 
   // No slot that would hold a board is refused, and no board could be two millimeters wider.
   claim (result is none) == not is_solid(Board { slot, width: narrowest, knots: [] }, radii)
@@ -190,15 +133,11 @@ pub fn cut(slot: Slot, radii: [Size], limbs: [Limb]) -> Board? {
 
 fn knots_in(slot: Slot, limbs: [Limb]) -> List<Knot> {
   proved require slot.bottom < slot.top
-  claim hides_no_knot(Board { slot, width: 0, knots: result }, limbs)
   claim has_true_knots(Board { slot, width: 0, knots: result }, limbs)
-  claim names_its_limbs(Board { slot, width: 0, knots: result }, limbs)
 
   var knots = List<Knot>()
   for at, branch in limbs {
     invariant has_true_knots(Board { slot, width: 0, knots }, limbs[..at])
-    invariant hides_no_knot(Board { slot, width: 0, knots }, limbs[..at])
-    invariant names_its_limbs(Board { slot, width: 0, knots }, limbs[..at])
 
     if knot_in(slot, branch, at) is some(knot) { knots.push(knot) }
   }
@@ -213,14 +152,6 @@ fn knot_in(slot: Slot, branch: Limb, which: Size) -> Knot? {
   claim (result?.grip == :loose) == enters_loose(branch, slot)
   claim if result is some(knot) {
     knot.limb == which and slot.bottom * level_height <= knot.height <= slot.top * level_height
-  }
-
-  claim every collar in branch.collars {
-    every reach in collar.from..collar.to {
-      if passes_through(branch, reach, slot) {
-        result is some(knot) and (collar.grip == :tight or knot.grip == :loose)
-      }
-    }
   }
 
   near = near_face(slot, branch.bud)

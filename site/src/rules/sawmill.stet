@@ -26,9 +26,7 @@ pub spec fn never_overlap(boards: [Board]) -> Bool {
 pub fn saw(felled: Tree) -> List<Board> {
   claim never_overlap(result)
   claim every sawn in result { board.is_solid(sawn, felled.radii()) }
-  claim every sawn in result { board.hides_no_knot(sawn, felled.limbs) }
   claim every sawn in result { board.has_true_knots(sawn, felled.limbs) }
-  claim every sawn in result { board.names_its_limbs(sawn, felled.limbs) }
 
   radii = felled.radii()
   lanes_each_side = (radii.max() else 0) / thickness
@@ -46,9 +44,7 @@ pub fn value(boards: [Board]) -> Int { boards.sum(sawn => sawn.price()) }
 fn crosscut(left: Int, radii: [Size], limbs: [Limb]) -> List<Board> {
   claim never_overlap(result)
   claim every sawn in result { sawn.slot.left == left and board.is_solid(sawn, radii) }
-  claim every sawn in result { board.hides_no_knot(sawn, limbs) }
   claim every sawn in result { board.has_true_knots(sawn, limbs) }
-  claim every sawn in result { board.names_its_limbs(sawn, limbs) }
 
   plan = best_lengths(left, radii, limbs)
   var boards = List<Board>(), bottom = 0

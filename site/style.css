@@ -136,16 +136,21 @@ dialog.plan::backdrop { background: none; backdrop-filter: none; }
 .timeline input::-moz-range-track { background: none; }
 .timeline input::-moz-range-thumb { box-sizing: border-box; width: calc(100% / 35); height: 100%; border: 2px solid var(--ink); border-radius: 3px; background: none; }
 
+/* The rules above are for a wide window. The next two queries only hide some words, so they have no
+   counterpart in layout.stet. The last three go with its shapes, and their 800, 500 and 600 pixels
+   are its narrow_width, short_height and short_height_if_narrow. */
+
 /* The chosen limb needs the verdict's room. */
 @media (width < 800px) or (height < 700px) {
   .notes:has(.chosen-limb) :is(.advice, .rival) { display: none; }
 }
 
+/* The slider needs the room of the Plan button's label. */
 @media (800px <= width < 1000px) {
   .open-plan span { display: none; }
 }
 
-/* A narrow window and a short one both need smaller parts. */
+/* Shapes narrow, narrow_upright and short: they all need smaller parts. */
 @media (width < 800px) or (height < 500px) {
   .notes h2 { font-size: 22px; }
   /* The news takes the title's place, so that the notes don't grow over the picture. */
@@ -165,7 +170,8 @@ dialog.plan::backdrop { background: none; backdrop-filter: none; }
   .actions svg, .open-plan svg { display: none; }
 }
 
-/* In a narrow window, the notes run along the top. layout.stet leaves room for them. */
+/* Shapes narrow and narrow_upright: the notes run along the top, within notes_height or
+   tall_notes_share, and the controls take two rows, within bar_height. */
 @media (width < 800px) and ((orientation: portrait) or (height >= 600px)) {
   .notes { inset: 8px 8px auto; width: auto; padding: 10px 12px; gap: 6px; grid-template-columns: 1fr auto; align-items: baseline; }
   .notes > :not(h1, h2, .news) { grid-column: 1 / -1; }
@@ -181,7 +187,8 @@ dialog.plan::backdrop { background: none; backdrop-filter: none; }
   dialog.plan { width: 100%; height: min(60dvh, 100dvh - 190px); }
 }
 
-/* In a short sideways window, the tree has all of the height above one row of controls. */
+/* Shape short: the notes keep within slim_notes_width, and the tree has all of the height above one
+   row of controls, which keeps within slim_bar_height. */
 @media (orientation: landscape) and ((height < 500px) or ((width < 800px) and (height < 600px))) {
   .notes { top: 6px; left: 6px; width: 204px; max-height: calc(100dvh - 70px); padding: 8px 10px; gap: 5px; }
   .notes h1 { font-size: 15px; }

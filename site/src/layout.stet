@@ -1,63 +1,105 @@
-// How the window is shared out, in the page's pixels. These sizes go with those in style.css.
+// How the window is shared out, in the page's pixels. style.css places the notes, the controls and
+// the plan, and this leaves room for them. Its queries on size are labeled with these shapes, and
+// have to change with `shape_of`.
 import shading { Vec2, vec2 }
 import ./picture/lens { Circle }
 import ./picture/paint { Rect }
 
-// In a window that's narrower than this, the notes run along the top instead of down the side.
+// A window is narrow under this width. A sideways one is short under this height, and sooner if it
+// has no width to spare.
 const narrow_width: F32 = 800
+const short_height: F32 = 500
+const short_height_if_narrow: F32 = 600
+
+// The room for the notes: down the side, slimmed for a short window, or along the top.
 const notes_width: F32 = 280
+const slim_notes_width: F32 = 216
 const notes_height: F32 = 190
 
-// In a short sideways window, slim notes run down the side, and the controls take one row.
-const slim_notes_width: F32 = 216
+// The room for the controls, which keep to one slim row in a short window.
+const bar_height: F32 = 120
+const slim_bar_height: F32 = 68
+
+// However little the notes and the controls leave, the picture is laid out in this much.
+const least_room = vec2(100, 100)
+
+const least_lens_radius: F32 = 52
+
+// A low lens has its caption and the controls below it, and a high one rises this far into the
+// room of notes along the top.
+const room_under_lens: F32 = 190
+const lens_rise: F32 = 20
+
+// A board's knots make notes along the top this share of the window's height.
+const tall_notes_share: F32 = 0.43
+
+// An upright window's lens has to cover something, so it's high, clear of the limbs that get
+// pruned.
+type LensPlace = low | high | corner
+
+// `free_corner` is the top left of what the notes leave free.
+table Shape      | is_narrow: Bool | free_corner: Vec2         | controls_height: F32 | lens: LensPlace {
+  wide           | false           | vec2(notes_width, 0)      | bar_height           | :low
+  wide_upright   | false           | vec2(notes_width, 0)      | bar_height           | :high
+  narrow         | true            | vec2(0, notes_height)     | bar_height           | :low
+  narrow_upright | true            | vec2(0, notes_height)     | bar_height           | :high
+  short          | false           | vec2(slim_notes_width, 0) | slim_bar_height      | :corner
+}
+
+fn shape_of(window: Vec2) -> Shape {
+  lacks_width = window.x < narrow_width
+  if window.x < window.y {
+    return if lacks_width { :narrow_upright } else { :wide_upright }
+  }
+
+  least_height = if lacks_width { short_height_if_narrow } else { short_height }
+  if window.y < window.x and window.y < least_height { return :short }
+  if lacks_width { :narrow } else { :wide }
+}
 
 pub var window_size: Vec2 = vec2(1280, 800)
 
-fn is_short(window: Vec2) -> Bool {
-  window.y < window.x and window.y < (if window.x < narrow_width { 600 } else { 500 })
-}
-
-live is_sideways = is_short(@window_size)
-pub live is_narrow = @window_size.x < narrow_width and not @is_sideways
-pub live controls_height: F32 = if @is_sideways { 68 } else { 120 }
+live shape = shape_of(@window_size)
+pub live is_narrow = @shape.is_narrow
+pub live controls_height = @shape.controls_height
 
 // The part of the window that the notes and the controls leave free.
-pub live free_corner: Vec2 = if @is_narrow {
-  vec2(0, notes_height)
-} else {
-  vec2(if @is_sideways { slim_notes_width } else { notes_width }, 0)
-}
+pub live free_corner = @shape.free_corner
+pub live free_size = room_from(@free_corner)
 
-pub live free_size = (@window_size - @free_corner - vec2(0, @controls_height)).max(vec2(100, 100))
+fn room_from(corner: Vec2) -> Vec2 {
+  (@window_size - corner - vec2(0, @controls_height)).max(least_room)
+}
 
 pub live lens_glass = place_lens(@window_size)
 
 fn place_lens(window: Vec2) -> Circle {
-  radius = max(min(window.x * 0.11, window.y * 0.19), 52)
-
-  // On a phone the lens has to cover something, so it keeps clear of the limbs that get pruned.
-  y = if window.x < window.y {
-    notes_height + radius - 20
-  } else if is_short(window) {
-    radius * 1.2
-  } else {
-    window.y - radius - 190
+  radius = max(min(window.x * 0.11, window.y * 0.19), least_lens_radius)
+  y = match shape_of(window).lens {
+    :low => window.y - radius - room_under_lens
+    :high => notes_height + radius - lens_rise
+    :corner => radius * 1.2
   }
 
   Circle { center: vec2(window.x - radius * 1.25, y), radius }
 }
 
 // How far across the window the tree stands. With little room, it's between the notes and the lens.
-pub live tree_x = if @is_sideways {
+pub live tree_x = if @shape == :short {
   (slim_notes_width + @lens_glass.center.x - @lens_glass.radius) / 2
 } else {
   @window_size.x / 2
 }
 
-// A board's knots make the notes taller. What they leave is shared by a lens, at the left, and the
+// What the notes leave when they list a board's knots is shared by a lens, at the left, and the
 // board that's seen close up.
-live close_corner = if @is_narrow { vec2(0, @window_size.y * 0.43) } else { @free_corner }
-live close_size = (@window_size - @close_corner - vec2(0, @controls_height)).max(vec2(100, 100))
+live close_corner = if @is_narrow {
+  vec2(0, @window_size.y * tall_notes_share)
+} else {
+  @free_corner
+}
+
+live close_size = room_from(@close_corner)
 
 pub live mill_glass = {
   radius = min(@close_size.x * 0.19, @close_size.y * 0.22)

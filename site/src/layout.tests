@@ -98,6 +98,20 @@ test "at the sawmill of the smallest sideways phone, the tags are clear and a kn
   }
 }
 
+// Each pair is on the two sides of an edge.
+test shape_of {
+  vec2(800, 500) => :wide
+  vec2(800, 499) => :short
+  vec2(799, 600) => :narrow
+  vec2(799, 599) => :short
+  vec2(500, 500) => :narrow
+  vec2(501, 500) => :short
+  vec2(800, 800) => :wide
+  vec2(800, 801) => :wide_upright
+  vec2(799, 799) => :narrow
+  vec2(799, 800) => :narrow_upright
+}
+
 test "the notes and the plan take the places that go with the window's shape" {
   set_time_limit(8m)
   tab = open_page(on: small_screen)

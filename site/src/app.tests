@@ -4,10 +4,27 @@ import test_tabs { css, open_tab, wait }
 import ./rules/grower { Diary, is_for_the_saw }
 import ./rules/sawmill
 import ./visitor {
-  color, figures, first_picture, heading, is_wood, open_page, skip_ahead, slide_to,
+  color, figures, first_picture, heading, is_wood, open_page, set_cut, skip_ahead, slide_to,
 }
 
 with test_tabs
+
+test "README.md's example goes as it says" {
+  set_time_limit(4m)
+  tab = open_page()
+  slide_to(tab, 40)
+  expect figures(tab)[2] == "£948"
+  slide_to(tab, 7)
+  tab.click("Prune lowest")
+  slide_to(tab, 40)
+  tab.click("Harvest")
+  expect heading(tab) == "£1,148 in 40 years"
+  expect tab.texts(css(".rival")) == ["The old forester gets £2,121 for it."]
+  for label in ["Plan", "Take the forester's plan"] { tab.click(label) }
+  set_cut(tab, 14, "16")
+  expect heading(tab) == "£2,146 in 40 years"
+  expect tab.texts(css(".rival")) == ["You beat the old forester's £2,121!"]
+}
 
 test "the same tree is drawn again after the GPU has been lost" {
   set_time_limit(8m)

@@ -65,7 +65,7 @@ The trunk is drawn smoothed, and two and a half times too wide. The grain's swel
 
 ## The code
 
-On four cores, `stet prove` takes about half a minute. `stet test` takes about ten minutes, since many tests drive Chromium.
+On four cores, `stet prove` takes about half a minute. `stet test` takes five to ten minutes, since many tests drive Chromium, but one file's are quicker, as in `stet test site/src/session.tests`.
 
 The code is in site/src, with each part's tests beside it. Start with rules/tree.stet. The lemmas are in rules/proofs/, the shaders in picture/ and the views in page/. session.stet holds the game, and stage.stet draws it. visitor.tests has the steps that the page's tests share.
 
